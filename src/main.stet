@@ -1,0 +1,45 @@
+// A land registry. NOTES.md lists what must always hold, and README.md says what checks each rule.
+import cores
+import settings
+import system
+import server/auth
+import server/config
+import server/http
+import server/saved_state
+import ./parcels
+import ./state { database }
+
+fn add_routes(edit router: http.Router<Text>, tokens_file: Path) {
+  parcels.add_routes(edit router)
+  router.health("/healthz", () => true)
+  router.background(() => config.reload_tokens(tokens_file, 1s))
+}
+
+fn sign_in(request: http.SignInRequest) -> auth.SignIn<Text> {
+  auth.by_token(request.bearer(), config.LiveTokens.tokens().value)
+}
+
+fn main() {
+  system.private_file_modes()  // so that this machine's other users can't read what it saves
+  host = settings.host("HOST") else "127.0.0.1"
+  port = settings.port("PORT") else 8080
+  tokens_file = settings.path("TOKENS_FILE") else "tokens.txt"
+  var tokens = config.LiveTokensState.new(config.tokens_from_file(tokens_file))
+  http_config = http.Config { max_body: 65_536 }
+
+  // Check the settings first, since opening the data may upgrade it, and that can't be undone.
+  http_config.validate(host)
+  with saved_state.Store = database.open(), config.LiveTokens = edit tokens {
+    cores.each(config.core_count(port), _ => {
+      http.serve(
+        host,
+        port,
+        http_config,
+        sign_in,
+        http.coded_errors,
+        router => add_routes(edit router, tokens_file),
+        store: database.upkeep(),
+      )
+    })
+  }
+}
