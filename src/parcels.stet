@@ -1,23 +1,52 @@
-// The routes that put a parcel on the register.
+// The routes that put a parcel on the register, and show its title.
 import error
 import json { Json }
-import server/http { Created, Reply, Request, Response }
+import server/http { Created, Reply, Request, Response, SignedIn }
 import server/verbs { Verbs }
 import ./access { Registrar }
+import ./entry { Entry, Registration }
 import ./names { Reference, Remark }
-import ./state { database, Parcel }
+import ./state { database, Parcel, State }
+import ./title { Holding, Title }
 
-pub fn add_routes(edit router: http.Router<Text>) { router.write("POST /parcels", register) }
+pub fn add_routes(edit router: http.Router<Text>) {
+  router.write("POST /parcels", register)
+  router.read("GET /parcels/:parcel", show)
+}
 
-data NewParcel is Json { id: Reference, description: Remark }
+data NewParcel is Json { id: Reference, description: Remark, owners: List<Holding> }
+data Registered is Json { id: Text, entry: Int }
 
 fn register(registrar: Registrar, request: Request, new: NewParcel) -> Response {
-  database.write(request, registrar.by, (state, _) => {
+  first_title = request.compute(() => Title(new.owners) catch misfit { fail misfit.error(400) })
+  database.write(request, registrar.by, (state, tx) => {
     if state.parcels.has(new.id) {
       fail error.conflict("that parcel is already registered", code: "already_registered")
     }
 
     state.parcels.insert(new.id, Parcel { description: new.description })
-    Created(new).respond()
+    entry = Entry {
+      at: tx.now,
+      registrar: tx.user_id,
+      act: :registration(Registration { owners: new.owners }),
+    }
+
+    Created(Registered { id: new.id, entry: state.enter(new.id, entry, first_title) }).respond()
+  })
+}
+
+// `entry` is the number of the last entry that the title takes in.
+data TitleView is Json { id: Text, description: Text, entry: Int, owners: List<Holding> }
+
+fn show(_: SignedIn<Text>, request: Request, parcel: Str) -> TitleView {
+  database.read(request, state => {
+    found = state.parcel(parcel)
+    current = state.title_after(parcel, found.last_entry)
+    TitleView {
+      id: parcel,
+      description: found.description,
+      entry: found.last_entry,
+      owners: title.holdings(current.owners),
+    }
   })
 }

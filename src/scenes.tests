@@ -23,5 +23,23 @@ pub fn conveyancer() -> TestClient { user("cora") }
 pub fn rival() -> TestClient { user("carl") }
 pub fn registrar() -> TestClient { user("rita") }
 
+// Registers "mill", of which Ann and Bo each own half.
+pub fn register_mill() -> Reply {
+  owners = `[{"owner":"ann","share":"1/2"},{"owner":"bo","share":"1/2"}]`
+  registrar().post("/parcels", `{"id":"mill","description":"The old mill","owners":` + owners + "}")
+}
+
+// The holdings in a reply's list, as in "ann 1/2, bo 1/2".
+pub fn holdings_at(reply: Reply, path: Str) -> Text {
+  var holdings = List<Text>()
+  for at in 0..reply.int_at("{path}.size") {
+    holdings.push("{reply.text_at("{path}.{at}.owner")} {reply.text_at("{path}.{at}.share")}")
+  }
+
+  holdings.join(", ")
+}
+
+pub fn mill_owners() -> Text { holdings_at(searcher().get("/parcels/mill"), "owners") }
+
 // The status and the code of a refusal, as in "409 blocked".
 pub fn refusal(reply: Reply) -> Text { "{reply.status()} {reply.text_at("error")}" }

@@ -1,4 +1,4 @@
-fn fraction(text: Str) -> Share { Share.read(text) else panic("that's a share") }
+import ./samples { fraction }
 
 fn Split.shown(self) -> Text {
   shares =

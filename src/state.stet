@@ -1,22 +1,63 @@
 // The stored data, and the rules that every change to it has to follow.
+import error
 import server/saved_state { Tx }
 import server/store
 import ./access { Role }
+import ./entry { Entry }
 import ./names { Remark }
+import ./title { Title }
 
-pub data Parcel { description: Remark }
+pub data Parcel { description: Remark, last_entry: Int = 0 }
 
-pub type State { pub parcels: store.Table<Text, Parcel> = store.Table() }
+// `titles` has the title as each entry left it, under that entry's key. So a search for a past date
+// reads what was saved then, whatever has changed since.
+pub type State {
+  pub parcels: store.Table<Text, Parcel> = store.Table(),
+  pub entries: store.Table<(Text, Int), Entry> = store.Table(),  // by parcel and number
+  pub titles: store.Table<(Text, Int), Title> = store.Table(),
+}
+
 pub State is store.Tables
 
 pub const database = saved_state.Database<State>.new()
 
 pub State is saved_state.Stored {
   fn rules(before: State, after: State, edit tx: Tx) {
-    State { parcels } = after  // A new table won't compile until it's listed here.
+    // A new table won't compile until it's listed here.
+    State { parcels: _, entries, titles } = after
     is_registrar = tx.role == Role.registrar.number
 
-    by_registrar = parcels.all_changes(before.parcels, (_, _, _) => is_registrar)
-    tx.guard_rule("only a registrar changes the register", by_registrar)
+    history_is_fixed = entries.all_old_rows(before.entries, _ => false)
+      and titles.all_old_rows(before.titles, _ => false)
+    tx.guard_rule("history is never edited or erased", history_is_fixed)
+
+    by_registrar = entries.all_changes(before.entries, (_, _, entry) => {
+      is_registrar and entry?.registrar == tx.user_id
+    })
+
+    tx.guard_rule("only a registrar makes an entry, and in their own name", by_registrar)
+
+    is_entered = titles.all_changes(before.titles, (key, _, _) => {
+      entries.has(key) and not before.entries.has(key)
+    })
+
+    tx.guard_rule("a title changes only by a new entry", is_entered)
   }
+}
+
+pub fn State.parcel(self, id: Str) -> Parcel { error.found(@parcels.get(id)) }
+
+pub fn State.title_after(self, parcel_id: Str, entry: Int) -> Title {
+  @titles.get((parcel_id, entry)) else panic("every entry has a title")
+}
+
+// Adds an entry to the end of a parcel's history, with the title that it leads to, and returns its
+// number.
+pub fn State.enter(edit self, parcel_id: Str, take entry: Entry, take title: Title) -> Int {
+  var parcel = @parcel(parcel_id)
+  parcel.last_entry += 1
+  @entries.insert((parcel_id, parcel.last_entry), entry)
+  @titles.insert((parcel_id, parcel.last_entry), title)
+  @parcels.put(parcel_id, parcel)
+  parcel.last_entry
 }
