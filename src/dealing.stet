@@ -1,8 +1,8 @@
 // What a conveyancer can ask to have done to a title.
 import json { Json }
-import ./title { Move, Title }
+import ./title { ChargeTerms, Move, Title }
 
-pub type Dealing = transfer(Transfer)
+pub type Dealing = transfer(Transfer) | charge(ChargeTerms) | release(Release)
 pub Dealing is Json { tag = :member("type") }
 
 // Several moves make one sale by joint owners, or divide a share. All of them are made, or none.
@@ -13,16 +13,43 @@ pub type Moves = List<Move>
   where 1 <= it.size <= 50 and it.all(move => it.all(other => move.from != other.to)),
     "must have 1 to 50 moves, with nobody both selling and buying"
 
-// Returns the title that the dealing leads to, or fails with a Misfit.
-pub fn Dealing.applied_to(self, title: Title) -> Title {
+// `charge` is the number of the entry that recorded the charge.
+pub data Release { charge: Int }
+
+// Returns the title that the dealing leads to as the entry with that number, or fails with a
+// Misfit.
+pub fn Dealing.applied_to(self, title: Title, number: Int) -> Title {
+  require not title.charges.has(number)
+
+  // A charge stays, on the same terms, through every dealing but its own release.
+  claim if succeeds {
+    every kept, charge in title.charges {
+      (self is :release(release) and release.charge == kept)
+        or result.charges.get(kept)?.terms == charge.terms
+    }
+  }
+
+  // Only a transfer changes who owns what.
+  claim if succeeds and self is not :transfer(_) { identical(result.owners, title.owners) }
+
   match self {
     :transfer(transfer) => transferred(title, transfer.moves)
+    :charge(terms) => {
+      charged = title.charging(number, terms)
+      charged.check_size()
+      charged
+    }
+    :release(release) => title.releasing(release.charge)
   }
 }
 
 fn transferred(title: Title, moves: [Move]) -> Title {
+  claim if succeeds { result.keeps_charges_of(title) }
+
   var next = copy title
   for move in moves {
+    invariant next.keeps_charges_of(title)
+
     next = next.moving(move)
     next.check_size()
   }

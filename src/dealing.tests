@@ -1,16 +1,16 @@
-import ./samples { halves, holding, move, sale, transfer }
+import ./samples { charge, halves, holding, move, release, sale, transfer }
 import ./title { holdings }
 
 test "a share is divided among several buyers" {
   division =
     transfer([move("ann", "cy", "1/6"), move("ann", "di", "1/6"), move("ann", "bo", "1/6")])
-  expect holdings(division.applied_to(halves()).owners)
+  expect holdings(division.applied_to(halves(), 2).owners)
     == [holding("bo", "2/3"), holding("cy", "1/6"), holding("di", "1/6")]
 }
 
 test "joint owners sell together" {
   whole = transfer([move("ann", "cy", "1/2"), move("bo", "cy", "1/2")])
-  expect holdings(whole.applied_to(halves()).owners) == [holding("cy", "1")]
+  expect holdings(whole.applied_to(halves(), 2).owners) == [holding("cy", "1")]
 }
 
 test "nobody sells more than they own" {
@@ -19,7 +19,7 @@ test "nobody sells more than they own" {
     sale("ann", "cy", "500000000000000000000001/1000000000000000000000000"),
     transfer([move("ann", "cy", "1/3"), move("ann", "di", "1/3")]),
   )
-  expect too_much.applied_to(halves()) fails :share_not_held
+  expect too_much.applied_to(halves(), 2) fails :share_not_held
 }
 
 test "nobody is both a seller and a buyer" {
@@ -30,10 +30,43 @@ test "nobody is both a seller and a buyer" {
 
 test "a share that's too fine is refused and not rounded, and the owner can still sell up" {
   sliver = "1/1{"0".repeat(298)}"
-  fine = sale("ann", "cy", sliver).applied_to(halves())
-  expect sale("ann", "cy", "1/9999991").applied_to(fine) fails :title_too_large
+  fine = sale("ann", "cy", sliver).applied_to(halves(), 2)
+  expect sale("ann", "cy", "1/9999991").applied_to(fine, 2) fails :title_too_large
 
   rest = "{holdings(fine.owners)[0].share}"
-  expect holdings(sale("ann", "di", rest).applied_to(fine).owners)
+  expect holdings(sale("ann", "di", rest).applied_to(fine, 2).owners)
     == [holding("bo", "1/2"), holding("cy", sliver), holding("di", rest)]
+}
+
+// The title after these dealings, which are entries 2 and up.
+fn after(dealings: [Dealing]) -> Title {
+  var title = halves()
+  for at, dealing in dealings { title = dealing.applied_to(title, at + 2) }
+  title
+}
+
+test "a charge follows its share through a sale and a division" {
+  title = after([
+    charge("ann", "1/2"),
+    sale("ann", "cy", "1/2"),
+    transfer([move("cy", "di", "1/6"), move("cy", "bo", "1/6")]),
+  ])
+  expect holdings(title.charges[2].burden)
+    == [holding("bo", "1/6"), holding("cy", "1/6"), holding("di", "1/6")]
+}
+
+test "part of a holding carries its proportion of each charge" {
+  title = after([charge("ann", "1/4"), charge("bo", "1/2"), sale("ann", "cy", "1/6")])
+  expect holdings(title.charges[2].burden) == [holding("ann", "1/6"), holding("cy", "1/12")]
+  expect holdings(title.charges[3].burden) == [holding("bo", "1/2")]
+}
+
+test "nobody charges more than they own" {
+  expect after([charge("ann", "2/3")]) fails :share_not_held
+  expect after([sale("ann", "cy", "1/2"), charge("ann", "1/9")]) fails :share_not_held
+}
+
+test "a release ends one charge, once" {
+  expect after([charge("ann", "1/2"), charge("ann", "1/2"), release(2)]).charges.keys() == [3]
+  expect after([charge("ann", "1/2"), release(2), release(2)]) fails :no_such_charge
 }

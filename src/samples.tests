@@ -1,8 +1,8 @@
 // Short ways for tests to write the register's values.
-import ./dealing { Dealing, Moves, Transfer }
+import ./dealing { Dealing, Moves, Release, Transfer }
 import ./names { Reference }
 import ./share { Share }
-import ./title { Holding, Move, Title }
+import ./title { ChargeTerms, Holding, Move, Title }
 
 pub fn reference(text: Str) -> Reference { Reference.of(text) else panic("that's a reference") }
 pub fn fraction(text: Str) -> Share { Share.read(text) else panic("that's a share") }
@@ -20,6 +20,17 @@ pub fn transfer(moves: [Move]) -> Dealing {
 }
 
 pub fn sale(from: Str, to: Str, share: Str) -> Dealing { transfer([move(from, to, share)]) }
+
+pub fn charge(owner: Str, share: Str) -> Dealing {
+  :charge(ChargeTerms {
+    owner: reference(owner),
+    share: fraction(share),
+    lender: "bank",
+    amount: 500,
+  })
+}
+
+pub fn release(number: Int) -> Dealing { :release(Release { charge: number }) }
 
 // Ann and Bo each own half.
 pub fn halves() -> Title { Title([holding("ann", "1/2"), holding("bo", "1/2")]) }

@@ -1,5 +1,7 @@
 // A fraction of a parcel, split among owners. A parcel's ownership is one of these, and so is the
 // land that each charge burdens.
+part proofs/split
+
 import big { Nat }
 import server/store
 import ./share { Share, divide_exactly }
@@ -21,6 +23,19 @@ pub spec fn Split.total(self) -> Int { @units.entry_list().sum(entry => entry.va
 // Whether the two add up to the same fraction of the parcel.
 pub spec fn Split.has_extent_of(self, other: Split) -> Bool {
   @total() * other.denominator.value() == other.total() * @denominator.value()
+}
+
+pub spec fn Split.has_extent(self, share: Share) -> Bool {
+  share.equals(@total(), @denominator.value())
+}
+
+// Whether nobody has more of the parcel here than in `other`.
+pub spec fn Split.is_within(self, other: Split) -> Bool {
+  every owner: Text { @is_within_for(owner, other) }
+}
+
+pub spec fn Split.is_within_for(self, owner: Str, other: Split) -> Bool {
+  @units_of(owner) * other.denominator.value() <= other.units_of(owner) * @denominator.value()
 }
 
 // Whether the owner has exactly that fraction of the parcel.
@@ -57,14 +72,48 @@ pub fn Split.new() -> Split {
   Split { denominator: Nat.from_u64(1), units: Map() }
 }
 
+pub fn Split.sole(owner: Str, share: Share) -> Split {
+  claim result.denominator == share.denominator and result.total() == share.numerator.value()
+  claim every other: Text {
+    result.units_of(other) == (if other == owner { share.numerator.value() } else { 0 })
+  }
+
+  var split = Split { denominator: share.denominator, units: Map() }
+  split.credit(owner, share.numerator)
+  split
+}
+
 pub fn Split.share_of(self, owner: Str) -> Share? { Share.of(try @units.get(owner), @denominator) }
 
 pub fn Split.is_whole(self) -> Bool {
   claim result == (@total() == @denominator.value())
 
+  @sum().compare(@denominator) == 0
+}
+
+pub fn Split.adds_up_to(self, share: Share) -> Bool {
+  claim result == @has_extent(share)
+
+  @sum().mul(share.denominator).compare(share.numerator.mul(@denominator)) == 0
+}
+
+fn Split.sum(self) -> Nat {
+  claim result.value() == @total()
+
   var total = Nat.zero()
   for _, units in @units { total = total.add(units) }
-  total.compare(@denominator) == 0
+  total
+}
+
+pub fn Split.fits_in(self, other: Split) -> Bool {
+  claim if result { @is_within(other) }
+
+  for owner, units in @units {
+    held = other.units.get(owner) else return false
+    if units.mul(other.denominator).compare(held.mul(@denominator)) > 0 { return false }
+  }
+
+  true
 }
 
 // Returns the split with `share` added to the owner's part.
@@ -148,45 +197,4 @@ fn Split.common_factor(self) -> Nat {
   var factor = copy @denominator
   for _, units in @units { factor = factor.gcd(units) }
   factor
-}
-
-proof fn division_keeps_passing(
-  before: Split,
-  after: Split,
-  reduced: Split,
-  factor: Int,
-  seller: Str,
-  buyer: Str,
-  portion: Share,
-) {
-  require factor > 0, after.is_multiple(reduced, factor)
-  require after.has_extent_of(before), after.is_after_passing(before, seller, buyer, portion)
-  claim reduced.has_extent_of(before)
-  claim reduced.is_after_passing(before, seller, buyer, portion)
-
-  denominator = before.denominator.value() * portion.denominator.value()
-  prove every owner: Text {
-    reduced.gives(owner, before.due(owner, seller, buyer, portion), denominator)
-  } by {
-    division_keeps_share(
-      after,
-      reduced,
-      factor,
-      owner,
-      before.due(owner, seller, buyer, portion),
-      denominator,
-    )
-  }
-}
-
-proof fn division_keeps_share(
-  split: Split,
-  reduced: Split,
-  factor: Int,
-  owner: Str,
-  numerator: Int,
-  denominator: Int,
-) {
-  require factor > 0, split.is_multiple(reduced, factor), split.gives(owner, numerator, denominator)
-  claim reduced.gives(owner, numerator, denominator)
 }
