@@ -3,7 +3,7 @@ import error
 import json { Json }
 import server/http { Created, Reply, Request, Response, SignedIn }
 import server/verbs { Verbs }
-import ./access { Registrar }
+import ./access { AnyRole, Registrar }
 import ./entry { Entry, Registration }
 import ./names { Reference, Remark }
 import ./state { database, Parcel, State }
@@ -24,7 +24,7 @@ fn register(registrar: Registrar, request: Request, new: NewParcel) -> Response 
       fail error.conflict("that parcel is already registered", code: "already_registered")
     }
 
-    state.parcels.insert(new.id, Parcel { description: new.description })
+    state.parcels.insert(new.id, Parcel { description: new.description, changed_at: tx.now })
     entry = Entry {
       at: tx.now,
       registrar: tx.user_id,
@@ -38,7 +38,7 @@ fn register(registrar: Registrar, request: Request, new: NewParcel) -> Response 
 // `entry` is the number of the last entry that the title takes in.
 data TitleView is Json { id: Text, description: Text, entry: Int, owners: List<Holding> }
 
-fn show(_: SignedIn<Text>, request: Request, parcel: Str) -> TitleView {
+fn show(_: AnyRole, request: Request, parcel: Str) -> TitleView {
   database.read(request, state => {
     found = state.parcel(parcel)
     current = state.title_after(parcel, found.last_entry)

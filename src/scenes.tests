@@ -1,6 +1,8 @@
 // Helpers for the tests that run the real server on a simulated network, disk and clock.
+import json
 import server/scenarios { Reply, TestClient, as_user }
 import ./main
+import ./samples
 
 const tokens = """
   sam 1 [REDACTED]sam
@@ -27,6 +29,18 @@ pub fn registrar() -> TestClient { user("rita") }
 pub fn register_mill() -> Reply {
   owners = `[{"owner":"ann","share":"1/2"},{"owner":"bo","share":"1/2"}]`
   registrar().post("/parcels", `{"id":"mill","description":"The old mill","owners":` + owners + "}")
+}
+
+pub fn sale(from: Str, to: Str, share: Str) -> Text { json.encode(samples.sale(from, to, share)) }
+
+// Lodges a dealing on the mill.
+pub fn lodge(client: TestClient, dealing: Str) -> Reply {
+  client.post("/parcels/mill/applications", `{"dealing":` + dealing + "}")
+}
+
+// The path of the application in a reply.
+pub fn path_of(lodged: Reply) -> Text {
+  "/parcels/{lodged.text_at("parcel")}/applications/{lodged.int_at("number")}"
 }
 
 // The holdings in a reply's list, as in "ann 1/2, bo 1/2".

@@ -3,11 +3,21 @@ import error
 import server/saved_state { Tx }
 import server/store
 import ./access { Role }
+import ./application { Application, ApplicationIndexes }
 import ./entry { Entry }
 import ./names { Remark }
 import ./title { Title }
 
-pub data Parcel { description: Remark, last_entry: Int = 0 }
+pub data Parcel {
+  description: Remark,
+  changed_at: Moment,
+  last_entry: Int = 0,
+  last_application: Int = 0,
+}
+
+// The parcel's own time, which doesn't go back when the machine's clock does. So its entries stay
+// in order of date.
+pub fn Parcel.time(self, now: Moment) -> Moment { max(now, @changed_at) }
 
 // `titles` has the title as each entry left it, under that entry's key. So a search for a past date
 // reads what was saved then, whatever has changed since.
@@ -15,6 +25,8 @@ pub type State {
   pub parcels: store.Table<Text, Parcel> = store.Table(),
   pub entries: store.Table<(Text, Int), Entry> = store.Table(),  // by parcel and number
   pub titles: store.Table<(Text, Int), Title> = store.Table(),
+  pub applications: store.Table<(Text, Int), Application, store.InMemory, ApplicationIndexes> =
+    store.Table(),
 }
 
 pub State is store.Tables
@@ -24,7 +36,7 @@ pub const database = saved_state.Database<State>.new()
 pub State is saved_state.Stored {
   fn rules(before: State, after: State, edit tx: Tx) {
     // A new table won't compile until it's listed here.
-    State { parcels: _, entries, titles } = after
+    State { parcels: _, entries, titles, applications } = after
     is_registrar = tx.role == Role.registrar.number
 
     history_is_fixed = entries.all_old_rows(before.entries, _ => false)
@@ -42,6 +54,12 @@ pub State is saved_state.Stored {
     })
 
     tx.guard_rule("a title changes only by a new entry", is_entered)
+
+    by_conveyancer = applications.all_changes(before.applications, (_, was, now) => {
+      was is not none or (tx.role == Role.conveyancer.number and now?.conveyancer == tx.user_id)
+    })
+
+    tx.guard_rule("only a conveyancer lodges, and in their own name", by_conveyancer)
   }
 }
 
@@ -56,8 +74,19 @@ pub fn State.title_after(self, parcel_id: Str, entry: Int) -> Title {
 pub fn State.enter(edit self, parcel_id: Str, take entry: Entry, take title: Title) -> Int {
   var parcel = @parcel(parcel_id)
   parcel.last_entry += 1
+  parcel.changed_at = entry.at
   @entries.insert((parcel_id, parcel.last_entry), entry)
   @titles.insert((parcel_id, parcel.last_entry), title)
   @parcels.put(parcel_id, parcel)
   parcel.last_entry
+}
+
+// Adds an application behind all of the parcel's others, and returns its number.
+pub fn State.lodge(edit self, parcel_id: Str, take application: Application) -> Int {
+  var parcel = @parcel(parcel_id)
+  parcel.last_application += 1
+  parcel.changed_at = application.lodged_at
+  @applications.insert((parcel_id, parcel.last_application), application)
+  @parcels.put(parcel_id, parcel)
+  parcel.last_application
 }
