@@ -6,6 +6,7 @@ import server/auth
 import server/config
 import server/http
 import server/saved_state
+import ./deciding
 import ./lodging
 import ./parcels
 import ./queue
@@ -14,6 +15,7 @@ import ./state { database }
 fn add_routes(edit router: http.Router<Text>, tokens_file: Path) {
   parcels.add_routes(edit router)
   lodging.add_routes(edit router)
+  deciding.add_routes(edit router)
   queue.add_routes(edit router)
   router.health("/healthz", () => true)
   router.background(() => config.reload_tokens(tokens_file, 1s))

@@ -6,6 +6,7 @@ import server/verbs { Verbs }
 import ./access { AnyRole, Registrar }
 import ./entry { Entry, Registration }
 import ./names { Reference, Remark }
+import ./share { Share }
 import ./state { database, Parcel, State }
 import ./title { Holding, Title }
 
@@ -36,7 +37,28 @@ fn register(registrar: Registrar, request: Request, new: NewParcel) -> Response 
 }
 
 // `entry` is the number of the last entry that the title takes in.
-data TitleView is Json { id: Text, description: Text, entry: Int, owners: List<Holding> }
+data TitleView is Json {
+  id: Text,
+  description: Text,
+  entry: Int,
+  owners: List<Holding>,
+  charges: List<ChargeView>,
+}
+
+// `number` is the entry that recorded it, and `burdens` says who holds the charged share.
+data ChargeView { number: Int, lender: Text, amount: Int, share: Share, burdens: List<Holding> }
+
+fn charge_views(shown: Title) -> List<ChargeView> {
+  views = shown.charges.map((number, charge) => ChargeView {
+    number,
+    lender: charge.terms.lender,
+    amount: charge.terms.amount,
+    share: charge.terms.share,
+    burdens: title.holdings(charge.burden),
+  })
+
+  views.sorted_by(view => view.number)
+}
 
 fn show(_: AnyRole, request: Request, parcel: Str) -> TitleView {
   database.read(request, state => {
@@ -47,6 +69,7 @@ fn show(_: AnyRole, request: Request, parcel: Str) -> TitleView {
       description: found.description,
       entry: found.last_entry,
       owners: title.holdings(current.owners),
+      charges: charge_views(current),
     }
   })
 }

@@ -4,7 +4,7 @@ import json { Json }
 import server/http { Request }
 import server/verbs { Verbs }
 import ./access { Practitioner }
-import ./application { Application }
+import ./application { Application, Decision, Status }
 import ./dealing { Dealing }
 import ./paging { Page, Wanted }
 import ./state { database }
@@ -21,6 +21,8 @@ pub data ApplicationView is Json {
   conveyancer: Text,
   lodged_at: Moment,
   dealing: Dealing,
+  status: Status,
+  decisions: List<Decision>,
 }
 
 pub fn view(key: (Text, Int), application: Application) -> ApplicationView {
@@ -30,17 +32,28 @@ pub fn view(key: (Text, Int), application: Application) -> ApplicationView {
     conveyancer: application.conveyancer,
     lodged_at: application.lodged_at,
     dealing: application.dealing,
+    status: application.status(),
+    decisions: application.decisions,
   }
 }
 
+data Filter is http.Query { status: Status = :pending }
+
 // The oldest comes first.
-fn list(caller: Practitioner, request: Request, wanted: Wanted) -> Page<ApplicationView> {
+fn list(
+  caller: Practitioner,
+  request: Request,
+  filter: Filter,
+  wanted: Wanted,
+) -> Page<ApplicationView> {
   database.read(request, state => {
     page = if caller.only_conveyancer is some(conveyancer) {
-      own = state.applications.all_by(it => it.by_conveyancer).under(conveyancer)
+      own = state.applications
+        .all_by(it => it.by_conveyancer)
+        .under((conveyancer, filter.status.name))
       own.page(wanted.from, wanted.limit, (key, application) => view(key, application))
     } else {
-      all = state.applications.all_by(it => it.by_time)
+      all = state.applications.all_by(it => it.by_status).under(filter.status.name)
       all.page(wanted.from, wanted.limit, (key, application) => view(key, application))
     }
 
@@ -68,7 +81,7 @@ fn list_for_parcel(
 
 fn show(caller: Practitioner, request: Request, parcel: Str, number: Int) -> ApplicationView {
   database.read(request, state => {
-    application = error.found(state.applications.get((parcel, number)))
+    application = state.application(parcel, number)
     if not caller.may_see(application) { fail error.not_found() }
     view((parcel, number), application)
   })

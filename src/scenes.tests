@@ -33,6 +33,9 @@ pub fn register_mill() -> Reply {
 
 pub fn sale(from: Str, to: Str, share: Str) -> Text { json.encode(samples.sale(from, to, share)) }
 
+pub fn charge(owner: Str, share: Str) -> Text { json.encode(samples.charge(owner, share)) }
+pub fn release(number: Int) -> Text { json.encode(samples.release(number)) }
+
 // Lodges a dealing on the mill.
 pub fn lodge(client: TestClient, dealing: Str) -> Reply {
   client.post("/parcels/mill/applications", `{"dealing":` + dealing + "}")
@@ -42,6 +45,19 @@ pub fn lodge(client: TestClient, dealing: Str) -> Reply {
 pub fn path_of(lodged: Reply) -> Text {
   "/parcels/{lodged.text_at("parcel")}/applications/{lodged.int_at("number")}"
 }
+
+pub fn record(lodged: Reply) -> Reply { registrar().post("{path_of(lodged)}/record", "") }
+
+pub fn withdraw(client: TestClient, lodged: Reply) -> Reply {
+  client.post("{path_of(lodged)}/withdraw", "")
+}
+
+pub fn reject(lodged: Reply) -> Reply {
+  registrar().post("{path_of(lodged)}/reject", `{"reason":"The deed isn't signed."}`)
+}
+
+// Lodges a dealing on the mill, and has it recorded.
+pub fn complete(dealing: Str) { expect record(lodge(conveyancer(), dealing)).status() == 200 }
 
 // The holdings in a reply's list, as in "ann 1/2, bo 1/2".
 pub fn holdings_at(reply: Reply, path: Str) -> Text {

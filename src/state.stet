@@ -3,7 +3,7 @@ import error
 import server/saved_state { Tx }
 import server/store
 import ./access { Role }
-import ./application { Application, ApplicationIndexes }
+import ./application { Application, ApplicationIndexes, Decision }
 import ./entry { Entry }
 import ./names { Remark }
 import ./title { Title }
@@ -60,10 +60,54 @@ pub State is saved_state.Stored {
     })
 
     tx.guard_rule("only a conveyancer lodges, and in their own name", by_conveyancer)
+
+    only_decided = applications.all_changes(before.applications, (_, was, now) => {
+      match (was, now) {
+        (some(earlier), some(later)) => is_one_decision_on(earlier, later)
+        (none, some(new)) => new.decisions.is_empty()
+        (_, none) => false
+      }
+    })
+
+    tx.guard_rule("an application changes only by gaining a decision", only_decided)
+
+    by_decider = applications.all_changes(before.applications, (_, _, now) => {
+      application = now else return true
+      decision = application.decisions.last() else return true
+      decision.by == tx.user_id
+        and if decision.status is :withdrawn {
+          application.conveyancer == tx.user_id
+        } else {
+          is_registrar
+        }
+    })
+
+    tx.guard_rule("a registrar decides an application, or its conveyancer withdraws it", by_decider)
+
+    recorded_once = entries.all_changes(before.entries, ((parcel, number), _, entry) => {
+      :recording(recording) = entry?.act else return true
+      key = (parcel, recording.application)
+      before.applications.get(key) is some(was)
+        and was.decisions.is_empty()
+        and was.dealing == recording.dealing
+        and applications.get(key) is some(now)
+        and now.decisions.last()?.entry == number
+    })
+
+    tx.guard_rule("a dealing is entered once, just as it was lodged", recorded_once)
   }
 }
 
+fn is_one_decision_on(earlier: Application, later: Application) -> Bool {
+  decision = later.decisions.last() else return false
+  later == Application { ..earlier, decisions: earlier.decisions + [decision] }
+}
+
 pub fn State.parcel(self, id: Str) -> Parcel { error.found(@parcels.get(id)) }
+
+pub fn State.application(self, parcel_id: Str, number: Int) -> Application {
+  error.found(@applications.get((parcel_id, number)))
+}
 
 pub fn State.title_after(self, parcel_id: Str, entry: Int) -> Title {
   @titles.get((parcel_id, entry)) else panic("every entry has a title")
@@ -89,4 +133,12 @@ pub fn State.lodge(edit self, parcel_id: Str, take application: Application) -> 
   @applications.insert((parcel_id, parcel.last_application), application)
   @parcels.put(parcel_id, parcel)
   parcel.last_application
+}
+
+pub fn State.decide(edit self, parcel_id: Str, number: Int, take decision: Decision) {
+  var parcel = @parcel(parcel_id), application = @application(parcel_id, number)
+  parcel.changed_at = decision.at
+  application.decisions.push(decision)
+  @applications.put((parcel_id, number), application)
+  @parcels.put(parcel_id, parcel)
 }

@@ -1,0 +1,83 @@
+// The routes that record, reject or withdraw an application. Each checks and acts in one change, so
+// approvals that arrive together are taken one at a time, each against the title that the last
+// left.
+import error
+import json { Json }
+import server/http { Request, Response }
+import server/verbs { Verbs }
+import ./access { Conveyancer, Registrar }
+import ./application { Application, Decision, Status }
+import ./entry { Entry, Recording }
+import ./names { Remark }
+import ./queue
+import ./state { database, State }
+
+pub fn add_routes(edit router: http.Router<Text>) {
+  router.write("POST /parcels/:parcel/applications/:number/record", record)
+  router.write("POST /parcels/:parcel/applications/:number/reject", reject)
+  router.write("POST /parcels/:parcel/applications/:number/withdraw", withdraw)
+}
+
+fn record(registrar: Registrar, request: Request, parcel: Str, number: Int) -> Response {
+  database.write(request, registrar.by, (state, tx) => {
+    found = state.parcel(parcel)
+    now = found.time(tx.now)
+    application = state.application(parcel, number)
+    check_may_become(application, :recorded)
+
+    current = state.title_after(parcel, found.last_entry)
+    next = application.dealing.applied_to(current, found.last_entry + 1) catch misfit {
+      fail misfit.error(409)
+    }
+
+    act = Recording { application: number, dealing: application.dealing }
+    entry =
+      state.enter(parcel, Entry { at: now, registrar: tx.user_id, act: :recording(act) }, next)
+    state.decide(parcel, number, Decision { status: :recorded, by: tx.user_id, at: now, entry })
+    reply(state, parcel, number)
+  })
+}
+
+data Rejection is Json { reason: Remark }
+
+fn reject(
+  registrar: Registrar,
+  request: Request,
+  parcel: Str,
+  number: Int,
+  rejection: Rejection,
+) -> Response {
+  database.write(request, registrar.by, (state, tx) => {
+    now = state.parcel(parcel).time(tx.now)
+    check_may_become(state.application(parcel, number), :rejected)
+    state.decide(parcel, number, Decision {
+      status: :rejected,
+      by: tx.user_id,
+      at: now,
+      reason: rejection.reason,
+    })
+
+    reply(state, parcel, number)
+  })
+}
+
+fn withdraw(conveyancer: Conveyancer, request: Request, parcel: Str, number: Int) -> Response {
+  database.write(request, conveyancer.by, (state, tx) => {
+    now = state.parcel(parcel).time(tx.now)
+    application = state.application(parcel, number)
+    if application.conveyancer != tx.user_id { fail error.not_found() }
+    check_may_become(application, :withdrawn)
+    state.decide(parcel, number, Decision { status: :withdrawn, by: tx.user_id, at: now })
+    reply(state, parcel, number)
+  })
+}
+
+fn check_may_become(application: Application, status: Status) {
+  if not application.may_become(status) {
+    fail error.conflict("it's already {application.status()}", code: "already_decided")
+  }
+}
+
+fn reply(state: State, parcel: Str, number: Int) -> Response {
+  http.json_of(200, queue.view((parcel, number), state.application(parcel, number)))
+}

@@ -1,0 +1,96 @@
+import tasks
+import server/scenarios { Reply }
+import ./scenes { charge, complete, conveyancer, holdings_at, lodge, mill_owners, path_of, refusal }
+import ./scenes { register_mill, registrar, release, rival, sale, searcher, with_server }
+
+with scenarios
+
+test "a recorded transfer changes the title, and leaves the queue" {
+  with_server(() => {
+    _ = register_mill()
+    recorded = scenes.record(lodge(conveyancer(), sale("ann", "cy", "1/3")))
+    expect recorded.text_at("status") == "recorded" and recorded.int_at("decisions.0.entry") == 2
+    expect mill_owners() == "ann 1/6, bo 1/2, cy 1/3"
+    expect registrar().get("/applications").int_at("items.size") == 0
+    expect conveyancer().get("/applications?status=recorded").int_at("items.size") == 1
+  })
+}
+
+test "a decision is final" {
+  with_server(() => {
+    _ = register_mill()
+    lodged = [0, 1, 2].map(_ => lodge(conveyancer(), sale("ann", "cy", "1/8")))
+    expect scenes.record(lodged[0]).text_at("status") == "recorded"
+    expect scenes.reject(lodged[1]).text_at("decisions.0.reason") == "The deed isn't signed."
+    expect scenes.withdraw(rival(), lodged[2]).status() == 404
+    expect scenes.withdraw(conveyancer(), lodged[2]).text_at("status") == "withdrawn"
+
+    for decided in lodged {
+      expect refusal(scenes.record(decided)) == "409 already_decided"
+      expect refusal(scenes.reject(decided)) == "409 already_decided"
+      expect refusal(scenes.withdraw(conveyancer(), decided)) == "409 already_decided"
+    }
+
+    expect mill_owners() == "ann 3/8, bo 1/2, cy 1/8"
+  })
+}
+
+test "a dealing that doesn't fit the title yet stays pending" {
+  with_server(() => {
+    _ = register_mill()
+    onward = lodge(conveyancer(), sale("cy", "di", "1/2"))
+    expect refusal(scenes.record(onward)) == "409 share_not_held"
+    complete(sale("ann", "cy", "1/2"))
+    expect scenes.record(onward).status() == 200
+    expect mill_owners() == "bo 1/2, di 1/2"
+  })
+}
+
+test "a title shows whose shares a charge burdens, until it's released" {
+  with_server(() => {
+    _ = register_mill()
+    complete(charge("ann", "1/2"))
+    complete(sale("ann", "cy", "1/3"))
+    shown = searcher().get("/parcels/mill")
+    expect shown.int_at("charges.0.number") == 2 and shown.text_at("charges.0.lender") == "bank"
+    expect holdings_at(shown, "charges.0.burdens") == "ann 1/6, cy 1/3"
+
+    complete(release(2))
+    expect searcher().get("/parcels/mill").int_at("charges.size") == 0
+    expect refusal(scenes.record(lodge(conveyancer(), release(2)))) == "409 no_such_charge"
+  })
+}
+
+test "when approvals arrive together, a share is sold only once" {
+  with_server(() => {
+    _ = register_mill()
+    buyers = ["cy", "di", "ed"]
+    lodged = buyers.map(buyer => lodge(conveyancer(), sale("ann", buyer, "1/3")))
+    statuses =
+      simulate(only: [], () => tasks.map_index(6, i => scenes.record(lodged[i % 3]).status()))
+    expect statuses.sorted() == [200, 409, 409, 409, 409, 409]
+
+    winner = statuses.find(200) else panic("one succeeded")
+    expect mill_owners() == "ann 1/6, bo 1/2, {buyers[winner % 3]} 1/3"
+  })
+}
+
+fn record_with_key(lodged: Reply) -> Reply {
+  registrar().with_header("idempotency-key", path_of(lodged)).post("{path_of(lodged)}/record", "")
+}
+
+test "whatever fails, an acknowledged approval is kept, and a retry doesn't record it twice" {
+  with_server(() => {
+    _ = register_mill()
+    lodged = ["cy", "di"].map(buyer => lodge(conveyancer(), sale("ann", buyer, "1/7")))
+    replies = simulate(() => tasks.map_index(2, i => record_with_key(lodged[i])))
+    for at, answer in replies {
+      if answer.end is :status(200) {
+        expect registrar().get(path_of(lodged[at])).text_at("status") == "recorded"
+      }
+    }
+
+    expect lodged.all(application => record_with_key(application).status() == 200)
+    expect mill_owners() == "ann 3/14, bo 1/2, cy 1/7, di 1/7"
+  })
+}
