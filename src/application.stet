@@ -10,8 +10,13 @@ pub data Application {
   conveyancer: Text,
   lodged_at: Moment,
   dealing: Dealing,
+  kind: Kind = :ordinary,
   decisions: List<Decision> = [],
 }
+
+// A priority notice is an application too, whose `dealing` is the one that's intended. A protected
+// application names the notice that it was lodged under.
+pub type Kind = ordinary | protected(notice: Int) | notice(expires_at: Moment)
 
 pub type Status = pending | recorded | rejected | withdrawn
 
@@ -26,21 +31,52 @@ pub data Decision {
 
 pub fn Application.status(self) -> Status { @decisions.last()?.status else :pending }
 
+pub fn Application.stands(self) -> Bool { @status() is :pending | :recorded }
+
+// A decision is final, except that a recorded notice can still be ended early.
 pub fn Application.may_become(self, status: Status) -> Bool {
-  @status() is :pending and status is not :pending
+  match status {
+    :pending => false
+    :recorded => @status() is :pending
+    :rejected | :withdrawn => if @kind is :notice(_) { @stands() } else { @status() is :pending }
+  }
+}
+
+// A release harms no buyer, so it never waits, and a notice is recorded while it queues.
+pub fn Application.can_be_blocked(self) -> Bool {
+  @kind is not :notice(_) and @dealing is not :release(_)
+}
+
+pub fn Application.protected_by(self) -> Int? {
+  if @kind is :protected(notice) { notice } else { none }
+}
+
+pub fn Application.expires_at(self) -> Moment? {
+  if @kind is :notice(end) { end } else { none }
 }
 
 pub data ApplicationIndexes {
   by_status: store.Index<(Text, Moment)>,
   by_conveyancer: store.Index<(Text, Text, Moment)>,  // and then by status
   by_day: store.Index<(Text, time.Date)>,             // by conveyancer, for their quota
+
+  // These have only the applications that stand, by parcel.
+  by_expiry: store.Index<(Text, Moment)>,
+  by_notice: store.Index<(Text, Int)>,
 }
 
 pub ApplicationIndexes is store.Indexes<(Text, Int), Application> {
-  fn add_keys(edit self, _key: (Text, Int), application: Application) {
+  fn add_keys(edit self, key: (Text, Int), application: Application) {
     status = application.status().name
     @by_status.add((status, application.lodged_at))
     @by_conveyancer.add((application.conveyancer, status, application.lodged_at))
     @by_day.add((application.conveyancer, time.date(application.lodged_at)))
+    if not application.stands() { return }
+
+    match application.kind {
+      :ordinary => {}
+      :protected(notice) => @by_notice.add_unique((key.0, notice))  // A notice protects only one.
+      :notice(expires_at) => @by_expiry.add((key.0, expires_at))
+    }
   }
 }

@@ -20,22 +20,42 @@ pub fn add_routes(edit router: http.Router<Text>) {
 
 fn record(registrar: Registrar, request: Request, parcel: Str, number: Int) -> Response {
   database.write(request, registrar.by, (state, tx) => {
-    found = state.parcel(parcel)
-    now = found.time(tx.now)
+    now = state.parcel(parcel).time(tx.now)
     application = state.application(parcel, number)
     check_may_become(application, :recorded)
 
-    current = state.title_after(parcel, found.last_entry)
-    next = application.dealing.applied_to(current, found.last_entry + 1) catch misfit {
-      fail misfit.error(409)
+    if state.blockers(parcel, number, now).first() is some(notice) {
+      fail error.conflict(
+        "notice {notice.number} blocks it until {notice.expires_at}",
+        code: "blocked",
+      )
     }
 
-    act = Recording { application: number, dealing: application.dealing }
-    entry =
-      state.enter(parcel, Entry { at: now, registrar: tx.user_id, act: :recording(act) }, next)
+    // Recording a notice accepts it, and leaves the title alone.
+    var entry: Int? = none
+    if application.kind is not :notice(_) {
+      recording = Recording { application: number, dealing: application.dealing }
+      entry = enter_dealing(edit state, parcel, recording, tx.user_id, now)
+    }
+
     state.decide(parcel, number, Decision { status: :recorded, by: tx.user_id, at: now, entry })
-    reply(state, parcel, number)
+    http.json_of(200, queue.view(state, (parcel, number), now))
   })
+}
+
+fn enter_dealing(
+  edit state: State,
+  parcel: Str,
+  recording: Recording,
+  registrar: Str,
+  now: Moment,
+) -> Int {
+  last = state.parcel(parcel).last_entry
+  next = recording.dealing.applied_to(state.title_after(parcel, last), last + 1) catch misfit {
+    fail misfit.error(409)
+  }
+
+  state.enter(parcel, Entry { at: now, registrar, act: :recording(recording) }, next)
 }
 
 data Rejection is Json { reason: Remark }
@@ -57,7 +77,7 @@ fn reject(
       reason: rejection.reason,
     })
 
-    reply(state, parcel, number)
+    http.json_of(200, queue.view(state, (parcel, number), now))
   })
 }
 
@@ -68,7 +88,7 @@ fn withdraw(conveyancer: Conveyancer, request: Request, parcel: Str, number: Int
     if application.conveyancer != tx.user_id { fail error.not_found() }
     check_may_become(application, :withdrawn)
     state.decide(parcel, number, Decision { status: :withdrawn, by: tx.user_id, at: now })
-    reply(state, parcel, number)
+    http.json_of(200, queue.view(state, (parcel, number), now))
   })
 }
 
@@ -76,8 +96,4 @@ fn check_may_become(application: Application, status: Status) {
   if not application.may_become(status) {
     fail error.conflict("it's already {application.status()}", code: "already_decided")
   }
-}
-
-fn reply(state: State, parcel: Str, number: Int) -> Response {
-  http.json_of(200, queue.view((parcel, number), state.application(parcel, number)))
 }

@@ -1,6 +1,7 @@
 // The routes by which a conveyancer lodges an application.
 import error
 import json { Json }
+import settings
 import time
 import server/http { Created, Reply, Request, Response }
 import server/verbs { Verbs }
@@ -11,12 +12,25 @@ import ./queue
 import ./state { database, State }
 
 const max_lodged_in_a_day = 10_000
+const max_live_notices = 20  // for one conveyancer on one parcel
+
+pub data NoticePeriod { length: Duration }
+
+pub fn notice_period_from_settings() -> NoticePeriod {
+  length = settings.duration("NOTICE_PERIOD") else (24h * 30)
+  if not (1s <= length <= 24h * 3_650) {
+    fail settings.invalid("NOTICE_PERIOD", "must be from 1s to 3650d")
+  }
+
+  NoticePeriod { length }
+}
 
 pub fn add_routes(edit router: http.Router<Text>) {
   router.write("POST /parcels/:parcel/applications", lodge_dealing)
+  router.write("POST /parcels/:parcel/notices", lodge_notice)
 }
 
-data NewApplication is Json { dealing: Dealing }
+data NewApplication is Json { dealing: Dealing, notice: Int? }
 
 // Whether the dealing fits the title is only tested when it's recorded, since it may depend on
 // another that's still pending, as in a chain of sales.
@@ -28,11 +42,62 @@ fn lodge_dealing(
 ) -> Response {
   database.write(request, conveyancer.by, (state, tx) => {
     now = state.parcel(parcel).time(tx.now)
-    accept(edit state, parcel, Application {
+    var application = Application { conveyancer: tx.user_id, lodged_at: now, dealing: new.dealing }
+    if new.notice is some(notice) {
+      check_protection(state, parcel, notice, application)
+      application.kind = :protected(notice)
+    }
+
+    accept(edit state, parcel, application)
+  })
+}
+
+// A notice protects one application, which is by the same conveyancer and for the very dealing that
+// the notice named.
+fn check_protection(state: State, parcel: Str, number: Int, application: Application) {
+  is_live = state.live_notices(parcel, application.lodged_at).any(notice => notice.number == number)
+  if not is_live or state.application(parcel, number).conveyancer != application.conveyancer {
+    fail error.conflict("you have no live notice with that number", code: "no_live_notice")
+  }
+
+  if state.application(parcel, number).dealing != application.dealing {
+    fail error.conflict("that notice is for another dealing", code: "not_as_notified")
+  }
+
+  if state.applications.count_by(it => it.by_notice, (parcel, number)) > 0 {
+    fail error.conflict("that notice already protects an application", code: "notice_used")
+  }
+}
+
+data NewNotice is Json { dealing: Dealing }
+
+// The period runs from now even if the notice has to queue, so that a pile of notices can't hold a
+// parcel for longer than one period after the last.
+fn lodge_notice(
+  conveyancer: Conveyancer,
+  request: Request,
+  parcel: Str,
+  new: NewNotice,
+) -> Response {
+  period = settings.Given<NoticePeriod>.get().length
+  database.write(request, conveyancer.by, (state, tx) => {
+    now = state.parcel(parcel).time(tx.now)
+    live = state.live_notices(parcel, now).map(notice => state.application(parcel, notice.number))
+    if live.count(notice => notice.conveyancer == tx.user_id) >= max_live_notices {
+      fail error.conflict(
+        "you have {max_live_notices} live notices on this parcel",
+        code: "too_many_notices",
+      )
+    }
+
+    notice = Application {
       conveyancer: tx.user_id,
       lodged_at: now,
       dealing: new.dealing,
-    })
+      kind: :notice(now + period),
+    }
+
+    accept(edit state, parcel, notice)
   })
 }
 
@@ -43,5 +108,5 @@ fn accept(edit state: State, parcel: Str, application: Application) -> Response 
   }
 
   number = state.lodge(parcel, application)
-  Created(queue.view((parcel, number), application)).respond()
+  Created(queue.view(state, (parcel, number), application.lodged_at)).respond()
 }

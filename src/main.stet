@@ -31,11 +31,14 @@ fn main() {
   port = settings.port("PORT") else 8080
   tokens_file = settings.path("TOKENS_FILE") else "tokens.txt"
   var tokens = config.LiveTokensState.new(config.tokens_from_file(tokens_file))
+  notice_period = lodging.notice_period_from_settings()
   http_config = http.Config { max_body: 65_536 }
 
   // Check the settings first, since opening the data may upgrade it, and that can't be undone.
   http_config.validate(host)
-  with saved_state.Store = database.open(), config.LiveTokens = edit tokens {
+  with saved_state.Store = database.open(),
+      config.LiveTokens = edit tokens,
+      settings.Given = settings.give(notice_period) {
     cores.each(config.core_count(port), _ => {
       http.serve(
         host,

@@ -6,6 +6,7 @@ import server/verbs { Verbs }
 import ./access { AnyRole, Registrar }
 import ./entry { Entry, Registration }
 import ./names { Reference, Remark }
+import ./priority { Notice }
 import ./share { Share }
 import ./state { database, Parcel, State }
 import ./title { Holding, Title }
@@ -43,6 +44,7 @@ data TitleView is Json {
   entry: Int,
   owners: List<Holding>,
   charges: List<ChargeView>,
+  notices: List<Notice>,
 }
 
 // `number` is the entry that recorded it, and `burdens` says who holds the charged share.
@@ -61,6 +63,7 @@ fn charge_views(shown: Title) -> List<ChargeView> {
 }
 
 fn show(_: AnyRole, request: Request, parcel: Str) -> TitleView {
+  now = Clock.now()
   database.read(request, state => {
     found = state.parcel(parcel)
     current = state.title_after(parcel, found.last_entry)
@@ -70,6 +73,7 @@ fn show(_: AnyRole, request: Request, parcel: Str) -> TitleView {
       entry: found.last_entry,
       owners: title.holdings(current.owners),
       charges: charge_views(current),
+      notices: state.live_notices(parcel, found.time(now)),
     }
   })
 }

@@ -4,10 +4,11 @@ import json { Json }
 import server/http { Request }
 import server/verbs { Verbs }
 import ./access { Practitioner }
-import ./application { Application, Decision, Status }
+import ./application { Decision, Status }
 import ./dealing { Dealing }
 import ./paging { Page, Wanted }
-import ./state { database }
+import ./priority { Notice }
+import ./state { database, State }
 
 pub fn add_routes(edit router: http.Router<Text>) {
   router.read("GET /applications", list)
@@ -15,25 +16,37 @@ pub fn add_routes(edit router: http.Router<Text>) {
   router.read("GET /parcels/:parcel/applications/:number", show)
 }
 
+pub type KindName = dealing | notice
+
 pub data ApplicationView is Json {
   parcel: Text,
   number: Int,
   conveyancer: Text,
   lodged_at: Moment,
+  kind: KindName,
   dealing: Dealing,
+  expires_at: Moment?,  // if it's a notice
+  notice: Int?,         // the one that it was lodged under
   status: Status,
   decisions: List<Decision>,
+  blocked_by: List<Notice>,
 }
 
-pub fn view(key: (Text, Int), application: Application) -> ApplicationView {
+pub fn view(state: State, key: (Text, Int), now: Moment) -> ApplicationView {
+  (parcel, number) = key
+  application = state.application(parcel, number)
   ApplicationView {
-    parcel: key.0,
-    number: key.1,
+    parcel,
+    number,
     conveyancer: application.conveyancer,
     lodged_at: application.lodged_at,
+    kind: if application.kind is :notice(_) { :notice } else { :dealing },
     dealing: application.dealing,
+    expires_at: application.expires_at(),
+    notice: application.protected_by(),
     status: application.status(),
     decisions: application.decisions,
+    blocked_by: state.blockers(parcel, number, state.parcel(parcel).time(now)),
   }
 }
 
@@ -46,15 +59,16 @@ fn list(
   filter: Filter,
   wanted: Wanted,
 ) -> Page<ApplicationView> {
+  now = Clock.now()
   database.read(request, state => {
     page = if caller.only_conveyancer is some(conveyancer) {
       own = state.applications
         .all_by(it => it.by_conveyancer)
         .under((conveyancer, filter.status.name))
-      own.page(wanted.from, wanted.limit, (key, application) => view(key, application))
+      own.page(wanted.from, wanted.limit, (key, _) => view(state, key, now))
     } else {
       all = state.applications.all_by(it => it.by_status).under(filter.status.name)
-      all.page(wanted.from, wanted.limit, (key, application) => view(key, application))
+      all.page(wanted.from, wanted.limit, (key, _) => view(state, key, now))
     }
 
     Page { items: page.items, next: page.next }
@@ -67,12 +81,13 @@ fn list_for_parcel(
   parcel: Str,
   wanted: Wanted,
 ) -> Page<ApplicationView> {
+  now = Clock.now()
   database.read(request, state => {
     _ = state.parcel(parcel)
     page = state.applications.all()
       .under(parcel)
       .page(wanted.from, wanted.limit, (key, application) => {
-        if caller.may_see(application) { view(key, application) } else { none }
+        if caller.may_see(application) { view(state, key, now) } else { none }
       })
 
     Page { items: page.items, next: page.next }
@@ -80,9 +95,10 @@ fn list_for_parcel(
 }
 
 fn show(caller: Practitioner, request: Request, parcel: Str, number: Int) -> ApplicationView {
+  now = Clock.now()
   database.read(request, state => {
     application = state.application(parcel, number)
     if not caller.may_see(application) { fail error.not_found() }
-    view((parcel, number), application)
+    view(state, (parcel, number), now)
   })
 }

@@ -41,6 +41,15 @@ pub fn lodge(client: TestClient, dealing: Str) -> Reply {
   client.post("/parcels/mill/applications", `{"dealing":` + dealing + "}")
 }
 
+pub fn notify(client: TestClient, dealing: Str) -> Reply {
+  client.post("/parcels/mill/notices", `{"dealing":` + dealing + "}")
+}
+
+pub fn lodge_under(client: TestClient, notice: Reply, dealing: Str) -> Reply {
+  body = `{"notice":` + notice.json_at("number") + `,"dealing":` + dealing + "}"
+  client.post("/parcels/mill/applications", body)
+}
+
 // The path of the application in a reply.
 pub fn path_of(lodged: Reply) -> Text {
   "/parcels/{lodged.text_at("parcel")}/applications/{lodged.int_at("number")}"

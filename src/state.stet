@@ -3,9 +3,10 @@ import error
 import server/saved_state { Tx }
 import server/store
 import ./access { Role }
-import ./application { Application, ApplicationIndexes, Decision }
+import ./application { Application, ApplicationIndexes, Decision, Kind }
 import ./entry { Entry }
 import ./names { Remark }
+import ./priority { Notice }
 import ./title { Title }
 
 pub data Parcel {
@@ -16,7 +17,7 @@ pub data Parcel {
 }
 
 // The parcel's own time, which doesn't go back when the machine's clock does. So its entries stay
-// in order of date.
+// in order of date, and a notice that something has passed stays expired.
 pub fn Parcel.time(self, now: Moment) -> Moment { max(now, @changed_at) }
 
 // `titles` has the title as each entry left it, under that entry's key. So a search for a past date
@@ -89,13 +90,29 @@ pub State is saved_state.Stored {
       key = (parcel, recording.application)
       before.applications.get(key) is some(was)
         and was.decisions.is_empty()
+        and was.kind is not :notice(_)
         and was.dealing == recording.dealing
         and applications.get(key) is some(now)
         and now.decisions.last()?.entry == number
     })
 
     tx.guard_rule("a dealing is entered once, just as it was lodged", recorded_once)
+
+    in_turn = entries.all_changes(before.entries, ((parcel, _), _, now) => {
+      entry = now else return true
+      :recording(recording) = entry.act else return true
+      recording.dealing is :release(_)
+        or not before.overtakes(parcel, recording.application, entry.at)
+    })
+
+    tx.guard_rule("nothing is recorded ahead of an earlier live notice", in_turn)
   }
+}
+
+// This is the rule's own test, so it doesn't call `blockers`.
+fn State.overtakes(self, parcel_id: Str, number: Int, now: Moment) -> Bool {
+  first = @live_notices(parcel_id, now).first()?.number else return false
+  first < number and @applications.get((parcel_id, number))?.kind != Kind.protected(first)
 }
 
 fn is_one_decision_on(earlier: Application, later: Application) -> Bool {
@@ -107,6 +124,24 @@ pub fn State.parcel(self, id: Str) -> Parcel { error.found(@parcels.get(id)) }
 
 pub fn State.application(self, parcel_id: Str, number: Int) -> Application {
   error.found(@applications.get((parcel_id, number)))
+}
+
+// A parcel's live notices, in the order of the queue.
+pub fn State.live_notices(self, parcel_id: Str, now: Moment) -> List<Notice> {
+  live = @applications.all_by(it => it.by_expiry).under(parcel_id).after((parcel_id, now))
+  notices = live.map(row => Notice {
+    number: row.key().1,
+    expires_at: row.value().expires_at() else panic("only notices are indexed by expiry"),
+  })
+
+  notices.sorted_by(notice => notice.number)
+}
+
+// The notices that stop an application from being recorded now.
+pub fn State.blockers(self, parcel_id: Str, number: Int, now: Moment) -> List<Notice> {
+  application = @application(parcel_id, number)
+  if application.status() is not :pending or not application.can_be_blocked() { return [] }
+  priority.blockers(@live_notices(parcel_id, now), number, application.protected_by(), now)
 }
 
 pub fn State.title_after(self, parcel_id: Str, entry: Int) -> Title {
