@@ -1,5 +1,6 @@
 // What a conveyancer can ask to have done to a title.
 import json { Json }
+import ./names { Reference }
 import ./title { ChargeTerms, Move, Title }
 
 pub type Dealing = transfer(Transfer) | charge(ChargeTerms) | release(Release)
@@ -15,6 +16,16 @@ pub type Moves = List<Move>
 
 // `charge` is the number of the entry that recorded the charge.
 pub data Release { charge: Int }
+
+pub fn Dealing.is_same_kind(self, other: Dealing) -> Bool {
+  (self, other) is (:transfer(_), :transfer(_))
+    | (:charge(_), :charge(_))
+    | (:release(_), :release(_))
+}
+
+pub fn Dealing.buyers(self) -> List<Reference> {
+  if self is :transfer(transfer) { transfer.moves.map(move => move.to) } else { [] }
+}
 
 // Returns the title that the dealing leads to as the entry with that number, or fails with a
 // Misfit.

@@ -1,13 +1,71 @@
 // A line in a parcel's history.
 import json { Json }
+import server/store
 import ./dealing { Dealing }
+import ./names { Reference, Remark }
 import ./title { Holding }
 
 // Entries are numbered from 1 in each parcel.
 pub data Entry { at: Moment, registrar: Text, act: Act }
 
-pub type Act = registration(Registration) | recording(Recording)
+pub type Act = registration(Registration) | recording(Recording) | correction(Correction)
 pub Act is Json { tag = :member("type") }
 
-pub data Registration { owners: List<Holding> }
+pub data Registration { description: Remark, owners: List<Holding> }
 pub data Recording { application: Int, dealing: Dealing }
+
+// Says how earlier entries should have read. They stay in the history as they were.
+pub data Correction { reason: Remark, amendments: Amendments }
+
+pub type Amendments = List<Amendment>
+  where 1 <= it.size <= 100 and it.all(one => it.count(other => other.entry() == one.entry()) == 1),
+    "must have 1 to 100 amendments, each to a different entry"
+
+pub type Amendment = strike(Strike) | replace(Replacement) | reregister(Registration)
+pub Amendment is Json { tag = :member("type") }
+
+pub data Strike { entry: Int }
+pub data Replacement { entry: Int, dealing: Dealing }
+
+// The number of the entry that it amends.
+pub fn Amendment.entry(self) -> Int {
+  match self {
+    :strike(strike) => strike.entry
+    :replace(replacement) => replacement.entry
+    :reregister(_) => 1
+  }
+}
+
+// Whether it can amend an entry with that act. A correction is never amended itself, but a later
+// one can amend the same entries again.
+pub fn Amendment.suits(self, act: Act) -> Bool {
+  match (self, act) {
+    (:strike(_), :recording(_)) | (:reregister(_), :registration(_)) => true
+    (:replace(replacement), :recording(recording)) =>
+      replacement.dealing.is_same_kind(recording.dealing)
+    else => false
+  }
+}
+
+fn Amendment.new_owners(self) -> List<Reference> {
+  match self {
+    :strike(_) => []
+    :replace(replacement) => replacement.dealing.buyers()
+    :reregister(registration) => registration.owners.map(holding => holding.owner)
+  }
+}
+
+// Everyone to whom it gives a share.
+pub fn Act.new_owners(self) -> List<Reference> {
+  match self {
+    :registration(registration) => registration.owners.map(holding => holding.owner)
+    :recording(recording) => recording.dealing.buyers()
+    :correction(correction) => correction.amendments.flat_map(amendment => amendment.new_owners())
+  }
+}
+
+pub data EntryIndexes { by_time: store.Index<(Text, Moment)> }
+
+pub EntryIndexes is store.Indexes<(Text, Int), Entry> {
+  fn add_keys(edit self, key: (Text, Int), entry: Entry) { @by_time.add((key.0, entry.at)) }
+}

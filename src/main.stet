@@ -10,6 +10,7 @@ import ./deciding
 import ./lodging
 import ./parcels
 import ./queue
+import ./searching
 import ./state { database }
 
 fn add_routes(edit router: http.Router<Text>, tokens_file: Path) {
@@ -17,6 +18,7 @@ fn add_routes(edit router: http.Router<Text>, tokens_file: Path) {
   lodging.add_routes(edit router)
   deciding.add_routes(edit router)
   queue.add_routes(edit router)
+  searching.add_routes(edit router)
   router.health("/healthz", () => true)
   router.background(() => config.reload_tokens(tokens_file, 1s))
 }

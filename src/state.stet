@@ -4,28 +4,25 @@ import server/saved_state { Tx }
 import server/store
 import ./access { Role }
 import ./application { Application, ApplicationIndexes, Decision, Kind }
-import ./entry { Entry }
-import ./names { Remark }
+import ./entry { Entry, EntryIndexes }
 import ./priority { Notice }
 import ./title { Title }
 
-pub data Parcel {
-  description: Remark,
-  changed_at: Moment,
-  last_entry: Int = 0,
-  last_application: Int = 0,
-}
+pub data Parcel { changed_at: Moment, last_entry: Int = 0, last_application: Int = 0 }
 
 // The parcel's own time, which doesn't go back when the machine's clock does. So its entries stay
 // in order of date, and a notice that something has passed stays expired.
 pub fn Parcel.time(self, now: Moment) -> Moment { max(now, @changed_at) }
 
+// Entries and applications are kept by parcel and number.
+//
 // `titles` has the title as each entry left it, under that entry's key. So a search for a past date
 // reads what was saved then, whatever has changed since.
 pub type State {
   pub parcels: store.Table<Text, Parcel> = store.Table(),
-  pub entries: store.Table<(Text, Int), Entry> = store.Table(),  // by parcel and number
+  pub entries: store.Table<(Text, Int), Entry, store.InMemory, EntryIndexes> = store.Table(),
   pub titles: store.Table<(Text, Int), Title> = store.Table(),
+  pub ever_held: store.Table<(Text, Text), ()> = store.Table(),  // by owner and parcel
   pub applications: store.Table<(Text, Int), Application, store.InMemory, ApplicationIndexes> =
     store.Table(),
 }
@@ -37,11 +34,12 @@ pub const database = saved_state.Database<State>.new()
 pub State is saved_state.Stored {
   fn rules(before: State, after: State, edit tx: Tx) {
     // A new table won't compile until it's listed here.
-    State { parcels: _, entries, titles, applications } = after
+    State { parcels: _, entries, titles, ever_held, applications } = after
     is_registrar = tx.role == Role.registrar.number
 
     history_is_fixed = entries.all_old_rows(before.entries, _ => false)
       and titles.all_old_rows(before.titles, _ => false)
+      and ever_held.all_changes(before.ever_held, (_, _, now) => now is not none)
     tx.guard_rule("history is never edited or erased", history_is_fixed)
 
     by_registrar = entries.all_changes(before.entries, (_, _, entry) => {
@@ -49,6 +47,14 @@ pub State is saved_state.Stored {
     })
 
     tx.guard_rule("only a registrar makes an entry, and in their own name", by_registrar)
+
+    in_order = entries.all_changes(before.entries, ((parcel, number), _, now) => {
+      entry = now else return true
+      number == 1
+        or (entries.get((parcel, number - 1)) is some(previous) and previous.at <= entry.at)
+    })
+
+    tx.guard_rule("a parcel's entries have no gaps, and are in order of date", in_order)
 
     is_entered = titles.all_changes(before.titles, (key, _, _) => {
       entries.has(key) and not before.entries.has(key)
@@ -154,6 +160,7 @@ pub fn State.enter(edit self, parcel_id: Str, take entry: Entry, take title: Tit
   var parcel = @parcel(parcel_id)
   parcel.last_entry += 1
   parcel.changed_at = entry.at
+  for owner in entry.act.new_owners() { @ever_held.put((owner, parcel_id), ()) }
   @entries.insert((parcel_id, parcel.last_entry), entry)
   @titles.insert((parcel_id, parcel.last_entry), title)
   @parcels.put(parcel_id, parcel)

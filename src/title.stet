@@ -6,7 +6,7 @@ import error
 import json { Json }
 import ./names { Reference }
 import ./share { Share }
-import ./split { Split, passing_keeps_extent, passing_stays_within }
+import ./split { Split }
 
 // These quotas bound the work of one request. A title that would pass one is refused, and never
 // rounded. A denominator of this many bits has at most `share.max_digits` digits, so any holding

@@ -45,6 +45,8 @@ proof fn stays_secured(
   require land_after.is_after_passing(land, move.from, move.to, portion)
   claim after.is_secured(land_after)
 
-  passing_keeps_extent(before.burden, after.burden, before.terms.share)
-  passing_stays_within(before.burden, after.burden, land, land_after, move.from, move.to, portion)
+  split.passing_keeps_extent(before.burden, after.burden, before.terms.share)
+  split.passing_stays_within(
+    before.burden, after.burden, land, land_after, move.from, move.to, portion,
+  )
 }

@@ -1,0 +1,64 @@
+import ./entry { Amendments, Correction, Recording, Registration, Replacement, Strike }
+import ./samples { charge, holding, release, sale }
+import ./title { Holding, holdings }
+
+fn registration(take owners: List<Holding>) -> Registration {
+  Registration { description: "A mill", owners }
+}
+
+// Ann and Bo each own half, and the dealings are entries 2 and up.
+fn history(dealings: [Dealing]) -> List<Act> {
+  first: List<Act> = [:registration(registration([holding("ann", "1/2"), holding("bo", "1/2")]))]
+  first + dealings.map(dealing => Act.recording(Recording { application: 0, dealing }))
+}
+
+fn correction(take amendments: Amendments) -> Act {
+  :correction(Correction { reason: "A slip", amendments })
+}
+
+fn strike(entry: Int) -> Amendment { :strike(Strike { entry }) }
+
+fn swap_in(entry: Int, take dealing: Dealing) -> Amendment {
+  :replace(Replacement { entry, dealing })
+}
+
+fn after(dealings: [Dealing], take amendments: Amendments) -> Title {
+  corrected_title(history(dealings) + [correction(amendments)], dealings.size + 2)
+}
+
+test "striking out a sale leaves none of its charges on the wrong buyer" {
+  title = after([charge("ann", "1/2"), sale("ann", "bo", "1/2")], [strike(3)])
+  expect holdings(title.owners) == [holding("ann", "1/2"), holding("bo", "1/2")]
+  expect holdings(title.charges[2].burden) == [holding("ann", "1/2")]
+}
+
+test "a charge that was wrongly released follows the sales that came after" {
+  title = after([charge("ann", "1/2"), release(2), sale("ann", "cy", "1/2")], [strike(3)])
+  expect holdings(title.charges[2].burden) == [holding("cy", "1/2")]
+}
+
+test "an entry that a later one depends on is amended only together with it" {
+  dealings = [sale("ann", "cy", "1/2"), charge("cy", "1/2")]
+  expect after(dealings, [strike(2)]) fails Unworkable { entry: 3, misfit: :share_not_held }
+
+  title = after(dealings, [swap_in(2, sale("ann", "di", "1/2")), swap_in(3, charge("di", "1/2"))])
+  expect holdings(title.charges[3].burden) == [holding("di", "1/2")]
+}
+
+test "the first owners can be corrected, but still add up to one" {
+  dealings = [sale("ann", "cy", "1/3")]
+  thirds = registration([holding("ann", "1/3"), holding("bo", "2/3")])
+  expect holdings(after(dealings, [:reregister(thirds)]).owners)
+    == [holding("bo", "2/3"), holding("cy", "1/3")]
+  expect after(dealings, [:reregister(registration([holding("ann", "1/3")]))]) fails Unworkable {
+    entry: 1,
+    misfit: :shares_not_one,
+  }
+}
+
+test "the latest amendment to an entry is the one that counts" {
+  sold = sale("ann", "cy", "1/2")
+  acts = history([sold]) + [correction([strike(2)]), correction([swap_in(2, sold)])]
+  expect corrected_title(acts, 4) == corrected_title(history([sold]), 2)
+  expect Amendments.of([strike(2), swap_in(2, sold)]) is none
+}

@@ -1,0 +1,135 @@
+// The routes that say who owned what, now or in the past. Any role may call them.
+import error
+import json { Json }
+import time
+import server/http { Request }
+import server/verbs { Verbs }
+import ./access { AnyRole }
+import ./entry { Act }
+import ./names { Reference }
+import ./paging { Page, Wanted }
+import ./priority { Notice }
+import ./share { Share }
+import ./state { database, State }
+import ./title { Holding, Title }
+
+pub fn add_routes(edit router: http.Router<Text>) {
+  router.read("GET /parcels/:parcel", show_title)
+  router.read("GET /parcels/:parcel/history", list_entries)
+  router.read("GET /parcels/:parcel/history/:entry/title", show_title_after)
+  router.read("GET /owners/:owner/holdings", list_holdings)
+}
+
+// `on` means the end of that day in UTC. A blank one is refused, and not taken for today.
+data When { on: time.Date? }
+When is http.Query { null_is_none = false }
+
+// Returns the number of the parcel's last entry by then, or none if it wasn't yet registered.
+fn When.last_entry(self, state: State, parcel: Str) -> Int? {
+  day = @on else return state.parcel(parcel).last_entry
+  so_far =
+    state.entries.all_by(it => it.by_time).under(parcel).before((parcel, day.start_of_day() + 24h))
+  so_far.reversed().limit(1).keys().first()?.1
+}
+
+fn When.refuse_future(self, now: Moment) {
+  if @on is some(day) and day > time.date(now) {
+    fail error.bad_request("that date hasn't come yet, in UTC", code: "future_date")
+  }
+}
+
+// `entry` is the last entry that the title takes in. Only the current title shows `notices`.
+data TitleView is Json {
+  id: Text,
+  description: Text,
+  entry: Int,
+  owners: List<Holding>,
+  charges: List<ChargeView>,
+  notices: List<Notice>? = none,
+}
+
+// `number` is the entry that recorded it, and `burdens` says who holds the charged share.
+data ChargeView { number: Int, lender: Text, amount: Int, share: Share, burdens: List<Holding> }
+
+fn show_title(_: AnyRole, request: Request, parcel: Str, when: When) -> TitleView {
+  now = Clock.now()
+  when.refuse_future(now)
+  database.read(request, state => {
+    var view = title_view(state, parcel, error.found(when.last_entry(state, parcel)))
+    if when.on is none {
+      view.notices = state.live_notices(parcel, state.parcel(parcel).time(now))
+    }
+
+    view
+  })
+}
+
+fn show_title_after(_: AnyRole, request: Request, parcel: Str, entry: Int) -> TitleView {
+  database.read(request, state => {
+    if not state.entries.has((parcel, entry)) { fail error.not_found() }
+    title_view(state, parcel, entry)
+  })
+}
+
+fn title_view(state: State, parcel: Str, entry: Int) -> TitleView {
+  shown = state.title_after(parcel, entry)
+  :registration(first) =
+    state.entries.get((parcel, 1))?.act else panic("a history begins with a registration")
+  TitleView {
+    id: parcel,
+    description: first.description,
+    entry,
+    owners: title.holdings(shown.owners),
+    charges: charge_views(shown),
+  }
+}
+
+fn charge_views(shown: Title) -> List<ChargeView> {
+  views = shown.charges.map((number, charge) => ChargeView {
+    number,
+    lender: charge.terms.lender,
+    amount: charge.terms.amount,
+    share: charge.terms.share,
+    burdens: title.holdings(charge.burden),
+  })
+
+  views.sorted_by(view => view.number)
+}
+
+data EntryView is Json { number: Int, at: Moment, registrar: Text, act: Act }
+
+fn list_entries(_: AnyRole, request: Request, parcel: Str, wanted: Wanted) -> Page<EntryView> {
+  database.read(request, state => {
+    _ = state.parcel(parcel)
+    page = state.entries.all()
+      .under(parcel)
+      .page(wanted.from, wanted.limit, ((_, number), entry) => {
+        EntryView { number, at: entry.at, registrar: entry.registrar, act: entry.act }
+      })
+
+    Page { items: page.items, next: page.next }
+  })
+}
+
+// `charges` has the numbers of those that burden this owner's share.
+data HoldingView is Json { parcel: Text, share: Share, charges: List<Int> }
+
+fn list_holdings(
+  _: AnyRole,
+  request: Request,
+  owner: Reference,
+  when: When,
+  wanted: Wanted,
+) -> Page<HoldingView> {
+  when.refuse_future(Clock.now())
+  database.read(request, state => {
+    page = state.ever_held.all().under(owner).page(wanted.from, wanted.limit, ((_, parcel), _) => {
+      shown = state.title_after(parcel, try when.last_entry(state, parcel))
+      share = try shown.owners.share_of(owner)
+      charges = shown.charges.keys().filter(number => shown.charges[number].burden.units.has(owner))
+      HoldingView { parcel, share, charges: charges.sorted() }
+    })
+
+    Page { items: page.items, next: page.next }
+  })
+}
