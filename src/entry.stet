@@ -15,7 +15,7 @@ pub data Registration { description: Remark, owners: List<Holding> }
 pub data Recording { application: Int, dealing: Dealing }
 
 // Says how earlier entries should have read. They stay in the history as they were.
-pub data Correction { reason: Remark, amendments: Amendments }
+pub data Correction is Json { reason: Remark, amendments: Amendments }
 
 pub type Amendments = List<Amendment>
   where 1 <= it.size <= 100 and it.all(one => it.count(other => other.entry() == one.entry()) == 1),
@@ -55,6 +55,19 @@ fn Amendment.new_owners(self) -> List<Reference> {
   }
 }
 
+// The registration that it makes, or makes again.
+pub fn Act.registers(self) -> Registration? {
+  match self {
+    :registration(registration) => registration
+    :recording(_) => none
+    :correction(correction) => {
+      :reregister(registration) =
+        correction.amendments.first_where(it => it.entry() == 1) else return none
+      registration
+    }
+  }
+}
+
 // Everyone to whom it gives a share.
 pub fn Act.new_owners(self) -> List<Reference> {
   match self {
@@ -64,8 +77,16 @@ pub fn Act.new_owners(self) -> List<Reference> {
   }
 }
 
-pub data EntryIndexes { by_time: store.Index<(Text, Moment)> }
+pub data EntryIndexes {
+  by_time: store.Index<(Text, Moment)>,
+  by_amended: store.Index<(Text, Int)>,  // corrections, by the key of each entry that they amend
+}
 
 pub EntryIndexes is store.Indexes<(Text, Int), Entry> {
-  fn add_keys(edit self, key: (Text, Int), entry: Entry) { @by_time.add((key.0, entry.at)) }
+  fn add_keys(edit self, key: (Text, Int), entry: Entry) {
+    @by_time.add((key.0, entry.at))
+    if entry.act is :correction(correction) {
+      for amendment in correction.amendments { @by_amended.add((key.0, amendment.entry())) }
+    }
+  }
 }

@@ -6,6 +6,7 @@ import server/auth
 import server/config
 import server/http
 import server/saved_state
+import ./correcting
 import ./deciding
 import ./lodging
 import ./parcels
@@ -17,6 +18,7 @@ fn add_routes(edit router: http.Router<Text>, tokens_file: Path) {
   parcels.add_routes(edit router)
   lodging.add_routes(edit router)
   deciding.add_routes(edit router)
+  correcting.add_routes(edit router)
   queue.add_routes(edit router)
   searching.add_routes(edit router)
   router.health("/healthz", () => true)

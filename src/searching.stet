@@ -9,6 +9,7 @@ import ./entry { Act }
 import ./names { Reference }
 import ./paging { Page, Wanted }
 import ./priority { Notice }
+import ./replay
 import ./share { Share }
 import ./state { database, State }
 import ./title { Holding, Title }
@@ -21,7 +22,10 @@ pub fn add_routes(edit router: http.Router<Text>) {
 }
 
 // `on` means the end of that day in UTC. A blank one is refused, and not taken for today.
-data When { on: time.Date? }
+//
+// A search shows what the register said then. With `corrected`, it shows what it should have said,
+// in the light of every correction since.
+data When { on: time.Date?, corrected: Bool = false }
 When is http.Query { null_is_none = false }
 
 // Returns the number of the parcel's last entry by then, or none if it wasn't yet registered.
@@ -38,6 +42,31 @@ fn When.refuse_future(self, now: Moment) {
   }
 }
 
+// The corrections that came after an entry, and amend it or an earlier one.
+fn later_corrections(state: State, parcel: Str, entry: Int) -> List<Int> {
+  amending = state.entries.all_by(it => it.by_amended).under(parcel).through((parcel, entry))
+  var numbers = amending.keys().map(key => key.1).filter(number => number > entry).sorted()
+  numbers.dedup()
+  numbers
+}
+
+fn title_after(state: State, parcel: Str, entry: Int, corrected: Bool) -> Title {
+  if not corrected or later_corrections(state, parcel, entry).is_empty() {
+    return state.title_after(parcel, entry)
+  }
+
+  replay.corrected_title(state.acts(parcel), entry) catch _ {
+    panic("a correction is only entered if the whole history can be replayed")
+  }
+}
+
+fn description_after(state: State, parcel: Str, entry: Int, corrected: Bool) -> Text {
+  source = state.corrections_of(parcel, 1).last_where(number => corrected or number <= entry) else 1
+  registration = state.entries.get((parcel, source))?.act.registers()
+    else panic("that entry registers the parcel")
+  registration.description
+}
+
 // `entry` is the last entry that the title takes in. Only the current title shows `notices`.
 data TitleView is Json {
   id: Text,
@@ -45,6 +74,7 @@ data TitleView is Json {
   entry: Int,
   owners: List<Holding>,
   charges: List<ChargeView>,
+  later_corrections: List<Int>,
   notices: List<Notice>? = none,
 }
 
@@ -55,7 +85,8 @@ fn show_title(_: AnyRole, request: Request, parcel: Str, when: When) -> TitleVie
   now = Clock.now()
   when.refuse_future(now)
   database.read(request, state => {
-    var view = title_view(state, parcel, error.found(when.last_entry(state, parcel)))
+    var view =
+      title_view(state, parcel, error.found(when.last_entry(state, parcel)), when.corrected)
     if when.on is none {
       view.notices = state.live_notices(parcel, state.parcel(parcel).time(now))
     }
@@ -67,20 +98,19 @@ fn show_title(_: AnyRole, request: Request, parcel: Str, when: When) -> TitleVie
 fn show_title_after(_: AnyRole, request: Request, parcel: Str, entry: Int) -> TitleView {
   database.read(request, state => {
     if not state.entries.has((parcel, entry)) { fail error.not_found() }
-    title_view(state, parcel, entry)
+    title_view(state, parcel, entry, corrected: false)
   })
 }
 
-fn title_view(state: State, parcel: Str, entry: Int) -> TitleView {
-  shown = state.title_after(parcel, entry)
-  :registration(first) =
-    state.entries.get((parcel, 1))?.act else panic("a history begins with a registration")
+fn title_view(state: State, parcel: Str, entry: Int, corrected: Bool) -> TitleView {
+  shown = title_after(state, parcel, entry, corrected)
   TitleView {
     id: parcel,
-    description: first.description,
+    description: description_after(state, parcel, entry, corrected),
     entry,
     owners: title.holdings(shown.owners),
     charges: charge_views(shown),
+    later_corrections: later_corrections(state, parcel, entry),
   }
 }
 
@@ -96,7 +126,13 @@ fn charge_views(shown: Title) -> List<ChargeView> {
   views.sorted_by(view => view.number)
 }
 
-data EntryView is Json { number: Int, at: Moment, registrar: Text, act: Act }
+data EntryView is Json {
+  number: Int,
+  at: Moment,
+  registrar: Text,
+  act: Act,
+  corrected_by: List<Int>,
+}
 
 fn list_entries(_: AnyRole, request: Request, parcel: Str, wanted: Wanted) -> Page<EntryView> {
   database.read(request, state => {
@@ -104,7 +140,13 @@ fn list_entries(_: AnyRole, request: Request, parcel: Str, wanted: Wanted) -> Pa
     page = state.entries.all()
       .under(parcel)
       .page(wanted.from, wanted.limit, ((_, number), entry) => {
-        EntryView { number, at: entry.at, registrar: entry.registrar, act: entry.act }
+        EntryView {
+          number,
+          at: entry.at,
+          registrar: entry.registrar,
+          act: entry.act,
+          corrected_by: state.corrections_of(parcel, number),
+        }
       })
 
     Page { items: page.items, next: page.next }
@@ -124,7 +166,7 @@ fn list_holdings(
   when.refuse_future(Clock.now())
   database.read(request, state => {
     page = state.ever_held.all().under(owner).page(wanted.from, wanted.limit, ((_, parcel), _) => {
-      shown = state.title_after(parcel, try when.last_entry(state, parcel))
+      shown = title_after(state, parcel, try when.last_entry(state, parcel), when.corrected)
       share = try shown.owners.share_of(owner)
       charges = shown.charges.keys().filter(number => shown.charges[number].burden.units.has(owner))
       HoldingView { parcel, share, charges: charges.sorted() }

@@ -4,7 +4,7 @@ import server/saved_state { Tx }
 import server/store
 import ./access { Role }
 import ./application { Application, ApplicationIndexes, Decision, Kind }
-import ./entry { Entry, EntryIndexes }
+import ./entry { Act, Entry, EntryIndexes }
 import ./priority { Notice }
 import ./title { Title }
 
@@ -130,6 +130,16 @@ pub fn State.parcel(self, id: Str) -> Parcel { error.found(@parcels.get(id)) }
 
 pub fn State.application(self, parcel_id: Str, number: Int) -> Application {
   error.found(@applications.get((parcel_id, number)))
+}
+
+// A parcel's whole history, from its first entry.
+pub fn State.acts(self, parcel_id: Str) -> List<Act> {
+  @entries.all().under(parcel_id).map(row => row.value().act)
+}
+
+// The numbers of the corrections that amend an entry, from first to last.
+pub fn State.corrections_of(self, parcel_id: Str, entry: Int) -> List<Int> {
+  @entries.all_with_key(it => it.by_amended, (parcel_id, entry)).keys().map(key => key.1)
 }
 
 // A parcel's live notices, in the order of the queue.

@@ -195,7 +195,7 @@ pub fn Title.charging(self, number: Int, terms: ChargeTerms) -> Title {
   if @portion_of_holding(terms.owner, terms.share) is none { fail Misfit.share_not_held }
   var charges = copy @charges
   charges[number] = Charge { terms, burden: Split.sole(terms.owner, terms.share) }
-  Title { owners: @owners, charges }
+  Title { owners: copy @owners, charges }
 }
 
 // Returns the title without that charge.
@@ -209,7 +209,7 @@ pub fn Title.releasing(self, number: Int) -> Title {
 
   var charges = copy @charges
   if charges.swap_remove(number) is none { fail Misfit.no_such_charge }
-  Title { owners: @owners, charges }
+  Title { owners: copy @owners, charges }
 }
 
 pub spec fn Title.keeps_charges_except(self, before: Title, changed: Int) -> Bool {

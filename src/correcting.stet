@@ -1,0 +1,67 @@
+// The route by which a registrar puts a mistake right, with a new entry.
+import error
+import json { Json }
+import server/http { Created, Reply, Request, Response }
+import server/verbs { Verbs }
+import ./access { Registrar }
+import ./entry { Correction, Entry }
+import ./replay
+import ./state { database, State }
+import ./title { Title }
+
+pub fn add_routes(edit router: http.Router<Text>) {
+  router.write("POST /parcels/:parcel/corrections", correct)
+}
+
+type Draft = ready(last_entry: Int, title: Title) | refused(error.Error)
+data Corrected is Json { id: Text, entry: Int }
+
+// Replaying a long history is slow, so it's done before the change, while other writers go on. A
+// refusal waits for the change too, so that a repeated request still gets its first response.
+fn correct(
+  registrar: Registrar,
+  request: Request,
+  parcel: Str,
+  correction: Correction,
+) -> Response {
+  draft = database.read(request, state => draft_title(state, parcel, correction) catch e {
+    Draft.refused(e)
+  })
+
+  database.write(request, registrar.by, (state, tx) => match draft {
+    :refused(refusal) => fail refusal
+    :ready(last_entry, title) => {
+      found = state.parcel(parcel)
+      if found.last_entry != last_entry {
+        fail error.conflict(
+          "another entry was made meanwhile, so look again",
+          code: "history_changed",
+        )
+      }
+
+      entry = Entry { at: found.time(tx.now), registrar: tx.user_id, act: :correction(correction) }
+      Created(Corrected { id: parcel, entry: state.enter(parcel, entry, title) }).respond()
+    }
+  })
+}
+
+fn draft_title(state: State, parcel: Str, correction: Correction) -> Draft {
+  last_entry = state.parcel(parcel).last_entry
+  for amendment in correction.amendments {
+    if not (state.entries.get((parcel, amendment.entry())) is some(entry)
+        and amendment.suits(entry.act)) {
+      fail error.conflict(
+        "entry {amendment.entry()} can't be amended in that way",
+        code: "not_amendable",
+      )
+    }
+  }
+
+  var acts = state.acts(parcel)
+  acts.push(:correction(correction))
+  title = replay.corrected_title(acts, acts.size) catch e {
+    fail error.conflict("entry {e.entry} would then fail: {e.misfit.message}", code: "{e.misfit}")
+  }
+
+  :ready(last_entry, title)
+}
