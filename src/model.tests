@@ -1,0 +1,255 @@
+// Compares the server with a slow model, which shares none of its code. The model cuts the land
+// into lots, each with one owner and one set of charges, and sells a slice of every lot.
+import big { Nat }
+import json
+import random
+import time
+import server/scenarios { Reply, day, move_clock }
+import ./scenes { conveyancer, holdings_at, registrar, searcher, with_server }
+
+data Ratio { above: Nat, below: Nat }
+
+fn ratio(above: u64, below: u64) -> Ratio {
+  Ratio { above: Nat.from_u64(above), below: Nat.from_u64(below) }
+}
+
+fn lowest(above: Nat, below: Nat) -> Ratio {
+  common = above.gcd(below)
+  Ratio {
+    above: above.div_rem(common)?.quotient else panic("not zero"),
+    below: below.div_rem(common)?.quotient else panic("not zero"),
+  }
+}
+
+fn Ratio.plus(self, other: Ratio) -> Ratio {
+  lowest(@above.mul(other.below).add(other.above.mul(@below)), @below.mul(other.below))
+}
+
+fn Ratio.minus(self, other: Ratio) -> Ratio? {
+  lowest(try @above.mul(other.below).checked_sub(other.above.mul(@below)), @below.mul(other.below))
+}
+
+fn Ratio.times(self, other: Ratio) -> Ratio {
+  lowest(@above.mul(other.above), @below.mul(other.below))
+}
+
+fn Ratio.over(self, other: Ratio) -> Ratio {
+  @times(Ratio { above: other.below, below: other.above })
+}
+
+type Person = ann | bo | cy
+
+table Portion | below: u64 {
+  half        | 2
+  third       | 3
+  seventh     | 7
+  tenth       | 10
+}
+
+type Deal = sell(Person, Person, Portion) | mortgage(Person, Portion) | pay_off(Int)
+
+fn Deal.json(self) -> Text {
+  match self {
+    :sell(from, to, size) => scenes.sale(from.name, to.name, "1/{size.below}")
+    :mortgage(owner, size) => scenes.charge(owner.name, "1/{size.below}")
+    :pay_off(charge) => scenes.release(charge)
+  }
+}
+
+data Lot { owner: Person, size: Ratio, charges: List<Int> }
+
+fn held(lots: [Lot], owner: Person) -> Ratio {
+  var total = ratio(0, 1)
+  for lot in lots {
+    if lot.owner == owner { total = total.plus(lot.size) }
+  }
+
+  total
+}
+
+fn listed(lots: [Lot]) -> Text {
+  shares = Person.all
+    .map(owner => (owner, held(lots, owner)))
+    .filter(((_, share)) => not share.above.is_zero())
+  shares.map(((owner, share)) => "{owner} {share.above}/{share.below}").join(", ")
+}
+
+// Cuts that much of the parcel evenly from the owner's lots, and alters the slices.
+fn cut(lots: [Lot], owner: Person, size: Portion, alter: fn(edit Lot)) -> List<Lot>? {
+  _ = try held(lots, owner).minus(ratio(1, size.below))
+  portion = ratio(1, size.below).over(held(lots, owner))
+  var next = List<Lot>()
+  for lot in lots {
+    var slice = Lot {
+      ..lot,
+      size: lot.size.times(if lot.owner == owner { portion } else { ratio(0, 1) }),
+    }
+
+    alter(edit slice)
+    for piece in [Lot { ..lot, size: try lot.size.minus(slice.size) }, slice] {
+      if piece.size.above.is_zero() { continue }
+      match next.find_where(
+        other => other.owner == piece.owner and other.charges == piece.charges
+      ) {
+        some(at) => next[at].size = next[at].size.plus(piece.size)
+        none => next.push(piece)
+      }
+    }
+  }
+
+  next
+}
+
+// `entries` begins with entry 2. One that's struck out, or is a correction, is none.
+fn lots_after(entries: [Deal?]) -> List<Lot>? {
+  var lots = [Person.ann, Person.bo].map(owner => Lot { owner, size: ratio(1, 2), charges: [] })
+  for at, entry in entries {
+    match entry else continue {
+      :sell(from, to, size) => lots = try cut(lots, from, size, lot => lot.owner = to)
+      :mortgage(owner, size) => lots = try cut(lots, owner, size, lot => lot.charges.push(at + 2))
+      :pay_off(charge) => {
+        if not lots.any(lot => lot.charges.has(charge)) { return none }
+        for edit lot in lots { lot.charges.retain(other => other != charge) }
+      }
+    }
+  }
+
+  lots
+}
+
+data Lodged {
+  deal: Deal,
+  notice_on: Int? = none,
+  under: Int? = none,
+  is_open: Bool = true,
+  is_rejected: Bool = false,
+}
+
+data Model { today: Int = 0, entries: List<Deal?> = [], lodged: List<Lodged> = [] }
+
+fn Model.is_live(self, at: Int) -> Bool {
+  @lodged[at].notice_on is some(on) and @today < on + 30 and not @lodged[at].is_rejected
+}
+
+fn Model.is_blocked(self, at: Int) -> Bool {
+  if @lodged[at].deal is :pay_off(_) { return false }
+  for earlier in 0..at {
+    if @is_live(earlier) { return @lodged[at].under != earlier }
+  }
+
+  false
+}
+
+fn Model.lodge(edit self, lodged: Lodged, reply: Reply) {
+  @lodged.push(lodged)
+  expect reply.int_at("number") == @lodged.size
+}
+
+fn Model.record(edit self, at: Int) {
+  is_notice = @lodged[at].notice_on is not none
+  entries = if is_notice { copy @entries } else { @entries + [some(@lodged[at].deal)] }
+  works =
+    @lodged[at].is_open and (is_notice or not @is_blocked(at)) and lots_after(entries) is not none
+  expect registrar().post("/parcels/mill/applications/{at + 1}/record", "").status()
+    == if works { 200 } else { 409 }
+  if works {
+    @entries = entries
+    @lodged[at].is_open = false
+  }
+}
+
+fn Model.reject(edit self, at: Int) {
+  edit lodged = @lodged[at]
+  works = lodged.is_open or (lodged.notice_on is not none and not lodged.is_rejected)
+  reply = registrar().post("/parcels/mill/applications/{at + 1}/reject", `{"reason":"No."}`)
+  expect reply.status() == if works { 200 } else { 409 }
+  if works {
+    lodged = Lodged { ..lodged, is_open: false, is_rejected: true }
+  }
+}
+
+fn Model.use_notice(edit self, at: Int) {
+  deal = @lodged[at].deal
+  body =
+    json.object().put("notice", at + 1).finish().replace("}", `,"dealing":` + deal.json() + "}")
+  reply = conveyancer().post("/parcels/mill/applications", body)
+  if @is_live(at) and @lodged.all(other => other.under != at or other.is_rejected) {
+    @lodge(Lodged { deal, under: at }, reply)
+    @record(@lodged.size - 1)
+  } else {
+    expect reply.status() == 409
+  }
+}
+
+fn Model.strike(edit self, at: Int) {
+  if @entries[at] is none { return }
+  var entries = @entries + [none]
+  entries[at] = none
+  body = `{"reason":"A slip.","amendments":[{"type":"strike","entry":` + "{at + 2}}]}"
+  works = lots_after(entries) is not none
+  expect registrar().post("/parcels/mill/corrections", body).status()
+    == if works { 201 } else { 409 }
+  if works { @entries = entries }
+}
+
+fn Model.compare(self, shown: Reply) {
+  lots = lots_after(@entries) else panic("the model only takes entries that work")
+  expect holdings_at(shown, "owners") == listed(lots)
+  charges = Set.of(lots.flat_map(lot => lot.charges)).keys().sorted()
+  expect shown.int_at("charges.size") == charges.size
+  for at, charge in charges {
+    expect shown.int_at("charges.{at}.number") == charge
+    expect holdings_at(shown, "charges.{at}.burdens")
+      == listed(lots.filter(lot => lot.charges.has(charge)))
+  }
+}
+
+// Takes a random step in both the model and the server.
+fn Model.step(edit self, edit rng: random.Rng) {
+  owner = rng.below(3)
+  size = Portion.all[rng.below(4)]
+  deal: Deal = match rng.below(6) {
+    0 => :pay_off(2 + rng.below(@entries.size + 1))
+    1 | 2 => :mortgage(Person.all[owner], size)
+    else => :sell(Person.all[owner], Person.all[(owner + 1 + rng.below(2)) % 3], size)
+  }
+
+  recent = max(@lodged.size - 1 - rng.below(4), 0)
+  match rng.below(16) {
+    0 | 1 => @lodge(Lodged { deal, notice_on: @today }, scenes.notify(conveyancer(), deal.json()))
+    2 | 3 | 4 if not @lodged.is_empty() => @use_notice(recent)
+    5 | 6 if not @lodged.is_empty() => @record(recent)
+    7 if not @lodged.is_empty() => @reject(recent)
+    8 if not @entries.is_empty() => @strike(rng.below(@entries.size))
+    9 => @lodge(Lodged { deal }, scenes.lodge(conveyancer(), deal.json()))
+    else => {
+      @lodge(Lodged { deal }, scenes.lodge(conveyancer(), deal.json()))
+      @record(@lodged.size - 1)
+    }
+  }
+}
+
+test "the server agrees with the model, now and on each past date" with scenarios {
+  var rng = random.new(each(0..25))
+  with_server(() => {
+    _ = scenes.register_mill()
+    var model = Model {}, past = List<(time.Date, Model)>()
+    for _ in 0..12 {
+      for _ in 0..4 {
+        model.step(edit rng)
+        model.compare(searcher().get("/parcels/mill"))
+      }
+
+      past.push((time.date(Moment.from_ms(scenarios.checkpoint().at)), model))
+      days = 10 * (1 + rng.below(3))
+      move_clock(day * days)
+      model.today += days
+    }
+
+    for (date, then) in past {
+      then.compare(searcher().get("/parcels/mill?on={date}"))
+      corrected = Model { entries: copy model.entries[..then.entries.size] }
+      corrected.compare(searcher().get("/parcels/mill?on={date}&corrected=true"))
+    }
+  })
+}
