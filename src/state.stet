@@ -40,7 +40,8 @@ pub State is saved_state.Stored {
     history_is_fixed = entries.all_old_rows(before.entries, _ => false)
       and titles.all_old_rows(before.titles, _ => false)
       and ever_held.all_changes(before.ever_held, (_, _, now) => now is not none)
-    tx.guard_rule("history is never edited or erased", history_is_fixed)
+    kept_history_is_fixed = tx.keeps_rule("history is never edited or erased", history_is_fixed)
+    proved require kept_history_is_fixed
 
     by_registrar = entries.all_changes(before.entries, (_, _, entry) => {
       is_registrar and entry?.registrar == tx.user_id
@@ -60,7 +61,8 @@ pub State is saved_state.Stored {
       entries.has(key) and not before.entries.has(key)
     })
 
-    tx.guard_rule("a title changes only by a new entry", is_entered)
+    kept_is_entered = tx.keeps_rule("a title changes only by a new entry", is_entered)
+    proved require kept_is_entered
 
     by_conveyancer = applications.all_changes(before.applications, (_, was, now) => {
       was is not none or (tx.role == Role.conveyancer.number and now?.conveyancer == tx.user_id)
@@ -76,7 +78,9 @@ pub State is saved_state.Stored {
       }
     })
 
-    tx.guard_rule("an application changes only by gaining a decision", only_decided)
+    kept_only_decided =
+      tx.keeps_rule("an application changes only by gaining a decision", only_decided)
+    proved require kept_only_decided
 
     by_decider = applications.all_changes(before.applications, (_, _, now) => {
       application = now else return true
@@ -95,14 +99,29 @@ pub State is saved_state.Stored {
       :recording(recording) = entry?.act else return true
       key = (parcel, recording.application)
       before.applications.get(key) is some(was)
-        and was.decisions.is_empty()
+        and was.status() is :pending
         and was.kind is not :notice(_)
         and was.dealing == recording.dealing
         and applications.get(key) is some(now)
         and now.decisions.last()?.entry == number
     })
 
-    tx.guard_rule("a dealing is entered once, just as it was lodged", recorded_once)
+    kept_recorded_once =
+      tx.keeps_rule("a dealing is entered once, just as it was lodged", recorded_once)
+    proved require kept_recorded_once
+
+    charges_stay = entries.all_changes(before.entries, ((parcel, number), _, entry) => {
+      :recording(recording) = entry?.act else return true
+      was = before.titles.get((parcel, number - 1)) else return false
+      now = titles.get((parcel, number)) else return false
+      every kept, charge in was.charges {
+        (recording.dealing is :release(release) and release.charge == kept)
+          or now.charges.get(kept)?.terms == charge.terms
+      }
+    })
+
+    kept_charges_stay = tx.keeps_rule("no dealing but its release ends a charge", charges_stay)
+    proved require kept_charges_stay
 
     in_turn = entries.all_changes(before.entries, ((parcel, _), _, now) => {
       entry = now else return true

@@ -1,0 +1,113 @@
+// These tests break each rule in `State.rules` on purpose. The routes never do, so nothing else
+// would notice if a rule were weakened or removed.
+import ./dealing { Dealing }
+import ./entry { Recording, Registration }
+import ./samples { charge, halves, holding, sale }
+
+const today = Moment.epoch() + 24h
+
+fn lodged(take dealing: Dealing, kind: Kind = :ordinary) -> Application {
+  Application { conveyancer: "cora", lodged_at: today, dealing, kind }
+}
+
+fn decision(status: application.Status, by: Str) -> Decision { Decision { status, by, at: today } }
+
+// Entry 2 charges Ann's half. Applications 2 and 4 are pending sales, and 3 is a live notice.
+fn mill() -> State {
+  var state = State {}
+  state.parcels.insert("mill", Parcel { changed_at: today })
+  first = Registration {
+    description: "A mill",
+    owners: [holding("ann", "1/2"), holding("bo", "1/2")],
+  }
+
+  _ = state.enter(
+    "mill",
+    Entry { at: today, registrar: "rita", act: :registration(first) },
+    halves(),
+  )
+  _ = state.lodge("mill", lodged(charge("ann", "1/2")))
+  record(edit state, 1)
+  for kind in [Kind.ordinary, :notice(today + 24h), :ordinary] {
+    _ = state.lodge("mill", lodged(sale("ann", "cy", "1/8"), kind))
+  }
+
+  state
+}
+
+// Does what the route does, with none of its checks.
+fn record(edit state: State, number: Int) {
+  dealing = state.application("mill", number).dealing
+  last = state.parcel("mill").last_entry
+  next = dealing.applied_to(state.title_after("mill", last), last + 1)
+  act = Act.recording(Recording { application: number, dealing })
+  entry = state.enter("mill", Entry { at: today, registrar: "rita", act }, next)
+  state.decide("mill", number, Decision { ..decision(:recorded, "rita"), entry })
+}
+
+// Returns the name of the rule that the edit breaks, or "none".
+fn broken_by<E>(user: Str, role: Role, make_edit: fn(edit State) fails E) -> Text {
+  before = mill()
+  var after = copy before, tx = saved_state.fake_tx(user, today, role: role.number)
+  make_edit(edit after)
+  saved_state.run_rules(before, after, edit tx)
+  if tx.broken_rule is some(rule) { "{rule.text()}" } else { "none" }
+}
+
+fn broken_by_rita<E>(make_edit: fn(edit State) fails E) -> Text {
+  broken_by("rita", :registrar, make_edit)
+}
+
+test "fair changes break no rule" {
+  expect broken_by_rita(state => record(edit state, 2)) == "none"
+  expect broken_by(
+    "cora",
+    :conveyancer,
+    state => state.decide("mill", 3, decision(:withdrawn, "cora")),
+  ) == "none"
+}
+
+test "history is kept" {
+  expect broken_by_rita(state => state.entries.remove(("mill", 2))).contains("never edited")
+  expect broken_by_rita(state => state.titles.put(("mill", 2), halves())).contains("never edited")
+  expect broken_by_rita(state => state.ever_held.remove(("ann", "mill"))).contains("never edited")
+  expect broken_by_rita(state => state.titles.put(("mill", 3), halves())).contains("by a new entry")
+  expect broken_by_rita(state => state.applications.remove(("mill", 3)))
+    .contains("gaining a decision")
+  expect broken_by_rita(state => {
+    _ = state.applications.update(("mill", 3), notice => notice.kind = :notice(today))
+  }).contains("gaining a decision")
+
+  expect broken_by_rita(state => {
+    record(edit state, 2)
+    _ = state.entries.update(("mill", 3), entry => entry.at = Moment.epoch())
+  }).contains("order of date")
+}
+
+test "each role keeps to its own part" {
+  expect broken_by("rita", :conveyancer, state => record(edit state, 2))
+    .contains("only a registrar")
+  expect broken_by("ron", :registrar, state => record(edit state, 2)).contains("only a registrar")
+  for (user, role) in [("cora", Role.searcher), ("carl", Role.conveyancer)] {
+    expect broken_by(user, role, state => { _ = state.lodge("mill", lodged(charge("bo", "1/2"))) })
+      .contains("only a conveyancer")
+  }
+
+  for status in [application.Status.withdrawn, :rejected] {
+    expect broken_by(
+      "carl",
+      :conveyancer,
+      state => state.decide("mill", 3, decision(status, "carl")),
+    ).contains("a registrar decides")
+  }
+}
+
+test "a dealing is entered once, in its turn, and leaves the charges in place" {
+  expect broken_by_rita(state => record(edit state, 1)).contains("entered once")
+  expect broken_by_rita(state => record(edit state, 3)).contains("entered once")
+  expect broken_by_rita(state => record(edit state, 4)).contains("earlier live notice")
+  expect broken_by_rita(state => {
+    record(edit state, 2)
+    state.titles.put(("mill", 3), halves())
+  }).contains("ends a charge")
+}
