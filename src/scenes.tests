@@ -9,6 +9,7 @@ const tokens = """
   cora 2 [REDACTED]cora
   carl 2 [REDACTED]carl
   rita 3 [REDACTED]rita
+  una 4 [REDACTED]una
 
   """
 

@@ -1,0 +1,69 @@
+import server/access_test { Customer }
+import server/request_search
+import server/scenarios { anonymous }
+import ./scenes {
+  charge, conveyancer, lodge, lodge_under, notify, record, register_mill, registrar,
+}
+import ./scenes { reject, release, sale, searcher, user, with_server, withdraw }
+
+with scenarios
+
+const everyone = "searcher conveyancer registrar"
+
+// Each route, with the roles that may call it.
+const routes: List<(Text, Text, Text)> = [
+  ("GET", "/parcels/mill", everyone),
+  ("GET", "/parcels/mill/history", everyone),
+  ("GET", "/parcels/mill/history/1/title", everyone),
+  ("GET", "/owners/ann/holdings", everyone),
+  ("GET", "/applications", "conveyancer registrar"),
+  ("GET", "/parcels/mill/applications", "conveyancer registrar"),
+  ("GET", "/parcels/mill/applications/1", "conveyancer registrar"),
+  ("POST", "/parcels/mill/applications", "conveyancer"),
+  ("POST", "/parcels/mill/notices", "conveyancer"),
+  ("POST", "/parcels/mill/applications/1/withdraw", "conveyancer"),
+  ("POST", "/parcels", "registrar"),
+  ("POST", "/parcels/mill/applications/1/record", "registrar"),
+  ("POST", "/parcels/mill/applications/1/reject", "registrar"),
+  ("POST", "/parcels/mill/corrections", "registrar"),
+]
+
+test "each route admits just its own roles" {
+  with_server(() => {
+    callers = [
+      ("searcher", searcher()),
+      ("conveyancer", conveyancer()),
+      ("registrar", registrar()),
+      ("unknown", user("una")),
+    ]
+    for (method, path, allowed) in routes {
+      for stranger in [anonymous(), user("nobody")] {
+        expect stranger.call(method, path, "").status() == 401
+      }
+
+      for (role, client) in callers {
+        status = client.call(method, path, "").status()
+        expect if allowed.contains(role) { status is 200 | 400 | 404 } else { status == 403 }
+      }
+    }
+  })
+}
+
+// Passes through each kind of write, so that the search can replay them in other orders.
+fn set_up(name: Str) -> Customer {
+  _ = register_mill()
+  client = if name == access_test.names[0] { conveyancer() } else { scenes.rival() }
+  _ = record(lodge(client, charge("ann", "1/4")))
+  notice = notify(client, sale("ann", "cy", "1/8"))
+  _ = lodge(client, sale("bo", "di", "1/4"))
+  _ = record(lodge_under(client, notice, sale("ann", "cy", "1/8")))
+  _ = reject(lodge(client, release(2)))
+  _ = withdraw(client, notice)
+  correction = `{"reason":"A slip","amendments":[{"type":"strike","entry":3}]}`
+  _ = registrar().post("/parcels/mill/corrections", correction)
+  Customer { people: [registrar(), client, searcher()] }
+}
+
+test "no sequence of requests breaks a rule, panics or gets a 500" (seed: request_search.Seed) {
+  request_search.run(with_server, seed, set_up)
+}
