@@ -70,3 +70,9 @@ test "a release ends one charge, once" {
   expect after([charge("ann", "1/2"), charge("ann", "1/2"), release(2)]).charges.keys() == [3]
   expect after([charge("ann", "1/2"), release(2), release(2)]) fails :no_such_charge
 }
+
+test "a title has at most 100 charges in force" {
+  full = List.filled(100, charge("ann", "1/2"))
+  expect after(full + [charge("bo", "1/2")]) fails :title_too_large
+  expect after(full + [release(2), charge("bo", "1/2")]).charges.size == 100
+}

@@ -12,7 +12,8 @@ import ./split { Split }
 // rounded. A denominator of this many bits has at most `share.max_digits` digits, so any holding
 // can be named in a request.
 const max_denominator_bits = 996
-const max_parts = 2_000
+const max_parts = 2_000  // holdings and burdens together
+const max_charges = 100
 
 pub data Holding is Json { owner: Reference, share: Share }
 
@@ -33,7 +34,7 @@ pub table Misfit  | message: Literal {
   shares_not_one  | "the shares have to add up to exactly one"
   share_not_held  | "the owner doesn't hold that much of the parcel"
   no_such_charge  | "no charge in force has that number"
-  title_too_large | "the title would have over 2,000 parts, or a denominator of about 300 digits"
+  title_too_large | "the title would have too many owners or charges, or too fine a share"
 }
 
 pub fn Misfit.error(self, status: u16) -> error.Error {
@@ -242,7 +243,9 @@ pub fn Title.check_size(self) {
     if is_too_fine(charge.burden) { fail Misfit.title_too_large }
   }
 
-  if is_too_fine(@owners) or parts > max_parts { fail Misfit.title_too_large }
+  if is_too_fine(@owners) or parts > max_parts or @charges.size > max_charges {
+    fail Misfit.title_too_large
+  }
 }
 
 // In the order of the owners' references.
