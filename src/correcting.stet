@@ -10,7 +10,9 @@ import ./state { database, State }
 import ./title { Title }
 
 pub fn add_routes(edit router: http.Router<Text>) {
-  router.write("POST /parcels/:parcel/corrections", correct)
+  router.with(http.Options { time_limit: 10m }, group => {
+    group.write("POST /parcels/:parcel/corrections", correct)
+  })
 }
 
 type Draft = ready(last_entry: Int, title: Title) | refused(error.Error)
@@ -59,7 +61,11 @@ fn draft_title(state: State, parcel: Str, correction: Correction) -> Draft {
 
   var acts = state.acts(parcel)
   acts.push(:correction(correction))
-  title = replay.corrected_title(acts, acts.size) catch e {
+  title = replay.corrected_title(
+    acts,
+    last_entry,
+    entry => state.title_after(parcel, entry),
+  ) catch e {
     fail error.conflict("entry {e.entry} would then fail: {e.misfit.message}", code: "{e.misfit}")
   }
 

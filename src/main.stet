@@ -36,7 +36,7 @@ fn main() {
   tokens_file = settings.path("TOKENS_FILE") else "tokens.txt"
   var tokens = config.LiveTokensState.new(config.tokens_from_file(tokens_file))
   notice_period = lodging.notice_period_from_settings()
-  http_config = http.Config { max_body: 65_536 }
+  http_config = http.Config { max_body: 65_536, logged_params: ["parcel", "number"] }
 
   // Check the settings first, since opening the data may upgrade it, and that can't be undone.
   http_config.validate(host)

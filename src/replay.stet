@@ -10,16 +10,19 @@ import ./title { Misfit, Title }
 pub data Unworkable { entry: Int, misfit: Misfit }
 
 // Returns the title after entry `through`, in the light of every correction in `acts`, which is a
-// parcel's whole history.
-pub fn corrected_title(acts: [Act], through: Int) -> Title {
+// parcel's whole history. `saved_title` gives the title that was saved with an entry.
+pub fn corrected_title(acts: [Act], through: Int, saved_title: fn(Int) -> Title) -> Title {
   require 1 <= through <= acts.size
 
   amendments = latest_amendments(acts)
-  var title = first_title(acts[0], amendments.get(1)) catch misfit {
-    fail Unworkable { entry: 1, misfit }
+  start = last_sound_entry(acts, through)
+  var title = if start > 0 {
+    saved_title(start)
+  } else {
+    first_title(acts[0], amendments.get(1)) catch misfit { fail Unworkable { entry: 1, misfit } }
   }
 
-  for number in 2..=through {
+  for number in max(start, 1) + 1..=through {
     dealing = standing_dealing(acts[number - 1], amendments.get(number)) else continue
     title = dealing.applied_to(title, number) catch misfit {
       fail Unworkable { entry: number, misfit }
@@ -27,6 +30,20 @@ pub fn corrected_title(acts: [Act], through: Int) -> Title {
   }
 
   title
+}
+
+// Returns the last entry up to `through` whose saved title no later correction affects, or 0 if
+// there's none. Starting there keeps a recent mistake quick to correct, however long the history
+// is.
+fn last_sound_entry(acts: [Act], through: Int) -> Int {
+  var sound = through
+  for at, act in reverse acts {
+    if at < sound { break }
+    :correction(correction) = act else continue
+    for amendment in correction.amendments { sound = min(sound, amendment.entry() - 1) }
+  }
+
+  sound
 }
 
 // By the number of the entry that each amends.

@@ -1,5 +1,5 @@
 import ./entry { Amendments, Correction, Recording, Registration, Replacement, Strike }
-import ./samples { charge, holding, release, sale }
+import ./samples { charge, halves, holding, release, sale }
 import ./title { Holding, holdings }
 
 fn registration(take owners: List<Holding>) -> Registration {
@@ -22,8 +22,24 @@ fn swap_in(entry: Int, take dealing: Dealing) -> Amendment {
   :replace(Replacement { entry, dealing })
 }
 
+// The title as of the last entry. Each saved title is worked out from the history up to that point.
+fn latest(acts: [Act]) -> Title {
+  var saved: List<Title> = [halves()]
+  for number in 2..=acts.size {
+    next = if acts[number - 1] is :recording(recording) {
+      recording.dealing.applied_to(saved[number - 2], number)
+    } else {
+      corrected_title(acts[..number], number - 1, entry => saved[entry - 1])
+    }
+
+    saved.push(next)
+  }
+
+  saved[acts.size - 1]
+}
+
 fn after(dealings: [Dealing], take amendments: Amendments) -> Title {
-  corrected_title(history(dealings) + [correction(amendments)], dealings.size + 2)
+  latest(history(dealings) + [correction(amendments)])
 }
 
 test "striking out a sale leaves none of its charges on the wrong buyer" {
@@ -59,6 +75,13 @@ test "the first owners can be corrected, but still add up to one" {
 test "the latest amendment to an entry is the one that counts" {
   sold = sale("ann", "cy", "1/2")
   acts = history([sold]) + [correction([strike(2)]), correction([swap_in(2, sold)])]
-  expect corrected_title(acts, 4) == corrected_title(history([sold]), 2)
+  expect latest(acts) == latest(history([sold]))
   expect Amendments.of([strike(2), swap_in(2, sold)]) is none
+}
+
+test "a replay doesn't start from a title that an earlier correction has outdated" {
+  acts = history([sale("ann", "cy", "1/4"), sale("bo", "di", "1/4")])
+    + [correction([strike(2)]), correction([strike(3)])]
+  expect last_sound_entry(acts[..4], 3) == 1 and last_sound_entry(acts, 5) == 5
+  expect latest(acts) == halves()
 }

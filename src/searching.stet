@@ -51,11 +51,12 @@ fn later_corrections(state: State, parcel: Str, entry: Int) -> List<Int> {
 }
 
 fn title_after(state: State, parcel: Str, entry: Int, corrected: Bool) -> Title {
-  if not corrected or later_corrections(state, parcel, entry).is_empty() {
-    return state.title_after(parcel, entry)
-  }
-
-  replay.corrected_title(state.acts(parcel), entry) catch _ {
+  if not corrected { return state.title_after(parcel, entry) }
+  replay.corrected_title(
+    state.acts(parcel),
+    entry,
+    earlier => state.title_after(parcel, earlier),
+  ) catch _ {
     panic("a correction is only entered if the whole history can be replayed")
   }
 }
