@@ -28,3 +28,46 @@
    what the register said on any date.
 6. Only a registrar changes the register, only a conveyancer lodges, and a searcher changes nothing.
 7. An application is recorded at most once, and what was acknowledged survives a crash.
+
+## Other rules
+
+Shares and charges
+- Parcels, owners and lenders are named by references of up to 64 lower-case letters, digits, hyphens
+  or underscores. There's no register of people, and an owner who is listed twice has both shares.
+- A transfer's moves are made together or not at all, and nobody may be on both sides of it.
+- A seller can't choose to sell only uncharged land. Whoever buys a third of a holding takes on a third
+  of each burden on it. A sale needs no consent from the lender.
+- The same share may carry several charges. A charge is released whole.
+- A charge's amount is a whole number of the currency's smallest unit, of up to 15 digits.
+
+Applications
+- A dealing is tested against the title when it's recorded, and not when it's lodged, so a chain of
+  sales can be lodged at once. One that's refused with 409 stays pending.
+- Apart from notices, a registrar may record applications in any order.
+- A decision is final, except that a recorded notice can still be rejected or withdrawn.
+- Searchers see a live notice's number and expiry, but not who lodged it or what for.
+
+Notices
+- Overlapping notices queue in the order that they were lodged. Each one's period runs from its own
+  lodging, even while it waits, and a change to the setting only affects new ones.
+- A notice protects one application by the same conveyancer, which has to name the notice and have the
+  very same dealing. If that's rejected or withdrawn, they may lodge it again.
+- Protection ends with the notice. An application that's still pending then has only its own place.
+- A notice blocks its own conveyancer's other transfers and charges too. It never blocks a release.
+
+Corrections and dates
+- A correction replays the history with its amendments. It's refused if a later entry would no longer
+  work, unless it amends that one too. A replacement has to be the same kind of dealing.
+- The latest amendment to an entry counts, so a wrong correction is undone by another.
+- A correction gets 409 `history_changed` if another entry is made while it's being worked out.
+- An application stays `recorded` even if its entry is struck out.
+- A search for a future date is refused, and a parcel is 404 on a date before it was registered.
+- A parcel's time never goes back. If the machine's clock does, that time stands still until the clock
+  catches up.
+
+Quotas, past which a request is refused, and nothing is rounded
+- A body has up to 64 KiB, a transfer 50 moves, a correction 100 amendments, and a description or a
+  reason 2,000 bytes.
+- A title has up to 100 charges in force, and 2,000 holdings and burdens together. The common
+  denominator of its shares, and of each charge's burdens, has to be below 2^996, or about 300 digits.
+- A conveyancer may lodge 10,000 applications a day, and have 20 live notices on a parcel.
