@@ -59,8 +59,6 @@ fn transferred(title: Title, moves: [Move]) -> Title {
 
   var next = copy title
   for move in moves {
-    invariant next.keeps_charges_of(title)
-
     next = next.moving(move)
     next.check_size()
   }

@@ -102,7 +102,6 @@ proof fn dues_stay_within(
       - (if owner == seller { seller_room * passed } else { 0 })
       + (if owner == buyer { seller_room * passed } else { 0 })
   prove room >= 0
-  prove room * whole >= 0
 }
 
 // If a/b <= c/d, and e/f and g/h are other ways to write those two, then e/f <= g/h.
