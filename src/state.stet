@@ -180,6 +180,8 @@ pub fn State.blockers(self, parcel_id: Str, number: Int, now: Moment) -> List<No
 }
 
 pub fn State.title_after(self, parcel_id: Str, entry: Int) -> Title {
+  require @entries.has((parcel_id, entry))
+
   @titles.get((parcel_id, entry)) else panic("every entry has a title")
 }
 
