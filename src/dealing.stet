@@ -27,10 +27,20 @@ pub fn Dealing.buyers(self) -> List<Reference> {
   if self is :transfer(transfer) { transfer.moves.map(move => move.to) } else { [] }
 }
 
+// Whether the dealing, as the entry with that number, takes one title to the other.
+pub spec fn Dealing.leads(self, before: Title, number: Int, after: Title) -> Bool {
+  match self {
+    :transfer(transfer) => after.follows_moves(before, transfer.moves)
+    :charge(terms) => after.follows_charge(before, number, terms)
+    :release(release) => after.follows_release(before, release.charge)
+  }
+}
+
 // Returns the title that the dealing leads to as the entry with that number, or fails with a
 // Misfit.
 pub fn Dealing.applied_to(self, title: Title, number: Int) -> Title {
   require not title.charges.has(number)
+  claim if succeeds { @leads(title, number, result) }
 
   // A charge stays, on the same terms, through every dealing but its own release.
   claim if succeeds {
@@ -55,10 +65,14 @@ pub fn Dealing.applied_to(self, title: Title, number: Int) -> Title {
 }
 
 fn transferred(title: Title, moves: [Move]) -> Title {
-  claim if succeeds { result.keeps_charges_of(title) }
+  claim if succeeds {
+    result.follows_moves(title, moves) and result.keeps_charges_of(title)
+  }
 
   var next = copy title
-  for move in moves {
+  for done, move in moves {
+    invariant next.follows_moves(title, moves[..done]) and next.keeps_charges_of(title)
+
     next = next.moving(move)
     next.check_size()
   }

@@ -119,19 +119,29 @@ pub spec fn Title.is_after_passing(self, before: Title, move: Move, portion: Sha
     }
 }
 
+// Whether just that move has been made, and has taken its proportion of each charge with it.
+pub spec fn Title.follows_move(self, before: Title, move: Move) -> Bool {
+  before.holds(move.from, move.share)
+    and @is_after_move(before, move)
+    and @keeps_charges_of(before)
+    and any portion: Share {
+      before.is_portion(portion, move.from, move.share) and @is_after_passing(before, move, portion)
+    }
+}
+
+// Whether each of the moves has been made in turn, and nothing else.
+pub spec fn Title.follows_moves(self, before: Title, moves: [Move]) -> Bool {
+  last = moves.last() else return identical(self, before)
+  any previous: Title {
+    previous.follows_moves(before, moves[..moves.size - 1]) and @follows_move(previous, last)
+  }
+}
+
 // Returns the title after one owner passes a share to another. Each charge goes with it in
 // proportion, so whoever buys a third of a holding takes on a third of what burdens that holding.
 pub fn Title.moving(self, move: Move) -> Title {
   claim succeeds == @holds(move.from, move.share)
-  claim if succeeds {
-    result.is_after_move(self, move) and result.keeps_charges_of(self)
-  }
-
-  claim if succeeds {
-    any portion: Share {
-      @is_portion(portion, move.from, move.share) and result.is_after_passing(self, move, portion)
-    }
-  }
+  claim if succeeds { result.follows_move(self, move) }
 
   portion = @portion_of_holding(move.from, move.share) else fail Misfit.share_not_held
   next = @passing(move, portion)
@@ -175,23 +185,25 @@ spec fn Charge.follows(self, before: Charge, move: Move, portion: Share) -> Bool
     and @burden.is_after_passing(before.burden, move.from, move.to, portion)
 }
 
+// Whether the only difference is that new charge, which burdens the share of an owner who held it.
+pub spec fn Title.follows_charge(self, before: Title, number: Int, terms: ChargeTerms) -> Bool {
+  before.holds(terms.owner, terms.share)
+    and identical(@owners, before.owners)
+    and @keeps_charges_except(before, number)
+    and @charges.get(number) is some(charge)
+    and charge.terms == terms
+    and charge.burden.gives(
+      terms.owner,
+      terms.share.numerator.value(),
+      terms.share.denominator.value(),
+    )
+}
+
 // Returns the title with a new charge, which the entry with that number records.
 pub fn Title.charging(self, number: Int, terms: ChargeTerms) -> Title {
   require not @charges.has(number)
   claim succeeds == @holds(terms.owner, terms.share)
-  claim if succeeds {
-    identical(result.owners, @owners) and result.keeps_charges_except(self, number)
-  }
-
-  claim if succeeds {
-    result.charges.get(number) is some(charge)
-      and charge.terms == terms
-      and charge.burden.gives(
-        terms.owner,
-        terms.share.numerator.value(),
-        terms.share.denominator.value(),
-      )
-  }
+  claim if succeeds { result.follows_charge(self, number, terms) }
 
   if @portion_of_holding(terms.owner, terms.share) is none { fail Misfit.share_not_held }
   var charges = copy @charges
@@ -199,14 +211,18 @@ pub fn Title.charging(self, number: Int, terms: ChargeTerms) -> Title {
   Title { owners: copy @owners, charges }
 }
 
+// Whether the only difference is that the charge has gone.
+pub spec fn Title.follows_release(self, before: Title, number: Int) -> Bool {
+  before.charges.has(number)
+    and not @charges.has(number)
+    and identical(@owners, before.owners)
+    and @keeps_charges_except(before, number)
+}
+
 // Returns the title without that charge.
 pub fn Title.releasing(self, number: Int) -> Title {
   claim succeeds == @charges.has(number)
-  claim if succeeds {
-    identical(result.owners, @owners) and result.keeps_charges_except(self, number)
-  }
-
-  claim if succeeds { not result.charges.has(number) }
+  claim if succeeds { result.follows_release(self, number) }
 
   var charges = copy @charges
   if charges.swap_remove(number) is none { fail Misfit.no_such_charge }
