@@ -1,5 +1,6 @@
 // An exact fraction of a parcel, such as 1/3. Nothing here rounds.
 import big { Nat }
+import ./fraction { Fraction }
 
 // The most digits that a numerator or a denominator may have. It's a quota, which keeps a request's
 // arithmetic short.
@@ -22,6 +23,10 @@ pub fn Share.of(numerator: Nat, denominator: Nat) -> Share? {
     numerator: divide_exactly(numerator, factor),
     denominator: divide_exactly(denominator, factor),
   }
+}
+
+pub spec fn Share.exact(self) -> Fraction {
+  Fraction { above: @numerator.value(), below: @denominator.value() }
 }
 
 pub spec fn Share.equals(self, numerator: Int, denominator: Int) -> Bool {

@@ -4,6 +4,7 @@ part proofs/split
 
 import big { Nat }
 import server/store
+import ./fraction { Fraction }
 import ./share { Share, divide_exactly }
 
 // Each owner has `units / denominator` of the parcel. With one denominator for all of them, adding
@@ -16,6 +17,11 @@ pub Split is Equal
 
 pub spec fn Split.units_of(self, owner: Str) -> Int {
   if @units.get(owner) is some(units) { units.value() } else { 0 }
+}
+
+// The owner's fraction of the parcel.
+pub spec fn Split.part(self, owner: Str) -> Fraction {
+  Fraction { above: @units_of(owner), below: @denominator.value() }
 }
 
 pub spec fn Split.total(self) -> Int { @units.entry_list().sum(entry => entry.value.value()) }
@@ -67,7 +73,7 @@ pub spec fn Split.is_after_passing(
 }
 
 pub fn Split.new() -> Split {
-  claim result.total() == 0
+  claim result.total() == 0 and every owner: Text { result.units_of(owner) == 0 }
 
   Split { denominator: Nat.from_u64(1), units: Map() }
 }
@@ -118,6 +124,10 @@ pub fn Split.fits_in(self, other: Split) -> Bool {
 
 // Returns the split with `share` added to the owner's part.
 pub fn Split.adding(self, owner: Str, share: Share) -> Split {
+  claim every other: Text {
+    result.part(other).equals(@part(other).plus(share.exact().only_if(other == owner)))
+  }
+
   var next = @scaled(share.denominator)
   next.credit(owner, share.numerator.mul(@denominator))
   next.divided(next.common_factor())

@@ -4,6 +4,7 @@ part proofs/title
 
 import error
 import json { Json }
+import ./fraction { Fraction }
 import ./names { Reference }
 import ./share { Share }
 import ./split { Split }
@@ -72,9 +73,27 @@ pub Title is StandIn {
   }
 }
 
+// The sum of the shares that are listed for an owner.
+pub spec fn listed_share(holdings: [Holding], owner: Str) -> Fraction {
+  last = holdings.last() else return Fraction.zero()
+  listed_share(holdings[..holdings.size - 1], owner)
+    .plus(last.share.exact().only_if(owner == last.owner))
+}
+
+// Whether everyone has just what's listed for them.
+pub spec fn is_as_listed(owners: Split, holdings: [Holding]) -> Bool {
+  every owner: Text { owners.part(owner).equals(listed_share(holdings, owner)) }
+}
+
 pub fn Title.new(holdings: [Holding]) -> Title {
+  claim if succeeds {
+    is_as_listed(result.owners, holdings) and result.charges.is_empty()
+  }
+
   var owners = Split()
-  for holding in holdings {
+  for done, holding in holdings {
+    invariant is_as_listed(owners, holdings[..done])
+
     owners = owners.adding(holding.owner, holding.share)
     if is_too_fine(owners) or owners.units.size > max_parts { fail Misfit.title_too_large }
   }
