@@ -1,6 +1,7 @@
 // What a conveyancer can ask to have done to a title.
 import json { Json }
 import ./names { Reference }
+import ./settlement
 import ./title { ChargeTerms, Move, Title }
 
 pub type Dealing = transfer(Transfer) | charge(ChargeTerms) | release(Release)
@@ -41,6 +42,18 @@ pub spec fn Dealing.leads(self, before: Title, number: Int, after: Title) -> Boo
 pub fn Dealing.applied_to(self, title: Title, number: Int) -> Title {
   require not title.charges.has(number)
   claim if succeeds { @leads(title, number, result) }
+  claim if succeeds and self is :transfer(transfer) {
+    settlement.is_settled(title, transfer.moves, result)
+  }
+
+  // Apart from the quotas, it's refused only if it doesn't fit the title.
+  claim if fails {
+    fails :title_too_large or match self {
+      :transfer(transfer) => settlement.oversells(title, transfer.moves)
+      :charge(terms) => not title.holds(terms.owner, terms.share)
+      :release(release) => not title.charges.has(release.charge)
+    }
+  }
 
   // A charge stays, on the same terms, through every dealing but its own release.
   claim if succeeds {
@@ -64,18 +77,27 @@ pub fn Dealing.applied_to(self, title: Title, number: Int) -> Title {
   }
 }
 
-fn transferred(title: Title, moves: [Move]) -> Title {
+fn transferred(title: Title, moves: Moves) -> Title {
+  claim if succeeds { settlement.is_settled(title, moves, result) }
   claim if succeeds {
     result.follows_moves(title, moves) and result.keeps_charges_of(title)
   }
+
+  claim if fails { fails :title_too_large or settlement.oversells(title, moves) }
 
   var next = copy title
   for done, move in moves {
     invariant next.follows_moves(title, moves[..done]) and next.keeps_charges_of(title)
 
+    proof if not next.holds(move.from, move.share) {
+      settlement.moves_settle(title, moves[..done], next)
+      settlement.first_shortfall(title, moves[..done + 1], next)
+    }
+
     next = next.moving(move)
     next.check_size()
   }
 
+  proof settlement.moves_settle(title, moves, next)
   next
 }

@@ -17,3 +17,17 @@ pub spec fn Fraction.plus(self, other: Fraction) -> Fraction {
 pub spec fn Fraction.only_if(self, condition: Bool) -> Fraction {
   Fraction { above: if condition { @above } else { 0 }, below: @below }
 }
+
+pub spec fn Fraction.times(self, other: Fraction) -> Fraction {
+  Fraction { above: @above * other.above, below: @below * other.below }
+}
+
+// It's zero unless the divisor is positive.
+pub spec fn Fraction.over(self, divisor: Fraction) -> Fraction {
+  if divisor.above <= 0 { return Fraction.zero() }
+  Fraction { above: @above * divisor.below, below: @below * divisor.above }
+}
+
+pub spec fn Fraction.scaled(self, factor: Int) -> Fraction {
+  Fraction { above: @above * factor, below: @below }
+}
