@@ -57,6 +57,15 @@ pub State is saved_state.Stored {
 
     tx.guard_rule("a parcel's entries have no gaps, and are in order of date", in_order)
 
+    // A notice is judged by an entry's date, so that can't be the route's to choose.
+    dated_now = is_dated_now(before, after, tx.now)
+    kept_dated_now = tx.keeps_rule("a change is dated now, unless that would go back", dated_now)
+    proved require kept_dated_now
+
+    numbered = takes_next_numbers(before, after)
+    kept_numbered = tx.keeps_rule("an entry or an application takes the next number", numbered)
+    proved require kept_numbered
+
     is_entered = titles.all_changes(before.titles, (key, _, _) => {
       entries.has(key) and not before.entries.has(key)
     })
@@ -103,12 +112,36 @@ pub State is saved_state.Stored {
         and was.kind is not :notice(_)
         and was.dealing == recording.dealing
         and applications.get(key) is some(now)
+        and now.status() is :recorded
         and now.decisions.last()?.entry == number
     })
 
     kept_recorded_once =
       tx.keeps_rule("a dealing is entered once, just as it was lodged", recorded_once)
     proved require kept_recorded_once
+
+    // Otherwise an application could be made pending again, and so be recorded twice.
+    is_final = applications.all_changes(before.applications, (_, was, now) => {
+      earlier = was else return true
+      match (earlier.status(), now?.status()) {
+        (:pending, some(:recorded | :rejected | :withdrawn)) => true
+        (:recorded, some(:rejected | :withdrawn)) => earlier.kind is :notice(_)
+        else => false
+      }
+    })
+
+    kept_is_final = tx.keeps_rule("a decision is final, unless it only accepted a notice", is_final)
+    proved require kept_is_final
+
+    has_entry = applications.all_changes(before.applications, ((parcel, number), _, now) => {
+      application = now else return true
+      if application.status() is not :recorded or application.kind is :notice(_) { return true }
+      key = (parcel, application.decisions.last()?.entry else return false)
+      entries.get(key)?.act is some(:recording(recording)) and recording.application == number
+    })
+
+    kept_has_entry = tx.keeps_rule("a recorded dealing has its entry", has_entry)
+    proved require kept_has_entry
 
     charges_stay = entries.all_changes(before.entries, ((parcel, number), _, entry) => {
       :recording(recording) = entry?.act else return true
@@ -138,6 +171,57 @@ pub State is saved_state.Stored {
 fn State.overtakes(self, parcel_id: Str, number: Int, now: Moment) -> Bool {
   first = @live_notices(parcel_id, now).first()?.number else return false
   first < number and @applications.get((parcel_id, number))?.kind != Kind.protected(first)
+}
+
+// Whether all that has changed in a parcel has that parcel's time, and has moved its clock on to
+// it.
+fn is_dated_now(before: State, after: State, now: Moment) -> Bool {
+  after.parcels.all_changes(before.parcels, (id, _, parcel) => {
+    parcel?.changed_at == before.time_of(id, now)
+  })
+    and after.entries.all_changes(before.entries, ((id, _), _, entry) => {
+      entry?.at == before.time_of(id, now) and after.parcels.get(id)?.changed_at == entry?.at
+    })
+    and after.applications.all_changes(before.applications, ((id, _), _, changed) => {
+      application = changed else return true
+      at = application.decisions.last()?.at else application.lodged_at
+      at == before.time_of(id, now) and after.parcels.get(id)?.changed_at == at
+    })
+}
+
+// Whether each new row goes behind the parcel's others, and its counts move only for such a row.
+fn takes_next_numbers(before: State, after: State) -> Bool {
+  after.entries.all_changes(before.entries, ((id, number), _, _) => {
+    before.last_entry(id) == number - 1 and after.last_entry(id) == number
+  })
+    and after.applications.all_changes(before.applications, ((id, number), was, _) => {
+      was is not none
+        or (before.last_application(id) == number - 1 and after.last_application(id) == number)
+    })
+    and after.parcels.all_changes(before.parcels, (id, _, _) => {
+      key = (id, after.last_entry(id))
+      key.1 == before.last_entry(id) or (after.entries.has(key) and not before.entries.has(key))
+    })
+    and after.parcels.all_changes(before.parcels, (id, _, _) => {
+      key = (id, after.last_application(id))
+      key.1 == before.last_application(id)
+        or (after.applications.has(key) and not before.applications.has(key))
+    })
+}
+
+// This is the rule's own test, so it doesn't call `Parcel.time`.
+fn State.time_of(self, parcel_id: Str, now: Moment) -> Moment {
+  if @parcels.get(parcel_id) is some(parcel) and now < parcel.changed_at {
+    parcel.changed_at
+  } else {
+    now
+  }
+}
+
+fn State.last_entry(self, parcel_id: Str) -> Int { @parcels.get(parcel_id)?.last_entry else 0 }
+
+fn State.last_application(self, parcel_id: Str) -> Int {
+  @parcels.get(parcel_id)?.last_application else 0
 }
 
 fn is_one_decision_on(earlier: Application, later: Application) -> Bool {

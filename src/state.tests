@@ -111,3 +111,59 @@ test "a dealing is entered once, in its turn, and leaves the charges in place" {
     state.titles.put(("mill", 3), halves())
   }).contains("ends a charge")
 }
+
+test "a change isn't dated ahead, where it could pass a notice, or behind" {
+  at = each(today + 24h, today - 1ms)
+  for (number, status) in [(2, application.Status.rejected), (3, :recorded)] {
+    expect broken_by_rita(state => state.decide("mill", number, Decision {
+      status,
+      by: "rita",
+      at,
+    })).contains("dated now")
+  }
+
+  expect broken_by("cora", :conveyancer, state => {
+    _ = state.lodge("mill", Application { ..lodged(charge("bo", "1/2")), lodged_at: at })
+  }).contains("dated now")
+
+  expect broken_by_rita(state => {
+    _ = state.parcels.update("mill", parcel => parcel.changed_at = at)
+  }).contains("dated now")
+
+  expect broken_by_rita(state => {
+    record(edit state, 4)
+    _ = state.entries.update(("mill", 3), entry => entry.at = today + 24h)
+  }).contains("dated now")
+}
+
+test "nobody jumps the queue by their number, or hides an entry" {
+  expect broken_by("cora", :conveyancer, state => {
+    state.applications.insert(("mill", 0), lodged(charge("bo", "1/2")))
+  }).contains("next number")
+
+  expect broken_by_rita(state => {
+    _ = state.parcels.update("mill", parcel => parcel.last_entry = 1)
+  }).contains("next number")
+
+  expect broken_by_rita(state => {
+    _ = state.parcels.update("mill", parcel => parcel.last_application = 9)
+  }).contains("next number")
+
+  expect broken_by_rita(state => {
+    record(edit state, 2)
+    _ = state.parcels.update("mill", parcel => parcel.last_entry = 2)
+  }).contains("next number")
+}
+
+test "a recorded dealing is never reopened, and always has its entry" {
+  for status in [application.Status.pending, :rejected, :recorded] {
+    expect broken_by_rita(state => state.decide("mill", 1, decision(status, "rita")))
+      .contains("is final")
+  }
+
+  for entry in [none, some(2)] {
+    expect broken_by_rita(state => {
+      state.decide("mill", 2, Decision { ..decision(:recorded, "rita"), entry })
+    }).contains("has its entry")
+  }
+}
