@@ -1,4 +1,6 @@
 // The stored data, and the rules that every change to it has to follow.
+part promises
+
 import error
 import server/saved_state { Tx }
 import server/store
@@ -247,17 +249,55 @@ pub fn State.corrections_of(self, parcel_id: Str, entry: Int) -> List<Int> {
 
 // A parcel's live notices, in the order of the queue.
 pub fn State.live_notices(self, parcel_id: Str, now: Moment) -> List<Notice> {
-  live = @applications.all_by(it => it.by_expiry).under(parcel_id).after((parcel_id, now))
-  notices = live.map(row => Notice {
-    number: row.key().1,
-    expires_at: row.value().expires_at() else panic("only notices are indexed by expiry"),
+  claim every notice in result {
+    @live_until(parcel_id, notice.number, now) == notice.expires_at
+  }
+
+  claim every number: Int {
+    if @live_until(parcel_id, number, now) is some(expires_at) {
+      result.has(Notice { number, expires_at })
+    }
+  }
+
+  claim every later in 0..result.size {
+    every at in 0..later { result[at].number <= result[later].number }
+  }
+
+  notices = @live_keys(parcel_id, now).map(key => Notice {
+    number: key.1,
+    expires_at: @applications.get(key)?.expires_at()
+      else panic("only notices are indexed by expiry"),
   })
 
   notices.sorted_by(notice => notice.number)
 }
 
+fn State.live_keys(self, parcel_id: Str, now: Moment) -> List<(Text, Int)> {
+  claim every key in result {
+    key.0 == parcel_id and @live_until(parcel_id, key.1, now) is not none
+  }
+
+  claim every number: Int {
+    if @applications.row((parcel_id, number)) is some(notice)
+        and notice.kind is :notice(end)
+        and now < end
+        and notice.stands() {
+      result.has((parcel_id, number))
+    }
+  }
+
+  @applications.all_by(it => it.by_expiry).under(parcel_id).after((parcel_id, now)).keys()
+}
+
 // The notices that stop an application from being recorded now.
 pub fn State.blockers(self, parcel_id: Str, number: Int, now: Moment) -> List<Notice> {
+  claim succeeds == (@applications.row((parcel_id, number)) is not none)
+  claim if succeeds {
+    every notice: Int {
+      result.any(blocker => blocker.number == notice) == @holds_up(parcel_id, notice, number, now)
+    }
+  }
+
   application = @application(parcel_id, number)
   if application.status() is not :pending or not application.can_be_blocked() { return [] }
   priority.blockers(@live_notices(parcel_id, now), number, application.protected_by(), now)
