@@ -26,3 +26,61 @@ pub spec fn State.holds_up(self, parcel_id: Str, notice: Int, number: Int, now: 
     and application.dealing is :transfer(_) | :charge(_)
     and not is_protected
 }
+
+// Every change keeps this true, so the other proofs may start from it.
+pub spec fn State.is_valid(self) -> Bool { @is_numbered() and @is_as_notified() }
+
+pub proof fn new_state_is_valid() { claim State {}.is_valid() }
+
+// Each parcel's entries, titles and applications are numbered from 1, with no gaps.
+spec fn State.is_numbered(self) -> Bool {
+  every id: Text {
+    @last_entry(id) >= 0 and @last_application(id) >= 0 and every number: Int {
+      (@entries.row((id, number)) is not none) == (1 <= number <= @last_entry(id))
+        and (@applications.row((id, number)) is not none) == (1 <= number <= @last_application(id))
+    }
+  }
+}
+
+// A protected application came after its notice, and has the same conveyancer and dealing.
+spec fn State.is_as_notified(self) -> Bool {
+  every id: Text {
+    every number: Int {
+      if @applications.row((id, number)) is some(application)
+          and application.kind is :protected(own) {
+        own < number and @is_notice_of(id, own, application)
+      }
+    }
+  }
+}
+
+spec fn State.is_notice_of(self, parcel_id: Str, number: Int, application: Application) -> Bool {
+  @applications.row((parcel_id, number)) is some(notice)
+    and notice.kind is :notice(_)
+    and notice.conveyancer == application.conveyancer
+    and notice.dealing == application.dealing
+}
+
+// While my notice is live, a transfer or a charge is entered only if it was lodged before my
+// notice, or is just what was announced by my notice or an earlier live one.
+spec fn respects_notices(before: State, after: State) -> Bool {
+  every id: Text {
+    every number: Int {
+      if before.entries.row((id, number)) is none
+          and after.entries.row((id, number)) is some(entry)
+          and entry.act is :recording(recording)
+          and recording.dealing is :transfer(_) | :charge(_) {
+        every mine: Int {
+          if before.live_until(id, mine, entry.at) is not none {
+            recording.application < mine
+              or (before.applications.row((id, recording.application)) is some(application)
+                and application.kind is :protected(own)
+                and own <= mine
+                and before.live_until(id, own, entry.at) is not none
+                and before.is_notice_of(id, own, application))
+          }
+        }
+      }
+    }
+  }
+}

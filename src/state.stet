@@ -158,6 +158,16 @@ pub State is saved_state.Stored {
     kept_charges_stay = tx.keeps_rule("no dealing but its release ends a charge", charges_stay)
     proved require kept_charges_stay
 
+    as_notified = applications.all_changes(before.applications, ((parcel, number), was, now) => {
+      new = now else return true
+      :protected(notice) = new.kind else return true
+      was is not none or after.protects(parcel, notice, number, new.lodged_at)
+    })
+
+    kept_as_notified =
+      tx.keeps_rule("a notice protects only what it named, while it's live", as_notified)
+    proved require kept_as_notified
+
     in_turn = entries.all_changes(before.entries, ((parcel, _), _, now) => {
       entry = now else return true
       :recording(recording) = entry.act else return true
@@ -166,13 +176,32 @@ pub State is saved_state.Stored {
     })
 
     tx.guard_rule("nothing is recorded ahead of an earlier live notice", in_turn)
+
+    // These hold of every register that began empty. They're proved, and never run.
+    if not tx.skips_proof {
+      proved require if before.is_valid() { after.is_valid() }
+      proved require if before.is_valid() { respects_notices(before, after) }
+    }
   }
 }
 
 // This is the rule's own test, so it doesn't call `blockers`.
 fn State.overtakes(self, parcel_id: Str, number: Int, now: Moment) -> Bool {
   first = @live_notices(parcel_id, now).first()?.number else return false
-  first < number and @applications.get((parcel_id, number))?.kind != Kind.protected(first)
+  first < number and not @protects(parcel_id, first, number, now)
+}
+
+// Whether the notice is live, and the application was lodged under it by its own conveyancer, for
+// the dealing that it named.
+fn State.protects(self, parcel_id: Str, notice_number: Int, number: Int, now: Moment) -> Bool {
+  notice = @applications.get((parcel_id, notice_number)) else return false
+  application = @applications.get((parcel_id, number)) else return false
+  notice.kind is :notice(expires_at)
+    and now < expires_at
+    and notice.stands()
+    and application.kind == Kind.protected(notice_number)
+    and application.conveyancer == notice.conveyancer
+    and application.dealing == notice.dealing
 }
 
 // Whether all that has changed in a parcel has that parcel's time, and has moved its clock on to

@@ -167,3 +167,35 @@ test "a recorded dealing is never reopened, and always has its entry" {
     }).contains("has its entry")
   }
 }
+
+fn protected(take dealing: Dealing, notice: Int) -> Application {
+  lodged(dealing, :protected(notice))
+}
+
+fn broken_by_lodging(application: Application) -> Text {
+  broken_by(application.conveyancer, :conveyancer, state => {
+    _ = state.lodge("mill", application)
+  })
+}
+
+test "a notice protects only its own conveyancer and dealing" {
+  notified = protected(sale("ann", "cy", "1/8"), 3)
+  expect broken_by_lodging(notified) == "none"
+  for application in [
+    Application { ..notified, conveyancer: "carl" },
+    protected(sale("ann", "cy", "1/4"), 3),
+    protected(sale("ann", "cy", "1/8"), 2),
+    protected(sale("ann", "cy", "1/8"), 6),
+  ] {
+    expect broken_by_lodging(application).contains("only what it named")
+  }
+}
+
+test "an application passes a notice only if it matches it, even if it was saved as protected" {
+  (conveyancer, share) = each(("cora", "1/8"), ("carl", "1/8"), ("cora", "1/4"))
+  var state = mill()
+  number =
+    state.lodge("mill", Application { ..protected(sale("ann", "cy", share), 3), conveyancer })
+  expect state.overtakes("mill", number, today) == (conveyancer != "cora" or share != "1/8")
+  expect not state.overtakes("mill", number, today + 24h)
+}
