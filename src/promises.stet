@@ -28,7 +28,7 @@ pub spec fn State.holds_up(self, parcel_id: Str, notice: Int, number: Int, now: 
 }
 
 // Every change keeps this true, so the other proofs may start from it.
-pub spec fn State.is_valid(self) -> Bool { @is_numbered() and @is_as_notified() }
+pub spec fn State.is_valid(self) -> Bool { @is_numbered() and @is_dated() and @is_as_notified() }
 
 pub proof fn new_state_is_valid() { claim State {}.is_valid() }
 
@@ -38,6 +38,17 @@ spec fn State.is_numbered(self) -> Bool {
     @last_entry(id) >= 0 and @last_application(id) >= 0 and every number: Int {
       (@entries.row((id, number)) is not none) == (1 <= number <= @last_entry(id))
         and (@applications.row((id, number)) is not none) == (1 <= number <= @last_application(id))
+    }
+  }
+}
+
+// No entry is dated after its parcel's time.
+spec fn State.is_dated(self) -> Bool {
+  every id: Text {
+    every number: Int {
+      if @entries.row((id, number)) is some(entry) {
+        @parcels.row(id) is some(parcel) and entry.at <= parcel.changed_at
+      }
     }
   }
 }
@@ -80,6 +91,20 @@ spec fn respects_notices(before: State, after: State) -> Bool {
                 and before.is_notice_of(id, own, application))
           }
         }
+      }
+    }
+  }
+}
+
+// The title that's saved with a dealing is the one that it leads to, from the title before.
+spec fn titles_follow_dealings(before: State, after: State) -> Bool {
+  every id: Text {
+    every number: Int {
+      if before.entries.row((id, number)) is none
+          and after.entries.row((id, number))?.act is some(:recording(recording)) {
+        before.titles.row((id, before.last_entry(id))) is some(was)
+          and after.titles.row((id, number)) is some(now)
+          and recording.dealing.leads(was, number, now)
       }
     }
   }

@@ -177,9 +177,11 @@ pub State is saved_state.Stored {
 
     tx.guard_rule("nothing is recorded ahead of an earlier live notice", in_turn)
 
-    // These hold of every register that began empty. They're proved, and never run.
+    // These are proved, and never run. Every register that began empty is valid.
     if not tx.skips_proof {
+      proved require titles_follow_dealings(before, after)
       proved require if before.is_valid() { after.is_valid() }
+      proved require if before.is_valid() { in_order }
       proved require if before.is_valid() { respects_notices(before, after) }
     }
   }
