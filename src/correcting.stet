@@ -5,7 +5,6 @@ import server/http { Created, Reply, Request, Response }
 import server/verbs { Verbs }
 import ./access { Registrar }
 import ./entry { Correction, Entry }
-import ./replay
 import ./state { database, State }
 import ./title { Title }
 
@@ -61,13 +60,9 @@ fn draft_title(state: State, parcel: Str, correction: Correction) -> Draft {
 
   var acts = state.acts(parcel)
   acts.push(:correction(correction))
-  title = replay.corrected_title(
-    acts,
-    last_entry,
-    entry => state.title_after(parcel, entry),
-  ) catch e {
+  replay = state.replay(parcel, acts, last_entry + 1) catch e {
     fail error.conflict("entry {e.entry} would then fail: {e.misfit.message}", code: "{e.misfit}")
   }
 
-  :ready(last_entry, title)
+  :ready(last_entry, replay.title)
 }

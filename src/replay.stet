@@ -5,39 +5,70 @@
 import ./dealing { Dealing }
 import ./entry { Act, Amendment }
 import ./title { Misfit, Title }
+import ./whole_replay { amendment_to, amends_only_after, resumed }
 
 // With the amendments, that entry can't be made.
 pub data Unworkable { entry: Int, misfit: Misfit }
 
-// Returns the title after entry `through`, in the light of every correction in `acts`, which is a
-// parcel's whole history. `saved_title` gives the title that was saved with an entry.
-pub fn corrected_title(acts: [Act], through: Int, saved_title: fn(Int) -> Title) -> Title {
-  require 1 <= through <= acts.size
+// The `title` after entry `through`, and all that it was worked out from: the title that was
+// `saved` with entry `start`, and the `acts` of the entries after that. Entry 0 has no title.
+pub type Replay {
+  pub readonly start: Int,
+  pub readonly saved: Title?,
+  pub readonly acts: List<Act>,
+  pub readonly through: Int,
+  pub readonly title: Title,
+}
+  claim 0 <= @start <= @through <= @start + @acts.size and amends_only_after(@acts, @start)
+  claim identical(resumed(@saved, @start, @acts, @through), some(@title))
 
-  amendments = latest_amendments(acts)
-  start = last_sound_entry(acts, through)
-  var title = if start > 0 {
-    saved_title(start)
-  } else {
-    first_title(acts[0], amendments.get(1)) catch misfit { fail Unworkable { entry: 1, misfit } }
+pub fn Replay.new(start: Int, take saved: Title?, take acts: List<Act>, through: Int) -> Replay {
+  require 0 <= start <= through and 1 <= through <= start + acts.size
+  require (saved is none) == (start == 0)
+  proved require amends_only_after(acts, start)
+  claim fails == (resumed(saved, start, acts, through) is none)
+  claim if succeeds {
+    result.start == start
+      and identical(result.saved, saved)
+      and result.acts == acts
+      and result.through == through
   }
 
-  for number in max(start, 1) + 1..=through {
-    dealing = standing_dealing(acts[number - 1], amendments.get(number)) else continue
+  amendments = latest_amendments(acts)
+  var title = if saved is some(sound) {
+    copy sound
+  } else {
+    first_title(acts[0], amendments.get(1)) catch misfit {
+      proof whole_replay.stays_unworkable(saved, start, acts, 1, through)
+      fail Unworkable { entry: 1, misfit }
+    }
+  }
+
+  for done in max(start, 1)..through {
+    invariant identical(resumed(saved, start, acts, done), some(title))
+
+    number = done + 1
+    dealing = standing_dealing(acts[done - start], amendments.get(number)) else continue
     title = dealing.applied_to(title, number) catch misfit {
+      proof whole_replay.stays_unworkable(saved, start, acts, number, through)
       fail Unworkable { entry: number, misfit }
     }
   }
 
-  title
+  Replay { start, saved, acts, through, title }
 }
 
 // Returns the last entry up to `through` whose saved title no later correction affects, or 0 if
 // there's none. Starting there keeps a recent mistake quick to correct, however long the history
 // is.
-fn last_sound_entry(acts: [Act], through: Int) -> Int {
+pub fn last_sound_entry(acts: [Act], through: Int) -> Int {
+  require through <= acts.size
+  claim result <= through and amends_only_after(acts[max(result, 0)..], result)
+
   var sound = through
   for at, act in reverse acts {
+    invariant sound <= through and amends_only_after(acts[at..], sound)
+
     if at < sound { break }
     :correction(correction) = act else continue
     for amendment in correction.amendments { sound = min(sound, amendment.entry() - 1) }
@@ -48,10 +79,22 @@ fn last_sound_entry(acts: [Act], through: Int) -> Int {
 
 // By the number of the entry that each amends.
 fn latest_amendments(acts: [Act]) -> Map<Int, Amendment> {
+  claim every entry: Int { result.get(entry) == amendment_to(acts, entry) }
+
   var latest = Map<Int, Amendment>()
-  for act in acts {
+  for done, act in acts {
+    invariant every entry: Int { latest.get(entry) == amendment_to(acts[..done], entry) }
+
     :correction(correction) = act else continue
-    for amendment in correction.amendments { latest[amendment.entry()] = amendment }
+    for made, amendment in correction.amendments {
+      invariant every entry: Int {
+        latest.get(entry)
+          == (whole_replay.last_to(correction.amendments[..made], entry)
+            else amendment_to(acts[..done], entry))
+      }
+
+      latest[amendment.entry()] = amendment
+    }
   }
 
   latest

@@ -29,7 +29,8 @@ fn latest(acts: [Act]) -> Title {
     next = if acts[number - 1] is :recording(recording) {
       recording.dealing.applied_to(saved[number - 2], number)
     } else {
-      corrected_title(acts[..number], number - 1, entry => saved[entry - 1])
+      start = last_sound_entry(acts[..number], number - 1)
+      Replay(start, saved.get(start - 1), copy acts[start..number], number).title
     }
 
     saved.push(next)

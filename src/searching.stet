@@ -9,7 +9,6 @@ import ./entry { Act }
 import ./names { Reference }
 import ./paging { Page, Wanted }
 import ./priority { Notice }
-import ./replay
 import ./share { Share }
 import ./state { database, State }
 import ./title { Holding, Title }
@@ -52,11 +51,7 @@ fn later_corrections(state: State, parcel: Str, entry: Int) -> List<Int> {
 
 fn title_after(state: State, parcel: Str, entry: Int, corrected: Bool) -> Title {
   if not corrected { return state.title_after(parcel, entry) }
-  replay.corrected_title(
-    state.acts(parcel),
-    entry,
-    earlier => state.title_after(parcel, earlier),
-  ) catch _ {
+  state.replay(parcel, state.acts(parcel), entry).title catch _ {
     panic("a correction is only entered if the whole history can be replayed")
   }
 }

@@ -8,6 +8,7 @@ import ./access { Role }
 import ./application { Application, ApplicationIndexes, Decision, Kind }
 import ./entry { Act, Entry, EntryIndexes }
 import ./priority { Notice }
+import ./replay { Replay }
 import ./title { Title }
 
 pub data Parcel { changed_at: Moment, last_entry: Int = 0, last_application: Int = 0 }
@@ -338,6 +339,15 @@ pub fn State.title_after(self, parcel_id: Str, entry: Int) -> Title {
   require @entries.has((parcel_id, entry))
 
   @titles.get((parcel_id, entry)) else panic("every entry has a title")
+}
+
+// Works out the title after entry `through`, in the light of every correction in `acts`. That's the
+// parcel's whole history, and may end with an act that's still to be entered.
+pub fn State.replay(self, parcel_id: Str, take acts: List<Act>, through: Int) -> Replay {
+  require 1 <= through <= acts.size
+
+  start = replay.last_sound_entry(acts, min(through, @last_entry(parcel_id)))
+  Replay(start, @titles.get((parcel_id, start)), acts.split_off(start), through)
 }
 
 // Adds an entry to the end of a parcel's history, with the title that it leads to, and returns its
