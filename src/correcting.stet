@@ -5,8 +5,8 @@ import server/http { Created, Reply, Request, Response }
 import server/verbs { Verbs }
 import ./access { Registrar }
 import ./entry { Correction, Entry }
+import ./replay { Replay }
 import ./state { database, State }
-import ./title { Title }
 
 pub fn add_routes(edit router: http.Router<Text>) {
   router.with(http.Options { time_limit: 10m }, group => {
@@ -14,7 +14,7 @@ pub fn add_routes(edit router: http.Router<Text>) {
   })
 }
 
-type Draft = ready(last_entry: Int, title: Title) | refused(error.Error)
+type Draft = ready(Replay) | refused(error.Error)
 data Corrected is Json { id: Text, entry: Int }
 
 // Replaying a long history is slow, so it's done before the change, while other writers go on. A
@@ -31,38 +31,35 @@ fn correct(
 
   database.write(request, registrar.by, (state, tx) => match draft {
     :refused(refusal) => fail refusal
-    :ready(last_entry, title) => {
-      found = state.parcel(parcel)
-      if found.last_entry != last_entry {
-        fail error.conflict(
-          "another entry was made meanwhile, so look again",
-          code: "history_changed",
-        )
-      }
-
-      entry = Entry { at: found.time(tx.now), registrar: tx.user_id, act: :correction(correction) }
-      Created(Corrected { id: parcel, entry: state.enter(parcel, entry, title) }).respond()
+    :ready(replay) => {
+      check_amendments(state, parcel, correction)
+      at = state.parcel(parcel).time(tx.now)
+      entry = Entry { at, registrar: tx.user_id, act: :correction(correction) }
+      Created(Corrected { id: parcel, entry: state.enter_replayed(parcel, entry, replay) })
+        .respond()
     }
   })
 }
 
-fn draft_title(state: State, parcel: Str, correction: Correction) -> Draft {
-  last_entry = state.parcel(parcel).last_entry
+fn check_amendments(state: State, parcel: Str, correction: Correction) {
   for amendment in correction.amendments {
-    if not (state.entries.get((parcel, amendment.entry())) is some(entry)
-        and amendment.suits(entry.act)) {
+    if not state.can_amend(parcel, amendment) {
       fail error.conflict(
         "entry {amendment.entry()} can't be amended in that way",
         code: "not_amendable",
       )
     }
   }
+}
 
+fn draft_title(state: State, parcel: Str, correction: Correction) -> Draft {
+  number = state.parcel(parcel).last_entry + 1
+  check_amendments(state, parcel, correction)
   var acts = state.acts(parcel)
   acts.push(:correction(correction))
-  replay = state.replay(parcel, acts, last_entry + 1) catch e {
+  replay = state.replay(parcel, acts, number) catch e {
     fail error.conflict("entry {e.entry} would then fail: {e.misfit.message}", code: "{e.misfit}")
   }
 
-  :ready(last_entry, replay.title)
+  :ready(replay)
 }

@@ -28,6 +28,14 @@ pub fn Dealing.buyers(self) -> List<Reference> {
   if self is :transfer(transfer) { transfer.moves.map(move => move.to) } else { [] }
 }
 
+pub spec fn Dealing.fits(self, title: Title) -> Bool {
+  match self {
+    :transfer(transfer) => not settlement.oversells(title, transfer.moves)
+    :charge(terms) => title.holds(terms.owner, terms.share)
+    :release(release) => title.charges.has(release.charge)
+  }
+}
+
 // Whether the dealing, as the entry with that number, takes one title to the other.
 pub spec fn Dealing.leads(self, before: Title, number: Int, after: Title) -> Bool {
   match self {
@@ -47,13 +55,7 @@ pub fn Dealing.applied_to(self, title: Title, number: Int) -> Title {
   }
 
   // Apart from the quotas, it's refused only if it doesn't fit the title.
-  claim if fails {
-    fails :title_too_large or match self {
-      :transfer(transfer) => settlement.oversells(title, transfer.moves)
-      :charge(terms) => not title.holds(terms.owner, terms.share)
-      :release(release) => not title.charges.has(release.charge)
-    }
-  }
+  claim if fails { fails :title_too_large or not @fits(title) }
 
   // A charge stays, on the same terms, through every dealing but its own release.
   claim if succeeds {

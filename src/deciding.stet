@@ -7,10 +7,10 @@ import server/http { Request, Response }
 import server/verbs { Verbs }
 import ./access { Conveyancer, Registrar }
 import ./application { Application, Decision, Status }
-import ./entry { Entry, Recording }
+import ./entry { Act, Entry, Recording }
 import ./names { Remark }
 import ./queue
-import ./state { database, State }
+import ./state { database, dealing_is_replayed, is_replayed, State }
 
 pub fn add_routes(edit router: http.Router<Text>) {
   router.write("POST /parcels/:parcel/applications/:number/record", record)
@@ -55,7 +55,12 @@ fn enter_dealing(
     fail misfit.error(409)
   }
 
-  state.enter(parcel, Entry { at: now, registrar, act: :recording(recording) }, next)
+  act = Act.recording(recording)
+  proof if last >= 0 and is_replayed(state.entries, state.titles) {
+    dealing_is_replayed(state.entries, state.titles, parcel, last, act, next)
+  }
+
+  state.enter(parcel, Entry { at: now, registrar, act }, next)
 }
 
 data Rejection is Json { reason: Remark }

@@ -30,13 +30,17 @@ pub spec fn State.holds_up(self, parcel_id: Str, notice: Int, number: Int, now: 
 // Every change keeps this true, so the other proofs may start from it.
 pub spec fn State.is_valid(self) -> Bool { @is_numbered() and @is_dated() and @is_as_notified() }
 
-pub proof fn new_state_is_valid() { claim State {}.is_valid() }
+pub proof fn new_state_is_valid() {
+  spec new = State {}
+  claim new.is_valid() and is_replayed(new.entries, new.titles)
+}
 
 // Each parcel's entries, titles and applications are numbered from 1, with no gaps.
 spec fn State.is_numbered(self) -> Bool {
   every id: Text {
     @last_entry(id) >= 0 and @last_application(id) >= 0 and every number: Int {
       (@entries.row((id, number)) is not none) == (1 <= number <= @last_entry(id))
+        and (@titles.row((id, number)) is not none) == (1 <= number <= @last_entry(id))
         and (@applications.row((id, number)) is not none) == (1 <= number <= @last_application(id))
     }
   }
@@ -108,4 +112,44 @@ spec fn titles_follow_dealings(before: State, after: State) -> Bool {
       }
     }
   }
+}
+
+pub type Entries = store.Table<(Text, Int), Entry, store.InMemory, EntryIndexes>
+pub type Titles = store.Table<(Text, Int), Title>
+
+// The acts of a parcel's entries, from the first through that one.
+pub spec fn history(entries: Entries, parcel_id: Str, through: Int) -> [Act] {
+  if through < 1 { return [] }
+  earlier = history(entries, parcel_id, through - 1)
+  if entries.row((parcel_id, through)) is some(entry) { earlier + [entry.act] } else { earlier }
+}
+
+// Every saved title is what a whole replay of the history up to then gives, and no correction
+// amends an entry that came after it.
+pub spec fn is_replayed(entries: Entries, titles: Titles) -> Bool {
+  opaque
+  every id: Text {
+    every number: Int {
+      if titles.row((id, number)) is not none { is_replayed_at(entries, titles, id, number) }
+    }
+  }
+}
+
+spec fn is_replayed_at(entries: Entries, titles: Titles, parcel_id: Str, number: Int) -> Bool {
+  acts = history(entries, parcel_id, number)
+  acts.size == number
+    and amends_only_through(acts, number)
+    and replays_to(acts, number, titles.row((parcel_id, number)))
+}
+
+// Whether a whole replay gives that title, once the act is added after entry `last`.
+pub spec fn is_next_title(
+  entries: Entries,
+  parcel_id: Str,
+  last: Int,
+  act: Act,
+  title: Title,
+) -> Bool {
+  opaque
+  replays_to(history(entries, parcel_id, last) + [act], last + 1, title)
 }

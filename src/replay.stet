@@ -5,7 +5,9 @@
 import ./dealing { Dealing }
 import ./entry { Act, Amendment }
 import ./title { Misfit, Title }
-import ./whole_replay { amendment_to, amends_only_after, resumed }
+import ./whole_replay {
+  amendment_to, amends_only_after, dealing_in_force, resumes_one_more, resumes_to,
+}
 
 // With the amendments, that entry can't be made.
 pub data Unworkable { entry: Int, misfit: Misfit }
@@ -20,13 +22,23 @@ pub type Replay {
   pub readonly title: Title,
 }
   claim 0 <= @start <= @through <= @start + @acts.size and amends_only_after(@acts, @start)
-  claim identical(resumed(@saved, @start, @acts, @through), some(@title))
+  claim (@saved is none) == (@start == 0)
+  claim resumes_to(@saved, @start, @acts, @through, @title)
 
 pub fn Replay.new(start: Int, take saved: Title?, take acts: List<Act>, through: Int) -> Replay {
   require 0 <= start <= through and 1 <= through <= start + acts.size
   require (saved is none) == (start == 0)
   proved require amends_only_after(acts, start)
-  claim fails == (resumed(saved, start, acts, through) is none)
+
+  // Apart from the quotas, a later entry is refused only if it doesn't fit the title before it.
+  claim if fails Unworkable { entry, misfit } and entry > 1 and misfit is not :title_too_large {
+    start < entry <= through
+      and dealing_in_force(acts[entry - start - 1], amendment_to(acts, entry)) is some(dealing)
+      and any before: Title {
+        resumes_to(saved, start, acts, entry - 1, before) and not dealing.fits(before)
+      }
+  }
+
   claim if succeeds {
     result.start == start
       and identical(result.saved, saved)
@@ -38,21 +50,22 @@ pub fn Replay.new(start: Int, take saved: Title?, take acts: List<Act>, through:
   var title = if saved is some(sound) {
     copy sound
   } else {
-    first_title(acts[0], amendments.get(1)) catch misfit {
-      proof whole_replay.stays_unworkable(saved, start, acts, 1, through)
-      fail Unworkable { entry: 1, misfit }
-    }
+    first_title(acts[0], amendments.get(1)) catch misfit { fail Unworkable { entry: 1, misfit } }
   }
 
+  proof if start == 0 { resumes_one_more(saved, start, acts, 1, none, title) }
   for done in max(start, 1)..through {
-    invariant identical(resumed(saved, start, acts, done), some(title))
+    invariant resumes_to(saved, start, acts, done, title)
 
     number = done + 1
-    dealing = standing_dealing(acts[done - start], amendments.get(number)) else continue
-    title = dealing.applied_to(title, number) catch misfit {
-      proof whole_replay.stays_unworkable(saved, start, acts, number, through)
-      fail Unworkable { entry: number, misfit }
+    spec previous = title
+    if standing_dealing(acts[done - start], amendments.get(number)) is some(dealing) {
+      title = dealing.applied_to(title, number) catch misfit {
+        fail Unworkable { entry: number, misfit }
+      }
     }
+
+    proof resumes_one_more(saved, start, acts, number, previous, title)
   }
 
   Replay { start, saved, acts, through, title }

@@ -10,8 +10,9 @@ import ./names { Reference }
 import ./paging { Page, Wanted }
 import ./priority { Notice }
 import ./share { Share }
-import ./state { database, State }
+import ./state { database, history, is_replayed, State }
 import ./title { Holding, Title }
+import ./whole_replay
 
 pub fn add_routes(edit router: http.Router<Text>) {
   router.read("GET /parcels/:parcel", show_title)
@@ -50,6 +51,13 @@ fn later_corrections(state: State, parcel: Str, entry: Int) -> List<Int> {
 }
 
 fn title_after(state: State, parcel: Str, entry: Int, corrected: Bool) -> Title {
+  // It's what a whole replay gives, of the history as it stood then, or if `corrected`, as it is
+  // now.
+  spec known = if corrected { state.last_entry(parcel) } else { entry }
+  claim if is_replayed(state.entries, state.titles) {
+    whole_replay.replays_to(history(state.entries, parcel, known), entry, result)
+  }
+
   if not corrected { return state.title_after(parcel, entry) }
   state.replay(parcel, state.acts(parcel), entry).title catch _ {
     panic("a correction is only entered if the whole history can be replayed")

@@ -1,15 +1,16 @@
 // The stored data, and the rules that every change to it has to follow.
-part promises
+part promises, proofs/state
 
 import error
 import server/saved_state { Tx }
 import server/store
 import ./access { Role }
 import ./application { Application, ApplicationIndexes, Decision, Kind }
-import ./entry { Act, Entry, EntryIndexes }
+import ./entry { Act, Amendment, Entry, EntryIndexes }
 import ./priority { Notice }
 import ./replay { Replay }
 import ./title { Title }
+import ./whole_replay { amends_only_after, amends_only_through, replays_to, resumes_to }
 
 pub data Parcel { changed_at: Moment, last_entry: Int = 0, last_application: Int = 0 }
 
@@ -75,6 +76,14 @@ pub State is saved_state.Stored {
 
     kept_is_entered = tx.keeps_rule("a title changes only by a new entry", is_entered)
     proved require kept_is_entered
+
+    amends_earlier = entries.all_changes(before.entries, ((parcel, _), _, entry) => {
+      :correction(correction) = entry?.act else return true
+      correction.amendments.all(amendment => before.can_amend(parcel, amendment))
+    })
+
+    kept_amends_earlier = tx.keeps_rule("an amendment suits an earlier entry", amends_earlier)
+    proved require kept_amends_earlier
 
     by_conveyancer = applications.all_changes(before.applications, (_, was, now) => {
       was is not none or (tx.role == Role.conveyancer.number and now?.conveyancer == tx.user_id)
@@ -184,6 +193,10 @@ pub State is saved_state.Stored {
       proved require if before.is_valid() { after.is_valid() }
       proved require if before.is_valid() { in_order }
       proved require if before.is_valid() { respects_notices(before, after) }
+
+      spec was_replayed = before.is_valid() and is_replayed(before.entries, before.titles)
+      proof next_titles_stay_replayed(before, after)
+      proved require if was_replayed { is_replayed(after.entries, after.titles) }
     }
   }
 }
@@ -252,7 +265,7 @@ fn State.time_of(self, parcel_id: Str, now: Moment) -> Moment {
   }
 }
 
-fn State.last_entry(self, parcel_id: Str) -> Int { @parcels.get(parcel_id)?.last_entry else 0 }
+pub fn State.last_entry(self, parcel_id: Str) -> Int { @parcels.get(parcel_id)?.last_entry else 0 }
 
 fn State.last_application(self, parcel_id: Str) -> Int {
   @parcels.get(parcel_id)?.last_application else 0
@@ -271,7 +284,21 @@ pub fn State.application(self, parcel_id: Str, number: Int) -> Application {
 
 // A parcel's whole history, from its first entry.
 pub fn State.acts(self, parcel_id: Str) -> List<Act> {
-  @entries.all().under(parcel_id).map(row => row.value().act)
+  claim result == history(@entries, parcel_id, @last_entry(parcel_id))
+
+  var acts = List<Act>()
+  for done in 0..@last_entry(parcel_id) {
+    invariant acts == history(@entries, parcel_id, done)
+
+    entry = @entries.get((parcel_id, done + 1)) else panic("entries have no gaps")
+    acts.push(take entry.act)
+  }
+
+  acts
+}
+
+pub fn State.can_amend(self, parcel_id: Str, amendment: Amendment) -> Bool {
+  @entries.get((parcel_id, amendment.entry())) is some(entry) and amendment.suits(entry.act)
 }
 
 // The numbers of the corrections that amend an entry, from first to last.
@@ -346,8 +373,24 @@ pub fn State.title_after(self, parcel_id: Str, entry: Int) -> Title {
 pub fn State.replay(self, parcel_id: Str, take acts: List<Act>, through: Int) -> Replay {
   require 1 <= through <= acts.size
 
+  spec last = @last_entry(parcel_id)
+  claim if succeeds
+      and is_replayed(@entries, @titles)
+      and history(@entries, parcel_id, last).is_prefix_of(acts) {
+    replays_to(acts, through, result.title)
+  }
+
+  spec whole = acts
   start = replay.last_sound_entry(acts, min(through, @last_entry(parcel_id)))
-  Replay(start, @titles.get((parcel_id, start)), acts.split_off(start), through)
+  made = Replay(start, @titles.get((parcel_id, start)), acts.split_off(start), through)
+  proof if is_replayed(@entries, @titles)
+      and history(@entries, parcel_id, last).is_prefix_of(whole) {
+    history_is_prefix(@entries, parcel_id, start, last)
+    resumes(@entries, @titles, parcel_id, made)
+    prove history(@entries, parcel_id, start) + made.acts == whole
+  }
+
+  made
 }
 
 // Adds an entry to the end of a parcel's history, with the title that it leads to, and returns its
@@ -361,6 +404,45 @@ pub fn State.enter(edit self, parcel_id: Str, take entry: Entry, take title: Tit
   @titles.insert((parcel_id, parcel.last_entry), title)
   @parcels.put(parcel_id, parcel)
   parcel.last_entry
+}
+
+// Enters a title that was worked out before the change began. It fails unless that was from just
+// what's stored now, and ended with this entry's act. Checking is far quicker than the replay was.
+pub fn State.enter_replayed(edit self, parcel_id: Str, take entry: Entry, replay: Replay) -> Int {
+  if not @is_basis_of(parcel_id, entry.act, replay) {
+    fail error.conflict("another entry was made meanwhile, so look again", code: "history_changed")
+  }
+
+  @enter(parcel_id, entry, replay.title)
+}
+
+fn State.is_basis_of(self, parcel_id: Str, act: Act, replay: Replay) -> Bool {
+  claim if result and is_replayed(@entries, @titles) {
+    is_next_title(@entries, parcel_id, @last_entry(parcel_id), act, replay.title)
+  }
+
+  last = @last_entry(parcel_id)
+  if replay.through != last + 1 or replay.acts.size != replay.through - replay.start {
+    return false
+  }
+
+  if replay.acts.last() != act or replay.start > last { return false }
+  if replay.saved != @titles.get((parcel_id, replay.start)) { return false }
+
+  for done in 0..last - replay.start {
+    invariant history(@entries, parcel_id, replay.start + done)
+      == history(@entries, parcel_id, replay.start) + replay.acts[..done]
+
+    if @entries.get((parcel_id, replay.start + done + 1))?.act != replay.acts[done] { return false }
+  }
+
+  proof if is_replayed(@entries, @titles) {
+    prove history(@entries, parcel_id, last) + [act]
+      == history(@entries, parcel_id, replay.start) + replay.acts
+    resumes(@entries, @titles, parcel_id, replay)
+  }
+
+  true
 }
 
 // Adds an application behind all of the parcel's others, and returns its number.

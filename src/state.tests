@@ -1,7 +1,7 @@
 // These tests break each rule in `State.rules` on purpose. The routes never do, so nothing else
 // would notice if a rule were weakened or removed.
 import ./dealing { Dealing }
-import ./entry { Recording, Registration }
+import ./entry { Correction, Recording, Registration, Strike }
 import ./samples { charge, halves, holding, sale }
 
 const today = Moment.epoch() + 24h
@@ -198,4 +198,45 @@ test "an application passes a notice only if it matches it, even if it was saved
     state.lodge("mill", Application { ..protected(sale("ann", "cy", share), 3), conveyancer })
   expect state.overtakes("mill", number, today) == (conveyancer != "cora" or share != "1/8")
   expect not state.overtakes("mill", number, today + 24h)
+}
+
+fn striking(number: Int) -> Entry {
+  correction = Correction { reason: "A slip", amendments: [:strike(Strike { entry: number })] }
+  Entry { at: today, registrar: "rita", act: :correction(correction) }
+}
+
+test "a correction amends only an earlier entry that it suits" {
+  for number in [0, 1, 3] {
+    expect broken_by_rita(state => { _ = state.enter("mill", striking(number), halves()) })
+      .contains("suits an earlier")
+  }
+}
+
+fn draft(state: State, entry: Entry) -> Replay {
+  acts = state.acts("mill") + [entry.act]
+  state.replay("mill", acts, acts.size)
+}
+
+test "a replay is entered only on the history and the title that it was made from" {
+  var state = mill()
+  stale = draft(state, striking(2))
+  record(edit state, 2)
+
+  var other_act = copy state, other_title = copy state
+  _ = other_act.entries.update(("mill", 3), entry => {
+    entry.act = :recording(Recording { application: 2, dealing: sale("bo", "di", "1/2") })
+  })
+
+  other_title.titles.put(("mill", 2), halves())
+  for replay in [
+    stale,
+    draft(state, striking(2)),
+    draft(other_act, striking(3)),
+    draft(other_title, striking(3)),
+  ] {
+    expect state.enter_replayed("mill", striking(3), replay) fails error.Error { status: 409, .. }
+  }
+
+  expect state.enter_replayed("mill", striking(3), draft(state, striking(3))) == 4
+  expect state.title_after("mill", 4) == state.title_after("mill", 2)
 }

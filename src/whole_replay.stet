@@ -1,53 +1,80 @@
-// What a title should be, by going through the whole history from its first entry. Claims compare
-// the code's shorter replays with this, and nothing else uses it.
+// What a title should be, by going through the whole history from its first entry. It rests on what
+// each dealing should do, and calls none of the code that does it. None of this is built.
 part proofs/whole_replay
 
 import ./dealing { Dealing }
-import ./entry { Act, Amendment, Registration }
-import ./title { Title }
+import ./entry { Act, Amendment }
+import ./title { Title, is_as_listed }
 
-// The title after entry `through`, in the light of every correction in the history. It's none if
-// an entry up to there can't be made.
-pub spec fn replayed(history: [Act], through: Int) -> Title? {
-  if through < 1 or through > history.size { return none }
-  amendment = amendment_to(history, through)
-  next_title(replayed(history, through - 1), through, history[through - 1], amendment)
+// Whether that's the title after entry `through`, in the light of every correction in the history.
+// There's none before entry 1.
+pub spec fn replays_to(history: [Act], through: Int, title: Title?) -> Bool {
+  decreases max(through, 0)
+
+  if through < 1 { return title is none }
+  act = history.get(through - 1) else return false
+  any previous: Title? {
+    replays_to(history, through - 1, previous)
+      and is_step(previous, through, act, amendment_to(history, through), title)
+  }
 }
 
 // The same, from the title that was saved with entry `start`, and only the acts that came after it.
-pub spec fn resumed(saved: Title?, start: Int, acts: [Act], through: Int) -> Title? {
+pub spec fn resumes_to(
+  saved: Title?,
+  start: Int,
+  acts: [Act],
+  through: Int,
+  title: Title?,
+) -> Bool {
   decreases max(through - start, 0)
 
-  if through <= start { return saved }
-  act = try acts.get(through - start - 1)
-  next_title(resumed(saved, start, acts, through - 1), through, act, amendment_to(acts, through))
+  if through <= start { return title == saved }
+  act = acts.get(through - start - 1) else return false
+  any previous: Title? {
+    resumes_to(saved, start, acts, through - 1, previous)
+      and is_step(previous, through, act, amendment_to(acts, through), title)
+  }
 }
 
-pub spec fn next_title(previous: Title?, number: Int, act: Act, amendment: Amendment?) -> Title? {
+// It makes no difference what order a title keeps its owners and charges in, so `==` will do.
+pub spec fn is_step(
+  previous: Title?,
+  number: Int,
+  act: Act,
+  amendment: Amendment?,
+  title: Title?,
+) -> Bool {
+  opaque
+  any made: Title {
+    title == made and makes(previous, number, act, amendment, made)
+  }
+}
+
+pub spec fn makes(
+  previous: Title?,
+  number: Int,
+  act: Act,
+  amendment: Amendment?,
+  title: Title,
+) -> Bool {
   if number == 1 {
     return match (amendment, act) {
-      (some(:reregister(again)), _) => registered(again)
-      (none, :registration(registration)) => registered(registration)
-      else => none
+      (some(:reregister(registration)), _) | (none, :registration(registration)) =>
+        is_as_listed(title.owners, registration.owners) and title.charges.is_empty()
+      else => false
     }
   }
 
-  title = try previous
-  if not (1 <= number <= Int.max_value()) { return none }
-  match (amendment, act) {
-    (some(:replace(replacement)), _) => dealt(title, number, replacement.dealing)
-    (none, :recording(recording)) => dealt(title, number, recording.dealing)
-    else => title  // It's struck out, or is a correction.
-  }
+  before = previous else return false
+  dealing = dealing_in_force(act, amendment) else return identical(title, before)
+  dealing.leads(before, number, title)
 }
 
-// These two have claims of their own, which say what the titles are.
-pub fn registered(registration: Registration) -> Title? {
-  Title(registration.owners) catch _ { return none }
-}
-
-pub fn dealt(title: Title, number: Int, dealing: Dealing) -> Title? {
-  dealing.applied_to(title, number) catch _ { return none }
+// It's none if the entry is struck out, or is a correction.
+pub spec fn dealing_in_force(act: Act, amendment: Amendment?) -> Dealing? {
+  if amendment is some(:replace(replacement)) { return replacement.dealing }
+  if amendment is none and act is :recording(recording) { recording.dealing } else { none }
 }
 
 // The latest amendment to an entry is the one that counts.
@@ -84,20 +111,31 @@ pub spec fn amends_only_through(acts: [Act], entry: Int) -> Bool {
 
 // Starting from a saved title gives what a whole replay would, if that title was right when it was
 // saved, and no later correction reaches back to it.
-pub proof fn resuming_is_replaying(earlier: [Act], later: [Act], through: Int) {
+pub proof fn resuming_is_replaying(
+  earlier: [Act],
+  saved: Title?,
+  later: [Act],
+  through: Int,
+  title: Title?,
+) {
+  require replays_to(earlier, earlier.size, saved)
   require amends_only_through(earlier, earlier.size), amends_only_after(later, earlier.size)
-  require earlier.size <= through <= earlier.size + later.size
+  require earlier.size <= through, resumes_to(saved, earlier.size, later, through, title)
   decreases through
-  claim identical(
-    resumed(replayed(earlier, earlier.size), earlier.size, later, through),
-    replayed(earlier + later, through),
-  )
+  claim replays_to(earlier + later, through, title)
 
   if through == earlier.size {
-    is_unaffected(earlier, later, through)
+    equal_title_replays(earlier, through, saved, title)
+    is_unaffected(earlier, later, through, title)
   } else {
-    resuming_is_replaying(earlier, later, through - 1)
     later_amendment_wins(earlier, later, through)
     amendment_is_made(earlier, through)
+    prove every previous: Title? {
+      if resumes_to(saved, earlier.size, later, through - 1, previous) {
+        replays_to(earlier + later, through - 1, previous)
+      }
+    } by {
+      resuming_is_replaying(earlier, saved, later, through - 1, previous)
+    }
   }
 }

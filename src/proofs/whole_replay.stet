@@ -1,15 +1,54 @@
 // The inductions behind `resuming_is_replaying`.
 part of whole_replay
 
-proof fn is_unaffected(earlier: [Act], later: [Act], through: Int) {
+pub proof fn equal_title_replays(history: [Act], through: Int, title: Title?, other: Title?) {
+  require replays_to(history, through, title), other == title
+  claim replays_to(history, through, other)
+
+  if through >= 1 {
+    (act, amendment) = (history[through - 1], amendment_to(history, through))
+    prove every previous: Title? {
+      if is_step(previous, through, act, amendment, title) {
+        is_step(previous, through, act, amendment, other)
+      }
+    } by {
+      unfold is_step(previous, through, act, amendment, title)
+      unfold is_step(previous, through, act, amendment, other)
+    }
+  }
+}
+
+pub proof fn resumes_one_more(
+  saved: Title?,
+  start: Int,
+  acts: [Act],
+  number: Int,
+  previous: Title?,
+  title: Title,
+) {
+  require start < number <= start + acts.size, resumes_to(saved, start, acts, number - 1, previous)
+  require makes(previous, number, acts[number - start - 1], amendment_to(acts, number), title)
+  claim resumes_to(saved, start, acts, number, title)
+
+  prove is_step(previous, number, acts[number - start - 1], amendment_to(acts, number), title)
+}
+
+proof fn is_unaffected(earlier: [Act], later: [Act], through: Int, title: Title?) {
   require amends_only_after(later, earlier.size), 0 <= through <= earlier.size
+  require replays_to(earlier, through, title)
   decreases through
-  claim identical(replayed(earlier + later, through), replayed(earlier, through))
+  claim replays_to(earlier + later, through, title)
 
   if through > 0 {
-    is_unaffected(earlier, later, through - 1)
     later_amendment_wins(earlier, later, through)
     amendment_is_made(later, through)
+    prove every previous: Title? {
+      if replays_to(earlier, through - 1, previous) {
+        replays_to(earlier + later, through - 1, previous)
+      }
+    } by {
+      is_unaffected(earlier, later, through - 1, previous)
+    }
   }
 }
 
@@ -39,12 +78,4 @@ proof fn amendment_is_listed(amendments: [Amendment], entry: Int) {
   claim if last_to(amendments, entry) is not none {
     any amendment in amendments { amendment.entry() == entry }
   }
-}
-
-pub proof fn stays_unworkable(saved: Title?, start: Int, acts: [Act], entry: Int, through: Int) {
-  require max(start, 1) <= entry <= through, resumed(saved, start, acts, entry) is none
-  decreases through - entry
-  claim resumed(saved, start, acts, through) is none
-
-  if entry < through { stays_unworkable(saved, start, acts, entry, through - 1) }
 }
