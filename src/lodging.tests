@@ -1,4 +1,7 @@
 import server/scenarios
+import ./application { Decision, Kind }
+import ./samples
+import ./state { Parcel }
 import ./scenes {
   conveyancer, lodge, mill_owners, path_of, register_mill, registrar, rival, sale, searcher,
   with_server,
@@ -50,4 +53,43 @@ test "a conveyancer sees only their own applications, and a registrar sees them 
       expect registrar().get("{list}?from={page.text_at("next")}").int_at("items.0.number") == 2
     }
   })
+}
+
+// Returns the code of the refusal, or "accepted".
+fn lodge_directly(
+  edit state: State,
+  parcel: Str,
+  by: Str,
+  at: Moment,
+  kind: Kind = :ordinary,
+) -> Text {
+  application = Application { conveyancer: by, lodged_at: at, dealing: samples.release(2), kind }
+  _ = accept(edit state, parcel, application) catch e { return "{e.status} {e.code}" }
+  "accepted"
+}
+
+// test/run.py fills the same quota through the routes.
+test "a conveyancer lodges 10,000 a day, of any kind, on any parcels, and however they end" {
+  set_time_limit(120s)
+  (first, last) = (Moment.epoch() + 24h, Moment.epoch() + 48h - 1ms)
+  var state = State {}
+  for parcel in ["mill", "field"] {
+    state.parcels.insert(parcel, Parcel { changed_at: Moment.epoch() })
+  }
+
+  expect lodge_directly(edit state, "mill", "cora", first - 1ms) == "accepted"
+
+  expect lodge_directly(edit state, "field", "cora", first, :notice(last)) == "accepted"
+  state.decide("field", 1, Decision { status: :withdrawn, by: "cora", at: first })
+  for _ in 1..10_000 {
+    expect lodge_directly(edit state, "mill", "cora", first) == "accepted"
+  }
+
+  for kind in [Kind.ordinary, :notice(last + 24h)] {
+    expect lodge_directly(edit state, "field", "cora", last, kind) == "409 too_many_applications"
+  }
+
+  expect state.applications.size() == 10_001
+  expect lodge_directly(edit state, "field", "carl", last) == "accepted"
+  expect lodge_directly(edit state, "field", "cora", last + 1ms) == "accepted"
 }

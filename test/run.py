@@ -9,10 +9,11 @@ import json
 import os
 import subprocess
 import time
+from collections import Counter
 from concurrent.futures import ThreadPoolExecutor
 from fractions import Fraction
 
-ROLES = {"sam": 1, "cora": 2, "rita": 3}
+ROLES = {"sam": 1, "cora": 2, "carl": 2, "rita": 3}
 slowest = {}
 
 
@@ -135,6 +136,23 @@ def long_history():
     assert call("rita", "/applications?status=recorded&limit=200")["next"]
 
 
+def daily_quota():
+    """Lodgings that arrive together stop at exactly 10,000. At midnight the count starts again."""
+    register("busy", {"ann": Fraction(1)})
+    body = {"dealing": transfer(("ann", "bo", Fraction(1, 2)))}
+    lodged, refusals = Counter(), set()
+    with ThreadPoolExecutor(32) as pool:
+        while not refusals:
+            for status, reply in pool.map(lambda _: send("carl", "/parcels/busy/applications", body), range(600)):
+                if status == 201:
+                    lodged[reply["lodged_at"][:10]] += 1
+                else:
+                    refusals.add((status, reply["error"]))
+            assert max(lodged.values()) <= 10_000
+    assert refusals == {(409, "too_many_applications")} and max(lodged.values()) == 10_000
+    call("cora", "/parcels/busy/applications", body)
+
+
 def revocation():
     write_tokens(["cora", "rita"])
     deadline = time.monotonic() + 30
@@ -146,7 +164,7 @@ def revocation():
 write_tokens(ROLES)
 server = start()
 try:
-    for scene in [approvals_together, most_owners, most_charges, long_history]:
+    for scene in [approvals_together, most_owners, most_charges, long_history, daily_quota]:
         scene()
 
     parcels = ["race", "wide", "deep", "old"]
