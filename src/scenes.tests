@@ -8,6 +8,7 @@ const tokens = """
   sam 1 [REDACTED]sam
   cora 2 [REDACTED]cora
   carl 2 [REDACTED]carl
+  cleo 2 [REDACTED]cleo
   rita 3 [REDACTED]rita
   una 4 [REDACTED]una
 

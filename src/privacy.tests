@@ -1,0 +1,65 @@
+// An application's contents are for its own conveyancer and the registrars. Others may only tell
+// that it exists, from the numbering, and when a live notice expires.
+import server/scenarios
+import server/two_worlds
+import ./scenes {
+  charge, conveyancer, lodge, lodge_under, notify, record, register_mill, registrar, rival, sale,
+  searcher, user, with_server,
+}
+
+with scenarios
+
+fn to_cy() -> Text { sale("ann", "cy", "1/8") }
+
+// The rival also guesses at the dealing, and lodges one that's blocked.
+test "nobody else can tell what a notice is for" {
+  two_worlds.run(with_server, worlds => {
+    _ = register_mill()
+    notice = worlds.secretly_either(
+      owner: conveyancer(),
+      outsiders: [rival(), searcher()],
+      () => notify(conveyancer(), to_cy()),
+      () => notify(conveyancer(), charge("bo", "1/2")),
+    )
+
+    _ = lodge_under(rival(), notice, to_cy())
+    _ = lodge(rival(), to_cy())
+    worlds.also_get(["/parcels/mill/applications?limit=1", "/applications?limit=1"])
+  })
+}
+
+test "nobody else can tell who lodged a notice" {
+  two_worlds.run(with_server, worlds => {
+    _ = register_mill()
+    notice = worlds.secretly_either(
+      owner: registrar(),
+      outsiders: [rival(), searcher()],
+      () => notify(conveyancer(), to_cy()),
+      () => notify(user("cleo"), to_cy()),
+    )
+
+    _ = record(notice)
+    correction = `{"reason":"A slip","amendments":[{"type":"strike","entry":1}]}`
+    for outsider in [rival(), searcher()] {
+      _ = outsider.post("/parcels/mill/corrections", correction)
+    }
+
+    _ = lodge_under(rival(), notice, to_cy())
+    _ = lodge(rival(), to_cy())
+  })
+}
+
+test "nobody else can tell what a pending application is for" {
+  two_worlds.run(with_server, worlds => {
+    _ = register_mill()
+    _ = worlds.secretly_either(
+      owner: conveyancer(),
+      outsiders: [rival(), searcher()],
+      () => lodge(conveyancer(), to_cy()),
+      () => lodge(conveyancer(), sale("bo", "di", "1/2")),
+    )
+
+    _ = lodge(rival(), to_cy())
+    worlds.also_get(["/owners/cy/holdings", "/parcels/mill/applications?limit=1"])
+  })
+}
