@@ -54,7 +54,7 @@ fn lodge_dealing(
 
 // A notice protects one application, which is by the same conveyancer and for the very dealing that
 // the notice named.
-fn check_protection(state: State, parcel: Str, number: Int, application: Application) {
+pub fn check_protection(state: State, parcel: Str, number: Int, application: Application) {
   is_live = state.live_notices(parcel, application.lodged_at).any(notice => notice.number == number)
   if not is_live or state.application(parcel, number).conveyancer != application.conveyancer {
     fail error.conflict("you have no live notice with that number", code: "no_live_notice")

@@ -10,6 +10,7 @@ import ./correcting
 import ./deciding
 import ./lodging
 import ./parcels
+import ./privacy
 import ./queue
 import ./searching
 import ./state { database }

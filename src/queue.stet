@@ -96,9 +96,15 @@ fn list_for_parcel(
 
 fn show(caller: Practitioner, request: Request, parcel: Str, number: Int) -> ApplicationView {
   now = Clock.now()
-  database.read(request, state => {
-    application = state.application(parcel, number)
-    if not caller.may_see(application) { fail error.not_found() }
-    view(state, (parcel, number), now)
-  })
+  database.read(request, state => view_for(caller, state, (parcel, number), now))
+}
+
+pub fn view_for(
+  caller: Practitioner,
+  state: State,
+  key: (Text, Int),
+  now: Moment,
+) -> ApplicationView {
+  if not caller.may_see(state.application(key.0, key.1)) { fail error.not_found() }
+  view(state, key, now)
 }

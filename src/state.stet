@@ -319,16 +319,20 @@ pub fn State.live_notices(self, parcel_id: Str, now: Moment) -> List<Notice> {
   }
 
   claim every later in 0..result.size {
-    every at in 0..later { result[at].number <= result[later].number }
+    every at in 0..later { result[at].number < result[later].number }
   }
 
-  notices = @live_keys(parcel_id, now).map(key => Notice {
-    number: key.1,
-    expires_at: @applications.get(key)?.expires_at()
+  var numbers = @live_keys(parcel_id, now).map(key => key.1).sorted()
+  numbers.dedup()  // The index has each only once, but a proof doesn't know that.
+  prove every number: Int {
+    if @live_until(parcel_id, number, now) is not none { numbers.has(number) }
+  }
+
+  numbers.map(number => Notice {
+    number,
+    expires_at: @applications.get((parcel_id, number))?.expires_at()
       else panic("only notices are indexed by expiry"),
   })
-
-  notices.sorted_by(notice => notice.number)
 }
 
 fn State.live_keys(self, parcel_id: Str, now: Moment) -> List<(Text, Int)> {
