@@ -5,6 +5,7 @@ import json
 import random
 import time
 import server/scenarios { Reply, day, move_clock }
+import ./samples
 import ./scenes { conveyancer, holdings_at, registrar, searcher, with_server }
 
 data Ratio { above: Nat, below: Nat }
@@ -46,11 +47,29 @@ table Portion | below: u64 {
   tenth       | 10
 }
 
-type Deal = sell(Person, Person, Portion) | mortgage(Person, Portion) | pay_off(Int)
+// To divide is to sell that much to each of the other two, in one transfer.
+type Deal =
+  | sell(Person, Person, Portion)
+  | divide(Person, Portion)
+  | mortgage(Person, Portion)
+  | pay_off(Int)
+
+fn Deal.kind(self) -> Str {
+  match self {
+    :sell(_, _, _) | :divide(_, _) => "transfer"
+    :mortgage(_, _) => "charge"
+    :pay_off(_) => "release"
+  }
+}
+
+fn Person.others(self) -> List<Person> { Person.all.filter(other => other != self) }
 
 fn Deal.json(self) -> Text {
   match self {
     :sell(from, to, size) => scenes.sale(from.name, to.name, "1/{size.below}")
+    :divide(from, size) => json.encode(
+      samples.transfer(from.others().map(to => samples.move(from.name, to.name, "1/{size.below}")))
+    )
     :mortgage(owner, size) => scenes.charge(owner.name, "1/{size.below}")
     :pay_off(charge) => scenes.release(charge)
   }
@@ -106,6 +125,9 @@ fn lots_after(entries: [Deal?]) -> List<Lot>? {
   for at, entry in entries {
     match entry else continue {
       :sell(from, to, size) => lots = try cut(lots, from, size, lot => lot.owner = to)
+      :divide(from, size) => for to in from.others() {
+        lots = try cut(lots, from, size, lot => lot.owner = to)
+      }
       :mortgage(owner, size) => lots = try cut(lots, owner, size, lot => lot.charges.push(at + 2))
       :pay_off(charge) => {
         if not lots.any(lot => lot.charges.has(charge)) { return none }
@@ -125,7 +147,13 @@ data Lodged {
   is_rejected: Bool = false,
 }
 
-data Model { today: Int = 0, entries: List<Deal?> = [], lodged: List<Lodged> = [] }
+// `recorded` has each dealing as it was first entered, by its place in `entries`.
+data Model {
+  today: Int = 0,
+  entries: List<Deal?> = [],
+  recorded: Map<Int, Deal> = Map(),
+  lodged: List<Lodged> = [],
+}
 
 fn Model.is_live(self, at: Int) -> Bool {
   @lodged[at].notice_on is some(on) and @today < on + 30 and not @lodged[at].is_rejected
@@ -153,15 +181,22 @@ fn Model.record(edit self, at: Int) {
   expect registrar().post("/parcels/mill/applications/{at + 1}/record", "").status()
     == if works { 200 } else { 409 }
   if works {
+    if not is_notice { @recorded[@entries.size] = @lodged[at].deal }
     @entries = entries
     @lodged[at].is_open = false
   }
 }
 
-fn Model.reject(edit self, at: Int) {
+// A withdrawal comes to the same as a rejection.
+fn Model.reject(edit self, at: Int, is_withdrawal: Bool) {
   edit lodged = @lodged[at]
   works = lodged.is_open or (lodged.notice_on is not none and not lodged.is_rejected)
-  reply = registrar().post("/parcels/mill/applications/{at + 1}/reject", `{"reason":"No."}`)
+  reply = if is_withdrawal {
+    conveyancer().post("/parcels/mill/applications/{at + 1}/withdraw", "")
+  } else {
+    registrar().post("/parcels/mill/applications/{at + 1}/reject", `{"reason":"No."}`)
+  }
+
   expect reply.status() == if works { 200 } else { 409 }
   if works {
     lodged = Lodged { ..lodged, is_open: false, is_rejected: true }
@@ -181,15 +216,37 @@ fn Model.use_notice(edit self, at: Int) {
   }
 }
 
-fn Model.strike(edit self, at: Int) {
-  if @entries[at] is none { return }
+// Replaces an entry's dealing, or with none strikes it out, even if it has been amended before.
+fn Model.amend(edit self, at: Int, deal: Deal?) {
   var entries = @entries + [none]
-  entries[at] = none
-  body = `{"reason":"A slip.","amendments":[{"type":"strike","entry":` + "{at + 2}}]}"
-  works = lots_after(entries) is not none
+  entries[at] = deal
+  amendment = if deal is some(new) {
+    `"type":"replace","dealing":` + new.json()
+  } else {
+    `"type":"strike"`
+  }
+
+  body = `{"reason":"A slip.","amendments":[{` + amendment + `,"entry":` + "{at + 2}}]}"
+  works = @recorded.get(at) is some(first)
+    and (deal is none or deal?.kind() == first.kind())
+    and lots_after(entries) is not none
   expect registrar().post("/parcels/mill/corrections", body).status()
     == if works { 201 } else { 409 }
   if works { @entries = entries }
+}
+
+// `query` says which date to search for.
+fn Model.compare_holdings(self, query: Str) {
+  lots = lots_after(@entries) else panic("the model only takes entries that work")
+  for person in Person.all {
+    own = lots.filter(lot => lot.owner == person)
+    shown = searcher().get("/owners/{person}/holdings{query}")
+    expect shown.int_at("items.size") == min(own.size, 1)
+    if own.is_empty() { continue }
+    expect "{person} {shown.text_at("items.0.share")}" == listed(own)
+    expect shown.json_at("items.0.charges")
+      == json.encode(Set.of(own.flat_map(lot => lot.charges)).keys().sorted())
+  }
 }
 
 fn Model.compare(self, shown: Reply) {
@@ -208,19 +265,21 @@ fn Model.compare(self, shown: Reply) {
 fn Model.step(edit self, edit rng: random.Rng) {
   owner = rng.below(3)
   size = Portion.all[rng.below(4)]
-  deal: Deal = match rng.below(6) {
+  deal: Deal = match rng.below(7) {
     0 => :pay_off(2 + rng.below(@entries.size + 1))
     1 | 2 => :mortgage(Person.all[owner], size)
+    3 => :divide(Person.all[owner], size)
     else => :sell(Person.all[owner], Person.all[(owner + 1 + rng.below(2)) % 3], size)
   }
 
   recent = max(@lodged.size - 1 - rng.below(4), 0)
-  match rng.below(16) {
+  match rng.below(18) {
     0 | 1 => @lodge(Lodged { deal, notice_on: @today }, scenes.notify(conveyancer(), deal.json()))
     2 | 3 | 4 if not @lodged.is_empty() => @use_notice(recent)
     5 | 6 if not @lodged.is_empty() => @record(recent)
-    7 if not @lodged.is_empty() => @reject(recent)
-    8 if not @entries.is_empty() => @strike(rng.below(@entries.size))
+    7 if not @lodged.is_empty() => @reject(recent, is_withdrawal: rng.below(2) == 0)
+    8 if not @entries.is_empty() => @amend(rng.below(@entries.size), none)
+    10 | 11 if not @entries.is_empty() => @amend(rng.below(@entries.size), deal)
     9 => @lodge(Lodged { deal }, scenes.lodge(conveyancer(), deal.json()))
     else => {
       @lodge(Lodged { deal }, scenes.lodge(conveyancer(), deal.json()))
@@ -230,6 +289,7 @@ fn Model.step(edit self, edit rng: random.Rng) {
 }
 
 test "the server agrees with the model, now and on each past date" with scenarios {
+  set_time_limit(120s)
   var rng = random.new(each(0..25))
   with_server(() => {
     _ = scenes.register_mill()
@@ -240,6 +300,7 @@ test "the server agrees with the model, now and on each past date" with scenario
         model.compare(searcher().get("/parcels/mill"))
       }
 
+      model.compare_holdings("")
       past.push((time.date(Moment.from_ms(scenarios.checkpoint().at)), model))
       days = 10 * (1 + rng.below(3))
       move_clock(day * days)
@@ -250,6 +311,8 @@ test "the server agrees with the model, now and on each past date" with scenario
       then.compare(searcher().get("/parcels/mill?on={date}"))
       corrected = Model { entries: copy model.entries[..then.entries.size] }
       corrected.compare(searcher().get("/parcels/mill?on={date}&corrected=true"))
+      then.compare_holdings("?on={date}")
+      corrected.compare_holdings("?on={date}&corrected=true")
     }
   })
 }
