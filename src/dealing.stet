@@ -89,6 +89,7 @@ fn transferred(title: Title, moves: Moves) -> Title {
 
   var next = copy title
   for done, move in moves {
+    // The moves so far have been made, and nothing else has happened to the title.
     invariant next.follows_moves(title, moves[..done]) and next.keeps_charges_of(title)
 
     proof if not next.holds(move.from, move.share) {

@@ -391,7 +391,6 @@ pub fn State.replay(self, parcel_id: Str, take acts: List<Act>, through: Int) ->
       and history(@entries, parcel_id, last).is_prefix_of(whole) {
     history_is_prefix(@entries, parcel_id, start, last)
     resumes(@entries, @titles, parcel_id, made)
-    prove history(@entries, parcel_id, start) + made.acts == whole
   }
 
   made
@@ -440,11 +439,7 @@ fn State.is_basis_of(self, parcel_id: Str, act: Act, replay: Replay) -> Bool {
     if @entries.get((parcel_id, replay.start + done + 1))?.act != replay.acts[done] { return false }
   }
 
-  proof if is_replayed(@entries, @titles) {
-    prove history(@entries, parcel_id, last) + [act]
-      == history(@entries, parcel_id, replay.start) + replay.acts
-    resumes(@entries, @titles, parcel_id, replay)
-  }
+  proof if is_replayed(@entries, @titles) { resumes(@entries, @titles, parcel_id, replay) }
 
   true
 }

@@ -164,7 +164,6 @@ proof fn stays_even(
       below: portion.denominator.value(),
     }
 
-    prove is_as_dense(burden, land, now, land_now, owner)
     keeps_the_rest(now, last, portion, next, owner, kept)
     keeps_the_rest(land_now, last, portion, land_next, owner, kept)
     stays_as_dense(
@@ -210,7 +209,6 @@ proof fn passing_adds_net(
   passed = portion.exact().times(now.part(move.from))
   prove next.gives(owner, now.due(owner, move.from, move.to, portion), passed.below)
   prove next.part(owner).equals(now.part(owner).plus(net(move, owner, passed)))
-  prove net(move, owner, passed).equals(net(move, owner, amount))
   adds_the_same(
     now.part(owner),
     net(move, owner, passed),

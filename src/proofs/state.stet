@@ -8,10 +8,6 @@ proof fn resumes(entries: Entries, titles: Titles, parcel_id: Str, replay: Repla
   claim earlier.size == replay.start
   claim replays_to(earlier + replay.acts, replay.through, replay.title)
 
-  prove is_replayed_at(entries, titles, parcel_id, replay.start) by {
-    unfold is_replayed(entries, titles)
-  }
-
   whole_replay.equal_title_replays(
     earlier,
     replay.start,
@@ -29,18 +25,6 @@ proof fn history_is_prefix(entries: Entries, parcel_id: Str, shorter: Int, longe
   claim history(entries, parcel_id, shorter).is_prefix_of(history(entries, parcel_id, longer))
 
   if shorter < longer { history_is_prefix(entries, parcel_id, shorter, longer - 1) }
-}
-
-proof fn history_stays(before: Entries, after: Entries, parcel_id: Str, through: Int) {
-  require 0 <= through <= Int.max_value()
-  require every number in 1..=through {
-    after.row((parcel_id, number)) == before.row((parcel_id, number))
-  }
-
-  decreases through
-  claim history(after, parcel_id, through) == history(before, parcel_id, through)
-
-  if through > 0 { history_stays(before, after, parcel_id, through - 1) }
 }
 
 // Whether the change leaves each entry and title alone, or adds both, after the parcel's last.
@@ -80,8 +64,6 @@ proof fn next_titles_stay_replayed(before: State, after: State) {
     } by {
       title_stays_replayed(before, after, id, number)
     }
-
-    unfold is_replayed(after.entries, after.titles)
   }
 }
 
@@ -92,17 +74,8 @@ proof fn title_stays_replayed(before: State, after: State, id: Str, number: Int)
   require after.titles.row((id, number)) is not none
   claim is_replayed_at(after.entries, after.titles, id, number)
 
-  prove adds_next_title(before, after, id, number)
-
   earlier = min(number, before.last_entry(id))
-  prove every at in 1..=earlier { after.entries.row((id, at)) == before.entries.row((id, at)) } by {
-    prove adds_next_title(before, after, id, at)
-  }
-
-  history_stays(before.entries, after.entries, id, earlier)
-  prove is_replayed_at(before.entries, before.titles, id, earlier) by {
-    unfold is_replayed(before.entries, before.titles)
-  }
+  prove every at in 1..=earlier { after.entries.row((id, at)) == before.entries.row((id, at)) }
 }
 
 // The title after a dealing is right, if it was worked out from the last one.
@@ -121,7 +94,7 @@ pub proof fn dealing_is_replayed(
   claim is_next_title(entries, parcel_id, last, act, title)
 
   saved = titles.row((parcel_id, last))
-  prove is_replayed_at(entries, titles, parcel_id, last) by { unfold is_replayed(entries, titles) }
+  prove is_replayed_at(entries, titles, parcel_id, last)
   whole_replay.resumes_one_more(saved, last, [act], last + 1, saved, title)
   whole_replay.resuming_is_replaying(
     history(entries, parcel_id, last),

@@ -29,8 +29,6 @@ pub proof fn resumes_one_more(
   require start < number <= start + acts.size, resumes_to(saved, start, acts, number - 1, previous)
   require makes(previous, number, acts[number - start - 1], amendment_to(acts, number), title)
   claim resumes_to(saved, start, acts, number, title)
-
-  prove is_step(previous, number, acts[number - start - 1], amendment_to(acts, number), title)
 }
 
 proof fn is_unaffected(earlier: [Act], later: [Act], through: Int, title: Title?) {
@@ -68,14 +66,5 @@ proof fn amendment_is_made(acts: [Act], entry: Int) {
     not amends_only_after(acts, entry) and not amends_only_through(acts, entry - 1)
   }
 
-  if acts.last() is some(last) {
-    amendment_is_made(acts[..acts.size - 1], entry)
-    if last is :correction(correction) { amendment_is_listed(correction.amendments, entry) }
-  }
-}
-
-proof fn amendment_is_listed(amendments: [Amendment], entry: Int) {
-  claim if last_to(amendments, entry) is not none {
-    any amendment in amendments { amendment.entry() == entry }
-  }
+  if acts.last() is some(last) { amendment_is_made(acts[..acts.size - 1], entry) }
 }
