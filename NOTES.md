@@ -28,6 +28,8 @@
    what the register said on any date.
 6. Only a registrar changes the register, only a conveyancer lodges, and a searcher changes nothing.
 7. An application is recorded at most once, and what was acknowledged survives a crash.
+8. Only I and the registrars can tell that an application is mine, or until it's entered, what it's
+   for.
 
 ## Other rules
 
@@ -70,4 +72,6 @@ Quotas, past which a request is refused, and nothing is rounded
   reason 2,000 bytes.
 - A title has up to 100 charges in force, and 2,000 holdings and burdens together. The common
   denominator of its shares, and of each charge's burdens, has to be below 2^996, or about 300 digits.
-- A conveyancer may lodge 10,000 applications a day, and have 20 live notices on a parcel.
+  A transfer has to be within these after each of its moves.
+- A conveyancer may lodge 10,000 applications in a UTC day, counting notices and any that are
+  rejected or withdrawn, and have 20 live notices on a parcel.

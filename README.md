@@ -75,24 +75,55 @@ A charge is known by the number of the entry that recorded it. An amendment is o
 
 ## What's proved, and what isn't
 
-Proved, taking the store's own code on trust:
+The proofs take the store's own code and its indexes on trust. Those about the saved data are proved
+for every route, including any that's added later. Some start from the fact that the data was right
+before the change. That's proved of an empty register, and isn't checked when saved data is opened.
 
-- The shares in every title add up to exactly one.
-- Each move of a transfer takes just its share from the seller and gives it to the buyer, and leaves
-  everyone else's alone. A move or a charge needs the owner to hold that much. A charge or a release
-  changes nobody's share.
+Proved about shares and charges:
+
+- The shares in every title add up to exactly one. A first registration gives each owner just what's
+  listed for them, and has no charges.
+- After a transfer, everyone has what they had, plus all that they bought, less all that they sold.
+  A move or a charge needs the owner to hold that much. A charge or a release changes nobody's share.
 - In every title, each charge burdens exactly the fraction that it was secured on, and no more of
-  anyone's land than they own. Each move takes its proportion of every charge to the buyer. No
-  recorded dealing but its own release ends a charge or alters its terms.
-- Given a parcel's notices, an application is blocked by just those that are live and earlier than
-  it, unless its own notice is live and no later than they are. Finding the notices is only tested.
+  anyone's land than they own. Each share that's sold is charged in the same proportion as its
+  seller's holding was, and the rest of the burden stays where it was. No recorded dealing but its
+  own release ends a charge or alters its terms.
+- A title refuses a dealing only if a share isn't held, a charge isn't in force, or it's said to be
+  too large. The quotas themselves are only tested.
+
+Proved about notices:
+
+- While a notice is live, no route records a transfer or a charge that was lodged after it, unless
+  that was lodged under this notice or an earlier live one, with its conveyancer and its dealing.
+- An application's blockers are just the notices that this rule names, so the index misses none and
+  adds none. That the route then records one which has no blockers is only tested.
+- No route chooses an application's place in the queue, or a date. Each takes the next number and the
+  current time, and a parcel's time never goes back. That a notice lasts for the configured period is
+  only tested.
+
+Proved about history:
+
 - No route edits or erases an entry or a past title, or changes an application except by adding a
-  decision. A dealing is entered only from a pending application, just as it was lodged.
+  decision. A decision is final, except that a recorded notice can be ended. Entries have no gaps, and
+  are in order of date.
+- A dealing is entered only from a pending application, just as it was lodged, and so at most once.
+  Each recorded dealing has its entry, and is saved with the title that it leads to.
+- Every saved title, including a correction's, is what replaying the whole history up to then gives,
+  with the latest amendment to each entry. A correction amends only earlier entries. Which kinds of
+  amendment suit an entry, and that a fair correction is accepted, are only tested.
+- For a given entry, a search uses that title, or with `corrected=true` the one that a whole replay
+  with every correction gives. Finding the entry for a date, finding an owner's parcels, and writing
+  the reply are only tested.
 
-Checked at run time, on every change: nothing is recorded ahead of an earlier live notice, only the
-right role makes each kind of change, and entries are in order of date.
+Proved about privacy: who lodged someone else's application, and what it's for, make no difference to
+a parcel's live notices, to what a conveyancer is shown of any one application, or to whether they may
+lodge under a notice. That trusts each handler to pass the real caller. The lists and other replies
+are only tested, by comparing two servers that differ in the secret.
 
-Only tested: that the routes save the title that the proved steps lead to, first registration,
-searches, replaying a correction, matching an application to its notice, who may read what,
-simultaneous approvals, and crashes. Some of those tests compare the server with a slow model, and
-test/run.py runs the built program with the largest titles.
+Checked at run time, on every change, and not proved: only the right role makes each kind of change,
+in their own name, and a notice protects only one application at a time.
+
+Also only tested: reading requests and shares from JSON, signing in, which roles may read what,
+simultaneous approvals, and crashes. Some of the tests compare the server with a slow model, and
+test/run.py runs the built program with the largest titles and a full day's quota of lodgings.

@@ -1,5 +1,5 @@
-// What's proved of the stored data as a whole. It reads the rows themselves, and none of the
-// indexes or helpers that the routes use. None of this is built.
+// What's proved of the stored data as a whole. It reads the rows themselves, and not their indexes.
+// None of this is built.
 part of state
 
 // When the application with that number expires, if it's a live notice.

@@ -194,6 +194,7 @@ pub State is saved_state.Stored {
       proved require if before.is_valid() { in_order }
       proved require if before.is_valid() { respects_notices(before, after) }
 
+      // Every saved title is what a whole replay gives, as it is in an empty register.
       spec was_replayed = before.is_valid() and is_replayed(before.entries, before.titles)
       proof next_titles_stay_replayed(before, after)
       proved require if was_replayed { is_replayed(after.entries, after.titles) }
