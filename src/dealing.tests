@@ -76,3 +76,20 @@ test "a title has at most 100 charges in force" {
   expect after(full + [charge("bo", "1/2")]) fails :title_too_large
   expect after(full + [release(2), charge("bo", "1/2")]).charges.size == 100
 }
+
+// Twenty heirs each own 1/20, and bear a part of 99 charges. That's 2,000 holdings and burdens.
+fn full_title() -> Title {
+  var title = Title([holding("ann", "1")])
+  for number in 2..=100 { title = charge("ann", "1").applied_to(title, number) }
+  transfer(List.filled_by(20, n => move("ann", "heir{n}", "1/20"))).applied_to(title, 101)
+}
+
+test "two owners of a full title can sell up to two buyers" {
+  joint_sale = transfer([
+    move("heir0", "cy", "1/40"),
+    move("heir0", "di", "1/40"),
+    move("heir1", "cy", "1/40"),
+    move("heir1", "di", "1/40"),
+  ])
+  expect joint_sale.applied_to(full_title(), 102) succeeds
+}
