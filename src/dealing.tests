@@ -1,3 +1,4 @@
+import random
 import ./samples { charge, halves, holding, move, release, sale, transfer }
 import ./title { holdings }
 
@@ -92,4 +93,32 @@ test "two owners of a full title can sell up to two buyers" {
     move("heir1", "di", "1/40"),
   ])
   expect joint_sale.applied_to(full_title(), 102) succeeds
+}
+
+// Each seller parts with all or half of their share, to heirs who aren't selling or to newcomers.
+// Everyone who is left bears every charge, so the title has room for just twenty.
+test "a transfer is too large just when it would leave too many holdings and burdens" {
+  set_time_limit(120s)
+  full = full_title()
+  var rng = random.new(1)
+  for _ in 0..100 {
+    var moves = List<Move>(), owners = Set.of(full.owners.units.keys())
+    for seller in 0..=rng.below(4) {
+      sells_up = rng.below(3) > 0
+      for _ in 0..if sells_up { 2 } else { 1 } {
+        buyer = "heir{18 + rng.below(6)}"
+        moves.push(move("heir{seller}", buyer, "1/40"))
+        owners.add(buyer)
+      }
+
+      if sells_up { owners.swap_remove("heir{seller}") }
+    }
+
+    rng.shuffle(edit moves)
+    if owners.size <= 20 {
+      expect Set.of(transfer(moves).applied_to(full, 102).owners.units.keys()) == owners
+    } else {
+      expect transfer(moves).applied_to(full, 102) fails :title_too_large
+    }
+  }
 }
