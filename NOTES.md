@@ -72,6 +72,6 @@ Quotas, past which a request is refused, and nothing is rounded
   reason 2,000 bytes.
 - A title has up to 100 charges in force, and 2,000 holdings and burdens together. The common
   denominator of its shares, and of each charge's burdens, has to be below 2^996, or about 300 digits.
-  A transfer has to be within these after each of its moves.
+  A transfer has to keep within that limit on denominators after each of its moves.
 - A conveyancer may lodge 10,000 applications in a UTC day, counting notices and any that are
   rejected or withdrawn, and have 20 live notices on a parcel.

@@ -10,7 +10,7 @@ pub Dealing is Json { tag = :member("type") }
 // Several moves make one sale by joint owners, or divide a share. All of them are made, or none.
 pub data Transfer { moves: Moves }
 
-// With nobody on both sides, the order of the moves makes no difference.
+// With nobody on both sides, the order of the moves makes no difference to the result.
 pub type Moves = List<Move>
   where 1 <= it.size <= 50 and it.all(move => it.all(other => move.from != other.to)),
     "must have 1 to 50 moves, with nobody both selling and buying"
@@ -98,9 +98,10 @@ fn transferred(title: Title, moves: Moves) -> Title {
     }
 
     next = next.moving(move)
-    next.check_size()
+    next.check_denominators()  // Or each move could add 300 digits to every number.
   }
 
+  next.check_size()
   proof settlement.moves_settle(title, moves, next)
   next
 }

@@ -272,13 +272,14 @@ pub spec fn Title.is_portion(self, portion: Share, owner: Str, share: Share) -> 
 }
 
 pub fn Title.check_size(self) {
+  @check_denominators()
   var parts = @owners.units.size
-  for _, charge in @charges {
-    parts += charge.burden.units.size
-    if is_too_fine(charge.burden) { fail Misfit.title_too_large }
-  }
+  for _, charge in @charges { parts += charge.burden.units.size }
+  if parts > max_parts or @charges.size > max_charges { fail Misfit.title_too_large }
+}
 
-  if is_too_fine(@owners) or parts > max_parts or @charges.size > max_charges {
+pub fn Title.check_denominators(self) {
+  if is_too_fine(@owners) or @charges.any((_, charge) => is_too_fine(charge.burden)) {
     fail Misfit.title_too_large
   }
 }
