@@ -13,7 +13,7 @@ from collections import Counter
 from concurrent.futures import ThreadPoolExecutor
 from fractions import Fraction
 
-ROLES = {"sam": 1, "cora": 2, "carl": 2, "rita": 3}
+ROLES = {"sam": 1, "cora": 2, "carl": 2, "rita": 3, "ron": 3}
 slowest = {}
 
 
@@ -73,9 +73,12 @@ def complete(parcel, dealing):
     call("rita", lodge(parcel, dealing), {})
 
 
+def striking(entry):
+    return {"reason": "A slip", "amendments": [{"type": "strike", "entry": entry}]}
+
+
 def strike(parcel, entry):
-    amendments = [{"type": "strike", "entry": entry}]
-    call("rita", f"/parcels/{parcel}/corrections", {"reason": "A slip", "amendments": amendments})
+    call("rita", f"/parcels/{parcel}/corrections", striking(entry))
 
 
 def owners(parcel, query=""):
@@ -153,12 +156,29 @@ def daily_quota():
     call("cora", "/parcels/busy/applications", body)
 
 
-def revocation():
-    write_tokens(["cora", "rita"])
+def revoke(name):
+    write_tokens(other for other in ROLES if other != name)
     deadline = time.monotonic() + 30
-    while send("sam", "/parcels/old")[0] != 401:
+    while send(name, "/parcels/race")[0] != 401:
         assert time.monotonic() < deadline, "a revoked token still works"
         time.sleep(0.1)
+
+
+def revocation_during_correction():
+    """Replaying these sales takes about as long as recording them did, whatever the machine."""
+    deadline = time.monotonic() + 10
+    while time.monotonic() < deadline:
+        complete("deep", transfer(*[(f"b{n % 18}", "ann", Fraction(1, 11**139)) for n in range(50)]))
+
+    before = call("sam", "/parcels/deep")
+    with ThreadPoolExecutor(1) as pool:
+        correction = pool.submit(send, "ron", "/parcels/deep/corrections", striking(3))
+        time.sleep(0.5)
+        assert not correction.done(), "the correction ended before its token was revoked"
+        revoke("ron")
+        status, reply = correction.result()
+    assert call("sam", "/parcels/deep") == before, "a revoked registrar's correction was entered"
+    assert status == 503, (status, reply)
 
 
 write_tokens(ROLES)
@@ -174,7 +194,8 @@ try:
     server = start()
     assert [call("sam", f"/parcels/{parcel}") for parcel in parcels] == before
 
-    revocation()
+    revocation_during_correction()
+    revoke("sam")
     server.terminate()
     assert server.wait(30) == 0
 finally:
