@@ -62,6 +62,7 @@ Corrections and dates
   work, unless it amends that one too. A replacement has to be the same kind of dealing.
 - The latest amendment to an entry counts, so a wrong correction is undone by another.
 - A correction gets 409 `history_changed` if another entry is made while it's being worked out.
+- A correction that's still being worked out is dropped if its token is revoked or its client hangs up.
 - An application stays `recorded` even if its entry is struck out.
 - A search for a future date is refused, and a parcel is 404 on a date before it was registered.
 - A parcel's time never goes back. If the machine's clock does, that time stands still until the clock

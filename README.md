@@ -17,7 +17,7 @@ tmp/main &
 
 | Setting | Default | |
 |-|-|-|
-| `TOKENS_FILE` | tokens.txt | It's read again when it changes, so removing a line revokes a token. A line may have `sha256:HEX` in place of the token |
+| `TOKENS_FILE` | tokens.txt | It's read again when it changes, so removing a line revokes a token within about two seconds. If it's missing or has a bad line, all of the old tokens stay, and the log says so. Removing the last one takes a file with just a comment, and a SIGHUP. A line may have `sha256:HEX` in place of the token |
 | `NOTICE_PERIOD` | 30d | How long a priority notice lasts |
 | `DATA` | data | Where the register is saved. It also has to fit in memory, with a copy of the title for each entry |
 | `HOST`, `PORT` | 127.0.0.1, 8080 | |

@@ -9,7 +9,8 @@ import ./replay { Replay }
 import ./state { database, State }
 
 pub fn add_routes(edit router: http.Router<Text>) {
-  router.with(http.Options { time_limit: 10m }, group => {
+  // The server only goes on checking the token of a write that it may cancel.
+  router.with(http.Options { time_limit: 10m, cancel_on_disconnect: true }, group => {
     group.write("POST /parcels/:parcel/corrections", correct)
   })
 }

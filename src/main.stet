@@ -37,7 +37,11 @@ fn main() {
   tokens_file = settings.path("TOKENS_FILE") else "tokens.txt"
   var tokens = config.LiveTokensState.new(config.tokens_from_file(tokens_file))
   notice_period = lodging.notice_period_from_settings()
-  http_config = http.Config { max_body: 65_536, logged_params: ["parcel", "number"] }
+  http_config = http.Config {
+    max_body: 65_536,
+    logged_params: ["parcel", "number"],
+    recheck_interval: 1s,  // so that a long correction ends soon after its token is revoked
+  }
 
   // Check the settings first, since opening the data may upgrade it, and that can't be undone.
   http_config.validate(host)

@@ -178,7 +178,7 @@ def revocation_during_correction():
         revoke("ron")
         status, reply = correction.result()
     assert call("sam", "/parcels/deep") == before, "a revoked registrar's correction was entered"
-    assert status == 503, (status, reply)
+    assert (status, reply["error"]) == (504, "unsure")
 
 
 write_tokens(ROLES)
