@@ -102,6 +102,32 @@ test "each role keeps to its own part" {
   }
 }
 
+type Deed = lodge | withdraw | reject | record | add_parcel | add_owner
+
+// Cora lodged every application, so only her role can stand in her way.
+fn do_as_cora(edit state: State, deed: Deed) {
+  match deed {
+    :lodge => _ = state.lodge("mill", lodged(charge("bo", "1/2")))
+    :withdraw => state.decide("mill", 3, decision(:withdrawn, "cora"))
+    :reject => state.decide("mill", 3, decision(:rejected, "cora"))
+    :record => state.decide("mill", 3, decision(:recorded, "cora"))
+    :add_parcel => state.parcels.insert("field", Parcel { changed_at: today })
+    :add_owner => state.ever_held.put(("zed", "mill"), ())
+  }
+}
+
+table may_do(role: Role, deed: Deed) -> Bool {
+  :conveyancer | :lodge or :withdraw => true
+  :registrar   | :reject or :record or :add_parcel or :add_owner => true
+  _            | _                   => false
+}
+
+test "each kind of change takes its own role, even for someone who used to have that role" {
+  (role, deed) = (each(Role.all), each(Deed.all))
+  expect (broken_by("cora", role, state => do_as_cora(edit state, deed)) == "none")
+    == may_do(role, deed)
+}
+
 test "a dealing is entered once, in its turn, and leaves the charges in place" {
   expect broken_by_rita(state => record(edit state, 1)).contains("entered once")
   expect broken_by_rita(state => record(edit state, 3)).contains("entered once")
