@@ -38,8 +38,9 @@ pub const database = saved_state.Database<State>.new()
 pub State is saved_state.Stored {
   fn rules(before: State, after: State, edit tx: Tx) {
     // A new table won't compile until it's listed here.
-    State { parcels: _, entries, titles, ever_held, applications } = after
+    State { parcels, entries, titles, ever_held, applications } = after
     is_registrar = tx.role == Role.registrar.number
+    is_conveyancer = tx.role == Role.conveyancer.number
 
     history_is_fixed = entries.all_old_rows(before.entries, _ => false)
       and titles.all_old_rows(before.titles, _ => false)
@@ -86,7 +87,7 @@ pub State is saved_state.Stored {
     proved require kept_amends_earlier
 
     by_conveyancer = applications.all_changes(before.applications, (_, was, now) => {
-      was is not none or (tx.role == Role.conveyancer.number and now?.conveyancer == tx.user_id)
+      was is not none or (is_conveyancer and now?.conveyancer == tx.user_id)
     })
 
     tx.guard_rule("only a conveyancer lodges, and in their own name", by_conveyancer)
@@ -108,13 +109,19 @@ pub State is saved_state.Stored {
       decision = application.decisions.last() else return true
       decision.by == tx.user_id
         and if decision.status is :withdrawn {
-          application.conveyancer == tx.user_id
+          is_conveyancer and application.conveyancer == tx.user_id
         } else {
           is_registrar
         }
     })
 
     tx.guard_rule("a registrar decides an application, or its conveyancer withdraws it", by_decider)
+
+    // A conveyancer's change moves a parcel's time and its count of applications.
+    may_list = is_registrar
+      or (parcels.all_changes(before.parcels, (_, was, _) => is_conveyancer and was is not none)
+        and ever_held.all_changes(before.ever_held, (_, _, _) => false))
+    tx.guard_rule("only a registrar adds a parcel or an owner", may_list)
 
     recorded_once = entries.all_changes(before.entries, ((parcel, number), _, entry) => {
       :recording(recording) = entry?.act else return true
