@@ -82,6 +82,23 @@ test "the first registration can be made again" {
   })
 }
 
+test "a second new registration replaces the first, and its owners are found by a search" {
+  with_sale(() => {
+    complete(sale("cy", "di", "1/2"))
+    _ = amend(reregister("ann", "1"))
+    again = reregister("zed", "1").replace("new mill", "newest mill")
+    expect amend("{again},{strike(2)},{strike(3)}").int_at("entry") == 5
+
+    expect searcher().get("/parcels/mill").text_at("description") == "The newest mill"
+    expect searcher().get("/parcels/mill/history/4/title").text_at("description") == "The new mill"
+    expect searcher().get("/parcels/mill?on=2027-03-01").json_at("later_corrections") == "[4,5]"
+    for query in ["", "?on=2027-03-01&corrected=true"] {
+      expect searcher().get("/owners/zed/holdings{query}").json_at("items")
+        == `[{"parcel":"mill","share":"1/1","charges":[]}]`
+    }
+  })
+}
+
 test "a correction can't leave a later entry without its share" {
   with_sale(() => {
     complete(charge("cy", "1/2"))

@@ -53,6 +53,7 @@ test "a title shows whose shares a charge burdens, until it's released" {
     complete(sale("ann", "cy", "1/3"))
     shown = searcher().get("/parcels/mill")
     expect shown.int_at("charges.0.number") == 2 and shown.text_at("charges.0.lender") == "bank"
+    expect shown.int_at("charges.0.amount") == 500 and shown.text_at("charges.0.share") == "1/2"
     expect holdings_at(shown, "charges.0.burdens") == "ann 1/6, cy 1/3"
 
     complete(release(2))

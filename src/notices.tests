@@ -123,6 +123,20 @@ test "setting the clock back doesn't revive a notice that something has passed" 
   })
 }
 
+test "a notice lasts for the whole period, even if it's lodged after the clock is set back" {
+  with_mill(() => {
+    move_clock(day * 40)
+    complete(to_di())
+    move_clock(day * -35)
+    _ = notify(conveyancer(), to_cy())
+    competing = lodge(rival(), to_di())
+    move_clock(day * 65 - 1m)
+    expect refusal(record(competing)) == "409 blocked"
+    move_clock(1m)
+    expect record(competing).status() == 200
+  })
+}
+
 test "one conveyancer's quota of notices doesn't shut out another" {
   with_mill(() => {
     for _ in 0..20 { expect notify(rival(), to_di()).status() == 201 }

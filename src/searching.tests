@@ -1,4 +1,6 @@
 import server/scenarios { day, move_clock }
+import ./entry
+import ./samples
 import ./scenes {
   charge, complete, holdings_at, refusal, register_mill, release, sale, searcher, with_server,
 }
@@ -33,6 +35,28 @@ test "a search gives the title at the end of that day" {
     expect searcher().get("/parcels/mill?on=2027-03-04").int_at("entry") == 4
     expect searcher().get("/parcels/mill?on=2027-03-05").int_at("charges.size") == 0
   })
+}
+
+// Every entry is made within a millisecond of midnight, and many share a time.
+test "the entry for a date is the parcel's last one before the next midnight" {
+  (early, exact, late) = (each(0, 1, 12), each(0, 1, 12), each(0, 1))
+  midnight = Moment.epoch() + day * 2
+  times = List.filled(early, midnight - 1ms)
+    + List.filled(exact, midnight)
+    + List.filled(late, midnight + 1ms)
+
+  var state = State {}
+  act = Act.recording(entry.Recording { application: 1, dealing: samples.release(2) })
+  for parcel in ["mil", "mill", "mills"] {
+    for done, at in if parcel == "mill" { times } else { List.filled(30, Moment.epoch()) } {
+      state.entries.insert((parcel, done + 1), entry.Entry { at, registrar: "rita", act })
+    }
+  }
+
+  for (on, made) in [(midnight - day * 2, 0), (midnight - day, early), (midnight, times.size)] {
+    expect When { on: time.date(on) }.last_entry(state, "mill")
+      == if made > 0 { some(made) } else { none }
+  }
 }
 
 test "a date that's malformed or hasn't come is refused" {

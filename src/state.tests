@@ -217,6 +217,15 @@ test "a notice protects only its own conveyancer and dealing" {
   }
 }
 
+test "the store refuses a second application under a notice, while the first stands" {
+  var state = mill()
+  notified = protected(sale("ann", "cy", "1/8"), 3)
+  first = state.lodge("mill", notified)
+  expect state.applications.has_conflict(("mill", first + 1), notified)
+  state.decide("mill", first, decision(:withdrawn, "cora"))
+  expect not state.applications.has_conflict(("mill", first + 1), notified)
+}
+
 test "an application passes a notice only if it matches it, even if it was saved as protected" {
   (conveyancer, share) = each(("cora", "1/8"), ("carl", "1/8"), ("cora", "1/4"))
   var state = mill()
