@@ -2,6 +2,24 @@
 
 ## Open questions about the spec
 
+- **How much may one conveyancer store?** Their quota counts applications and not bytes, and none is
+  ever removed. The largest take about 400 to 800 MB of memory for a day's quota. With 512 MB, one
+  account filled the server in 26 seconds, and then nobody could lodge or record. A daily quota of
+  bytes would slow that, and keeping applications on disk would move the limit.
+- **May a sale be refused because a charge's fractions have grown too long?** It is, rather than
+  rounding. Each partial sale among co-owners lengthens them, so with one mortgage and five owners who
+  trade in thousandths, it came after about 300 sales. Releasing the charge and recording new ones
+  clears it. One owner's sale of a sliver can also stop another's partial sale, and a transfer can
+  pass the limit between two of its moves. A higher limit would cost time in every such approval.
+- **Should a queued notice's period start when its turn comes?** It starts when it's lodged. So one
+  that's lodged a minute after another may be first in the queue for only a minute, even if the other's
+  transaction was recorded long before. Starting later would let a pile of notices hold a parcel for
+  many periods.
+- **May one person be both a conveyancer and a registrar?** The file of tokens can give a name both
+  roles, and they can then record their own application. A rule could forbid that.
+- **Should there be a way to set a parcel's time back?** There's none. If a parcel is changed while the
+  machine's clock is a year fast, its entries have that date, and no new notice on it expires, until
+  the year has passed.
 - **Does a notice end once its transaction is recorded?** The spec says that a competing transfer
   "stays blocked until the notice expires", so it doesn't. Its conveyancer can withdraw it, and a
   registrar can reject it, to free the parcel sooner.

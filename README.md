@@ -57,9 +57,10 @@ curl -s -H "Authorization: Bearer $SAM" "127.0.0.1:8080/parcels/mill?on=$(date -
 | `GET /parcels/:parcel/history`, and `…/:entry/title` | any role | The entries, and the title just after one |
 
 A title or an owner's holdings can be asked for `?on=2027-03-01`, which gives what the register said
-at the end of that day, in UTC. Add `&corrected=true` for what it should have said. Lists take `limit`,
-and `from` with the last page's `next`. A write that repeats an `Idempotency-Key` gets its first reply.
-A refusal looks like `{"error":"blocked","message":"…"}`. `GET /healthz` needs no token.
+at the end of that day, in UTC. Add `&corrected=true` for what it should have said. That replays the
+history from the first mistake to that date, and gets 504 if it takes over 30 seconds. Lists take
+`limit`, and `from` with the last page's `next`. A write that repeats an `Idempotency-Key` gets its
+first reply. A refusal looks like `{"error":"blocked","message":"…"}`. `GET /healthz` needs no token.
 
 A share is a fraction of the whole parcel, as text. A dealing is one of these:
 
@@ -96,6 +97,7 @@ Proved about notices:
 
 - While a notice is live, no route records a transfer or a charge that was lodged after it, unless
   that was lodged under this notice or an earlier live one, with its conveyancer and its dealing.
+  This doesn't cover a registrar's correction, which no notice holds up.
 - An application's blockers are just the notices that this rule names, so the index misses none and
   adds none. That the route then records one which has no blockers is only tested.
 - No route chooses an application's place in the queue, or a date. Each takes the next number and the
