@@ -33,6 +33,11 @@ pub fn register_mill() -> Reply {
   registrar().post("/parcels", `{"id":"mill","description":"The old mill","owners":` + owners + "}")
 }
 
+pub fn register_to_ann(parcel: Str) {
+  rest = `","description":"Some land","owners":[{"owner":"ann","share":"1"}]}`
+  expect registrar().post("/parcels", `{"id":"` + parcel + rest).status() == 201
+}
+
 pub fn sale(from: Str, to: Str, share: Str) -> Text { json.encode(samples.sale(from, to, share)) }
 
 pub fn charge(owner: Str, share: Str) -> Text { json.encode(samples.charge(owner, share)) }
