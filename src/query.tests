@@ -1,4 +1,5 @@
 // A search never ignores part of what was asked.
+import json
 import server/scenarios { Reply, anonymous }
 import ./scenes { refusal, register_mill, registrar, searcher, with_server }
 
@@ -40,5 +41,73 @@ test "a search by owner takes a date and a page together" {
     first = searcher().get(path)
     expect first.int_at("items.size") == 1 and first.text_at("items.0.parcel") == "barn"
     expect searcher().get("{path}&from={first.text_at("next")}").text_at("items.0.parcel") == "mill"
+  })
+}
+
+// Each GET route, with the parameters that README.md gives it.
+table Search   | path: Str                       | takes: Str {
+  title        | "/parcels/mill"                 | "on corrected"
+  holdings     | "/owners/ann/holdings"          | "on corrected limit from"
+  history      | "/parcels/mill/history"         | "limit from"
+  past_title   | "/parcels/mill/history/1/title" | ""
+  queue        | "/applications"                 | "status limit from"
+  parcel_queue | "/parcels/mill/applications"    | "limit from"
+  application  | "/parcels/mill/applications/1"  | ""
+}
+
+// A parameter that some route takes, with a value that suits it.
+table Usual | value: Str {
+  on        | "2027-03-01"
+  corrected | "true"
+  status    | "recorded"
+  limit     | "1"
+  from      | ""
+}
+
+type Asked = usual(Usual) | other(name: Text, value: Text)
+
+fn Asked.param(self) -> (Text, Text) {
+  match self {
+    :usual(usual) => (usual.name, usual.value)
+    :other(name, value) => (name, value)
+  }
+}
+
+fn with_one_application(scene: fn()) {
+  with_server(() => {
+    _ = register_mill()
+    _ = scenes.lodge(scenes.conveyancer(), scenes.release(2))
+    scene()
+  })
+}
+
+test "each search takes just its own parameters" {
+  with_one_application(() => {
+    for search in Search.all {
+      for usual in Usual.all {
+        reply = registrar().get("{search.path}?{usual.name}={usual.value}")
+        if search.takes.words().has(usual.name) {
+          expect reply.status() == 200
+        } else {
+          expect unknown_name(reply) == usual.name
+        }
+      }
+    }
+  })
+}
+
+test "a search names a parameter that it doesn't take, whatever else is asked" (asked: [Asked]) {
+  params = asked.first_items(6).map(one => one.param())
+  query = params.map(((name, value)) => "{name.percent_encode()}={value.percent_encode()}")
+  with_one_application(() => {
+    for search in Search.all {
+      unknown = params.map(param => param.0).filter(name => not search.takes.words().has(name))
+      reply = registrar().get("{search.path}?{query.join("&")}")
+      refused = json.parse(reply.body)
+      expect (refused.at("error").opt_text() == "unknown_name") == not unknown.is_empty()
+      if not unknown.is_empty() {
+        expect reply.status() == 400 and unknown.has(refused.at("field").opt_text() else "")
+      }
+    }
   })
 }
