@@ -48,6 +48,7 @@
 7. An application is recorded at most once, and what was acknowledged survives a crash.
 8. Only I and the registrars can tell that an application is mine, or until it's entered, what it's
    for.
+9. A search never ignores part of what I asked.
 
 ## Other rules
 

@@ -60,7 +60,9 @@ A title or an owner's holdings can be asked for `?on=2027-03-01`, which gives wh
 at the end of that day, in UTC. Add `&corrected=true` for what it should have said. That replays the
 history from the first mistake to that date, and gets 504 if it takes over 30 seconds. Lists take
 `limit`, and `from` with the last page's `next`. A write that repeats an `Idempotency-Key` gets its
-first reply. A refusal looks like `{"error":"blocked","message":"…"}`. `GET /healthz` needs no token.
+first reply. A refusal looks like `{"error":"blocked","message":"…"}`. A GET with a parameter that its
+route doesn't take gets 400 `unknown_name`, with that name in `field`. `GET /healthz` takes anything,
+and needs no token.
 
 A share is a fraction of the whole parcel, as text. A dealing is one of these:
 
@@ -122,6 +124,10 @@ Proved about privacy: who lodged someone else's application, and what it's for, 
 a parcel's live notices, to what a conveyancer is shown of any one application, or to whether they may
 lodge under a notice. That trusts each handler to pass the real caller. The lists and other replies
 are only tested, by comparing two servers that differ in the secret.
+
+Proved about searches: no route that only reads, apart from `/healthz`, gives an answer without first
+passing the check for unknown parameters. That the check refuses just the right names, and that the
+route then uses the others, are only tested.
 
 Checked at run time, on every change, and not proved: only the right role makes each kind of change,
 in their own name, and a notice protects only one application at a time.

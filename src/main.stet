@@ -11,9 +11,15 @@ import ./deciding
 import ./lodging
 import ./parcels
 import ./privacy
+import ./query
 import ./queue
 import ./searching
 import ./state { database }
+
+// A route that makes no write can only refuse, unless its query has been checked for unknown names.
+claim before http.route_answers(_, _, answer) inside http.run_route {
+  answer is :refused(_) or query.allow_only returned _ or saved_state.Database.write called
+}
 
 fn add_routes(edit router: http.Router<Text>, tokens_file: Path) {
   parcels.add_routes(edit router)

@@ -1,13 +1,15 @@
 // The routes that show applications.
 import error
+import format { Flat }
 import json { Json }
-import server/http { Request }
+import server/http { Later, Request }
 import server/verbs { Verbs }
 import ./access { Practitioner }
 import ./application { Decision, Status }
 import ./dealing { Dealing }
 import ./paging { Page, Wanted }
 import ./priority { Notice }
+import ./query
 import ./state { database, State }
 
 pub fn add_routes(edit router: http.Router<Text>) {
@@ -50,15 +52,12 @@ pub fn view(state: State, key: (Text, Int), now: Moment) -> ApplicationView {
   }
 }
 
-data Filter is http.Query { status: Status = :pending }
+data Filter is http.Query { status: Status = :pending, wanted: Flat<Wanted> }
 
 // The oldest comes first.
-fn list(
-  caller: Practitioner,
-  request: Request,
-  filter: Filter,
-  wanted: Wanted,
-) -> Page<ApplicationView> {
+fn list(caller: Practitioner, request: Request, asked: Later<Filter>) -> Page<ApplicationView> {
+  filter = query.read(request, asked)
+  wanted = filter.wanted.value
   now = Clock.now()
   database.read(request, state => {
     page = if caller.only_conveyancer is some(conveyancer) {
@@ -79,8 +78,9 @@ fn list_for_parcel(
   caller: Practitioner,
   request: Request,
   parcel: Str,
-  wanted: Wanted,
+  asked: Later<Wanted>,
 ) -> Page<ApplicationView> {
+  wanted = query.read(request, asked)
   now = Clock.now()
   database.read(request, state => {
     _ = state.parcel(parcel)
@@ -95,6 +95,7 @@ fn list_for_parcel(
 }
 
 fn show(caller: Practitioner, request: Request, parcel: Str, number: Int) -> ApplicationView {
+  query.refuse_any(request)
   now = Clock.now()
   database.read(request, state => view_for(caller, state, (parcel, number), now))
 }

@@ -1,14 +1,16 @@
 // The routes that say who owned what, now or in the past. Any role may call them.
 import error
+import format { Flat }
 import json { Json }
 import time
-import server/http { Request }
+import server/http { Later, Request }
 import server/verbs { Verbs }
 import ./access { AnyRole }
 import ./entry { Act }
 import ./names { Reference }
 import ./paging { Page, Wanted }
 import ./priority { Notice }
+import ./query
 import ./share { Share }
 import ./state { database, history, is_replayed, State }
 import ./title { Holding, Title }
@@ -85,7 +87,8 @@ data TitleView is Json {
 // `number` is the entry that recorded it, and `burdens` says who holds the charged share.
 data ChargeView { number: Int, lender: Text, amount: Int, share: Share, burdens: List<Holding> }
 
-fn show_title(_: AnyRole, request: Request, parcel: Str, when: When) -> TitleView {
+fn show_title(_: AnyRole, request: Request, parcel: Str, asked: Later<When>) -> TitleView {
+  when = query.read(request, asked)
   now = Clock.now()
   when.refuse_future(now)
   database.read(request, state => {
@@ -100,6 +103,7 @@ fn show_title(_: AnyRole, request: Request, parcel: Str, when: When) -> TitleVie
 }
 
 fn show_title_after(_: AnyRole, request: Request, parcel: Str, entry: Int) -> TitleView {
+  query.refuse_any(request)
   database.read(request, state => {
     if not state.entries.has((parcel, entry)) { fail error.not_found() }
     title_view(state, parcel, entry, corrected: false)
@@ -138,7 +142,13 @@ data EntryView is Json {
   corrected_by: List<Int>,
 }
 
-fn list_entries(_: AnyRole, request: Request, parcel: Str, wanted: Wanted) -> Page<EntryView> {
+fn list_entries(
+  _: AnyRole,
+  request: Request,
+  parcel: Str,
+  asked: Later<Wanted>,
+) -> Page<EntryView> {
+  wanted = query.read(request, asked)
   database.read(request, state => {
     _ = state.parcel(parcel)
     page = state.entries.all()
@@ -160,13 +170,16 @@ fn list_entries(_: AnyRole, request: Request, parcel: Str, wanted: Wanted) -> Pa
 // `charges` has the numbers of those that burden this owner's share.
 data HoldingView is Json { parcel: Text, share: Share, charges: List<Int> }
 
+data HoldingsQuery is http.Query { when: Flat<When>, wanted: Flat<Wanted> }
+
 fn list_holdings(
   _: AnyRole,
   request: Request,
   owner: Reference,
-  when: When,
-  wanted: Wanted,
+  asked: Later<HoldingsQuery>,
 ) -> Page<HoldingView> {
+  search = query.read(request, asked)
+  (when, wanted) = (search.when.value, search.wanted.value)
   when.refuse_future(Clock.now())
   database.read(request, state => {
     page = state.ever_held.all().under(owner).page(wanted.from, wanted.limit, ((_, parcel), _) => {
