@@ -44,6 +44,16 @@ test "a search by owner takes a date and a page together" {
   })
 }
 
+test "a `from` that's no page's `next` is refused, and isn't answered with the first page" {
+  with_server(() => {
+    _ = register_mill()
+    for path in ["/owners/ann/holdings?from=2020-01-01", "/parcels/mill/history?from=2"] {
+      reply = searcher().get(path)
+      expect refusal(reply) == "400 bad_request" and reply.text_at("field") == "from"
+    }
+  })
+}
+
 // Each GET route, with the parameters that README.md gives it.
 table Search   | path: Str                       | takes: Str {
   title        | "/parcels/mill"                 | "on corrected"
