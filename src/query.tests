@@ -10,6 +10,10 @@ fn unknown_name(reply: Reply) -> Text {
   reply.text_at("field")
 }
 
+fn refuses_from(reply: Reply) -> Bool {
+  refusal(reply) == "400 bad_request" and reply.text_at("field") == "from"
+}
+
 test "a mistyped search is refused, and isn't answered as if for today" {
   with_server(() => {
     _ = register_mill()
@@ -48,8 +52,7 @@ test "a `from` that's no page's `next` is refused, and isn't answered with the f
   with_server(() => {
     _ = register_mill()
     for path in ["/owners/ann/holdings?from=2020-01-01", "/parcels/mill/history?from=2"] {
-      reply = searcher().get(path)
-      expect refusal(reply) == "400 bad_request" and reply.text_at("field") == "from"
+      expect refuses_from(searcher().get(path))
     }
   })
 }
@@ -119,5 +122,72 @@ test "a search names a parameter that it doesn't take, whatever else is asked" (
         expect reply.status() == 400 and unknown.has(refused.at("field").opt_text() else "")
       }
     }
+  })
+}
+
+// Each of these has two items, in `with_lists`.
+const lists: List<Text> = [
+  "/owners/ann/holdings?",
+  "/owners/cy/holdings?",
+  "/parcels/mill/history?",
+  "/parcels/barn/history?",
+  "/parcels/mill/applications?",
+  "/parcels/barn/applications?",
+  "/applications?status=pending&",
+  "/applications?status=recorded&",
+]
+
+fn with_lists(scene: fn()) {
+  with_server(() => {
+    body = `{"dealing":` + scenes.sale("ann", "cy", "1/2") + "}"
+    for parcel in ["mill", "barn"] {
+      scenes.register_to_ann(parcel)
+      lodged = [1, 2].map(_ => scenes.conveyancer().post("/parcels/{parcel}/applications", body))
+      expect scenes.record(lodged[0]).status() == 200
+    }
+
+    scene()
+  })
+}
+
+test "a list goes on from its own `next`, and refuses any other list's" {
+  with_lists(() => {
+    for client in [registrar(), scenes.conveyancer()] {
+      for source in lists {
+        next = client.get("{source}limit=1").text_at("next")
+        for list in lists {
+          reply = client.get("{list}from={next}")
+          if list == source {
+            expect reply.json_at("items") == "[{client.get(list).json_at("items.1")}]"
+          } else {
+            expect refuses_from(reply)
+          }
+        }
+      }
+    }
+  })
+}
+
+test "a list refuses any made-up `from`, and a blank one is its first page" (from: Text) {
+  with_lists(() => {
+    for list in lists {
+      reply = registrar().get("{list}from={from.percent_encode()}")
+      expect if from.is_empty() { reply.int_at("items.size") == 2 } else { refuses_from(reply) }
+    }
+  })
+}
+
+test "a `next` stays good, whichever applications have left the queue since" {
+  is_rejected = [each(false, true), each(false, true), each(false, true), each(false, true)]
+  with_server(() => {
+    _ = register_mill()
+    lodged = is_rejected.map(_ => scenes.lodge(scenes.conveyancer(), scenes.release(2)))
+    next = registrar().get("/applications?limit=2").text_at("next")
+    for at, application in lodged {
+      if is_rejected[at] { _ = scenes.reject(application) }
+    }
+
+    rest = registrar().get("/applications?from={next}")
+    expect rest.int_at("items.size") == is_rejected[2..].count(is_gone => not is_gone)
   })
 }
