@@ -87,6 +87,11 @@ Corrections and dates
 - A parcel's time never goes back. If the machine's clock does, that time stands still until the clock
   catches up.
 
+Queries
+- A `from` that doesn't mark a place in that list gets 400, with `field` "from", unless the list has
+  no rows at all. A blank one asks for the first page.
+- A search is its path and its query. A body that's sent with a GET isn't read.
+
 Quotas, past which a request is refused, and nothing is rounded
 - A body has up to 64 KiB, a transfer 50 moves, a correction 100 amendments, and a description or a
   reason 2,000 bytes.

@@ -126,8 +126,8 @@ lodge under a notice. That trusts each handler to pass the real caller. The list
 are only tested, by comparing two servers that differ in the secret.
 
 Proved about searches: no route that only reads, apart from `/healthz`, gives an answer without first
-passing the check for unknown parameters. That the check refuses just the right names, and that the
-route then uses the others, are only tested.
+passing the check for unknown parameters. That the check refuses just the right names, that the route
+then uses the others, and that a list refuses a `from` that isn't its own, are only tested.
 
 Checked at run time, on every change, and not proved: only the right role makes each kind of change,
 in their own name, and a notice protects only one application at a time.

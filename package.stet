@@ -6,5 +6,7 @@ limits src/main.stet
   may read $BACKUP_SENT, $TOKENS_FILE, tokens.txt
   // `including` lets an operator link a subfolder to another disk, which they name in MORE_DATA.
   may edit ($DATA or data) including $MORE_DATA
+  // It ignores a cursor that it can't use, which `Wanted.page` refuses.
+  only src/paging may use store.Iter.page
   // It would let a route off the proofs in `State.rules`.
   nobody may use saved_state.Tx.skip_proof

@@ -60,17 +60,15 @@ fn list(caller: Practitioner, request: Request, asked: Later<Filter>) -> Page<Ap
   wanted = filter.wanted.value
   now = Clock.now()
   database.read(request, state => {
-    page = if caller.only_conveyancer is some(conveyancer) {
+    if caller.only_conveyancer is some(conveyancer) {
       own = state.applications
         .all_by(it => it.by_conveyancer)
         .under((conveyancer, filter.status.name))
-      own.page(wanted.from, wanted.limit, (key, _) => view(state, key, now))
+      wanted.page(own, (key, _) => view(state, key, now))
     } else {
       all = state.applications.all_by(it => it.by_status).under(filter.status.name)
-      all.page(wanted.from, wanted.limit, (key, _) => view(state, key, now))
+      wanted.page(all, (key, _) => view(state, key, now))
     }
-
-    Page { items: page.items, next: page.next }
   })
 }
 
@@ -84,13 +82,9 @@ fn list_for_parcel(
   now = Clock.now()
   database.read(request, state => {
     _ = state.parcel(parcel)
-    page = state.applications.all()
-      .under(parcel)
-      .page(wanted.from, wanted.limit, (key, application) => {
-        if caller.may_see(application) { view(state, key, now) } else { none }
-      })
-
-    Page { items: page.items, next: page.next }
+    wanted.page(state.applications.all().under(parcel), (key, application) => {
+      if caller.may_see(application) { view(state, key, now) } else { none }
+    })
   })
 }
 

@@ -151,19 +151,13 @@ fn list_entries(
   wanted = query.read(request, asked)
   database.read(request, state => {
     _ = state.parcel(parcel)
-    page = state.entries.all()
-      .under(parcel)
-      .page(wanted.from, wanted.limit, ((_, number), entry) => {
-        EntryView {
-          number,
-          at: entry.at,
-          registrar: entry.registrar,
-          act: entry.act,
-          corrected_by: state.corrections_of(parcel, number),
-        }
-      })
-
-    Page { items: page.items, next: page.next }
+    wanted.page(state.entries.all().under(parcel), ((_, number), entry) => EntryView {
+      number,
+      at: entry.at,
+      registrar: entry.registrar,
+      act: entry.act,
+      corrected_by: state.corrections_of(parcel, number),
+    })
   })
 }
 
@@ -182,13 +176,11 @@ fn list_holdings(
   (when, wanted) = (search.when.value, search.wanted.value)
   when.refuse_future(Clock.now())
   database.read(request, state => {
-    page = state.ever_held.all().under(owner).page(wanted.from, wanted.limit, ((_, parcel), _) => {
+    wanted.page(state.ever_held.all().under(owner), ((_, parcel), _) => {
       shown = title_after(state, parcel, try when.last_entry(state, parcel), when.corrected)
       share = try shown.owners.share_of(owner)
       charges = shown.charges.keys().filter(number => shown.charges[number].burden.units.has(owner))
       HoldingView { parcel, share, charges: charges.sorted() }
     })
-
-    Page { items: page.items, next: page.next }
   })
 }
