@@ -2,35 +2,7 @@
 
 ## Open questions about the spec
 
-- **How much may one conveyancer store?** Their quota counts applications and not bytes, and none is
-  ever removed. The largest take about 400 to 800 MB of memory for a day's quota. With 512 MB, one
-  account filled the server in 26 seconds, and then nobody could lodge or record. A daily quota of
-  bytes would slow that, and keeping applications on disk would move the limit.
-- **May a sale be refused because a charge's fractions have grown too long?** It is, rather than
-  rounding. Each partial sale among co-owners lengthens them, so with one mortgage and five owners who
-  trade in thousandths, it came after about 300 sales. Releasing the charge and recording new ones
-  clears it. One owner's sale of a sliver can also stop another's partial sale, and a transfer can
-  pass the limit between two of its moves. A higher limit would cost time in every such approval.
-- **Should a queued notice's period start when its turn comes?** It starts when it's lodged. So one
-  that's lodged a minute after another may be first in the queue for only a minute, even if the other's
-  transaction was recorded long before. Starting later would let a pile of notices hold a parcel for
-  many periods.
-- **May one person be both a conveyancer and a registrar?** The file of tokens can give a name both
-  roles, and they can then record their own application. A rule could forbid that.
-- **Should there be a way to set a parcel's time back?** There's none. If a parcel is changed while the
-  machine's clock is a year fast, its entries have that date, and no new notice on it expires, until
-  the year has passed.
-- **Does a notice end once its transaction is recorded?** The spec says that a competing transfer
-  "stays blocked until the notice expires", so it doesn't. Its conveyancer can withdraw it, and a
-  registrar can reject it, to free the parcel sooner.
-- **Does a notice block charges too?** The spec names only transfers, but it also says that a notice
-  "reserves a parcel". A later charge would follow the share to the protected buyer, so it's blocked.
-- **Does a notice count before a registrar records it?** Yes, from the moment that it's lodged.
-  Otherwise a competitor could get in while it waits.
-- **Does a notice block a correction?** No, or a conveyancer could keep a mistake on the register.
-  So a correction can take away the share that a protected transaction was going to sell.
-- **What is a "division"?** It's taken to be the division of a share among several owners. Parcels
-  themselves aren't split or merged.
+None.
 
 ## Rules that must always hold
 
@@ -49,12 +21,16 @@
 8. Only I and the registrars can tell that an application is mine, or until it's entered, what it's
    for.
 9. A search never ignores part of what I asked.
+10. No conveyancer lodges more than 5,000,000 bytes of dealings in a day, even when lodgings arrive
+    together.
+11. No application is recorded by the name that lodged it.
 
 ## Other rules
 
 Shares and charges
 - Parcels, owners and lenders are named by references of up to 64 lower-case letters, digits, hyphens
   or underscores. There's no register of people, and an owner who is listed twice has both shares.
+- A "division" is of a share, among several owners. Parcels themselves aren't split or merged.
 - A transfer's moves are made together or not at all, and nobody may be on both sides of it.
 - A seller can't choose to sell only uncharged land. Whoever buys a third of a holding takes on a third
   of each burden on it. A sale needs no consent from the lender.
@@ -65,16 +41,22 @@ Applications
 - A dealing is tested against the title when it's recorded, and not when it's lodged, so a chain of
   sales can be lodged at once. One that's refused with 409 stays pending.
 - Apart from notices, a registrar may record applications in any order.
+- A name may have both roles. Recording a pending application or notice that it lodged gets 403
+  `own_application`, ahead of `blocked` or a misfit, and leaves it for another registrar. It may reject
+  its own. One that an earlier release let it record stands.
 - A decision is final, except that a recorded notice can still be rejected or withdrawn.
 - Searchers see a live notice's number and expiry, but not who lodged it or what for.
 
 Notices
+- A notice counts from the moment that it's lodged, before any registrar records it. It lasts until it
+  expires or is withdrawn or rejected, even once its transaction is recorded.
 - Overlapping notices queue in the order that they were lodged. Each one's period runs from its own
   lodging, even while it waits, and a change to the setting only affects new ones.
 - A notice protects one application by the same conveyancer, which has to name the notice and have the
   very same dealing. If that's rejected or withdrawn, they may lodge it again.
 - Protection ends with the notice. An application that's still pending then has only its own place.
-- A notice blocks its own conveyancer's other transfers and charges too. It never blocks a release.
+- A notice blocks later charges as well as transfers, including its own conveyancer's others. It never
+  blocks a release or a correction, so a correction can take away the share that it was to protect.
 
 Corrections and dates
 - A correction replays the history with its amendments. It's refused if a later entry would no longer
@@ -84,8 +66,8 @@ Corrections and dates
 - A correction that's still being worked out is dropped if its token is revoked or its client hangs up.
 - An application stays `recorded` even if its entry is struck out.
 - A search for a future date is refused, and a parcel is 404 on a date before it was registered.
-- A parcel's time never goes back. If the machine's clock does, that time stands still until the clock
-  catches up.
+- A parcel's time never goes back, and can't be set back. If the machine's clock goes back, that time
+  stands still until the clock catches up.
 
 Queries
 - A `from` that doesn't mark a place in that list gets 400, with `field` "from", unless the list has
@@ -97,6 +79,12 @@ Quotas, past which a request is refused, and nothing is rounded
   reason 2,000 bytes.
 - A title has up to 100 charges in force, and 2,000 holdings and burdens together. The common
   denominator of its shares, and of each charge's burdens, has to be below 2^996, or about 300 digits.
-  A transfer has to keep within that limit on denominators after each of its moves.
+  A sale whose fractions would be longer is refused, and that's tested after each of its moves.
 - A conveyancer may lodge 10,000 applications in a UTC day, counting notices and any that are
-  rejected or withdrawn, and have 20 live notices on a parcel.
+  rejected or withdrawn, and have 20 live notices on a parcel. A lodging's day is that of
+  its `lodged_at`, which is its parcel's time.
+- Their dealings in that day may total 5,000,000 bytes, across all parcels. A dealing's size is the
+  length of its JSON as the registry shows it, in lowest terms and with no spaces. Notices count, as do
+  applications under them, and rejecting or withdrawing gives nothing back.
+- A lodging that would pass that total gets 409 `too_many_bytes`, after any other refusal. It takes no
+  number and uses no quota. Being out of quota stops nothing but lodging.

@@ -2,7 +2,7 @@
 
 An HTTP land registry, written in Stet. It records who owns what fraction of each parcel, the charges
 on those shares, and the whole history. Conveyancers lodge applications, registrars record or reject
-them, and searchers look up any date. NOTES.md has the open questions and the finer rules.
+them, and searchers look up any date. NOTES.md has the finer rules.
 
 ## Running it
 
