@@ -46,10 +46,10 @@ curl -s -H "Authorization: Bearer $SAM" "127.0.0.1:8080/parcels/mill?on=$(date -
 | `POST /parcels` | registrar | Registers `{id, description, owners}` as entry 1 |
 | `POST /parcels/:parcel/notices` | conveyancer | Lodges a priority notice for `{dealing}` |
 | `POST /parcels/:parcel/applications` | conveyancer | Lodges `{dealing}`, with `notice` if one protects it |
-| `POST /parcels/:parcel/applications/:number/record` | registrar | |
+| `POST /parcels/:parcel/applications/:number/record` | registrar | Not the name that lodged it, which gets 403 `own_application` |
 | `POST /parcels/:parcel/applications/:number/reject` | registrar | Takes `{reason}` |
 | `POST /parcels/:parcel/applications/:number/withdraw` | its conveyancer | |
-| `POST /parcels/:parcel/corrections` | registrar | Takes `{reason, amendments}` |
+| `POST /parcels/:parcel/corrections` | registrar | Takes `{reason, amendments}`. It needs only one registrar, and no second person looks at it |
 | `GET /applications?status=pending` | registrar, or a conveyancer for their own | The oldest first. Also `recorded`, `rejected` or `withdrawn` |
 | `GET /parcels/:parcel/applications`, and `…/:number` | the same | Each has its `decisions`, and the notices that it's `blocked_by` |
 | `GET /parcels/:parcel` | any role | Owners, charges and live notices |
@@ -113,6 +113,8 @@ Proved about history:
   are in order of date.
 - A dealing is entered only from a pending application, just as it was lodged, and so at most once.
   Each recorded dealing has its entry, and is saved with the title that it leads to.
+- No route lets the name that lodged an application or a notice record it. A correction needs only one
+  registrar, so this doesn't cover it. Nor can the server tell that two names are one person.
 - Every saved title, including a correction's, is what replaying the whole history up to then gives,
   with the latest amendment to each entry. A correction amends only earlier entries. Which kinds of
   amendment suit an entry, and that a fair correction is accepted, are only tested.

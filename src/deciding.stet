@@ -23,6 +23,12 @@ fn record(registrar: Registrar, request: Request, parcel: Str, number: Int) -> R
     now = state.parcel(parcel).time(tx.now)
     application = state.application(parcel, number)
     check_may_become(application, :recorded)
+    if application.conveyancer == tx.user_id {
+      fail error.forbidden(
+        "another registrar has to record what you lodged",
+        code: "own_application",
+      )
+    }
 
     if state.blockers(parcel, number, now).first() is some(notice) {
       fail error.conflict(

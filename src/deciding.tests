@@ -1,6 +1,7 @@
 import tasks
 import server/scenarios { Reply }
 import ./scenes { charge, complete, conveyancer, holdings_at, lodge, mill_owners, path_of, refusal }
+import ./scenes { pat_as_conveyancer, pat_as_registrar }
 import ./scenes { register_mill, registrar, release, rival, sale, searcher, with_server }
 
 with scenarios
@@ -73,6 +74,47 @@ test "when approvals arrive together, a share is sold only once" {
 
     winner = statuses.find(200) else panic("one succeeded")
     expect mill_owners() == "ann 1/6, bo 1/2, {buyers[winner % 3]} 1/3"
+  })
+}
+
+fn record_as_pat(lodged: Reply) -> Reply { pat_as_registrar().post("{path_of(lodged)}/record", "") }
+
+test "someone with both roles leaves their own application for another registrar" {
+  with_server(() => {
+    scenes.register_to_ann("mill")
+    own = lodge(pat_as_conveyancer(), sale("ann", "pat", "1/2"))
+    expect refusal(record_as_pat(own)) == "403 own_application"
+    shown = registrar().get(path_of(own))
+    expect shown.text_at("status") == "pending" and shown.int_at("decisions.size") == 0
+    expect mill_owners() == "ann 1/1"
+
+    expect scenes.record(own).status() == 200
+    expect mill_owners() == "ann 1/2, pat 1/2"
+    expect refusal(record_as_pat(own)) == "409 already_decided"
+
+    // Pat is still a registrar for everything else.
+    expect record_as_pat(lodge(conveyancer(), sale("ann", "pat", "1/4"))).status() == 200
+    correction = `{"reason":"A slip","amendments":[{"type":"strike","entry":2}]}`
+    expect pat_as_registrar().post("/parcels/mill/corrections", correction).status() == 201
+  })
+}
+
+test "they can't record their own, whatever its kind and whatever else stops it, but may reject it" {
+  with_server(() => {
+    scenes.register_to_ann("mill")
+    (pat, to_pat) = (pat_as_conveyancer(), sale("ann", "pat", "1/2"))
+    misfit = lodge(pat, release(9))
+    notice = scenes.notify(pat, to_pat)
+    blocked = lodge(pat, to_pat)
+    protected = scenes.lodge_under(pat, notice, to_pat)
+    expect refusal(scenes.record(misfit)) == "409 no_such_charge"
+    expect refusal(scenes.record(blocked)) == "409 blocked"
+
+    for own in [misfit, blocked, protected, notice] {
+      expect refusal(record_as_pat(own)) == "403 own_application"
+      expect pat_as_registrar().post("{path_of(own)}/reject", `{"reason":"No."}`).status() == 200
+      expect refusal(record_as_pat(own)) == "409 already_decided"
+    }
   })
 }
 

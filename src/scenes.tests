@@ -10,6 +10,8 @@ const tokens = """
   carl 2 [REDACTED]carl
   cleo 2 [REDACTED]cleo
   rita 3 [REDACTED]rita
+  pat 2 [REDACTED]pat
+  pat 3 [REDACTED]pat-as-registrar
   una 4 [REDACTED]una
 
   """
@@ -26,6 +28,10 @@ pub fn searcher() -> TestClient { user("sam") }
 pub fn conveyancer() -> TestClient { user("cora") }
 pub fn rival() -> TestClient { user("carl") }
 pub fn registrar() -> TestClient { user("rita") }
+
+// Pat has two tokens, under one name.
+pub fn pat_as_conveyancer() -> TestClient { user("pat") }
+pub fn pat_as_registrar() -> TestClient { user("pat-as-registrar") }
 
 // Registers "mill", of which Ann and Bo each own half.
 pub fn register_mill() -> Reply {

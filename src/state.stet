@@ -117,6 +117,14 @@ pub State is saved_state.Stored {
 
     tx.guard_rule("a registrar decides an application, or its conveyancer withdraws it", by_decider)
 
+    by_another = applications.all_changes(before.applications, (_, _, now) => {
+      application = now else return true
+      application.status() is not :recorded or application.conveyancer != tx.user_id
+    })
+
+    kept_by_another = tx.keeps_rule("nobody records their own application", by_another)
+    proved require kept_by_another
+
     // A conveyancer's change moves a parcel's time and its count of applications.
     may_list = is_registrar
       or (parcels.all_changes(before.parcels, (_, was, _) => is_conveyancer and was is not none)

@@ -13,6 +13,7 @@ fn lodged(take dealing: Dealing, kind: Kind = :ordinary) -> Application {
 fn decision(status: application.Status, by: Str) -> Decision { Decision { status, by, at: today } }
 
 // Entry 2 charges Ann's half. Applications 2 and 4 are pending sales, and 3 is a live notice.
+// Those are all Cora's, and 5 is Carl's notice.
 fn mill() -> State {
   var state = State {}
   state.parcels.insert("mill", Parcel { changed_at: today })
@@ -32,17 +33,19 @@ fn mill() -> State {
     _ = state.lodge("mill", lodged(sale("ann", "cy", "1/8"), kind))
   }
 
+  notice = lodged(charge("bo", "1/2"), :notice(today + 24h))
+  _ = state.lodge("mill", Application { ..notice, conveyancer: "carl" })
   state
 }
 
 // Does what the route does, with none of its checks.
-fn record(edit state: State, number: Int) {
+fn record(edit state: State, number: Int, by: Str = "rita") {
   dealing = state.application("mill", number).dealing
   last = state.parcel("mill").last_entry
   next = dealing.applied_to(state.title_after("mill", last), last + 1)
   act = Act.recording(Recording { application: number, dealing })
-  entry = state.enter("mill", Entry { at: today, registrar: "rita", act }, next)
-  state.decide("mill", number, Decision { ..decision(:recorded, "rita"), entry })
+  entry = state.enter("mill", Entry { at: today, registrar: by, act }, next)
+  state.decide("mill", number, Decision { ..decision(:recorded, by), entry })
 }
 
 // Returns the name of the rule that the edit breaks, or "none".
@@ -104,13 +107,14 @@ test "each role keeps to its own part" {
 
 type Deed = lodge | withdraw | reject | record | add_parcel | add_owner
 
-// Cora lodged every application, so only her role can stand in her way.
+// Cora lodged every application but Carl's notice, which is the one that she records. So only her
+// role can stand in her way.
 fn do_as_cora(edit state: State, deed: Deed) {
   match deed {
     :lodge => _ = state.lodge("mill", lodged(charge("bo", "1/2")))
     :withdraw => state.decide("mill", 3, decision(:withdrawn, "cora"))
     :reject => state.decide("mill", 3, decision(:rejected, "cora"))
-    :record => state.decide("mill", 3, decision(:recorded, "cora"))
+    :record => state.decide("mill", 5, decision(:recorded, "cora"))
     :add_parcel => state.parcels.insert("field", Parcel { changed_at: today })
     :add_owner => state.ever_held.put(("zed", "mill"), ())
   }
@@ -126,6 +130,26 @@ test "each kind of change takes its own role, even for someone who used to have 
   (role, deed) = (each(Role.all), each(Deed.all))
   expect (broken_by("cora", role, state => do_as_cora(edit state, deed)) == "none")
     == may_do(role, deed)
+}
+
+test "nobody records their own dealing or notice" {
+  expect broken_by("cora", :registrar, state => record(edit state, 2, by: "cora"))
+    .contains("their own application")
+  expect broken_by(
+    "cora",
+    :registrar,
+    state => state.decide("mill", 3, decision(:recorded, "cora")),
+  ).contains("their own application")
+}
+
+test "a notice that its conveyancer recorded under an earlier release can still be ended" {
+  (role, status) = each((Role.conveyancer, application.Status.withdrawn), (:registrar, :rejected))
+  var before = mill()
+  before.decide("mill", 3, decision(:recorded, "cora"))
+  var after = copy before, tx = saved_state.fake_tx("cora", today, role: role.number)
+  after.decide("mill", 3, decision(status, "cora"))
+  saved_state.run_rules(before, after, edit tx)
+  expect tx.broken_rule is none
 }
 
 test "a dealing is entered once, in its turn, and leaves the charges in place" {
@@ -211,7 +235,7 @@ test "a notice protects only its own conveyancer and dealing" {
     Application { ..notified, conveyancer: "carl" },
     protected(sale("ann", "cy", "1/4"), 3),
     protected(sale("ann", "cy", "1/8"), 2),
-    protected(sale("ann", "cy", "1/8"), 6),
+    protected(sale("ann", "cy", "1/8"), 7),
   ] {
     expect broken_by_lodging(application).contains("only what it named")
   }
