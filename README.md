@@ -70,6 +70,9 @@ A share is a fraction of the whole parcel, as text. A dealing is one of these:
     {"type":"charge","owner":"ann","share":"1/6","lender":"bank","amount":5000000}
     {"type":"release","charge":3}
 
+A conveyancer may lodge 10,000 dealings in a UTC day, and 5,000,000 bytes of them as the registry shows
+them. Past those, they get 409 `too_many_applications` or `too_many_bytes`.
+
 A charge is known by the number of the entry that recorded it. An amendment is one of these:
 
     {"type":"strike","entry":2}
@@ -132,7 +135,8 @@ passing the check for unknown parameters. That the check refuses just the right 
 then uses the others, and that a list refuses a `from` that isn't its own, are only tested.
 
 Checked at run time, on every change, and not proved: only the right role makes each kind of change,
-in their own name, and a notice protects only one application at a time.
+in their own name, a notice protects only one application at a time, and no lodging takes a conveyancer
+past 5,000,000 bytes in a day. Measuring a dealing's bytes is only tested.
 
 Also only tested: reading requests and shares from JSON, signing in, which roles may read what,
 simultaneous approvals, and crashes. Some of the tests compare the server with a slow model, and

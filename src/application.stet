@@ -55,10 +55,13 @@ pub fn Application.expires_at(self) -> Moment? {
   if @kind is :notice(end) { end } else { none }
 }
 
+// The conveyancer and the UTC day whose quotas it counts against.
+pub fn Application.quota_day(self) -> (Text, time.Date) { (@conveyancer, time.date(@lodged_at)) }
+
 pub data ApplicationIndexes {
   by_status: store.Index<(Text, Moment)>,
   by_conveyancer: store.Index<(Text, Text, Moment)>,  // and then by status
-  by_day: store.Index<(Text, time.Date)>,             // by conveyancer, for their quota
+  by_day: store.Index<(Text, time.Date)>,  // by conveyancer, with sizes, for their quotas
 
   // These have only the applications that stand, by parcel.
   by_expiry: store.Index<(Text, Moment)>,
@@ -70,7 +73,7 @@ pub ApplicationIndexes is store.Indexes<(Text, Int), Application> {
     status = application.status().name
     @by_status.add((status, application.lodged_at))
     @by_conveyancer.add((application.conveyancer, status, application.lodged_at))
-    @by_day.add((application.conveyancer, time.date(application.lodged_at)))
+    @by_day.add_amount(application.quota_day(), application.dealing.size())
     if not application.stands() { return }
 
     match application.kind {

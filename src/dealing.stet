@@ -24,6 +24,9 @@ pub fn Dealing.is_same_kind(self, other: Dealing) -> Bool {
     | (:release(_), :release(_))
 }
 
+// The length of its JSON as the registry shows it, however it was sent.
+pub fn Dealing.size(self) -> Size { json.encode(self).size }
+
 pub fn Dealing.buyers(self) -> List<Reference> {
   if self is :transfer(transfer) { transfer.moves.map(move => move.to) } else { [] }
 }

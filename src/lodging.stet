@@ -2,14 +2,13 @@
 import error
 import json { Json }
 import settings
-import time
 import server/http { Created, Reply, Request, Response }
 import server/verbs { Verbs }
 import ./access { Conveyancer }
 import ./application { Application }
 import ./dealing { Dealing }
 import ./queue
-import ./state { database, State }
+import ./state { database, max_bytes_in_a_day, State }
 
 const max_lodged_in_a_day = 10_000
 const max_live_notices = 20  // for one conveyancer on one parcel
@@ -102,9 +101,17 @@ fn lodge_notice(
 }
 
 fn accept(edit state: State, parcel: Str, application: Application) -> Response {
-  day = (application.conveyancer, time.date(application.lodged_at))
+  day = application.quota_day()
   if state.applications.count_by(it => it.by_day, day) >= max_lodged_in_a_day {
     fail error.conflict("you've lodged {max_lodged_in_a_day} today", code: "too_many_applications")
+  }
+
+  used = state.applications.sum_by(it => it.by_day, day)
+  if used + application.dealing.size() > max_bytes_in_a_day {
+    fail error.conflict(
+      "that would take your dealings past {max_bytes_in_a_day} bytes today",
+      code: "too_many_bytes",
+    )
   }
 
   number = state.lodge(parcel, application)

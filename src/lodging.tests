@@ -62,8 +62,9 @@ fn lodge_directly(
   by: Str,
   at: Moment,
   kind: Kind = :ordinary,
+  dealing: Dealing = samples.release(2),
 ) -> Text {
-  application = Application { conveyancer: by, lodged_at: at, dealing: samples.release(2), kind }
+  application = Application { conveyancer: by, lodged_at: at, dealing, kind }
   _ = accept(edit state, parcel, application) catch e { return "{e.status} {e.code}" }
   "accepted"
 }
@@ -92,4 +93,71 @@ test "a conveyancer lodges 10,000 a day, of any kind, on any parcels, and howeve
   expect state.applications.size() == 10_001
   expect lodge_directly(edit state, "field", "carl", last) == "accepted"
   expect lodge_directly(edit state, "field", "cora", last + 1ms) == "accepted"
+}
+
+test "a dealing's size is that of its JSON as the registry shows it" {
+  with_server(() => {
+    _ = register_mill()
+    for (sent, size) in [
+      (`{ "moves": [{"share": "02/6", "to": "c\u0079", "from": "ann"}], "type": "transfer" }`, 68),
+      (`{"type":"charge","owner":"ann","share":"1","lender":"bank","amount":500}`, 74),
+      (`{"type": "release", "charge": 3}`, 29),
+    ] {
+      expect json.decode<Dealing>(sent).size() == size
+      expect lodge(conveyancer(), sent).json_at("dealing").size == size
+    }
+  })
+}
+
+test "a conveyancer lodges 5,000,000 bytes in a UTC day, and not one more" {
+  (first, last) = (Moment.epoch() + 24h, Moment.epoch() + 48h - 1ms)
+  var state = State {}
+  for parcel in ["mill", "field"] {
+    state.parcels.insert(parcel, Parcel { changed_at: Moment.epoch() })
+  }
+
+  big = samples.big()
+  expect lodge_directly(edit state, "mill", "cora", first - 1ms, dealing: big) == "accepted"
+  for kind in [Kind.notice(last), :protected(1)] {
+    expect lodge_directly(edit state, "field", "cora", first, kind, big) == "accepted"
+  }
+
+  state.decide("field", 1, Decision { status: :withdrawn, by: "cora", at: first })
+  state.decide("field", 2, Decision { status: :rejected, by: "rita", at: first })
+  for _ in 2..1_599 {
+    expect lodge_directly(edit state, "mill", "cora", first, dealing: big) == "accepted"
+  }
+
+  // That leaves 3,125 bytes, and these leave 29.
+  for dealing in List.filled(36, samples.sale("ann", "c".repeat(20), "1/3")) {
+    expect lodge_directly(edit state, "mill", "cora", first, dealing: dealing) == "accepted"
+  }
+
+  (fits, too_long) = (samples.release(9), samples.release(10))
+  expect lodge_directly(edit state, "field", "cora", last, dealing: too_long)
+    == "409 too_many_bytes"
+  expect lodge_directly(edit state, "field", "cora", last, dealing: fits) == "accepted"
+  expect lodge_directly(edit state, "field", "cora", last, dealing: fits) == "409 too_many_bytes"
+  expect state.parcel("field").last_application == 3
+
+  expect lodge_directly(edit state, "field", "carl", last, dealing: big) == "accepted"
+  expect lodge_directly(edit state, "field", "cora", last + 1ms, dealing: big) == "accepted"
+}
+
+test "a lodging that passes both of a day's quotas is refused for their number" {
+  set_time_limit(120s)
+  var state = State {}
+  state.parcels.insert("mill", Parcel { changed_at: Moment.epoch() })
+  var application = Application {
+    conveyancer: "cora",
+    lodged_at: Moment.epoch(),
+    dealing: samples.big(),
+  }
+
+  for done in 0..10_000 {
+    if done == 1_600 { application.dealing = samples.release(2) }
+    _ = state.lodge("mill", application)
+  }
+
+  expect lodge_directly(edit state, "mill", "cora", Moment.epoch()) == "409 too_many_applications"
 }

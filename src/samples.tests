@@ -21,6 +21,11 @@ pub fn transfer(moves: [Move]) -> Dealing {
 
 pub fn sale(from: Str, to: Str, share: Str) -> Dealing { transfer([move(from, to, share)]) }
 
+// It's 3,125 bytes, so 1,600 of them are a day's quota.
+pub fn big() -> Dealing {
+  transfer(List.filled(24, move("a".repeat(47), "b".repeat(47), "1/50")))
+}
+
 pub fn charge(owner: Str, share: Str) -> Dealing {
   :charge(ChargeTerms {
     owner: reference(owner),

@@ -12,6 +12,8 @@ import ./replay { Replay }
 import ./title { Title }
 import ./whole_replay { amends_only_after, amends_only_through, replays_to, resumes_to }
 
+pub const max_bytes_in_a_day = 5_000_000  // of one conveyancer's dealings
+
 pub data Parcel { changed_at: Moment, last_entry: Int = 0, last_application: Int = 0 }
 
 // The parcel's own time, which doesn't go back when the machine's clock does. So its entries stay
@@ -91,6 +93,14 @@ pub State is saved_state.Stored {
     })
 
     tx.guard_rule("only a conveyancer lodges, and in their own name", by_conveyancer)
+
+    // Only a lodging is tested, since an earlier release may have let a day pass the quota.
+    within_quota = applications.all_changes(before.applications, (_, was, now) => {
+      new = now else return true
+      was is not none or applications.sum_by(it => it.by_day, new.quota_day()) <= max_bytes_in_a_day
+    })
+
+    tx.guard_rule("no conveyancer passes a day's quota of bytes", within_quota)
 
     only_decided = applications.all_changes(before.applications, (_, was, now) => {
       match (was, now) {

@@ -49,12 +49,15 @@ fn record(edit state: State, number: Int, by: Str = "rita") {
 }
 
 // Returns the name of the rule that the edit breaks, or "none".
-fn broken_by<E>(user: Str, role: Role, make_edit: fn(edit State) fails E) -> Text {
-  before = mill()
+fn broken_from<E>(before: State, user: Str, role: Role, make_edit: fn(edit State) fails E) -> Text {
   var after = copy before, tx = saved_state.fake_tx(user, today, role: role.number)
   make_edit(edit after)
   saved_state.run_rules(before, after, edit tx)
   if tx.broken_rule is some(rule) { "{rule.text()}" } else { "none" }
+}
+
+fn broken_by<E>(user: Str, role: Role, make_edit: fn(edit State) fails E) -> Text {
+  broken_from(mill(), user, role, make_edit)
 }
 
 fn broken_by_rita<E>(make_edit: fn(edit State) fails E) -> Text {
@@ -146,10 +149,27 @@ test "a notice that its conveyancer recorded under an earlier release can still 
   (role, status) = each((Role.conveyancer, application.Status.withdrawn), (:registrar, :rejected))
   var before = mill()
   before.decide("mill", 3, decision(:recorded, "cora"))
-  var after = copy before, tx = saved_state.fake_tx("cora", today, role: role.number)
-  after.decide("mill", 3, decision(status, "cora"))
-  saved_state.run_rules(before, after, edit tx)
-  expect tx.broken_rule is none
+  expect broken_from(
+    before,
+    "cora",
+    role,
+    state => state.decide("mill", 3, decision(status, "cora")),
+  ) == "none"
+}
+
+test "a day's quota of bytes stops a lodging, and never a decision" {
+  (earlier, rule) = each((1_599, "none"), (1_600, "no conveyancer passes a day's quota of bytes"))
+  big = Application { ..lodged(samples.big()), conveyancer: "cleo" }
+  var before = mill()
+  for _ in 0..earlier { _ = before.lodge("mill", big) }
+  expect broken_from(before, "cleo", :conveyancer, state => { _ = state.lodge("mill", big) })
+    == rule
+
+  // An earlier release had no such quota.
+  last = before.lodge("mill", big)
+  expect broken_from(before, "cleo", :conveyancer, state => {
+    state.decide("mill", last, decision(:withdrawn, "cleo"))
+  }) == "none"
 }
 
 test "a dealing is entered once, in its turn, and leaves the charges in place" {
