@@ -140,4 +140,4 @@ past 5,000,000 bytes in a day. Measuring a dealing's bytes is only tested.
 
 Also only tested: reading requests and shares from JSON, signing in, which roles may read what,
 simultaneous approvals, and crashes. Some of the tests compare the server with a slow model, and
-test/run.py runs the built program with the largest titles and a full day's quota of lodgings.
+test/run.py runs the built program with the largest titles and a full day's quotas.

@@ -13,7 +13,7 @@ from collections import Counter
 from concurrent.futures import ThreadPoolExecutor
 from fractions import Fraction
 
-ROLES = {"sam": 1, "cora": 2, "carl": 2, "rita": 3, "ron": 3}
+ROLES = {"sam": 1, "cora": 2, "carl": 2, "cleo": 2, "rita": 3, "ron": 3}
 slowest = {}
 
 
@@ -156,6 +156,25 @@ def daily_quota():
     call("cora", "/parcels/busy/applications", body)
 
 
+def daily_bytes():
+    """The largest dealings, arriving together on two parcels, stop at 5,000,000 bytes in a day."""
+    for parcel in ["bulk0", "bulk1"]:
+        register(parcel, {"ann": Fraction(1)})
+    dealing = transfer(*[("a" * 64, "b" * 64, Fraction(3**627 + 7 * n, 7**354)) for n in range(50)])
+    size = len(json.dumps(dealing, separators=(",", ":"), default=str))
+    lodged, refusals = Counter(), set()
+    with ThreadPoolExecutor(32) as pool:
+        while not refusals:
+            paths = [f"/parcels/bulk{n % 2}/applications" for n in range(64)]
+            for status, reply in pool.map(lambda path: send("cleo", path, {"dealing": dealing}), paths):
+                if status == 201:
+                    lodged[reply["lodged_at"][:10]] += size
+                else:
+                    refusals.add((status, reply["error"]))
+            assert max(lodged.values()) <= 5_000_000
+    assert refusals == {(409, "too_many_bytes")} and max(lodged.values()) > 5_000_000 - size
+
+
 def revoke(name):
     write_tokens(other for other in ROLES if other != name)
     deadline = time.monotonic() + 30
@@ -184,7 +203,7 @@ def revocation_during_correction():
 write_tokens(ROLES)
 server = start()
 try:
-    for scene in [approvals_together, most_owners, most_charges, long_history, daily_quota]:
+    for scene in [approvals_together, most_owners, most_charges, long_history, daily_quota, daily_bytes]:
         scene()
 
     parcels = ["race", "wide", "deep", "old"]

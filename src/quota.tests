@@ -1,0 +1,72 @@
+// A day's quota of bytes, filled through the routes.
+import json
+import tasks
+import server/scenarios { Reply, TestClient, day, kill, move_clock, start }
+import ./samples
+import ./scenes {
+  conveyancer, lodge, lodge_under, notify, record, refusal, register_to_ann, reject, rival, sale,
+  with_server, withdraw,
+}
+
+with scenarios
+
+fn big() -> Text { json.encode(samples.big()) }
+fn small() -> Text { sale("ann", "cy", "1/3") }
+
+fn on_barn(client: TestClient, dealing: Str, route: Str = "applications") -> Reply {
+  client.post("/parcels/barn/{route}", `{"dealing":` + dealing + "}")
+}
+
+fn lodge_big_on_barn(client: TestClient, times: Int) {
+  for _ in 0..times { expect on_barn(client, big()).status() == 201 }
+}
+
+test "the quota is filled exactly, counts a repeat once, and lasts until the next day" {
+  set_time_limit(120s)
+  expect big().size == 3_125 and small().size == 68
+  with_server(() => {
+    for parcel in ["mill", "barn"] { register_to_ann(parcel) }
+    lodge_big_on_barn(conveyancer(), 1_598)
+    notice = on_barn(conveyancer(), big(), "notices")
+    expect notice.status() == 201
+
+    with_key = conveyancer().with_header("idempotency-key", "the-last")
+    longer = big().replace("1/50", "2/100")
+    last = lodge(with_key, longer)
+    repeat = lodge(with_key, longer)
+    expect last.status() == 201 and last.int_at("number") == 1
+    expect repeat.status() == 201 and repeat.body == last.body
+    expect refusal(lodge(conveyancer(), small())) == "409 too_many_bytes"
+    expect refusal(notify(conveyancer(), small())) == "409 too_many_bytes"
+
+    // Any other refusal comes first.
+    expect lodge(conveyancer(), `{"type":"gift"}`).status() == 400
+    expect refusal(lodge_under(conveyancer(), notice, big())) == "409 no_live_notice"
+
+    expect conveyancer().get("/applications?limit=1").status() == 200
+    expect withdraw(conveyancer(), last).status() == 200
+    expect record(notice).status() == 200 and reject(notice).status() == 200
+
+    kill()
+    start([])
+    expect refusal(lodge(conveyancer(), small())) == "409 too_many_bytes"
+    expect lodge(rival(), small()).int_at("number") == 2
+
+    move_clock(day)
+    expect lodge(conveyancer(), small()).int_at("number") == 3
+  })
+}
+
+test "when lodgings arrive together, only what fits is accepted, and a smaller one still may be" {
+  set_time_limit(120s)
+  with_server(() => {
+    register_to_ann("barn")
+    expect on_barn(rival(), small()).status() == 201
+    lodge_big_on_barn(rival(), 1_598)
+
+    replies = tasks.map_index(8, _ => on_barn(rival(), big()))
+    refused = replies.filter(reply => reply.status() != 201)
+    expect refused.size == 7 and refused.all(reply => refusal(reply) == "409 too_many_bytes")
+    expect on_barn(rival(), small()).int_at("number") == 1_601
+  })
+}
