@@ -116,8 +116,9 @@ Proved about history:
   are in order of date.
 - A dealing is entered only from a pending application, just as it was lodged, and so at most once.
   Each recorded dealing has its entry, and is saved with the title that it leads to.
-- No route lets the name that lodged an application or a notice record it. A correction needs only one
-  registrar, so this doesn't cover it. Nor can the server tell that two names are one person.
+- No route lets the conveyancer named on an application or a notice record it. That this is who lodged
+  it is checked on every change. A correction needs only one registrar, so this doesn't cover it. Nor
+  can the server tell that two names are one person.
 - Every saved title, including a correction's, is what replaying the whole history up to then gives,
   with the latest amendment to each entry. A correction amends only earlier entries. Which kinds of
   amendment suit an entry, and that a fair correction is accepted, are only tested.
