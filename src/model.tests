@@ -6,7 +6,8 @@ import random
 import time
 import server/scenarios { Reply, day, move_clock }
 import ./samples
-import ./scenes { conveyancer, holdings_at, registrar, searcher, with_server }
+import ./scenes { holdings_at, pat_as_conveyancer, pat_as_registrar, registrar, searcher }
+import ./scenes { with_server }
 
 data Ratio { above: Nat, below: Nat }
 
@@ -173,13 +174,17 @@ fn Model.lodge(edit self, lodged: Lodged, reply: Reply) {
   expect reply.int_at("number") == @lodged.size
 }
 
+// Pat lodges everything, and tries to record it before Rita does.
 fn Model.record(edit self, at: Int) {
+  path = "/parcels/mill/applications/{at + 1}/record"
+  expect scenes.refusal(pat_as_registrar().post(path, ""))
+    == if @lodged[at].is_open { "403 own_application" } else { "409 already_decided" }
+
   is_notice = @lodged[at].notice_on is not none
   entries = if is_notice { copy @entries } else { @entries + [some(@lodged[at].deal)] }
   works =
     @lodged[at].is_open and (is_notice or not @is_blocked(at)) and lots_after(entries) is not none
-  expect registrar().post("/parcels/mill/applications/{at + 1}/record", "").status()
-    == if works { 200 } else { 409 }
+  expect registrar().post(path, "").status() == if works { 200 } else { 409 }
   if works {
     if not is_notice { @recorded[@entries.size] = @lodged[at].deal }
     @entries = entries
@@ -192,7 +197,7 @@ fn Model.reject(edit self, at: Int, is_withdrawal: Bool) {
   edit lodged = @lodged[at]
   works = lodged.is_open or (lodged.notice_on is not none and not lodged.is_rejected)
   reply = if is_withdrawal {
-    conveyancer().post("/parcels/mill/applications/{at + 1}/withdraw", "")
+    pat_as_conveyancer().post("/parcels/mill/applications/{at + 1}/withdraw", "")
   } else {
     registrar().post("/parcels/mill/applications/{at + 1}/reject", `{"reason":"No."}`)
   }
@@ -207,7 +212,7 @@ fn Model.use_notice(edit self, at: Int) {
   deal = @lodged[at].deal
   body =
     json.object().put("notice", at + 1).finish().replace("}", `,"dealing":` + deal.json() + "}")
-  reply = conveyancer().post("/parcels/mill/applications", body)
+  reply = pat_as_conveyancer().post("/parcels/mill/applications", body)
   if @is_live(at) and @lodged.all(other => other.under != at or other.is_rejected) {
     @lodge(Lodged { deal, under: at }, reply)
     @record(@lodged.size - 1)
@@ -274,15 +279,16 @@ fn Model.step(edit self, edit rng: random.Rng) {
 
   recent = max(@lodged.size - 1 - rng.below(4), 0)
   match rng.below(18) {
-    0 | 1 => @lodge(Lodged { deal, notice_on: @today }, scenes.notify(conveyancer(), deal.json()))
+    0 | 1 =>
+      @lodge(Lodged { deal, notice_on: @today }, scenes.notify(pat_as_conveyancer(), deal.json()))
     2 | 3 | 4 if not @lodged.is_empty() => @use_notice(recent)
     5 | 6 if not @lodged.is_empty() => @record(recent)
     7 if not @lodged.is_empty() => @reject(recent, is_withdrawal: rng.below(2) == 0)
     8 if not @entries.is_empty() => @amend(rng.below(@entries.size), none)
     10 | 11 if not @entries.is_empty() => @amend(rng.below(@entries.size), deal)
-    9 => @lodge(Lodged { deal }, scenes.lodge(conveyancer(), deal.json()))
+    9 => @lodge(Lodged { deal }, scenes.lodge(pat_as_conveyancer(), deal.json()))
     else => {
-      @lodge(Lodged { deal }, scenes.lodge(conveyancer(), deal.json()))
+      @lodge(Lodged { deal }, scenes.lodge(pat_as_conveyancer(), deal.json()))
       @record(@lodged.size - 1)
     }
   }
