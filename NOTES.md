@@ -70,6 +70,7 @@ Corrections and dates
   stands still until the clock catches up.
 
 Queries
+- A parameter that's sent twice gets 400, with its name in `field`.
 - A `from` that doesn't mark a place in that list gets 400, with `field` "from", unless the list has
   no rows at all. A blank one asks for the first page.
 - A search is its path and its query. A body that's sent with a GET isn't read.

@@ -109,6 +109,18 @@ test "each search takes just its own parameters" {
   })
 }
 
+test "a parameter that's sent twice is refused, so that neither value is ignored" {
+  with_one_application(() => {
+    for search in Search.all {
+      for usual in Usual.all.filter(usual => search.takes.words().has(usual.name)) {
+        param = "{usual.name}={usual.value}"
+        reply = registrar().get("{search.path}?{param}&{param}")
+        expect refusal(reply) == "400 bad_request" and reply.text_at("field") == usual.name
+      }
+    }
+  })
+}
+
 test "a search names a parameter that it doesn't take, whatever else is asked" (asked: [Asked]) {
   params = asked.first_items(6).map(one => one.param())
   query = params.map(((name, value)) => "{name.percent_encode()}={value.percent_encode()}")
