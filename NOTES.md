@@ -2,7 +2,11 @@
 
 ## Open questions about the spec
 
-None.
+- Should a body be allowed more than 64 KiB, now that a completion can fill one? The ticket doesn't
+  change that limit, so it stays, and a larger completion gets 413. But restoring a struck completion
+  takes up to about 900 bytes more than lodging it did, plus the reason, and lodging under a notice
+  about 15 more than the notice. So one that nearly fills a body can't be restored just as it was in
+  one correction, or lodged under its notice.
 
 ## Rules that must always hold
 
@@ -24,6 +28,10 @@ None.
 10. No conveyancer lodges more than 5,000,000 bytes of dealings in a day, even when lodgings arrive
     together.
 11. No application is recorded by the name that lodged it.
+12. A completion is in the register whole or not at all, through refusals, simultaneous approvals,
+    crashes and corrections, and no title that I'm shown has it half done.
+13. A completion leaves the same owners and charges as its steps would, recorded one after another.
+14. Putting a transfer or a charge in a completion never gets it past a notice.
 
 ## Other rules
 
@@ -47,16 +55,33 @@ Applications
 - A decision is final, except that a recorded notice can still be rejected or withdrawn.
 - Searchers see a live notice's number and expiry, but not who lodged it or what for.
 
+Completions
+- A completion has 2 to 20 steps, each a transfer, a charge or a release. Someone may buy in one step
+  and sell in another. It's one application and one lodging, whose size is that of its whole JSON.
+- Each step is tested against the title that the one before left, quotas included. The first that fails
+  gives its 409, with `field` as in "dealing.steps[0]", and the application stays pending.
+- Each step is an entry of its own, with `step` and `steps`. They have consecutive numbers, and one
+  time, registrar and application. The decision's `entry` is the first.
+- The title for any of those entries is the one after the last, with that number as its `entry`.
+- A step's entry may be replaced by a dealing of its own kind. A completion as a replacement gets 409
+  `not_amendable`.
+- A correction that would leave a completion partly struck out, counting earlier corrections, gets 409
+  `completion_split`. That comes after `not_amendable`, and ahead of an entry that would no longer
+  work. A struck completion is restored by replacing all of its entries in one correction.
+
 Notices
 - A notice counts from the moment that it's lodged, before any registrar records it. It lasts until it
   expires or is withdrawn or rejected, even once its transaction is recorded.
 - Overlapping notices queue in the order that they were lodged. Each one's period runs from its own
   lodging, even while it waits, and a change to the setting only affects new ones.
 - A notice protects one application by the same conveyancer, which has to name the notice and have the
-  very same dealing. If that's rejected or withdrawn, they may lodge it again.
+  very same dealing, with a completion's steps in the same order. If that's rejected or withdrawn, they
+  may lodge it again.
 - Protection ends with the notice. An application that's still pending then has only its own place.
 - A notice blocks later charges as well as transfers, including its own conveyancer's others. It never
   blocks a release or a correction, so a correction can take away the share that it was to protect.
+- A completion with any transfer or charge is blocked as a transfer is, and its releases wait with it.
+  One of releases alone is never blocked.
 
 Corrections and dates
 - A correction replays the history with its amendments. It's refused if a later entry would no longer
