@@ -1,110 +1,19 @@
 // What a conveyancer can ask to have done to a title.
 import json { Json }
-import ./names { Reference }
-import ./settlement
-import ./title { ChargeTerms, Move, Title }
+import ./step { Release, Step, Transfer }
+import ./title { ChargeTerms }
 
 pub type Dealing = transfer(Transfer) | charge(ChargeTerms) | release(Release)
 pub Dealing is Json { tag = :member("type") }
 
-// Several moves make one sale by joint owners, or divide a share. All of them are made, or none.
-pub data Transfer { moves: Moves }
-
-// With nobody on both sides, the order of the moves makes no difference to the result.
-pub type Moves = List<Move>
-  where 1 <= it.size <= 50 and it.all(move => it.all(other => move.from != other.to)),
-    "must have 1 to 50 moves, with nobody both selling and buying"
-
-// `charge` is the number of the entry that recorded the charge.
-pub data Release { charge: Int }
-
-pub fn Dealing.is_same_kind(self, other: Dealing) -> Bool {
-  (self, other) is (:transfer(_), :transfer(_))
-    | (:charge(_), :charge(_))
-    | (:release(_), :release(_))
+// The one step that it is.
+pub fn Dealing.as_step(self) -> Step {
+  match self {
+    :transfer(transfer) => :transfer(transfer)
+    :charge(terms) => :charge(terms)
+    :release(release) => :release(release)
+  }
 }
 
 // The length of its JSON as the registry shows it, however it was sent.
 pub fn Dealing.size(self) -> Size { json.encode(self).size }
-
-pub fn Dealing.buyers(self) -> List<Reference> {
-  if self is :transfer(transfer) { transfer.moves.map(move => move.to) } else { [] }
-}
-
-pub spec fn Dealing.fits(self, title: Title) -> Bool {
-  match self {
-    :transfer(transfer) => not settlement.oversells(title, transfer.moves)
-    :charge(terms) => title.holds(terms.owner, terms.share)
-    :release(release) => title.charges.has(release.charge)
-  }
-}
-
-// Whether the dealing, as the entry with that number, takes one title to the other.
-pub spec fn Dealing.leads(self, before: Title, number: Int, after: Title) -> Bool {
-  match self {
-    :transfer(transfer) => after.follows_moves(before, transfer.moves)
-    :charge(terms) => after.follows_charge(before, number, terms)
-    :release(release) => after.follows_release(before, release.charge)
-  }
-}
-
-// Returns the title that the dealing leads to as the entry with that number, or fails with a
-// Misfit.
-pub fn Dealing.applied_to(self, title: Title, number: Int) -> Title {
-  require not title.charges.has(number)
-  claim if succeeds { @leads(title, number, result) }
-  claim if succeeds and self is :transfer(transfer) {
-    settlement.is_settled(title, transfer.moves, result)
-  }
-
-  // Apart from the quotas, it's refused only if it doesn't fit the title.
-  claim if fails { fails :title_too_large or not @fits(title) }
-
-  // A charge stays, on the same terms, through every dealing but its own release.
-  claim if succeeds {
-    every kept, charge in title.charges {
-      (self is :release(release) and release.charge == kept)
-        or result.charges.get(kept)?.terms == charge.terms
-    }
-  }
-
-  // Only a transfer changes who owns what.
-  claim if succeeds and self is not :transfer(_) { identical(result.owners, title.owners) }
-
-  match self {
-    :transfer(transfer) => transferred(title, transfer.moves)
-    :charge(terms) => {
-      charged = title.charging(number, terms)
-      charged.check_size()
-      charged
-    }
-    :release(release) => title.releasing(release.charge)
-  }
-}
-
-fn transferred(title: Title, moves: Moves) -> Title {
-  claim if succeeds { settlement.is_settled(title, moves, result) }
-  claim if succeeds {
-    result.follows_moves(title, moves) and result.keeps_charges_of(title)
-  }
-
-  claim if fails { fails :title_too_large or settlement.oversells(title, moves) }
-
-  var next = copy title
-  for done, move in moves {
-    // The moves so far have been made, and nothing else has happened to the title.
-    invariant next.follows_moves(title, moves[..done]) and next.keeps_charges_of(title)
-
-    proof if not next.holds(move.from, move.share) {
-      settlement.moves_settle(title, moves[..done], next)
-      settlement.first_shortfall(title, moves[..done + 1], next)
-    }
-
-    next = next.moving(move)
-    next.check_denominators()  // Or each move could add 300 digits to every number.
-  }
-
-  next.check_size()
-  proof settlement.moves_settle(title, moves, next)
-  next
-}

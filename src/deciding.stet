@@ -40,7 +40,7 @@ fn record(registrar: Registrar, request: Request, parcel: Str, number: Int) -> R
     // Recording a notice accepts it, and leaves the title alone.
     var entry: Int? = none
     if application.kind is not :notice(_) {
-      recording = Recording { application: number, dealing: application.dealing }
+      recording = Recording { application: number, dealing: application.dealing.as_step() }
       entry = enter_dealing(edit state, parcel, recording, tx.user_id, now)
     }
 

@@ -3,6 +3,7 @@ import json { Json }
 import server/store
 import ./dealing { Dealing }
 import ./names { Reference, Remark }
+import ./step { Step }
 import ./title { Holding }
 
 // Entries are numbered from 1 in each parcel.
@@ -12,7 +13,7 @@ pub type Act = registration(Registration) | recording(Recording) | correction(Co
 pub Act is Json { tag = :member("type") }
 
 pub data Registration { description: Remark, owners: List<Holding> }
-pub data Recording { application: Int, dealing: Dealing }
+pub data Recording { application: Int, dealing: Step }
 
 // Says how earlier entries should have read. They stay in the history as they were.
 pub data Correction is Json { reason: Remark, amendments: Amendments }
@@ -42,7 +43,7 @@ pub fn Amendment.suits(self, act: Act) -> Bool {
   match (self, act) {
     (:strike(_), :recording(_)) | (:reregister(_), :registration(_)) => true
     (:replace(replacement), :recording(recording)) =>
-      replacement.dealing.is_same_kind(recording.dealing)
+      replacement.dealing.as_step().is_same_kind(recording.dealing)
     else => false
   }
 }
@@ -50,7 +51,7 @@ pub fn Amendment.suits(self, act: Act) -> Bool {
 fn Amendment.new_owners(self) -> List<Reference> {
   match self {
     :strike(_) => []
-    :replace(replacement) => replacement.dealing.buyers()
+    :replace(replacement) => replacement.dealing.as_step().buyers()
     :reregister(registration) => registration.owners.map(holding => holding.owner)
   }
 }

@@ -2,6 +2,7 @@ import server/scenarios
 import ./application { Decision, Kind }
 import ./samples
 import ./state { Parcel }
+import ./step { Step }
 import ./scenes {
   conveyancer, lodge, mill_owners, path_of, register_mill, registrar, rival, sale, searcher,
   with_server,
@@ -62,9 +63,15 @@ fn lodge_directly(
   by: Str,
   at: Moment,
   kind: Kind = :ordinary,
-  dealing: Dealing = samples.release(2),
+  dealing: Step = samples.release(2),
 ) -> Text {
-  application = Application { conveyancer: by, lodged_at: at, dealing, kind }
+  application = Application {
+    conveyancer: by,
+    lodged_at: at,
+    dealing: samples.alone(dealing),
+    kind,
+  }
+
   _ = accept(edit state, parcel, application) catch e { return "{e.status} {e.code}" }
   "accepted"
 }
@@ -151,11 +158,11 @@ test "a lodging that passes both of a day's quotas is refused for their number" 
   var application = Application {
     conveyancer: "cora",
     lodged_at: Moment.epoch(),
-    dealing: samples.big(),
+    dealing: samples.alone(samples.big()),
   }
 
   for done in 0..10_000 {
-    if done == 1_600 { application.dealing = samples.release(2) }
+    if done == 1_600 { application.dealing = samples.alone(samples.release(2)) }
     _ = state.lodge("mill", application)
   }
 

@@ -2,8 +2,8 @@
 //
 // A sale in the other direction wouldn't do. It would take its proportion of the charges on all
 // that the wrong buyer owns, and leave some of the seller's behind.
-import ./dealing { Dealing }
 import ./entry { Act, Amendment }
+import ./step { Step }
 import ./title { Misfit, Title }
 import ./whole_replay {
   amendment_to, amends_only_after, dealing_in_force, resumes_one_more, resumes_to,
@@ -122,9 +122,9 @@ fn first_title(act: Act, amendment: Amendment?) -> Title {
 }
 
 // Returns none if the entry is struck out, or is a correction.
-fn standing_dealing(act: Act, amendment: Amendment?) -> Dealing? {
+fn standing_dealing(act: Act, amendment: Amendment?) -> Step? {
   match (amendment, act) {
-    (some(:replace(replacement)), _) => replacement.dealing
+    (some(:replace(replacement)), _) => replacement.dealing.as_step()
     (none, :recording(recording)) => recording.dealing
     else => none
   }

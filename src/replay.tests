@@ -7,7 +7,7 @@ fn registration(take owners: List<Holding>) -> Registration {
 }
 
 // Ann and Bo each own half, and the dealings are entries 2 and up.
-fn history(dealings: [Dealing]) -> List<Act> {
+fn history(dealings: [Step]) -> List<Act> {
   first: List<Act> = [:registration(registration([holding("ann", "1/2"), holding("bo", "1/2")]))]
   first + dealings.map(dealing => Act.recording(Recording { application: 0, dealing }))
 }
@@ -18,8 +18,8 @@ fn correction(take amendments: Amendments) -> Act {
 
 fn strike(entry: Int) -> Amendment { :strike(Strike { entry }) }
 
-fn swap_in(entry: Int, take dealing: Dealing) -> Amendment {
-  :replace(Replacement { entry, dealing })
+fn swap_in(entry: Int, dealing: Step) -> Amendment {
+  :replace(Replacement { entry, dealing: samples.alone(dealing) })
 }
 
 // The title as of the last entry. Each saved title is worked out from the history up to that point.
@@ -39,7 +39,7 @@ fn latest(acts: [Act]) -> Title {
   saved[acts.size - 1]
 }
 
-fn after(dealings: [Dealing], take amendments: Amendments) -> Title {
+fn after(dealings: [Step], take amendments: Amendments) -> Title {
   latest(history(dealings) + [correction(amendments)])
 }
 

@@ -147,7 +147,7 @@ pub State is saved_state.Stored {
       before.applications.get(key) is some(was)
         and was.status() is :pending
         and was.kind is not :notice(_)
-        and was.dealing == recording.dealing
+        and was.dealing.as_step() == recording.dealing
         and applications.get(key) is some(now)
         and now.status() is :recorded
         and now.decisions.last()?.entry == number

@@ -1,13 +1,13 @@
 // These tests break each rule in `State.rules` on purpose. The routes never do, so nothing else
 // would notice if a rule were weakened or removed.
-import ./dealing { Dealing }
 import ./entry { Correction, Recording, Registration, Strike }
 import ./samples { charge, halves, holding, sale }
+import ./step { Step }
 
 const today = Moment.epoch() + 24h
 
-fn lodged(take dealing: Dealing, kind: Kind = :ordinary) -> Application {
-  Application { conveyancer: "cora", lodged_at: today, dealing, kind }
+fn lodged(dealing: Step, kind: Kind = :ordinary) -> Application {
+  Application { conveyancer: "cora", lodged_at: today, dealing: samples.alone(dealing), kind }
 }
 
 fn decision(status: application.Status, by: Str) -> Decision { Decision { status, by, at: today } }
@@ -40,7 +40,7 @@ fn mill() -> State {
 
 // Does what the route does, with none of its checks.
 fn record(edit state: State, number: Int, by: Str = "rita") {
-  dealing = state.application("mill", number).dealing
+  dealing = state.application("mill", number).dealing.as_step()
   last = state.parcel("mill").last_entry
   next = dealing.applied_to(state.title_after("mill", last), last + 1)
   act = Act.recording(Recording { application: number, dealing })
@@ -238,9 +238,7 @@ test "a recorded dealing is never reopened, and always has its entry" {
   }
 }
 
-fn protected(take dealing: Dealing, notice: Int) -> Application {
-  lodged(dealing, :protected(notice))
-}
+fn protected(dealing: Step, notice: Int) -> Application { lodged(dealing, :protected(notice)) }
 
 fn broken_by_lodging(application: Application) -> Text {
   broken_by(application.conveyancer, :conveyancer, state => {

@@ -2,8 +2,8 @@
 // each dealing should do, and calls none of the code that does it. None of this is built.
 part proofs/whole_replay
 
-import ./dealing { Dealing }
 import ./entry { Act, Amendment }
+import ./step { Step }
 import ./title { Title, is_as_listed }
 
 // Whether that's the title after entry `through`, in the light of every correction in the history.
@@ -72,8 +72,8 @@ pub spec fn makes(
 }
 
 // It's none if the entry is struck out, or is a correction.
-pub spec fn dealing_in_force(act: Act, amendment: Amendment?) -> Dealing? {
-  if amendment is some(:replace(replacement)) { return replacement.dealing }
+pub spec fn dealing_in_force(act: Act, amendment: Amendment?) -> Step? {
+  if amendment is some(:replace(replacement)) { return replacement.dealing.as_step() }
   if amendment is none and act is :recording(recording) { recording.dealing } else { none }
 }
 

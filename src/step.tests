@@ -39,10 +39,10 @@ test "a share that's too fine is refused and not rounded, and the owner can stil
     == [holding("bo", "1/2"), holding("cy", sliver), holding("di", rest)]
 }
 
-// The title after these dealings, which are entries 2 and up.
-fn after(dealings: [Dealing]) -> Title {
+// The title after these steps, which are entries 2 and up.
+fn after(steps: [Step]) -> Title {
   var title = halves()
-  for at, dealing in dealings { title = dealing.applied_to(title, at + 2) }
+  for at, step in steps { title = step.applied_to(title, at + 2) }
   title
 }
 
