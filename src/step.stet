@@ -45,6 +45,13 @@ pub spec fn Step.leads(self, before: Title, number: Int, after: Title) -> Bool {
   }
 }
 
+pub spec fn Step.keeps_charges(self, before: Title, after: Title) -> Bool {
+  every kept, charge in before.charges {
+    (self is :release(release) and release.charge == kept)
+      or after.charges.get(kept)?.terms == charge.terms
+  }
+}
+
 // Returns the title that the step leads to as the entry with that number, or fails with a
 // Misfit.
 pub fn Step.applied_to(self, title: Title, number: Int) -> Title {
@@ -58,12 +65,7 @@ pub fn Step.applied_to(self, title: Title, number: Int) -> Title {
   claim if fails { fails :title_too_large or not @fits(title) }
 
   // A charge stays, on the same terms, through every step but its own release.
-  claim if succeeds {
-    every kept, charge in title.charges {
-      (self is :release(release) and release.charge == kept)
-        or result.charges.get(kept)?.terms == charge.terms
-    }
-  }
+  claim if succeeds { @keeps_charges(title, result) }
 
   // Only a transfer changes who owns what.
   claim if succeeds and self is not :transfer(_) { identical(result.owners, title.owners) }
