@@ -20,7 +20,7 @@ pub type Kind = ordinary | protected(notice: Int) | notice(expires_at: Moment)
 
 pub type Status = pending | recorded | rejected | withdrawn
 
-// `entry` is the entry that recording it made.
+// `entry` is the first entry that recording it made.
 pub data Decision {
   status: Status,
   by: Text,
@@ -42,9 +42,9 @@ pub fn Application.may_become(self, status: Status) -> Bool {
   }
 }
 
-// A release harms no buyer, so it never waits, and a notice is recorded while it queues.
+// Releases alone harm no buyer, so they never wait, and a notice is recorded while it queues.
 pub fn Application.can_be_blocked(self) -> Bool {
-  @kind is not :notice(_) and @dealing is not :release(_)
+  @kind is not :notice(_) and not @dealing.only_releases()
 }
 
 pub fn Application.protected_by(self) -> Int? {

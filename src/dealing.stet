@@ -3,15 +3,44 @@ import json { Json }
 import ./step { Release, Step, Transfer }
 import ./title { ChargeTerms }
 
-pub type Dealing = transfer(Transfer) | charge(ChargeTerms) | release(Release)
+pub type Dealing =
+  | transfer(Transfer)
+  | charge(ChargeTerms)
+  | release(Release)
+  | completion(Completion)
+
 pub Dealing is Json { tag = :member("type") }
 
-// The one step that it is.
-pub fn Dealing.as_step(self) -> Step {
+// Several steps, such as a purchase and its mortgage. They're entered in order, and all or none.
+pub data Completion { steps: Steps }
+
+pub type Steps = List<Step> where 2 <= it.size <= 20, "must have 2 to 20 steps"
+
+// The one step that it is, unless it's a completion.
+pub fn Dealing.as_step(self) -> Step? {
   match self {
-    :transfer(transfer) => :transfer(transfer)
-    :charge(terms) => :charge(terms)
-    :release(release) => :release(release)
+    :transfer(transfer) => Step.transfer(transfer)
+    :charge(terms) => Step.charge(terms)
+    :release(release) => Step.release(release)
+    :completion(_) => none
+  }
+}
+
+// Recording it makes an entry for each of these.
+pub fn Dealing.steps(self) -> List<Step> {
+  match self {
+    :transfer(transfer) => [:transfer(transfer)]
+    :charge(terms) => [:charge(terms)]
+    :release(release) => [:release(release)]
+    :completion(completion) => completion.steps
+  }
+}
+
+pub fn Dealing.only_releases(self) -> Bool {
+  match self {
+    :transfer(_) | :charge(_) => false
+    :release(_) => true
+    :completion(completion) => completion.steps.all(step => step is :release(_))
   }
 }
 

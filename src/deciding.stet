@@ -7,10 +7,11 @@ import server/http { Request, Response }
 import server/verbs { Verbs }
 import ./access { Conveyancer, Registrar }
 import ./application { Application, Decision, Status }
-import ./entry { Act, Entry, Recording }
+import ./chain { Chain }
+import ./dealing { Dealing }
 import ./names { Remark }
 import ./queue
-import ./state { database, dealing_is_replayed, is_replayed, State }
+import ./state { database, State }
 
 pub fn add_routes(edit router: http.Router<Text>) {
   router.write("POST /parcels/:parcel/applications/:number/record", record)
@@ -40,8 +41,9 @@ fn record(registrar: Registrar, request: Request, parcel: Str, number: Int) -> R
     // Recording a notice accepts it, and leaves the title alone.
     var entry: Int? = none
     if application.kind is not :notice(_) {
-      recording = Recording { application: number, dealing: application.dealing.as_step() }
-      entry = enter_dealing(edit state, parcel, recording, tx.user_id, now)
+      chain = chain_of(state, parcel, application.dealing)
+      check_fit(chain, application.dealing)
+      entry = state.enter_chain(parcel, number, chain, tx.user_id, now)
     }
 
     state.decide(parcel, number, Decision { status: :recorded, by: tx.user_id, at: now, entry })
@@ -49,24 +51,15 @@ fn record(registrar: Registrar, request: Request, parcel: Str, number: Int) -> R
   })
 }
 
-fn enter_dealing(
-  edit state: State,
-  parcel: Str,
-  recording: Recording,
-  registrar: Str,
-  now: Moment,
-) -> Int {
+fn chain_of(state: State, parcel: Str, dealing: Dealing) -> Chain {
   last = state.parcel(parcel).last_entry
-  next = recording.dealing.applied_to(state.title_after(parcel, last), last + 1) catch misfit {
-    fail misfit.error(409)
-  }
+  Chain(last, state.title_after(parcel, last), dealing.steps())
+}
 
-  act = Act.recording(recording)
-  proof if last >= 0 and is_replayed(state.entries, state.titles) {
-    dealing_is_replayed(state.entries, state.titles, parcel, last, act, next)
-  }
-
-  state.enter(parcel, Entry { at: now, registrar, act }, next)
+fn check_fit(chain: Chain, dealing: Dealing) {
+  misfit = chain.misfit else return
+  if dealing is not :completion(_) { fail misfit.error(409) }
+  fail error.with_field(misfit.error(409), "dealing.steps[{chain.made()}]")
 }
 
 data Rejection is Json { reason: Remark }

@@ -13,7 +13,25 @@ pub type Act = registration(Registration) | recording(Recording) | correction(Co
 pub Act is Json { tag = :member("type") }
 
 pub data Registration { description: Remark, owners: List<Holding> }
-pub data Recording { application: Int, dealing: Step }
+
+// Only a completion's entries have `step`, which counts from 1, and `steps`, which is the total.
+pub data Recording { application: Int, dealing: Step, step: Int? = none, steps: Int? = none }
+
+// The recording of the step at that position, among all of an application's.
+pub fn Recording.of(application: Int, steps: [Step], at: Int) -> Recording {
+  whole = Recording { application, dealing: steps[at] }
+  if steps.size == 1 { whole } else { Recording { ..whole, step: at + 1, steps: steps.size } }
+}
+
+// How many of the same completion's entries come before this one, and how many after.
+pub fn Act.steps_before(self) -> Int {
+  if self is :recording(recording) and recording.step is some(step) { step - 1 } else { 0 }
+}
+
+pub fn Act.steps_after(self) -> Int {
+  :recording(Recording { step: some(step), steps: some(steps), .. }) = self else return 0
+  steps - step
+}
 
 // Says how earlier entries should have read. They stay in the history as they were.
 pub data Correction is Json { reason: Remark, amendments: Amendments }
@@ -43,7 +61,7 @@ pub fn Amendment.suits(self, act: Act) -> Bool {
   match (self, act) {
     (:strike(_), :recording(_)) | (:reregister(_), :registration(_)) => true
     (:replace(replacement), :recording(recording)) =>
-      replacement.dealing.as_step().is_same_kind(recording.dealing)
+      replacement.dealing.as_step() is some(step) and step.is_same_kind(recording.dealing)
     else => false
   }
 }
@@ -51,7 +69,7 @@ pub fn Amendment.suits(self, act: Act) -> Bool {
 fn Amendment.new_owners(self) -> List<Reference> {
   match self {
     :strike(_) => []
-    :replace(replacement) => replacement.dealing.as_step().buyers()
+    :replace(replacement) => replacement.dealing.steps().flat_map(step => step.buyers())
     :reregister(registration) => registration.owners.map(holding => holding.owner)
   }
 }

@@ -11,8 +11,8 @@ pub spec fn State.live_until(self, parcel_id: Str, number: Int, now: Moment) -> 
 }
 
 // Whether a notice holds up an application. It does if it's live and came first, and the
-// application is a pending transfer or charge, unless that was lodged under a live notice which is
-// this one or an earlier one.
+// application is pending and has a transfer or a charge, unless that was lodged under a live notice
+// which is this one or an earlier one.
 pub spec fn State.holds_up(self, parcel_id: Str, notice: Int, number: Int, now: Moment) -> Bool {
   application = @applications.row((parcel_id, number)) else return false
   is_protected = application.kind is :protected(own)
@@ -23,8 +23,14 @@ pub spec fn State.holds_up(self, parcel_id: Str, notice: Int, number: Int, now: 
     and notice < number
     and application.decisions.last()?.status is none | some(:pending)
     and application.kind is not :notice(_)
-    and application.dealing is :transfer(_) | :charge(_)
+    and sells_or_charges(application.dealing)
     and not is_protected
+}
+
+// Whether it's a transfer or a charge, or has one among its steps.
+pub spec fn sells_or_charges(dealing: Dealing) -> Bool {
+  :completion(completion) = dealing else return dealing is :transfer(_) | :charge(_)
+  any step in completion.steps { step is :transfer(_) | :charge(_) }
 }
 
 // Every change keeps this true, so the other proofs may start from it.
@@ -77,14 +83,17 @@ spec fn State.is_notice_of(self, parcel_id: Str, number: Int, application: Appli
 }
 
 // While my notice is live, a transfer or a charge is entered only if it was lodged before my
-// notice, or is just what was announced by my notice or an earlier live one.
+// notice, or is just what was announced by my notice or an earlier live one. The same goes for
+// every step of a completion that has one.
 spec fn respects_notices(before: State, after: State) -> Bool {
   every id: Text {
     every number: Int {
       if before.entries.row((id, number)) is none
           and after.entries.row((id, number)) is some(entry)
           and entry.act is :recording(recording)
-          and recording.dealing is :transfer(_) | :charge(_) {
+          and (recording.dealing is :transfer(_) | :charge(_)
+            or (before.applications.row((id, recording.application)) is some(lodged)
+              and sells_or_charges(lodged.dealing))) {
         every mine: Int {
           if before.live_until(id, mine, entry.at) is not none {
             recording.application < mine
@@ -106,7 +115,7 @@ spec fn titles_follow_dealings(before: State, after: State) -> Bool {
     every number: Int {
       if before.entries.row((id, number)) is none
           and after.entries.row((id, number))?.act is some(:recording(recording)) {
-        before.titles.row((id, before.last_entry(id))) is some(was)
+        after.titles.row((id, number - 1)) is some(was)
           and after.titles.row((id, number)) is some(now)
           and recording.dealing.leads(was, number, now)
       }

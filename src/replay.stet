@@ -124,7 +124,8 @@ fn first_title(act: Act, amendment: Amendment?) -> Title {
 // Returns none if the entry is struck out, or is a correction.
 fn standing_dealing(act: Act, amendment: Amendment?) -> Step? {
   match (amendment, act) {
-    (some(:replace(replacement)), _) => replacement.dealing.as_step()
+    (some(:replace(replacement)), _) =>
+      replacement.dealing.as_step() else panic("a completion never replaces an entry")
     (none, :recording(recording)) => recording.dealing
     else => none
   }

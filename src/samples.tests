@@ -1,5 +1,5 @@
 // Short ways for tests to write the register's values.
-import ./dealing { Dealing }
+import ./dealing { Completion, Dealing, Steps }
 import ./names { Reference }
 import ./share { Share }
 import ./step { Moves, Release, Step, Transfer }
@@ -45,6 +45,10 @@ pub fn alone(step: Step) -> Dealing {
     :charge(terms) => :charge(terms)
     :release(ended) => :release(ended)
   }
+}
+
+pub fn completion(steps: [Step]) -> Dealing {
+  :completion(Completion { steps: Steps.of(copy steps) else panic("that's a completion") })
 }
 
 // Ann and Bo each own half.

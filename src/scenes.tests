@@ -10,6 +10,7 @@ const tokens = """
   carl 2 [REDACTED]carl
   cleo 2 [REDACTED]cleo
   rita 3 [REDACTED]rita
+  rob 3 [REDACTED]rob
   pat 2 [REDACTED]pat
   pat 3 [REDACTED]pat-as-registrar
   una 4 [REDACTED]una
@@ -48,6 +49,11 @@ pub fn sale(from: Str, to: Str, share: Str) -> Text { json.encode(samples.sale(f
 
 pub fn charge(owner: Str, share: Str) -> Text { json.encode(samples.charge(owner, share)) }
 pub fn release(number: Int) -> Text { json.encode(samples.release(number)) }
+
+// It takes any steps at all, so that a test can send a bad completion.
+pub fn completion(steps: [Text]) -> Text {
+  `{"type":"completion","steps":[` + steps.join(",") + "]}"
+}
 
 // Lodges a dealing on the mill.
 pub fn lodge(client: TestClient, dealing: Str) -> Reply {

@@ -6,7 +6,9 @@ import server/saved_state { Tx }
 import server/store
 import ./access { Role }
 import ./application { Application, ApplicationIndexes, Decision, Kind }
-import ./entry { Act, Amendment, Entry, EntryIndexes }
+import ./chain { Chain }
+import ./dealing { Dealing }
+import ./entry { Act, Amendment, Entry, EntryIndexes, Recording }
 import ./priority { Notice }
 import ./replay { Replay }
 import ./title { Title }
@@ -142,15 +144,16 @@ pub State is saved_state.Stored {
     tx.guard_rule("only a registrar adds a parcel or an owner", may_list)
 
     recorded_once = entries.all_changes(before.entries, ((parcel, number), _, entry) => {
-      :recording(recording) = entry?.act else return true
+      act = entry?.act else return true
+      :recording(recording) = act else return true
       key = (parcel, recording.application)
       before.applications.get(key) is some(was)
         and was.status() is :pending
         and was.kind is not :notice(_)
-        and was.dealing.as_step() == recording.dealing
+        and is_as_lodged(recording, was.dealing)
         and applications.get(key) is some(now)
         and now.status() is :recorded
-        and now.decisions.last()?.entry == number
+        and now.decisions.last()?.entry == number - act.steps_before()
     })
 
     kept_recorded_once =
@@ -173,16 +176,19 @@ pub State is saved_state.Stored {
     has_entry = applications.all_changes(before.applications, ((parcel, number), _, now) => {
       application = now else return true
       if application.status() is not :recorded or application.kind is :notice(_) { return true }
-      key = (parcel, application.decisions.last()?.entry else return false)
-      entries.get(key)?.act is some(:recording(recording)) and recording.application == number
+      first = application.decisions.last()?.entry else return false
+      every at in 0..application.dealing.steps().size {
+        entries.get((parcel, first + at))?.act is some(:recording(recording))
+          and recording.application == number
+      }
     })
 
-    kept_has_entry = tx.keeps_rule("a recorded dealing has its entry", has_entry)
+    kept_has_entry = tx.keeps_rule("a recorded dealing has its entry, for every step", has_entry)
     proved require kept_has_entry
 
     charges_stay = entries.all_changes(before.entries, ((parcel, number), _, entry) => {
       :recording(recording) = entry?.act else return true
-      was = before.titles.get((parcel, number - 1)) else return false
+      was = titles.get((parcel, number - 1)) else return false
       now = titles.get((parcel, number)) else return false
       every kept, charge in was.charges {
         (recording.dealing is :release(release) and release.charge == kept)
@@ -206,7 +212,8 @@ pub State is saved_state.Stored {
     in_turn = entries.all_changes(before.entries, ((parcel, _), _, now) => {
       entry = now else return true
       :recording(recording) = entry.act else return true
-      recording.dealing is :release(_)
+      application = before.applications.get((parcel, recording.application)) else return false
+      application.dealing.steps().all(step => step is :release(_))
         or not before.overtakes(parcel, recording.application, entry.at)
     })
 
@@ -224,6 +231,19 @@ pub State is saved_state.Stored {
       proof next_titles_stay_replayed(before, after)
       proved require if was_replayed { is_replayed(after.entries, after.titles) }
     }
+  }
+}
+
+// Whether it has the whole dealing, or just the step of a completion that it says it has. This is
+// the rule's own test, so it doesn't call `Recording.of`.
+fn is_as_lodged(recording: Recording, dealing: Dealing) -> Bool {
+  if dealing is :completion(completion) {
+    recording.steps == completion.steps.size
+      and recording.step is some(step)
+      and 1 <= step <= completion.steps.size
+      and completion.steps[step - 1] == recording.dealing
+  } else {
+    recording.steps is none and recording.step is none and dealing.as_step() == recording.dealing
   }
 }
 
@@ -262,10 +282,13 @@ fn is_dated_now(before: State, after: State, now: Moment) -> Bool {
     })
 }
 
-// Whether each new row goes behind the parcel's others, and its counts move only for such a row.
+// Whether each new row goes behind the parcel's others, and its counts move only for such a row. A
+// completion's entries go there together.
 fn takes_next_numbers(before: State, after: State) -> Bool {
-  after.entries.all_changes(before.entries, ((id, number), _, _) => {
-    before.last_entry(id) == number - 1 and after.last_entry(id) == number
+  after.entries.all_changes(before.entries, ((id, number), _, entry) => {
+    act = entry?.act else return false
+    before.last_entry(id) == number - act.steps_before() - 1
+      and after.last_entry(id) == number + act.steps_after()
   })
     and after.applications.all_changes(before.applications, ((id, number), was, _) => {
       was is not none
@@ -433,6 +456,25 @@ pub fn State.enter(edit self, parcel_id: Str, take entry: Entry, take title: Tit
   @titles.insert((parcel_id, parcel.last_entry), title)
   @parcels.put(parcel_id, parcel)
   parcel.last_entry
+}
+
+// Makes an entry for each of an application's steps, and returns the number of the first.
+pub fn State.enter_chain(
+  edit self,
+  parcel_id: Str,
+  application: Int,
+  chain: Chain,
+  registrar: Str,
+  at: Moment,
+) -> Int {
+  require chain.misfit is none and chain.last == @last_entry(parcel_id)
+
+  for done in 0..chain.steps.size {
+    act = Act.recording(Recording.of(application, chain.steps, done))
+    _ = @enter(parcel_id, Entry { at, registrar, act }, chain.titles[done + 1])
+  }
+
+  chain.last + 1
 }
 
 // Enters a title that was worked out before the change began. It fails unless that was from just

@@ -40,11 +40,13 @@ fn mill() -> State {
 
 // Does what the route does, with none of its checks.
 fn record(edit state: State, number: Int, by: Str = "rita") {
-  dealing = state.application("mill", number).dealing.as_step()
+  record_steps(edit state, number, state.application("mill", number).dealing.steps(), by)
+}
+
+fn record_steps(edit state: State, number: Int, steps: [Step], by: Str = "rita") {
   last = state.parcel("mill").last_entry
-  next = dealing.applied_to(state.title_after("mill", last), last + 1)
-  act = Act.recording(Recording { application: number, dealing })
-  entry = state.enter("mill", Entry { at: today, registrar: by, act }, next)
+  chain = Chain(last, state.title_after("mill", last), copy steps)
+  entry = state.enter_chain("mill", number, chain, by, today)
   state.decide("mill", number, Decision { ..decision(:recorded, by), entry })
 }
 
