@@ -100,3 +100,72 @@ test "a completion has 2 to 20 valid steps, and none is a completion" {
     expect lodge(conveyancer(), longest).json_at("dealing") == longest
   })
 }
+
+test "a notice protects a completion with the very same steps, in the same order" {
+  with_mortgage(() => {
+    notice = scenes.notify(conveyancer(), purchase())
+    competing = lodge(rival(), sale("ann", "ed", "1"))
+    var swapped = purchase_steps()
+    swapped.swap(2, 3)
+    for other in [completion(swapped), completion(swapped[..3]), swapped[1]] {
+      expect refusal(scenes.lodge_under(conveyancer(), notice, other)) == "409 not_as_notified"
+    }
+
+    protected = scenes.lodge_under(conveyancer(), notice, purchase())
+    expect protected.int_at("number") == 4
+    expect refusal(record(competing)) == "409 blocked"
+    expect record(notice).status() == 200 and mill_title() == "entry 2: ann 1/1; 2 on ann 1/1"
+    expect record(protected).int_at("decisions.0.entry") == 3
+    expect mill_title() == "entry 6: cy 1/2, di 1/2; 5 on cy 1/2; 6 on di 1/2"
+  })
+}
+
+test "a transfer or a charge anywhere in a completion holds up its releases, but releases alone go" {
+  with_mortgage(() => {
+    complete(charge("ann", "1/4"))
+    notice = scenes.notify(rival(), sale("ann", "ed", "1/2"))
+    for step in [charge("ann", "1/2"), sale("ann", "cy", "1/2"), sale("zed", "cy", "1/2")] {
+      for at in 0..=2 {
+        var steps: List<Text> = [release(2), release(3)]
+        steps.insert(at, step)
+        lodged = lodge(conveyancer(), completion(steps))
+        expect lodged.int_at("blocked_by.0.number") == notice.int_at("number")
+        expect refusal(record(lodged)) == "409 blocked"
+      }
+    }
+
+    expect mill_title() == "entry 3: ann 1/1; 2 on ann 1/1; 3 on ann 1/4"
+    releases = lodge(conveyancer(), completion([release(2), release(3)]))
+    expect releases.int_at("blocked_by.size") == 0 and record(releases).status() == 200
+    expect mill_title() == "entry 5: ann 1/1"
+  })
+}
+
+test "a completion is decided whole, by the usual people" {
+  with_mortgage(() => {
+    own = lodge(scenes.pat_as_conveyancer(), completion([release(9), release(2)]))
+    expect refusal(scenes.pat_as_registrar().post("{path_of(own)}/record", ""))
+      == "403 own_application"
+
+    lodged = [0, 1, 2].map(_ => lodge(conveyancer(), purchase()))
+    expect rival().get(path_of(lodged[0])).status() == 404
+    expect scenes.withdraw(rival(), lodged[0]).status() == 404
+    expect scenes.withdraw(conveyancer(), lodged[0]).text_at("status") == "withdrawn"
+    expect scenes.reject(lodged[1]).text_at("status") == "rejected"
+    expect record(lodged[2]).int_at("decisions.0.entry") == 3
+    for decided in lodged { expect refusal(record(decided)) == "409 already_decided" }
+  })
+}
+
+test "a completion counts for the bytes of its whole JSON" {
+  set_time_limit(120s)
+  with_mortgage(() => {
+    largest = completion(List.filled(20, json.encode(samples.big())))
+    expect largest.size == 62_551
+    for number in 2..=80 {
+      expect lodge(scenes.user("cleo"), largest).int_at("number") == number
+    }
+
+    expect refusal(lodge(scenes.user("cleo"), largest)) == "409 too_many_bytes"
+  })
+}

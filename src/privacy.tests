@@ -63,3 +63,20 @@ test "nobody else can tell what a pending application is for" {
     worlds.also_get(["/owners/cy/holdings", "/parcels/mill/applications?limit=1"])
   })
 }
+
+test "nobody else can tell that a notice is for a completion" {
+  two_worlds.run(with_server, worlds => {
+    _ = register_mill()
+    purchase = scenes.completion([to_cy(), charge("cy", "1/8")])
+    notice = worlds.secretly_either(
+      owner: conveyancer(),
+      outsiders: [rival(), searcher()],
+      () => notify(conveyancer(), purchase),
+      () => notify(conveyancer(), to_cy()),
+    )
+
+    _ = lodge_under(rival(), notice, purchase)
+    _ = lodge(rival(), purchase)
+    worlds.also_get(["/owners/cy/holdings", "/parcels/mill/applications?limit=1"])
+  })
+}

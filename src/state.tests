@@ -240,6 +240,59 @@ test "a recorded dealing is never reopened, and always has its entry" {
   }
 }
 
+fn purchase() -> List<Step> {
+  [samples.release(2), sale("ann", "cy", "1/2"), charge("cy", "1/2")]
+}
+
+// Application 6 is a completion. Unless it's `blocked`, the two notices are withdrawn.
+fn with_completion(steps: [Step], blocked: Bool = false) -> State {
+  var state = mill()
+  _ = state.lodge("mill", Application { ..lodged(steps[0]), dealing: samples.completion(steps) })
+  if not blocked {
+    for notice in [3, 5] { state.decide("mill", notice, decision(:rejected, "rita")) }
+  }
+
+  state
+}
+
+fn broken_by_entering(steps: [Step]) -> Text {
+  broken_from(with_completion(purchase()), "rita", :registrar, state => {
+    record_steps(edit state, 6, steps)
+  })
+}
+
+test "a completion's entries are all of its steps, in order, and no others" {
+  [released, sold, charged] = purchase() else panic("it has three steps")
+  expect broken_by_entering([released, sold, charged]) == "none"
+  for steps in [
+    List.filled(1, released),
+    [released, sold],
+    [sold, released, charged],
+    [released, sold, charge("cy", "1/4")],
+    [released, sold, charged, charged],
+  ] {
+    expect broken_by_entering(steps).contains("just as it was lodged")
+  }
+}
+
+test "a change can't stop partway through a completion, or leave out a step" {
+  kept = each([0, 1], [1, 2], [0, 2])
+  expect broken_from(with_completion(purchase()), "rita", :registrar, state => {
+    for at in kept {
+      act = Act.recording(Recording.of(6, purchase(), at))
+      _ = state.enter("mill", Entry { at: today, registrar: "rita", act }, halves())
+    }
+
+    state.decide("mill", 6, Decision { ..decision(:recorded, "rita"), entry: 3 })
+  }).contains("next number")
+}
+
+test "a completion is entered in its turn" {
+  expect broken_from(with_completion(purchase(), blocked: true), "rita", :registrar, state => {
+    record(edit state, 6)
+  }).contains("earlier live notice")
+}
+
 fn protected(dealing: Step, notice: Int) -> Application { lodged(dealing, :protected(notice)) }
 
 fn broken_by_lodging(application: Application) -> Text {
