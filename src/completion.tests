@@ -1,6 +1,7 @@
 // Completions, through the routes.
 import json
-import server/scenarios { Reply, kill, start }
+import tasks
+import server/scenarios { Reply, day, kill, move_clock, start }
 import ./samples
 import ./scenes { charge, complete, completion, conveyancer, holdings_at, lodge, mill_owners }
 import ./scenes { path_of, record, refusal, registrar, release, rival, sale, searcher, with_server }
@@ -167,5 +168,83 @@ test "a completion counts for the bytes of its whole JSON" {
     }
 
     expect refusal(lodge(scenes.user("cleo"), largest)) == "409 too_many_bytes"
+  })
+}
+
+fn title_for(entry: Int) -> Reply { searcher().get("/parcels/mill/history/{entry}/title") }
+
+test "the title for any of a completion's entries is the one after its last" {
+  with_mortgage(() => {
+    complete(purchase())
+    complete(completion([release(5), release(6)]))
+    expect summary(title_for(2)) == "entry 2: ann 1/1; 2 on ann 1/1"
+    expect summary(title_for(6)) == "entry 6: cy 1/2, di 1/2; 5 on cy 1/2; 6 on di 1/2"
+    for entry in 3..=5 { expect title_for(entry).body == title_for(6).body }
+    expect summary(title_for(7)) == "entry 8: cy 1/2, di 1/2" and title_for(9).status() == 404
+  })
+}
+
+test "someone may buy in one step and sell in another, and is never shown as an owner" {
+  with_mortgage(() => {
+    move_clock(day)
+    complete(completion([sale("ann", "bo", "1/2"), charge("bo", "1/4"), sale("bo", "cy", "1/2")]))
+    move_clock(day)
+    expected = "entry 5: ann 1/2, cy 1/2; 2 on ann 1/2, cy 1/2; 4 on cy 1/4"
+    expect summary(title_for(3)) == expected
+    for query in ["", "?on=2027-03-02", "?on=2027-03-02&corrected=true"] {
+      expect summary(searcher().get("/parcels/mill{query}")) == expected
+      expect searcher().get("/owners/bo/holdings{query}").json_at("items") == "[]"
+      expect searcher().get("/owners/cy/holdings{query}").json_at("items.0.charges") == "[2,4]"
+    }
+
+    expect searcher().get("/parcels/mill?on=2027-03-01").int_at("entry") == 2
+  })
+}
+
+fn buys_with_mortgage(buyer: Str) -> Text {
+  completion([sale("ann", buyer, "1"), charge(buyer, "1")])
+}
+
+// Two registrars record rival purchases of the whole mill, while Sam keeps reading its title.
+fn race(to_cy: Str, to_di: Str) {
+  scenes.register_to_ann("mill")
+  lodged = [lodge(conveyancer(), to_cy), lodge(conveyancer(), to_di)]
+  (replies, seen) = simulate(
+    only: [],
+    () => tasks.all(
+      () => tasks.map_index(2, i => {
+        scenes.user(["rita", "rob"][i]).post("{path_of(lodged[i])}/record", "")
+      }),
+      () => List.filled_by(4, _ => mill_title()),
+    ),
+  )
+
+  (winner, won, lost) = if replies[0].status() == 200 { ("cy", 0, 1) } else { ("di", 1, 0) }
+  expect replies[won].status() == 200
+  expect refusal_at(replies[lost]) == "409 share_not_held at dealing.steps[0]"
+  after = "entry 3: {winner} 1/1; 3 on {winner} 1/1"
+  expect mill_title() == after
+  expect seen.all(title => title == "entry 1: ann 1/1" or title == after)
+}
+
+test "of two purchases that are approved together, one is entered, and none is seen half done" {
+  with_server(() => race(buys_with_mortgage("cy"), buys_with_mortgage("di")))
+}
+
+test "whatever fails, a completion is entered whole or not at all, and a retry enters it once" {
+  with_mortgage(() => {
+    path = "{path_of(lodge(conveyancer(), purchase()))}/record"
+    client = registrar().with_header("idempotency-key", "once")
+    reply = simulate(() => client.post(path, ""))
+
+    whole = "entry 6: cy 1/2, di 1/2; 5 on cy 1/2; 6 on di 1/2"
+    is_recorded = registrar().get("/parcels/mill/applications/2").text_at("status") == "recorded"
+    expect is_recorded or reply.end is not :status(200)
+    expect mill_title() == if is_recorded { whole } else { "entry 2: ann 1/1; 2 on ann 1/1" }
+    expect searcher().get("/parcels/mill/history").int_at("items.size")
+      == if is_recorded { 6 } else { 2 }
+
+    expect client.post(path, "").int_at("decisions.0.entry") == 3
+    expect mill_title() == whole
   })
 }

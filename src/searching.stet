@@ -30,7 +30,8 @@ pub fn add_routes(edit router: http.Router<Text>) {
 data When { on: time.Date?, corrected: Bool = false }
 When is http.Query { null_is_none = false }
 
-// Returns the number of the parcel's last entry by then, or none if it wasn't yet registered.
+// Returns the number of the parcel's last entry by then, or none if it wasn't yet registered. A
+// completion's entries share one time, so a date never falls between them.
 fn When.last_entry(self, state: State, parcel: Str) -> Int? {
   day = @on else return state.parcel(parcel).last_entry
   so_far =
@@ -52,7 +53,11 @@ fn later_corrections(state: State, parcel: Str, entry: Int) -> List<Int> {
   numbers
 }
 
+// Every title that a search shows, or finds holdings in, comes from here.
 fn title_after(state: State, parcel: Str, entry: Int, corrected: Bool) -> Title {
+  // The titles between a completion's steps are saved only for a replay to start from.
+  require state.entries.get((parcel, entry))?.act.steps_after() == 0
+
   // It's what a whole replay gives, of the history as it stood then, or if `corrected`, as it is
   // now.
   spec known = if corrected { state.last_entry(parcel) } else { entry }
@@ -105,8 +110,8 @@ fn show_title(_: AnyRole, request: Request, parcel: Str, asked: Later<When>) -> 
 fn show_title_after(_: AnyRole, request: Request, parcel: Str, entry: Int) -> TitleView {
   query.refuse_any(request)
   database.read(request, state => {
-    if not state.entries.has((parcel, entry)) { fail error.not_found() }
-    title_view(state, parcel, entry, corrected: false)
+    asked = error.found(state.entries.get((parcel, entry)))
+    title_view(state, parcel, entry + asked.act.steps_after(), corrected: false)
   })
 }
 
