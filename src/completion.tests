@@ -5,6 +5,7 @@ import server/scenarios { Reply, day, kill, move_clock, start }
 import ./samples
 import ./scenes { charge, complete, completion, conveyancer, holdings_at, lodge, mill_owners }
 import ./scenes { path_of, record, refusal, registrar, release, rival, sale, searcher, with_server }
+import ./scenes { amend, strike, swap_in }
 
 with scenarios
 
@@ -246,5 +247,77 @@ test "whatever fails, a completion is entered whole or not at all, and a retry e
 
     expect client.post(path, "").int_at("decisions.0.entry") == 3
     expect mill_title() == whole
+  })
+}
+
+fn strikes(entries: [Int]) -> Text { entries.map(strike).join(",") }
+
+fn restoring(entries: [Int]) -> Text {
+  entries.map(entry => swap_in(entry, purchase_steps()[entry - 3])).join(",")
+}
+
+test "a step is replaced alone, but a completion is struck out and restored whole" {
+  with_mortgage(() => {
+    complete(purchase())
+    move_clock(day)
+    for some_steps in [strikes([4]), strikes([5, 6]), "{strikes([3, 4, 5])},{restoring([6])}"] {
+      expect refusal(amend(some_steps)) == "409 completion_split"
+    }
+
+    expect refusal(amend(swap_in(5, purchase()))) == "409 not_amendable"
+    expect amend(swap_in(5, charge("cy", "1/2").replace("500", "175"))).int_at("entry") == 7
+    expect searcher().get("/parcels/mill").int_at("charges.0.amount") == 175
+    expect title_for(3).json_at("later_corrections") == "[7]"
+
+    as_corrected = "/parcels/mill?on=2027-03-01&corrected=true"
+    expect amend(strikes([3, 4, 5, 6])).int_at("entry") == 8
+    expect mill_title() == "entry 8: ann 1/1; 2 on ann 1/1"
+    expect summary(searcher().get(as_corrected)) == "entry 6: ann 1/1; 2 on ann 1/1"
+
+    for some_steps in [restoring([3]), restoring([3, 4, 5])] {
+      expect refusal(amend(some_steps)) == "409 completion_split"
+    }
+
+    expect amend(restoring([3, 4, 5, 6])).int_at("entry") == 9
+    bought = "cy 1/2, di 1/2; 5 on cy 1/2; 6 on di 1/2"
+    expect mill_title() == "entry 9: {bought}"
+    expect summary(searcher().get(as_corrected)) == "entry 6: {bought}"
+    expect refusal(amend(strike(6))) == "409 completion_split"
+  })
+}
+
+test "a split is refused after an amendment that doesn't suit, and ahead of a misfit" {
+  with_mortgage(() => {
+    complete(purchase())
+    complete(completion([release(5), release(6)]))
+    for unsuited in [swap_in(2, purchase()), swap_in(5, release(2)), strike(9)] {
+      expect refusal(amend("{strike(4)},{unsuited}")) == "409 not_amendable"
+    }
+
+    expect refusal(amend(strikes([2, 6]))) == "409 completion_split"
+    expect refusal(amend(strikes([3, 4, 5, 6, 7]))) == "409 completion_split"
+    expect refusal(amend(strikes([3, 4, 5, 6]))) == "409 no_such_charge"
+
+    // The one next to it is another completion, which may stand.
+    expect amend(strikes([7, 8])).int_at("entry") == 9
+  })
+}
+
+test "corrections that arrive together don't split a completion between them" {
+  with_mortgage(() => {
+    complete(purchase())
+    (struck, replaced) = simulate(
+      only: [],
+      () => tasks.all(() => amend(strikes([3, 4, 5, 6])), () => amend(restoring([3]))),
+    )
+    if struck.status() != 201 {
+      expect refusal(struck) == "409 history_changed" and replaced.int_at("entry") == 7
+      expect mill_title() == "entry 7: cy 1/2, di 1/2; 5 on cy 1/2; 6 on di 1/2"
+    } else if replaced.status() == 201 {
+      expect replaced.int_at("entry") == 7 and mill_title() == "entry 8: ann 1/1; 2 on ann 1/1"
+    } else {
+      expect refusal(replaced) is "409 history_changed" | "409 completion_split"
+      expect mill_title() == "entry 7: ann 1/1; 2 on ann 1/1"
+    }
   })
 }

@@ -5,7 +5,7 @@ import server/http { Created, Reply, Request, Response }
 import server/verbs { Verbs }
 import ./access { Registrar }
 import ./entry { Correction, Entry }
-import ./replay { Replay }
+import ./replay { Replay, splits_completion }
 import ./state { database, State }
 
 pub fn add_routes(edit router: http.Router<Text>) {
@@ -58,6 +58,10 @@ fn draft_title(state: State, parcel: Str, correction: Correction) -> Draft {
   check_amendments(state, parcel, correction)
   var acts = state.acts(parcel)
   acts.push(:correction(correction))
+  if splits_completion(acts) {
+    fail error.conflict("a completion is struck out whole or not at all", code: "completion_split")
+  }
+
   replay = state.replay(parcel, acts, number) catch e {
     fail error.conflict("entry {e.entry} would then fail: {e.misfit.message}", code: "{e.misfit}")
   }

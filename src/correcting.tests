@@ -2,22 +2,9 @@ import tasks
 import server/scenarios { day, kill, move_clock, start }
 import ./scenes { charge, complete, conveyancer, holdings_at, lodge, mill_owners, notify, record }
 import ./scenes { refusal, register_mill, registrar, sale, searcher, with_server }
+import ./scenes { amend, correction_of, strike, swap_in }
 
 with scenarios
-
-fn body(amendments: Str) -> Text {
-  `{"reason":"A slip of the pen","amendments":[` + amendments + "]}"
-}
-
-fn amend(amendments: Str) -> scenarios.Reply {
-  registrar().post("/parcels/mill/corrections", body(amendments))
-}
-
-fn strike(entry: Int) -> Text { `{"type":"strike","entry":` + "{entry}}" }
-
-fn swap_in(entry: Int, dealing: Str) -> Text {
-  `{"type":"replace","dealing":` + dealing + `,"entry":` + "{entry}}"
-}
 
 fn reregister(owner: Str, share: Str) -> Text {
   holding = json.object().put("owner", owner).put("share", share).finish()
@@ -123,7 +110,7 @@ test "an amendment has to suit its entry" {
     }
 
     expect amend("").status() == 400
-    expect registrar().post("/parcels/field/corrections", body(strike(2))).status() == 404
+    expect registrar().post("/parcels/field/corrections", correction_of(strike(2))).status() == 404
   })
 }
 
@@ -137,10 +124,10 @@ test "a notice doesn't block a correction" {
 test "a repeated correction gets its first response, even if it would no longer work" {
   with_sale(() => {
     client = registrar().with_header("idempotency-key", "once")
-    expect client.post("/parcels/mill/corrections", body(strike(2))).int_at("entry") == 3
+    expect client.post("/parcels/mill/corrections", correction_of(strike(2))).int_at("entry") == 3
     _ = amend(swap_in(2, sale("ann", "cy", "1/2")))
     complete(charge("cy", "1/2"))
-    expect client.post("/parcels/mill/corrections", body(strike(2))).int_at("entry") == 3
+    expect client.post("/parcels/mill/corrections", correction_of(strike(2))).int_at("entry") == 3
     expect mill_owners() == "bo 1/2, cy 1/2"
   })
 }

@@ -90,6 +90,23 @@ pub fn last_sound_entry(acts: [Act], through: Int) -> Int {
   sound
 }
 
+// Whether a parcel's whole history leaves some of a completion's entries struck out, and others
+// standing.
+pub fn splits_completion(acts: [Act]) -> Bool {
+  claim result == not whole_replay.strikes_whole(acts)
+
+  amendments = latest_amendments(acts)
+  for at, act in acts {
+    if act.steps_before() > 0
+        and (amendments.get(at) is some(:strike(_)))
+          != (amendments.get(at + 1) is some(:strike(_))) {
+      return true
+    }
+  }
+
+  false
+}
+
 // By the number of the entry that each amends.
 fn latest_amendments(acts: [Act]) -> Map<Int, Amendment> {
   claim every entry: Int { result.get(entry) == amendment_to(acts, entry) }

@@ -87,6 +87,20 @@ pub fn reject(lodged: Reply) -> Reply {
 // Lodges a dealing on the mill, and has it recorded.
 pub fn complete(dealing: Str) { expect record(lodge(conveyancer(), dealing)).status() == 200 }
 
+pub fn correction_of(amendments: Str) -> Text {
+  `{"reason":"A slip of the pen","amendments":[` + amendments + "]}"
+}
+
+pub fn amend(amendments: Str) -> Reply {
+  registrar().post("/parcels/mill/corrections", correction_of(amendments))
+}
+
+pub fn strike(entry: Int) -> Text { `{"type":"strike","entry":` + "{entry}}" }
+
+pub fn swap_in(entry: Int, dealing: Str) -> Text {
+  `{"type":"replace","dealing":` + dealing + `,"entry":` + "{entry}}"
+}
+
 // The holdings in a reply's list, as in "ann 1/2, bo 1/2".
 pub fn holdings_at(reply: Reply, path: Str) -> Text {
   var holdings = List<Text>()

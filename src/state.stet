@@ -90,6 +90,13 @@ pub State is saved_state.Stored {
     kept_amends_earlier = tx.keeps_rule("an amendment suits an earlier entry", amends_earlier)
     proved require kept_amends_earlier
 
+    struck_whole = entries.all_changes(before.entries, ((parcel, _), _, entry) => {
+      :correction(correction) = entry?.act else return true
+      correction.amendments.all(amendment => not after.splits_at(parcel, amendment.entry()))
+    })
+
+    tx.guard_rule("a completion is struck out whole or not at all", struck_whole)
+
     by_conveyancer = applications.all_changes(before.applications, (_, was, now) => {
       was is not none or (is_conveyancer and now?.conveyancer == tx.user_id)
     })
@@ -232,6 +239,22 @@ pub State is saved_state.Stored {
       proved require if was_replayed { is_replayed(after.entries, after.titles) }
     }
   }
+}
+
+// Whether just one of that entry and a step next to it is struck out. This is the rule's own test,
+// so it doesn't call `splits_completion`.
+fn State.splits_at(self, parcel_id: Str, number: Int) -> Bool {
+  act = @entries.get((parcel_id, number))?.act else return false
+  if act.steps_before() == 0 and act.steps_after() == 0 { return false }
+  is_struck = @is_struck(parcel_id, number)
+  (act.steps_before() > 0 and @is_struck(parcel_id, number - 1) != is_struck)
+    or (act.steps_after() > 0 and @is_struck(parcel_id, number + 1) != is_struck)
+}
+
+fn State.is_struck(self, parcel_id: Str, number: Int) -> Bool {
+  latest = @corrections_of(parcel_id, number).last() else return false
+  @entries.get((parcel_id, latest))?.act is some(:correction(correction))
+    and correction.amendments.any(it => it is :strike(strike) and strike.entry == number)
 }
 
 // Whether it has the whole dealing, or just the step of a completion that it says it has. This is

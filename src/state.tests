@@ -1,6 +1,6 @@
 // These tests break each rule in `State.rules` on purpose. The routes never do, so nothing else
 // would notice if a rule were weakened or removed.
-import ./entry { Correction, Recording, Registration, Strike }
+import ./entry { Amendments, Correction, Recording, Registration, Replacement, Strike }
 import ./samples { charge, halves, holding, sale }
 import ./step { Step }
 
@@ -342,6 +342,47 @@ test "a correction amends only an earlier entry that it suits" {
     expect broken_by_rita(state => { _ = state.enter("mill", striking(number), halves()) })
       .contains("suits an earlier")
   }
+}
+
+// Strikes out those of the purchase's entries, 3 to 5, or puts them back as they were.
+fn amend_purchase(edit state: State, numbers: [Int], strikes: Bool) {
+  amendments = numbers.map(entry => if strikes {
+    Amendment.strike(Strike { entry })
+  } else {
+    Amendment.replace(Replacement { entry, dealing: samples.alone(purchase()[entry - 3]) })
+  })
+
+  correction = Correction {
+    reason: "A slip",
+    amendments: Amendments.of(amendments) else panic("they're to different entries"),
+  }
+
+  _ = state.enter(
+    "mill",
+    Entry { at: today, registrar: "rita", act: :correction(correction) },
+    halves(),
+  )
+}
+
+test "a correction leaves all of a completion's entries struck out, or none" {
+  numbers = [3, 4, 5].filter(_ => each(false, true))
+  (was_struck, strikes) = (each(false, true), each(false, true))
+  if numbers.is_empty() { return }
+
+  var before = with_completion(purchase())
+  record(edit before, 6)
+  if was_struck { amend_purchase(edit before, [3, 4, 5], strikes: true) }
+  expect broken_from(
+    before,
+    "rita",
+    :registrar,
+    state => amend_purchase(edit state, numbers, strikes),
+  )
+    == if numbers.size == 3 or strikes == was_struck {
+      "none"
+    } else {
+      "a completion is struck out whole or not at all"
+    }
 }
 
 fn draft(state: State, entry: Entry) -> Replay {

@@ -93,6 +93,19 @@ pub spec fn last_to(amendments: [Amendment], entry: Int) -> Amendment? {
   if last.entry() == entry { last } else { last_to(amendments[..amendments.size - 1], entry) }
 }
 
+// Whether each later step of a completion is struck out just if the one before it is.
+pub spec fn strikes_whole(history: [Act]) -> Bool {
+  every at, act in history {
+    if act is :recording(recording) and recording.step is some(step) and step > 1 {
+      is_struck(history, at + 1) == is_struck(history, at)
+    }
+  }
+}
+
+pub spec fn is_struck(history: [Act], entry: Int) -> Bool {
+  amendment_to(history, entry) is some(:strike(_))
+}
+
 pub spec fn amends_only_after(acts: [Act], entry: Int) -> Bool {
   every act in acts {
     if act is :correction(correction) {
