@@ -60,6 +60,9 @@ Completions
   and sell in another. It's one application and one lodging, whose size is that of its whole JSON.
 - Each step is tested against the title that the one before left, quotas included. The first that fails
   gives its 409, with `field` as in "dealing.steps[0]", and the application stays pending.
+- One with over 50 moves in all may take seconds to record. It's worked out while other writers go on,
+  and again if its parcel gains an entry meanwhile. If that takes over 30 seconds, it stays pending.
+  Like any approval, it goes on if its client hangs up or its token is revoked after it arrived.
 - Each step is an entry of its own, with `step` and `steps`. They have consecutive numbers, and one
   time, registrar and application. The decision's `entry` is the first.
 - The title for any of those entries is the one after the last, with that number as its `entry`.

@@ -202,12 +202,20 @@ test "someone may buy in one step and sell in another, and is never shown as an 
   })
 }
 
-fn buys_with_mortgage(buyer: Str) -> Text {
-  completion([sale("ann", buyer, "1"), charge(buyer, "1")])
+// A sale in that many equal moves, which add up to 1/`parts` of the parcel.
+fn sale_in_moves(from: Str, to: Str, parts: Int, moves: Int) -> Text {
+  json.encode(samples.transfer(List.filled(moves, samples.move(from, to, "1/{parts * moves}"))))
 }
 
-// Two registrars record rival purchases of the whole mill, while Sam keeps reading its title.
-fn race(to_cy: Str, to_di: Str) {
+// It has too many moves to be worked out inside a change.
+fn long_purchase(buyer: Str) -> Text {
+  half = sale_in_moves("ann", buyer, 2, 26)
+  completion([half, half, charge(buyer, "1")])
+}
+
+// Two registrars record rival purchases of the whole mill, while Sam keeps reading its title. Each
+// would end with a charge, as entry `last`.
+fn race(to_cy: Str, to_di: Str, last: Int) {
   scenes.register_to_ann("mill")
   lodged = [lodge(conveyancer(), to_cy), lodge(conveyancer(), to_di)]
   (replies, seen) = simulate(
@@ -223,13 +231,44 @@ fn race(to_cy: Str, to_di: Str) {
   (winner, won, lost) = if replies[0].status() == 200 { ("cy", 0, 1) } else { ("di", 1, 0) }
   expect replies[won].status() == 200
   expect refusal_at(replies[lost]) == "409 share_not_held at dealing.steps[0]"
-  after = "entry 3: {winner} 1/1; 3 on {winner} 1/1"
+  after = "entry {last}: {winner} 1/1; {last} on {winner} 1/1"
   expect mill_title() == after
   expect seen.all(title => title == "entry 1: ann 1/1" or title == after)
 }
 
 test "of two purchases that are approved together, one is entered, and none is seen half done" {
-  with_server(() => race(buys_with_mortgage("cy"), buys_with_mortgage("di")))
+  short = ["cy", "di"].map(buyer => completion([sale("ann", buyer, "1"), charge(buyer, "1")]))
+  with_server(() => race(short[0], short[1], last: 3))
+}
+
+test "so it is with two long ones" {
+  with_server(() => race(long_purchase("cy"), long_purchase("di"), last: 4))
+}
+
+test "a long completion is made on the title as it is when it's entered, and a repeat isn't" {
+  with_mortgage(() => {
+    long = "{path_of(lodge(conveyancer(), long_purchase("cy")))}/record"
+    released = lodge(rival(), release(2))
+    client = registrar().with_header("idempotency-key", "once")
+    (bought, other) =
+      simulate(only: [], () => tasks.all(() => client.post(long, ""), () => record(released)))
+    expect other.status() == 200
+    expect mill_title() == "entry 6: cy 1/1; {bought.int_at("decisions.0.entry") + 2} on cy 1/1"
+    expect client.post(long, "").body == bought.body
+  })
+}
+
+test "a long completion that's withdrawn while it's being worked out isn't entered" {
+  with_mortgage(() => {
+    long = lodge(conveyancer(), long_purchase("cy"))
+    (recorded, withdrawn) = simulate(only: [], () => {
+      tasks.all(() => record(long), () => scenes.withdraw(conveyancer(), long))
+    })
+
+    is_entered = recorded.status() == 200
+    expect (if is_entered { withdrawn } else { recorded }).text_at("error") == "already_decided"
+    expect mill_owners() == if is_entered { "cy 1/1" } else { "ann 1/1" }
+  })
 }
 
 test "whatever fails, a completion is entered whole or not at all, and a retry enters it once" {

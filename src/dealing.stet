@@ -44,5 +44,10 @@ pub fn Dealing.only_releases(self) -> Bool {
   }
 }
 
+// How many shares it moves, in all. That's what the time to work out its titles depends on.
+pub fn Dealing.move_count(self) -> Int {
+  @steps().sum(step => if step is :transfer(transfer) { transfer.moves.size } else { 0 })
+}
+
 // The length of its JSON as the registry shows it, however it was sent.
 pub fn Dealing.size(self) -> Size { json.encode(self).size }

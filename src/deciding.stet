@@ -19,36 +19,66 @@ pub fn add_routes(edit router: http.Router<Text>) {
   router.write("POST /parcels/:parcel/applications/:number/withdraw", withdraw)
 }
 
+// Other writers wait for a change, so it's stopped after a second. That's ample for the moves of
+// one transfer on the largest title, but a completion may have twenty times as many.
+const max_moves_in_a_change = 50
+
+// A change gives up if its dealing is too long to work out there. That's then done while other
+// writers go on, and the change is tried again, with all of its checks.
 fn record(registrar: Registrar, request: Request, parcel: Str, number: Int) -> Response {
-  database.write(request, registrar.by, (state, tx) => {
-    now = state.parcel(parcel).time(tx.now)
-    application = state.application(parcel, number)
-    check_may_become(application, :recorded)
-    if application.conveyancer == tx.user_id {
-      fail error.forbidden(
-        "another registrar has to record what you lodged",
-        code: "own_application",
-      )
-    }
+  var draft: Chain? = none
+  loop {
+    return database.write(request, registrar.by, (state, tx) => {
+      now = state.parcel(parcel).time(tx.now)
+      application = state.application(parcel, number)
+      check_may_become(application, :recorded)
+      if application.conveyancer == tx.user_id {
+        fail error.forbidden(
+          "another registrar has to record what you lodged",
+          code: "own_application",
+        )
+      }
 
-    if state.blockers(parcel, number, now).first() is some(notice) {
-      fail error.conflict(
-        "notice {notice.number} blocks it until {notice.expires_at}",
-        code: "blocked",
-      )
-    }
+      if state.blockers(parcel, number, now).first() is some(notice) {
+        fail error.conflict(
+          "notice {notice.number} blocks it until {notice.expires_at}",
+          code: "blocked",
+        )
+      }
 
-    // Recording a notice accepts it, and leaves the title alone.
-    var entry: Int? = none
-    if application.kind is not :notice(_) {
-      chain = chain_of(state, parcel, application.dealing)
-      check_fit(chain, application.dealing)
-      entry = state.enter_chain(parcel, number, chain, tx.user_id, now)
-    }
+      // Recording a notice accepts it, and leaves the title alone.
+      var entry: Int? = none
+      if application.kind is not :notice(_) {
+        chain = ready_chain(state, parcel, application.dealing, draft) else {
+          tx.rollback()  // This lets the request write again.
+          fail error.conflict(code: "needs_draft")
+        }
 
-    state.decide(parcel, number, Decision { status: :recorded, by: tx.user_id, at: now, entry })
-    http.json_of(200, queue.view(state, (parcel, number), now))
-  })
+        check_fit(chain, application.dealing)
+        entry = state.enter_chain(parcel, number, chain, tx.user_id, now)
+      }
+
+      state.decide(parcel, number, Decision { status: :recorded, by: tx.user_id, at: now, entry })
+      http.json_of(200, queue.view(state, (parcel, number), now))
+    }) catch error.Error { code: "needs_draft", .. } {
+      draft = database.read(request, state => {
+        chain_of(state, parcel, state.application(parcel, number).dealing)
+      })
+
+      continue
+    }
+  }
+}
+
+// It's none for a long dealing that has no draft, or if an entry has been made since its draft.
+fn ready_chain(state: State, parcel: Str, dealing: Dealing, draft: Chain?) -> Chain? {
+  if dealing.move_count() <= max_moves_in_a_change { return chain_of(state, parcel, dealing) }
+  chain = try draft
+  if chain.steps == dealing.steps() and state.ends_at_start_of(parcel, chain) {
+    chain
+  } else {
+    none
+  }
 }
 
 fn chain_of(state: State, parcel: Str, dealing: Dealing) -> Chain {

@@ -1,8 +1,11 @@
 import tasks
 import server/scenarios { Reply }
+import ./entry { Entry, Registration }
+import ./samples
 import ./scenes { charge, complete, conveyancer, holdings_at, lodge, mill_owners, path_of, refusal }
 import ./scenes { pat_as_conveyancer, pat_as_registrar }
 import ./scenes { register_mill, registrar, release, rival, sale, searcher, with_server }
+import ./state { Parcel }
 
 with scenarios
 
@@ -136,4 +139,25 @@ test "whatever fails, an acknowledged approval is kept, and a retry doesn't reco
     expect lodged.all(application => record_with_key(application).status() == 200)
     expect mill_owners() == "ann 3/14, bo 1/2, cy 1/7, di 1/7"
   })
+}
+
+test "a draft is used only for its own steps, and only until another entry is made" {
+  var state = State {}
+  state.parcels.insert("mill", Parcel { changed_at: Moment.epoch() })
+  first = Entry {
+    at: Moment.epoch(),
+    registrar: "rita",
+    act: :registration(Registration { description: "A mill", owners: [] }),
+  }
+
+  _ = state.enter("mill", first, samples.halves())
+  long = samples.completion(List.filled(3, samples.big()))
+  draft = chain_of(state, "mill", long)
+  expect ready_chain(state, "mill", long, none) is none
+  expect ready_chain(state, "mill", long, draft) is not none
+  expect ready_chain(state, "mill", samples.completion(List.filled(4, samples.big())), draft)
+    is none
+
+  _ = state.enter("mill", first, samples.halves())
+  expect ready_chain(state, "mill", long, draft) is none
 }

@@ -490,7 +490,7 @@ pub fn State.enter_chain(
   registrar: Str,
   at: Moment,
 ) -> Int {
-  require chain.misfit is none and chain.last == @last_entry(parcel_id)
+  require chain.misfit is none and @ends_at_start_of(parcel_id, chain)
 
   for done in 0..chain.steps.size {
     act = Act.recording(Recording.of(application, chain.steps, done))
@@ -498,6 +498,11 @@ pub fn State.enter_chain(
   }
 
   chain.last + 1
+}
+
+// Whether the parcel's last entry and title are the ones that the chain was worked out from.
+pub fn State.ends_at_start_of(self, parcel_id: Str, chain: Chain) -> Bool {
+  chain.last == @last_entry(parcel_id) and @titles.get((parcel_id, chain.last)) == chain.titles[0]
 }
 
 // Enters a title that was worked out before the change began. It fails unless that was from just

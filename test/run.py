@@ -200,24 +200,25 @@ def revocation_during_correction():
     assert (status, reply["error"]) == (504, "unsure")
 
 
-write_tokens(ROLES)
-server = start()
-try:
-    for scene in [approvals_together, most_owners, most_charges, long_history, daily_quota, daily_bytes]:
-        scene()
-
-    parcels = ["race", "wide", "deep", "old"]
-    before = [call("sam", f"/parcels/{parcel}") for parcel in parcels]
-    server.kill()
-    server.wait()
+if __name__ == "__main__":  # completions.py imports the helpers above.
+    write_tokens(ROLES)
     server = start()
-    assert [call("sam", f"/parcels/{parcel}") for parcel in parcels] == before
+    try:
+        for scene in [approvals_together, most_owners, most_charges, long_history, daily_quota, daily_bytes]:
+            scene()
 
-    revocation_during_correction()
-    revoke("sam")
-    server.terminate()
-    assert server.wait(30) == 0
-finally:
-    server.kill()
-    for label, seconds in slowest.items():
-        print(f"{seconds:7.3f} s  {label}")
+        parcels = ["race", "wide", "deep", "old"]
+        before = [call("sam", f"/parcels/{parcel}") for parcel in parcels]
+        server.kill()
+        server.wait()
+        server = start()
+        assert [call("sam", f"/parcels/{parcel}") for parcel in parcels] == before
+
+        revocation_during_correction()
+        revoke("sam")
+        server.terminate()
+        assert server.wait(30) == 0
+    finally:
+        server.kill()
+        for label, seconds in slowest.items():
+            print(f"{seconds:7.3f} s  {label}")
