@@ -76,6 +76,11 @@ fn Deal.json(self) -> Text {
   }
 }
 
+// Several deals are a completion.
+fn dealing_json(deals: [Deal]) -> Text {
+  if deals.size == 1 { deals[0].json() } else { scenes.completion(deals.map(deal => deal.json())) }
+}
+
 data Lot { owner: Person, size: Ratio, charges: List<Int> }
 
 fn held(lots: [Lot], owner: Person) -> Ratio {
@@ -141,18 +146,20 @@ fn lots_after(entries: [Deal?]) -> List<Lot>? {
 }
 
 data Lodged {
-  deal: Deal,
+  deals: List<Deal>,
   notice_on: Int? = none,
   under: Int? = none,
   is_open: Bool = true,
   is_rejected: Bool = false,
 }
 
-// `recorded` has each dealing as it was first entered, by its place in `entries`.
+// `recorded` has each dealing as it was first entered, by its place in `entries`. `together` has
+// the places that each application filled.
 data Model {
   today: Int = 0,
   entries: List<Deal?> = [],
   recorded: Map<Int, Deal> = Map(),
+  together: List<List<Int>> = [],
   lodged: List<Lodged> = [],
 }
 
@@ -161,7 +168,7 @@ fn Model.is_live(self, at: Int) -> Bool {
 }
 
 fn Model.is_blocked(self, at: Int) -> Bool {
-  if @lodged[at].deal is :pay_off(_) { return false }
+  if @lodged[at].deals.all(deal => deal is :pay_off(_)) { return false }
   for earlier in 0..at {
     if @is_live(earlier) { return @lodged[at].under != earlier }
   }
@@ -181,12 +188,26 @@ fn Model.record(edit self, at: Int) {
     == if @lodged[at].is_open { "403 own_application" } else { "409 already_decided" }
 
   is_notice = @lodged[at].notice_on is not none
-  entries = if is_notice { copy @entries } else { @entries + [some(@lodged[at].deal)] }
-  works =
-    @lodged[at].is_open and (is_notice or not @is_blocked(at)) and lots_after(entries) is not none
-  expect registrar().post(path, "").status() == if works { 200 } else { 409 }
+  deals = if is_notice { List<Deal>() } else { @lodged[at].deals }
+  var entries = copy @entries, failing: Int? = none
+  for step, deal in deals {
+    entries.push(deal)
+    if failing is none and lots_after(entries) is none { failing = step }
+  }
+
+  is_due = @lodged[at].is_open and (is_notice or not @is_blocked(at))
+  works = is_due and failing is none
+  reply = registrar().post(path, "")
+  expect reply.status() == if works { 200 } else { 409 }
+  if is_due and deals.size > 1 and failing is some(step) {
+    expect reply.text_at("field") == "dealing.steps[{step}]"
+  } else {
+    expect not reply.contains("dealing.steps")
+  }
+
   if works {
-    if not is_notice { @recorded[@entries.size] = @lodged[at].deal }
+    for step, deal in deals { @recorded[@entries.size + step] = deal }
+    @together.push(List.filled_by(deals.size, step => @entries.size + step))
     @entries = entries
     @lodged[at].is_open = false
   }
@@ -209,35 +230,58 @@ fn Model.reject(edit self, at: Int, is_withdrawal: Bool) {
 }
 
 fn Model.use_notice(edit self, at: Int) {
-  deal = @lodged[at].deal
-  body =
-    json.object().put("notice", at + 1).finish().replace("}", `,"dealing":` + deal.json() + "}")
+  deals = @lodged[at].deals
+  body = json.object()
+    .put("notice", at + 1)
+    .finish()
+    .replace("}", `,"dealing":` + dealing_json(deals) + "}")
   reply = pat_as_conveyancer().post("/parcels/mill/applications", body)
   if @is_live(at) and @lodged.all(other => other.under != at or other.is_rejected) {
-    @lodge(Lodged { deal, under: at }, reply)
+    @lodge(Lodged { deals, under: at }, reply)
     @record(@lodged.size - 1)
   } else {
     expect reply.status() == 409
   }
 }
 
-// Replaces an entry's dealing, or with none strikes it out, even if it has been amended before.
-fn Model.amend(edit self, at: Int, deal: Deal?) {
+// Replaces each entry's dealing, or with no deals strikes it out, even if it has been amended
+// before.
+fn Model.amend(edit self, changes: [(Int, List<Deal>)]) {
   var entries = @entries + [none]
-  entries[at] = deal
-  amendment = if deal is some(new) {
-    `"type":"replace","dealing":` + new.json()
-  } else {
-    `"type":"strike"`
-  }
+  for (at, deals) in changes { entries[at] = deals.first() }
+  amendments = changes.map(((at, deals)) => {
+    if deals.is_empty() {
+      scenes.strike(at + 2)
+    } else {
+      scenes.swap_in(at + 2, dealing_json(deals))
+    }
+  })
 
-  body = `{"reason":"A slip.","amendments":[{` + amendment + `,"entry":` + "{at + 2}}]}"
-  works = @recorded.get(at) is some(first)
-    and (deal is none or deal?.kind() == first.kind())
-    and lots_after(entries) is not none
-  expect registrar().post("/parcels/mill/corrections", body).status()
-    == if works { 201 } else { 409 }
-  if works { @entries = entries }
+  suits = changes.all(((at, deals)) => {
+    @recorded.get(at) is some(first)
+      and deals.size <= 1
+      and deals.all(it => it.kind() == first.kind())
+  })
+
+  splits = @together.any(places => 0 < places.count(at => entries[at] is none) < places.size)
+  reply = scenes.amend(amendments.join(","))
+  if not suits {
+    expect scenes.refusal(reply) == "409 not_amendable"
+  } else if splits {
+    expect scenes.refusal(reply) == "409 completion_split"
+  } else if lots_after(entries) is none {
+    expect scenes.refusal(reply) is "409 share_not_held" | "409 no_such_charge"
+  } else {
+    expect reply.status() == 201
+    @entries = entries
+  }
+}
+
+// Strikes out or restores one application's entries, though now and then it treats one differently.
+fn Model.amend_together(edit self, edit rng: random.Rng) {
+  places = rng.choice(@together.filter(places => places.size > 1)) else return
+  restores = @entries[places[0]] is none
+  @amend(places.map(at => (at, [@recorded[at]].filter(_ => restores != (rng.below(8) == 0)))))
 }
 
 // `query` says which date to search for.
@@ -266,43 +310,76 @@ fn Model.compare(self, shown: Reply) {
   }
 }
 
-// Takes a random step in both the model and the server.
-fn Model.step(edit self, edit rng: random.Rng) {
+// Each entry that's new since `earlier` gives the title as it is now.
+fn Model.compare_new_entries(self, earlier: Int) {
+  for at in earlier..@entries.size {
+    shown = searcher().get("/parcels/mill/history/{at + 2}/title")
+    expect shown.int_at("entry") == @entries.size + 1
+    @compare(shown)
+  }
+}
+
+// It would follow that many entries, after the registration.
+fn random_deal(edit rng: random.Rng, entries: Int) -> Deal {
   owner = rng.below(3)
   size = Portion.all[rng.below(4)]
-  deal: Deal = match rng.below(7) {
-    0 => :pay_off(2 + rng.below(@entries.size + 1))
+  match rng.below(7) {
+    0 => :pay_off(2 + rng.below(entries + 1))
     1 | 2 => :mortgage(Person.all[owner], size)
     3 => :divide(Person.all[owner], size)
     else => :sell(Person.all[owner], Person.all[(owner + 1 + rng.below(2)) % 3], size)
   }
+}
 
+// One deal, or with `completions` often several. Those get more than one try at fitting the title.
+fn Model.random_deals(self, edit rng: random.Rng, completions: Bool) -> List<Deal> {
+  if not completions or rng.below(2) == 0 { return [random_deal(edit rng, @entries.size)] }
+  var deals = List<Deal>(), entries = copy @entries
+  for _ in 0..2 + rng.below(3) {
+    var deal = random_deal(edit rng, entries.size)
+    for _ in 0..2 {
+      if lots_after(entries + [some(deal)]) is none { deal = random_deal(edit rng, entries.size) }
+    }
+
+    deals.push(deal)
+    entries.push(deal)
+  }
+
+  deals
+}
+
+// Takes a random step in both the model and the server.
+fn Model.step(edit self, edit rng: random.Rng, completions: Bool) {
+  deals = @random_deals(edit rng, completions)
+  dealing = dealing_json(deals)
   recent = max(@lodged.size - 1 - rng.below(4), 0)
-  match rng.below(18) {
+  match rng.below(if completions { 21 } else { 18 }) {
     0 | 1 =>
-      @lodge(Lodged { deal, notice_on: @today }, scenes.notify(pat_as_conveyancer(), deal.json()))
+      @lodge(Lodged { deals, notice_on: @today }, scenes.notify(pat_as_conveyancer(), dealing))
     2 | 3 | 4 if not @lodged.is_empty() => @use_notice(recent)
     5 | 6 if not @lodged.is_empty() => @record(recent)
     7 if not @lodged.is_empty() => @reject(recent, is_withdrawal: rng.below(2) == 0)
-    8 if not @entries.is_empty() => @amend(rng.below(@entries.size), none)
-    10 | 11 if not @entries.is_empty() => @amend(rng.below(@entries.size), deal)
-    9 => @lodge(Lodged { deal }, scenes.lodge(pat_as_conveyancer(), deal.json()))
+    8 if not @entries.is_empty() => @amend([(rng.below(@entries.size), [])])
+    10 | 11 if not @entries.is_empty() => @amend([(rng.below(@entries.size), deals)])
+    9 => @lodge(Lodged { deals }, scenes.lodge(pat_as_conveyancer(), dealing))
+    18..=20 => @amend_together(edit rng)
     else => {
-      @lodge(Lodged { deal }, scenes.lodge(pat_as_conveyancer(), deal.json()))
+      @lodge(Lodged { deals }, scenes.lodge(pat_as_conveyancer(), dealing))
       @record(@lodged.size - 1)
     }
   }
 }
 
-test "the server agrees with the model, now and on each past date" with scenarios {
-  set_time_limit(120s)
-  var rng = random.new(each(0..25))
+fn compare_run(seed: Int, completions: Bool) {
+  var rng = random.new(seed)
   with_server(() => {
     _ = scenes.register_mill()
     var model = Model {}, past = List<(time.Date, Model)>()
     for _ in 0..12 {
       for _ in 0..4 {
-        model.step(edit rng)
+        earlier = model.entries.size
+        model.step(edit rng, completions)
+        model.compare_new_entries(earlier)
         model.compare(searcher().get("/parcels/mill"))
       }
 
@@ -321,4 +398,14 @@ test "the server agrees with the model, now and on each past date" with scenario
       corrected.compare_holdings("?on={date}&corrected=true")
     }
   })
+}
+
+test "the server agrees with the model, now and on each past date" with scenarios {
+  set_time_limit(120s)
+  compare_run(each(0..25), completions: false)
+}
+
+test "it does with completions too, whose steps the model makes one after another" with scenarios {
+  set_time_limit(120s)
+  compare_run(each(0..25), completions: true)
 }
