@@ -109,7 +109,8 @@ spec fn respects_notices(before: State, after: State) -> Bool {
   }
 }
 
-// The title that's saved with a dealing is the one that it leads to, from the title before.
+// The title that's saved with a dealing, or with a step of one, is the one that it leads to from
+// the title before.
 spec fn titles_follow_dealings(before: State, after: State) -> Bool {
   every id: Text {
     every number: Int {
@@ -117,10 +118,16 @@ spec fn titles_follow_dealings(before: State, after: State) -> Bool {
           and after.entries.row((id, number))?.act is some(:recording(recording)) {
         after.titles.row((id, number - 1)) is some(was)
           and after.titles.row((id, number)) is some(now)
-          and recording.dealing.leads(was, number, now)
+          and is_made_on(was, number, recording.dealing, now)
       }
     }
   }
+}
+
+// It makes no difference what order a title keeps its owners and charges in, so `==` will do.
+spec fn is_made_on(was: Title, number: Int, step: Step, now: Title) -> Bool {
+  opaque
+  any start: Title { start == was and step.leads(start, number, now) }
 }
 
 pub type Entries = store.Table<(Text, Int), Entry, store.InMemory, EntryIndexes>

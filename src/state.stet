@@ -11,6 +11,7 @@ import ./dealing { Dealing }
 import ./entry { Act, Amendment, Entry, EntryIndexes, Recording }
 import ./priority { Notice }
 import ./replay { Replay }
+import ./step { Step }
 import ./title { Title }
 import ./whole_replay { amends_only_after, amends_only_through, replays_to, resumes_to }
 
@@ -184,8 +185,8 @@ pub State is saved_state.Stored {
       application = now else return true
       if application.status() is not :recorded or application.kind is :notice(_) { return true }
       first = application.decisions.last()?.entry else return false
-      every at in 0..application.dealing.steps().size {
-        entries.get((parcel, first + at))?.act is some(:recording(recording))
+      every entry in first..first + application.dealing.steps().size {
+        entries.get((parcel, entry))?.act is some(:recording(recording))
           and recording.application == number
       }
     })
@@ -195,12 +196,7 @@ pub State is saved_state.Stored {
 
     charges_stay = entries.all_changes(before.entries, ((parcel, number), _, entry) => {
       :recording(recording) = entry?.act else return true
-      was = titles.get((parcel, number - 1)) else return false
-      now = titles.get((parcel, number)) else return false
-      every kept, charge in was.charges {
-        (recording.dealing is :release(release) and release.charge == kept)
-          or now.charges.get(kept)?.terms == charge.terms
-      }
+      leaves_charges(titles, parcel, number, recording.dealing)
     })
 
     kept_charges_stay = tx.keeps_rule("no dealing but its release ends a charge", charges_stay)
@@ -238,6 +234,18 @@ pub State is saved_state.Stored {
       proof next_titles_stay_replayed(before, after)
       proved require if was_replayed { is_replayed(after.entries, after.titles) }
     }
+  }
+}
+
+// Whether each charge from before that entry is still there, unless the step released it.
+fn leaves_charges(titles: Titles, parcel_id: Str, number: Int, step: Step) -> Bool {
+  claim result == keeps_charges_at(titles, parcel_id, number, step)
+
+  was = titles.get((parcel_id, number.checked_sub(1) else return false)) else return false
+  now = titles.get((parcel_id, number)) else return false
+  every kept, charge in was.charges {
+    (step is :release(release) and release.charge == kept)
+      or now.charges.get(kept)?.terms == charge.terms
   }
 }
 
@@ -491,18 +499,33 @@ pub fn State.enter_chain(
   at: Moment,
 ) -> Int {
   require chain.misfit is none and @ends_at_start_of(parcel_id, chain)
+  require not chain.steps.is_empty()
+    and @parcels.get(parcel_id) is some(parcel)
+    and parcel.changed_at <= at
+
+  spec made = Entering { parcel_id, application, chain, registrar, at }
+  claim if succeeds {
+    result == chain.last + 1 and made.takes(old self, self, chain.steps.size)
+  }
+
+  claim if succeeds { made.keeps_promises(old self, self) }
 
   for done in 0..chain.steps.size {
+    invariant made.takes(old self, self, done)
+
     act = Act.recording(Recording.of(application, chain.steps, done))
     _ = @enter(parcel_id, Entry { at, registrar, act }, chain.titles[done + 1])
   }
 
+  proof entering_keeps_promises(made, old self, self)
   chain.last + 1
 }
 
 // Whether the parcel's last entry and title are the ones that the chain was worked out from.
 pub fn State.ends_at_start_of(self, parcel_id: Str, chain: Chain) -> Bool {
-  chain.last == @last_entry(parcel_id) and @titles.get((parcel_id, chain.last)) == chain.titles[0]
+  chain.last == @last_entry(parcel_id)
+    and @titles.get((parcel_id, chain.last)) is some(saved)
+    and chain.titles[0] == saved
 }
 
 // Enters a title that was worked out before the change began. It fails unless that was from just

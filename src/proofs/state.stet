@@ -1,5 +1,167 @@
-// The inductions behind `is_replayed`.
+// The inductions behind `is_replayed` and `enter_chain`.
 part of state
+
+// What `enter_chain` was asked to do.
+data Entering { parcel_id: Text, application: Int, chain: Chain, registrar: Text, at: Moment }
+
+// Whether the only difference is that the first `done` steps have been entered.
+spec fn Entering.takes(self, before: State, after: State, done: Int) -> Bool {
+  identical(after.applications, before.applications)
+    and after.parcels.has_same_origin(before.parcels)
+    and after.entries.has_same_origin(before.entries)
+    and after.titles.has_same_origin(before.titles)
+    and after.ever_held.has_same_origin(before.ever_held)
+    and (every key: (Text, Text) {
+      before.ever_held.row(key) is none or after.ever_held.row(key) is not none
+    })
+    and (every id: Text {
+      if id == @parcel_id and done > 0 {
+        before.parcels.row(id) is some(was)
+          and after.parcels.row(id) is some(now)
+          and now.changed_at == @at
+          and now.last_entry == @chain.last + done
+          and now.last_application == was.last_application
+      } else {
+        identical(after.parcels.row(id), before.parcels.row(id))
+      }
+    })
+    and every id: Text {
+      every number: Int {
+        if id == @parcel_id and @chain.last < number <= @chain.last + done {
+          before.entries.row((id, number)) is none
+            and before.titles.row((id, number)) is none
+            and @is_entered(after, number)
+        } else {
+          identical(after.entries.row((id, number)), before.entries.row((id, number)))
+            and identical(after.titles.row((id, number)), before.titles.row((id, number)))
+        }
+      }
+    }
+}
+
+spec fn Entering.is_entered(self, state: State, number: Int) -> Bool {
+  (step, steps) = (number - @chain.last, @chain.steps.size)
+  1 <= step <= steps
+    and step < @chain.titles.size
+    and state.titles.row((@parcel_id, number)) is some(title)
+    and identical(title, @chain.titles[step])
+    and state.entries.row((@parcel_id, number)) is some(entry)
+    and entry.at == @at
+    and entry.registrar == @registrar
+    and entry.act is :recording(recording)
+    and recording.application == @application
+    and identical(recording.dealing, @chain.steps[step - 1])
+    and if steps == 1 {
+      recording.step is none and recording.steps is none
+    } else {
+      recording.step == step and recording.steps == steps
+    }
+}
+
+// These are the parts of `State.rules` that take more than a look at each new row.
+spec fn Entering.keeps_promises(self, before: State, after: State) -> Bool {
+  titles_follow_dealings(before, after)
+    and (every number: Int {
+      if before.entries.row((@parcel_id, number)) is none
+          and after.entries.row((@parcel_id, number)) is some(entry) {
+        entry.act is :recording(recording)
+          and keeps_charges_at(after.titles, @parcel_id, number, recording.dealing)
+          and (not before.is_valid() or is_in_order(after, @parcel_id, number))
+      }
+    })
+    and (not before.is_valid() or after.is_valid())
+    and if before.is_valid() and is_replayed(before.entries, before.titles) {
+      is_replayed(after.entries, after.titles)
+    }
+}
+
+spec fn follows_last(state: State, id: Str, number: Int) -> Bool {
+  state.entries.row((id, number))?.act is some(:recording(recording))
+    and number > Int.min_value()
+    and state.titles.row((id, number - 1)) is some(was)
+    and state.titles.row((id, number)) is some(now)
+    and is_made_on(was, number, recording.dealing, now)
+    and keeps_charges_at(state.titles, id, number, recording.dealing)
+}
+
+spec fn keeps_charges_at(titles: Titles, id: Str, number: Int, step: Step) -> Bool {
+  opaque
+  number > Int.min_value()
+    and titles.row((id, number - 1)) is some(was)
+    and titles.row((id, number)) is some(now)
+    and step.keeps_charges(was, now)
+}
+
+spec fn is_in_order(state: State, id: Str, number: Int) -> Bool {
+  number > 1
+    and state.entries.row((id, number - 1)) is some(previous)
+    and state.entries.row((id, number)) is some(entry)
+    and previous.at <= entry.at
+}
+
+spec fn Entering.is_done(self, before: State, after: State) -> Bool {
+  @chain.misfit is none
+    and @chain.steps.size > 0
+    and @chain.last == before.last_entry(@parcel_id)
+    and before.titles.row((@parcel_id, @chain.last)) is some(saved)
+    and @chain.titles[0] == saved
+    and before.parcels.row(@parcel_id) is some(parcel)
+    and parcel.changed_at <= @at
+    and @takes(before, after, @chain.steps.size)
+}
+
+proof fn entering_keeps_promises(made: Entering, before: State, after: State) {
+  require made.is_done(before, after)
+  claim made.keeps_promises(before, after)
+
+  prove every number: Int {
+    if made.chain.last < number <= made.chain.last + made.chain.steps.size {
+      follows_last(after, made.parcel_id, number)
+        and (not before.is_valid() or is_in_order(after, made.parcel_id, number))
+    }
+  } by {
+    step_follows_last(made, before, after, number)
+  }
+
+  prove titles_follow_dealings(before, after)
+
+  if before.is_valid() {
+    entering_stays_valid(made, before, after)
+    prove adds_next_titles(before, after)
+    next_titles_stay_replayed(before, after)
+  }
+}
+
+proof fn step_follows_last(made: Entering, before: State, after: State, number: Int) {
+  require made.is_done(before, after)
+  require made.chain.last < number <= made.chain.last + made.chain.steps.size
+  claim follows_last(after, made.parcel_id, number)
+  claim if before.is_valid() { is_in_order(after, made.parcel_id, number) }
+
+  at = number - made.chain.last
+  (step, start, title) =
+    (made.chain.steps[at - 1], made.chain.titles[at - 1], made.chain.titles[at])
+  prove step.leads(start, number, title) and step.keeps_charges(start, title)
+  prove made.is_entered(after, number)
+  prove at == 1 or made.is_entered(after, number - 1)
+  if after.titles.row((made.parcel_id, number - 1)) is some(was) {
+    equal_title_will_do(start, was, number, step, title)
+  }
+}
+
+proof fn equal_title_will_do(start: Title, was: Title, number: Int, step: Step, now: Title) {
+  require start == was, step.leads(start, number, now), step.keeps_charges(start, now)
+  claim is_made_on(was, number, step, now) and step.keeps_charges(was, now)
+}
+
+proof fn entering_stays_valid(made: Entering, before: State, after: State) {
+  require made.is_done(before, after), before.is_valid()
+  claim after.is_valid()
+
+  prove after.is_numbered()
+  prove after.is_dated()
+  prove after.is_as_notified()
+}
 
 proof fn resumes(entries: Entries, titles: Titles, parcel_id: Str, replay: Replay) {
   require is_replayed(entries, titles), replay.saved == titles.row((parcel_id, replay.start))
@@ -38,11 +200,21 @@ spec fn adds_next_title(before: State, after: State, id: Str, number: Int) -> Bo
   key = (id, number)
   (identical(after.entries.row(key), before.entries.row(key))
       and identical(after.titles.row(key), before.titles.row(key)))
+    or (number > before.last_entry(id) and is_next_step(after, id, number))
     or (number - 1 == before.last_entry(id)
       and after.entries.row(key) is some(entry)
       and after.titles.row(key) is some(title)
       and amends_only_through([entry.act], before.last_entry(id))
       and is_next_title(before.entries, id, before.last_entry(id), entry.act, title))
+}
+
+// Whether the entry records a step, and has the title that it leads to from the one before.
+spec fn is_next_step(state: State, id: Str, number: Int) -> Bool {
+  state.entries.row((id, number))?.act is some(:recording(recording))
+    and number > 1
+    and state.titles.row((id, number - 1)) is some(was)
+    and state.titles.row((id, number)) is some(now)
+    and is_made_on(was, number, recording.dealing, now)
 }
 
 proof fn next_titles_stay_replayed(before: State, after: State) {
@@ -72,35 +244,39 @@ proof fn title_stays_replayed(before: State, after: State, id: Str, number: Int)
     is_replayed(before.entries, before.titles),
     adds_next_titles(before, after)
   require after.titles.row((id, number)) is not none
+  decreases max(number, 0)
   claim is_replayed_at(after.entries, after.titles, id, number)
 
-  earlier = min(number, before.last_entry(id))
-  prove every at in 1..=earlier { after.entries.row((id, at)) == before.entries.row((id, at)) }
+  prove adds_next_title(before, after, id, number)
+
+  if number > before.last_entry(id) and is_next_step(after, id, number) {
+    title_stays_replayed(before, after, id, number - 1)
+    step_is_replayed(after, id, number)
+  } else {
+    earlier = min(number, before.last_entry(id))
+    prove every at in 1..=earlier { after.entries.row((id, at)) == before.entries.row((id, at)) }
+  }
 }
 
-// The title after a dealing is right, if it was worked out from the last one.
-pub proof fn dealing_is_replayed(
-  entries: Entries,
-  titles: Titles,
-  parcel_id: Str,
-  last: Int,
-  act: Act,
-  title: Title,
-) {
-  require 0 <= last < Int.max_value(), is_replayed(entries, titles)
-  require act is :recording(recording)
-    and titles.row((parcel_id, last)) is some(previous)
-    and recording.dealing.leads(previous, last + 1, title)
-  claim is_next_title(entries, parcel_id, last, act, title)
+// The title after a step is right, if it was worked out from the one before and that was right.
+proof fn step_is_replayed(state: State, id: Str, number: Int) {
+  require is_next_step(state, id, number),
+    is_replayed_at(state.entries, state.titles, id, number - 1)
+  claim is_replayed_at(state.entries, state.titles, id, number)
 
-  saved = titles.row((parcel_id, last))
-  prove is_replayed_at(entries, titles, parcel_id, last)
-  whole_replay.resumes_one_more(saved, last, [act], last + 1, saved, title)
-  whole_replay.resuming_is_replaying(
-    history(entries, parcel_id, last),
-    saved,
-    [act],
-    last + 1,
-    title,
-  )
+  if state.entries.row((id, number))?.act is some(act)
+      and act is :recording(recording)
+      and state.titles.row((id, number - 1)) is some(was)
+      and state.titles.row((id, number)) is some(now) {
+    prove every start: Title {
+      if start == was and recording.dealing.leads(start, number, now) {
+        whole_replay.resumes_to(was, number - 1, [act], number, now)
+      }
+    } by {
+      whole_replay.resumes_one_more(was, number - 1, [act], number, start, now)
+    }
+
+    earlier = history(state.entries, id, number - 1)
+    whole_replay.resuming_is_replaying(earlier, was, [act], number, now)
+  }
 }
