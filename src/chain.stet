@@ -33,6 +33,8 @@ pub fn Chain.new(last: Int, take start: Title, take steps: List<Step>) -> Chain 
   var titles: List<Title> = [start]
   for done in 0..steps.size {
     invariant titles.size == done + 1 and identical(titles[0], old start)
+
+    // Each step so far has led from one title to the next.
     invariant is_linked(last, steps, titles)
 
     next = steps[done].applied_to(titles[done], last + done + 1) catch misfit {

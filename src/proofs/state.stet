@@ -123,11 +123,8 @@ proof fn entering_keeps_promises(made: Entering, before: State, after: State) {
     step_follows_last(made, before, after, number)
   }
 
-  prove titles_follow_dealings(before, after)
-
   if before.is_valid() {
     entering_stays_valid(made, before, after)
-    prove adds_next_titles(before, after)
     next_titles_stay_replayed(before, after)
   }
 }
@@ -141,7 +138,6 @@ proof fn step_follows_last(made: Entering, before: State, after: State, number: 
   at = number - made.chain.last
   (step, start, title) =
     (made.chain.steps[at - 1], made.chain.titles[at - 1], made.chain.titles[at])
-  prove step.leads(start, number, title) and step.keeps_charges(start, title)
   prove made.is_entered(after, number)
   prove at == 1 or made.is_entered(after, number - 1)
   if after.titles.row((made.parcel_id, number - 1)) is some(was) {
@@ -157,10 +153,6 @@ proof fn equal_title_will_do(start: Title, was: Title, number: Int, step: Step, 
 proof fn entering_stays_valid(made: Entering, before: State, after: State) {
   require made.is_done(before, after), before.is_valid()
   claim after.is_valid()
-
-  prove after.is_numbered()
-  prove after.is_dated()
-  prove after.is_as_notified()
 }
 
 proof fn resumes(entries: Entries, titles: Titles, parcel_id: Str, replay: Replay) {
@@ -246,8 +238,6 @@ proof fn title_stays_replayed(before: State, after: State, id: Str, number: Int)
   require after.titles.row((id, number)) is not none
   decreases max(number, 0)
   claim is_replayed_at(after.entries, after.titles, id, number)
-
-  prove adds_next_title(before, after, id, number)
 
   if number > before.last_entry(id) and is_next_step(after, id, number) {
     title_stays_replayed(before, after, id, number - 1)
