@@ -61,7 +61,7 @@ Completions
 - Each step is tested against the title that the one before left, quotas included. The first that fails
   gives its 409, with `field` as in "dealing.steps[0]", and the application stays pending.
 - One with over 50 moves in all may take seconds to record. It's worked out while other writers go on,
-  and again if its parcel gains an entry meanwhile. If that takes over 30 seconds, it stays pending.
+  and again if its parcel gains an entry meanwhile. After 30 seconds it gets 503, and stays pending.
   Like any approval, it goes on if its client hangs up or its token is revoked after it arrived.
 - Each step is an entry of its own, with `step` and `steps`. They have consecutive numbers, and one
   time, registrar and application. The decision's `entry` is the first.

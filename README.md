@@ -19,7 +19,7 @@ tmp/main &
 |-|-|-|
 | `TOKENS_FILE` | tokens.txt | It's read again when it changes, so removing a line revokes a token within about two seconds. If it's missing or has a bad line, all of the old tokens stay, and the log says so. Removing the last one takes a file with just a comment, and a SIGHUP. A line may have `sha256:HEX` in place of the token |
 | `NOTICE_PERIOD` | 30d | How long a priority notice lasts |
-| `DATA` | data | Where the register is saved. It also has to fit in memory, with a copy of the title for each entry |
+| `DATA` | data | Where the register is saved. It also has to fit in memory, with a copy of the title for each entry. Once a completion has been lodged, a release from before completions won't open it |
 | `HOST`, `PORT` | 127.0.0.1, 8080 | |
 
 Here Ann's half is reserved for Cy, a later sale to Di is blocked, and Cy's goes through:
@@ -39,6 +39,26 @@ post $RITA /parcels/mill/applications/3/record
 curl -s -H "Authorization: Bearer $SAM" "127.0.0.1:8080/parcels/mill?on=$(date -u +%F)"
 ```
 
+A completion records a whole purchase as one. Here Di buys Ann's house with a mortgage, under a notice.
+Ann's own mortgage is released, the land is transferred, and it's charged to Di's lender, or else none
+of that happens:
+
+```sh
+post $RITA /parcels '{"id":"house","description":"The house","owners":[{"owner":"ann","share":"1"}]}'
+post $CORA /parcels/house/applications '{"dealing":
+  {"type":"charge","owner":"ann","share":"1","lender":"oldbank","amount":100}}'   # application 1
+post $RITA /parcels/house/applications/1/record                                   # entry 2
+
+purchase='{"type":"completion","steps":[
+  {"type":"release","charge":2},
+  {"type":"transfer","moves":[{"from":"ann","to":"di","share":"1"}]},
+  {"type":"charge","owner":"di","share":"1","lender":"newbank","amount":150}]}'
+post $CORA /parcels/house/notices '{"dealing":'"$purchase"'}'                     # application 2
+post $CORA /parcels/house/applications '{"dealing":'"$purchase"',"notice":2}'     # 3
+post $RITA /parcels/house/applications/3/record                                   # entries 3 to 5
+curl -s -H "Authorization: Bearer $SAM" 127.0.0.1:8080/parcels/house              # Di, under charge 5
+```
+
 ## Routes
 
 | Route | Who | |
@@ -54,7 +74,7 @@ curl -s -H "Authorization: Bearer $SAM" "127.0.0.1:8080/parcels/mill?on=$(date -
 | `GET /parcels/:parcel/applications`, and `…/:number` | the same | Each has its `decisions`, and the notices that it's `blocked_by` |
 | `GET /parcels/:parcel` | any role | Owners, charges and live notices |
 | `GET /owners/:owner/holdings` | any role | |
-| `GET /parcels/:parcel/history`, and `…/:entry/title` | any role | The entries, and the title just after one |
+| `GET /parcels/:parcel/history`, and `…/:entry/title` | any role | The entries, and the title just after one, or after the whole of its completion |
 
 A title or an owner's holdings can be asked for `?on=2027-03-01`, which gives what the register said
 at the end of that day, in UTC. Add `&corrected=true` for what it should have said. That replays the
@@ -69,6 +89,11 @@ A share is a fraction of the whole parcel, as text. A dealing is one of these:
     {"type":"transfer","moves":[{"from":"ann","to":"cy","share":"1/3"}]}
     {"type":"charge","owner":"ann","share":"1/6","lender":"bank","amount":5000000}
     {"type":"release","charge":3}
+    {"type":"completion","steps":[DEALING, DEALING, …]}
+
+A completion has 2 to 20 steps, of the other three kinds. Each becomes an entry of its own, with `step`
+and `steps` beside its `dealing`. If one fails, nothing is entered, and the 409 has a `field` such as
+"dealing.steps[0]". A notice blocks a completion unless all of its steps are releases.
 
 A conveyancer may lodge 10,000 dealings in a UTC day, and 5,000,000 bytes of them as the registry shows
 them. Past those, they get 409 `too_many_applications` or `too_many_bytes`.
@@ -78,6 +103,9 @@ A charge is known by the number of the entry that recorded it. An amendment is o
     {"type":"strike","entry":2}
     {"type":"replace","entry":2,"dealing":{"type":"transfer","moves":[{"from":"ann","to":"di","share":"1/3"}]}}
     {"type":"reregister","description":"The new mill","owners":[{"owner":"ann","share":"1"}]}
+
+One step of a completion can be replaced alone. But its entries are struck out, or restored, all
+together, or else the correction gets 409 `completion_split`.
 
 ## What's proved, and what isn't
 
@@ -93,8 +121,8 @@ Proved about shares and charges:
   A move or a charge needs the owner to hold that much. A charge or a release changes nobody's share.
 - In every title, each charge burdens exactly the fraction that it was secured on, and no more of
   anyone's land than they own. Each share that's sold is charged in the same proportion as its
-  seller's holding was, and the rest of the burden stays where it was. No recorded dealing but its
-  own release ends a charge or alters its terms.
+  seller's holding was, and the rest of the burden stays where it was. No recorded dealing or step
+  but its own release ends a charge or alters its terms.
 - A title refuses a dealing only if a share isn't held, a charge isn't in force, or it's said to be
   too large. The quotas themselves are only tested.
 
@@ -102,6 +130,7 @@ Proved about notices:
 
 - While a notice is live, no route records a transfer or a charge that was lodged after it, unless
   that was lodged under this notice or an earlier live one, with its conveyancer and its dealing.
+  The same goes for every step of a completion that has a transfer or a charge among its steps.
   This doesn't cover a registrar's correction, which no notice holds up.
 - An application's blockers are just the notices that this rule names, so the index misses none and
   adds none. That the route then records one which has no blockers is only tested.
@@ -109,13 +138,26 @@ Proved about notices:
   current time, and a parcel's time never goes back. That a notice lasts for the configured period is
   only tested.
 
+Proved about completions:
+
+- A change that enters any step of a completion enters all of them, just as they were lodged, in order,
+  with consecutive numbers and one time, and marks the application as recorded. That a change is saved
+  whole through a crash is the store's job, and is only tested.
+- The title that's saved with each step is the one that it leads to from the title before, by the same
+  rules as if it were a dealing by itself. That the quotas apply at each step, and which step a refusal
+  names, are only tested.
+- The test behind `completion_split` finds a history split just when the latest amendments strike out
+  one step of a completion and not the step next to it. That no route gets past it isn't proved, but is
+  checked on every change.
+- That no search uses a title from between two steps is checked on every call, and isn't proved.
+
 Proved about history:
 
 - No route edits or erases an entry or a past title, or changes an application except by adding a
   decision. A decision is final, except that a recorded notice can be ended. Entries have no gaps, and
   are in order of date.
 - A dealing is entered only from a pending application, just as it was lodged, and so at most once.
-  Each recorded dealing has its entry, and is saved with the title that it leads to.
+  Each recorded dealing has an entry for each of its steps, saved with the title that it leads to.
 - No route lets the conveyancer named on an application or a notice record it. That this is who lodged
   it is checked on every change. A correction needs only one registrar, so this doesn't cover it. Nor
   can the server tell that two names are one person.
@@ -141,4 +183,5 @@ past 5,000,000 bytes in a day. Measuring a dealing's bytes is only tested.
 
 Also only tested: reading requests and shares from JSON, signing in, which roles may read what,
 simultaneous approvals, and crashes. Some of the tests compare the server with a slow model, and
-test/run.py runs the built program with the largest titles and a full day's quotas.
+the scripts in test/ run the built program with the largest titles, the longest completions and a full
+day's quotas.
