@@ -345,10 +345,18 @@ test "a split is refused after an amendment that doesn't suit, and ahead of a mi
 test "corrections that arrive together don't split a completion between them" {
   with_mortgage(() => {
     complete(purchase())
+    head_start = each(0s, 1s)  // for the replacement
     (struck, replaced) = simulate(
       only: [],
-      () => tasks.all(() => amend(strikes([3, 4, 5, 6])), () => amend(restoring([3]))),
+      () => tasks.all(
+        () => {
+          scenarios.wait(head_start)
+          amend(strikes([3, 4, 5, 6]))
+        },
+        () => amend(restoring([3])),
+      ),
     )
+
     if struck.status() != 201 {
       expect refusal(struck) == "409 history_changed" and replaced.int_at("entry") == 7
       expect mill_title() == "entry 7: cy 1/2, di 1/2; 5 on cy 1/2; 6 on di 1/2"
