@@ -2,11 +2,13 @@
 
 ## Open questions about the spec
 
-- Should a body be allowed more than 64 KiB, now that a completion can fill one? The ticket doesn't
-  change that limit, so it stays, and a larger completion gets 413. But restoring a struck completion
-  takes up to about 900 bytes more than lodging it did, plus the reason, and lodging under a notice
-  about 15 more than the notice. So one that nearly fills a body can't be restored just as it was in
-  one correction, or lodged under its notice.
+- Should a slip be fixable while a notice is live? The ticket doesn't say, and the server can't tell a
+  slip from a new sale. A changed transfer or charge that kept its place could pass a notice that came
+  before the change, and one that lost its place would be an earlier application held up. Rule 3 forbids
+  both, so such a revision is refused (see Revisions). Its conveyancer can wait for the notice to end, or
+  withdraw and lodge again.
+- Should an application have a limit on its revisions? The ticket gives none, so only the day's bytes
+  limit them, and every reply that shows the application has them all.
 
 ## Rules that must always hold
 
@@ -15,7 +17,8 @@
 2. Nobody's share changes except as a recorded entry says, and nobody sells or charges more than
    they own.
 3. While my priority notice is live, no transfer or charge that was lodged after it is recorded
-   ahead of it. It holds up neither my own transaction nor anything that was lodged earlier.
+   ahead of it, even by revising an application. It holds up neither my own transaction nor anything
+   that was lodged earlier.
 4. My charge burdens the same fraction of the parcel, whoever comes to own that fraction, until it's
    released, or a registrar corrects its entry.
 5. History is never edited or erased. A mistake is put right by a new entry, and I can still see
@@ -25,13 +28,16 @@
 8. Only I and the registrars can tell that an application is mine, or until it's entered, what it's
    for.
 9. A search never ignores part of what I asked.
-10. No conveyancer lodges more than 5,000,000 bytes of dealings in a day, even when lodgings arrive
-    together.
+10. No conveyancer lodges more than 5,000,000 bytes of dealings in a day, counting revisions, even
+    when they arrive together.
 11. No application is recorded by the name that lodged it.
 12. A completion is in the register whole or not at all, through refusals, simultaneous approvals,
     crashes and corrections, and no title that I'm shown has it half done.
 13. A completion leaves the same owners and charges as its steps would, recorded one after another.
 14. Putting a transfer or a charge in a completion never gets it past a notice.
+15. What's entered is the application's latest dealing, and the one that the registrar approved, even
+    when a revision and an approval arrive together.
+16. Nobody else can revise my application, and none of its earlier dealings is ever lost.
 
 ## Other rules
 
@@ -54,6 +60,20 @@ Applications
   its own. One that an earlier release let it record stands.
 - A decision is final, except that a recorded notice can still be rejected or withdrawn.
 - Searchers see a live notice's number and expiry, but not who lodged it or what for.
+
+Revisions
+- A revision's refusals come in this order: 403, 404, 400, `already_decided`, `not_revisable`,
+  `not_as_notified` or `blocked`, and `too_many_bytes`.
+- While the notice that an application was lodged under is live, revising it to anything but that
+  notice's dealing gets 409 `not_as_notified`. Once the notice has ended, it's revised like any other.
+- Any other application can't have its transfers and charges, or their order, changed while a notice
+  that was lodged after it is live, even its own conveyancer's. That gets 409 `blocked`.
+- Neither of those stops a revision to releases alone, since no notice holds those up.
+- A completion's steps may change in number and kind, since its `type` stays the same.
+- A revision's `at` is its parcel's time. Earlier dealings are shown only with the application, so a
+  searcher never sees them, even once it's entered.
+- In recording, `{}` means a count of 0, and any other whole number than the true one gets `revised`.
+  A body that isn't such an object gets 400, ahead of 404.
 
 Completions
 - A completion has 2 to 20 steps, each a transfer, a charge or a release. Someone may buy in one step
@@ -115,5 +135,7 @@ Quotas, past which a request is refused, and nothing is rounded
 - Their dealings in that day may total 5,000,000 bytes, across all parcels. A dealing's size is the
   length of its JSON as the registry shows it, in lowest terms and with no spaces. Notices count, as do
   applications under them, and rejecting or withdrawing gives nothing back.
-- A lodging that would pass that total gets 409 `too_many_bytes`, after any other refusal. It takes no
-  number and uses no quota. Being out of quota stops nothing but lodging.
+- A revision's new dealing counts in full toward those bytes, on the day of the revision, even if it's
+  the same. The one that it replaces gives nothing back. A revision isn't one of the 10,000.
+- A lodging or a revision that would pass that total gets 409 `too_many_bytes`, after any other refusal.
+  It takes no number and uses no quota. Being out of quota stops nothing but lodging and revising.
