@@ -95,6 +95,10 @@ A completion has 2 to 20 steps, of the other three kinds. Each becomes an entry 
 and `steps` beside its `dealing`. If one fails, nothing is entered, and the 409 has a `field` such as
 "dealing.steps[0]". A notice blocks a completion unless all of its steps are releases.
 
+A body may have 64 KiB, and a larger one gets 413. A completion needs to leave room under that limit, to
+be lodged under its notice or restored. Lodging it under a notice takes about 15 bytes more than the
+notice did. Restoring it once it's struck out takes up to about 900 more than lodging it, plus the reason.
+
 A conveyancer may lodge 10,000 dealings in a UTC day, and 5,000,000 bytes of them as the registry shows
 them. Past those, they get 409 `too_many_applications` or `too_many_bytes`.
 
