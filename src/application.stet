@@ -5,14 +5,19 @@ import server/store
 import ./dealing { Dealing }
 import ./names { Remark }
 
-// Nothing in it ever changes, except that decisions are added.
+// Nothing in it ever changes, except that decisions are added, and that its dealing may be revised
+// while it's pending.
 pub data Application {
   conveyancer: Text,
   lodged_at: Moment,
   dealing: Dealing,
   kind: Kind = :ordinary,
   decisions: List<Decision> = [],
+  last_revision: Int = 0,
 }
+
+// An application's revisions are numbered from 1. `was` is the dealing that this one replaced.
+pub data Revision { at: Moment, was: Dealing }
 
 // A priority notice is an application too, whose `dealing` is the one that's intended. A protected
 // application names the notice that it was lodged under.

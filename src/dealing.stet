@@ -36,6 +36,13 @@ pub fn Dealing.steps(self) -> List<Step> {
   }
 }
 
+pub fn Dealing.is_same_type(self, other: Dealing) -> Bool {
+  (self, other) is (:transfer(_), :transfer(_))
+    | (:charge(_), :charge(_))
+    | (:release(_), :release(_))
+    | (:completion(_), :completion(_))
+}
+
 pub fn Dealing.only_releases(self) -> Bool {
   match self {
     :transfer(_) | :charge(_) => false

@@ -42,6 +42,7 @@ test "a conveyancer sees only their own applications, and a registrar sees them 
     _ = lodge(rival(), sale("ann", "di", "1/2"))
     expect conveyancer().get(first).text_at("dealing.moves.0.to") == "cy"
     expect registrar().get(first).status() == 200
+    expect registrar().get(first).json_at("revisions") == "[]"
     expect rival().get(first).status() == 404
     expect searcher().get(first).status() == 403
 

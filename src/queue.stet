@@ -20,6 +20,8 @@ pub fn add_routes(edit router: http.Router<Text>) {
 
 pub type KindName = dealing | notice
 
+pub data RevisionView { at: Moment, was: Dealing }
+
 pub data ApplicationView is Json {
   parcel: Text,
   number: Int,
@@ -30,6 +32,7 @@ pub data ApplicationView is Json {
   expires_at: Moment?,  // if it's a notice
   notice: Int?,         // the one that it was lodged under
   status: Status,
+  revisions: List<RevisionView>,
   decisions: List<Decision>,
   blocked_by: List<Notice>,
 }
@@ -47,6 +50,8 @@ pub fn view(state: State, key: (Text, Int), now: Moment) -> ApplicationView {
     expires_at: application.expires_at(),
     notice: application.protected_by(),
     status: application.status(),
+    revisions: state.revisions_of(parcel, number)
+      .map(it => RevisionView { at: it.at, was: it.was }),
     decisions: application.decisions,
     blocked_by: state.blockers(parcel, number, state.parcel(parcel).time(now)),
   }

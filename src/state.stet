@@ -5,7 +5,7 @@ import error
 import server/saved_state { Tx }
 import server/store
 import ./access { Role }
-import ./application { Application, ApplicationIndexes, Decision, Kind }
+import ./application { Application, ApplicationIndexes, Decision, Kind, Revision }
 import ./chain { Chain }
 import ./dealing { Dealing }
 import ./entry { Act, Amendment, Entry, EntryIndexes, Recording }
@@ -27,6 +27,9 @@ pub fn Parcel.time(self, now: Moment) -> Moment { max(now, @changed_at) }
 //
 // `titles` has the title as each entry left it, under that entry's key. So a search for a past date
 // reads what was saved then, whatever has changed since.
+//
+// `revisions` are kept by their application's key and their own number. They aren't in its row,
+// since a change writes the whole of each row that it touches.
 pub type State {
   pub parcels: store.Table<Text, Parcel> = store.Table(),
   pub entries: store.Table<(Text, Int), Entry, store.InMemory, EntryIndexes> = store.Table(),
@@ -34,6 +37,7 @@ pub type State {
   pub ever_held: store.Table<(Text, Text), ()> = store.Table(),  // by owner and parcel
   pub applications: store.Table<(Text, Int), Application, store.InMemory, ApplicationIndexes> =
     store.Table(),
+  pub revisions: store.Table<(Text, Int, Int), Revision> = store.Table(),
 }
 
 pub State is store.Tables
@@ -43,12 +47,13 @@ pub const database = saved_state.Database<State>.new()
 pub State is saved_state.Stored {
   fn rules(before: State, after: State, edit tx: Tx) {
     // A new table won't compile until it's listed here.
-    State { parcels, entries, titles, ever_held, applications } = after
+    State { parcels, entries, titles, ever_held, applications, revisions } = after
     is_registrar = tx.role == Role.registrar.number
     is_conveyancer = tx.role == Role.conveyancer.number
 
     history_is_fixed = entries.all_old_rows(before.entries, _ => false)
       and titles.all_old_rows(before.titles, _ => false)
+      and revisions.all_old_rows(before.revisions, _ => false)
       and ever_held.all_changes(before.ever_held, (_, _, now) => now is not none)
     kept_history_is_fixed = tx.keeps_rule("history is never edited or erased", history_is_fixed)
     proved require kept_history_is_fixed
@@ -112,17 +117,32 @@ pub State is saved_state.Stored {
 
     tx.guard_rule("no conveyancer passes a day's quota of bytes", within_quota)
 
-    only_decided = applications.all_changes(before.applications, (_, was, now) => {
+    only_gains = applications.all_changes(before.applications, (_, was, now) => {
       match (was, now) {
-        (some(earlier), some(later)) => is_one_decision_on(earlier, later)
-        (none, some(new)) => new.decisions.is_empty()
+        (some(earlier), some(later)) =>
+          is_one_decision_on(earlier, later) or is_one_revision_on(earlier, later)
+        (none, some(new)) => new.decisions.is_empty() and new.last_revision == 0
         (_, none) => false
       }
     })
 
-    kept_only_decided =
-      tx.keeps_rule("an application changes only by gaining a decision", only_decided)
-    proved require kept_only_decided
+    kept_only_gains =
+      tx.keeps_rule("an application changes only by gaining a decision or a revision", only_gains)
+    proved require kept_only_gains
+
+    none_lost = saves_replaced_dealings(before, after)
+    kept_none_lost = tx.keeps_rule("a revision keeps the dealing that it replaced", none_lost)
+    proved require kept_none_lost
+
+    by_lodger = revisions.all_changes(before.revisions, ((parcel, number, _), _, _) => {
+      before.applications.get((parcel, number))?.conveyancer == tx.user_id
+    })
+
+    kept_by_lodger = tx.keeps_rule("nobody revises someone else's application", by_lodger)
+    proved require kept_by_lodger
+
+    may_revise = is_conveyancer or revisions.all_changes(before.revisions, (_, _, _) => false)
+    tx.guard_rule("only a conveyancer revises", may_revise)
 
     by_decider = applications.all_changes(before.applications, (_, _, now) => {
       application = now else return true
@@ -172,6 +192,7 @@ pub State is saved_state.Stored {
     is_final = applications.all_changes(before.applications, (_, was, now) => {
       earlier = was else return true
       match (earlier.status(), now?.status()) {
+        (:pending, some(:pending)) => now?.decisions == earlier.decisions
         (:pending, some(:recorded | :rejected | :withdrawn)) => true
         (:recorded, some(:rejected | :withdrawn)) => earlier.kind is :notice(_)
         else => false
@@ -306,9 +327,10 @@ fn is_dated_now(before: State, after: State, now: Moment) -> Bool {
     and after.entries.all_changes(before.entries, ((id, _), _, entry) => {
       entry?.at == before.time_of(id, now) and after.parcels.get(id)?.changed_at == entry?.at
     })
-    and after.applications.all_changes(before.applications, ((id, _), _, changed) => {
+    and after.applications.all_changes(before.applications, ((id, number), _, changed) => {
       application = changed else return true
-      at = application.decisions.last()?.at else application.lodged_at
+      revised_at = after.revisions.get((id, number, application.last_revision))?.at
+      at = application.decisions.last()?.at else revised_at else application.lodged_at
       at == before.time_of(id, now) and after.parcels.get(id)?.changed_at == at
     })
 }
@@ -356,10 +378,38 @@ fn is_one_decision_on(earlier: Application, later: Application) -> Bool {
   later == Application { ..earlier, decisions: earlier.decisions + [decision] }
 }
 
+fn is_one_revision_on(earlier: Application, later: Application) -> Bool {
+  last_revision = earlier.last_revision.checked_add(1) else return false
+  earlier.decisions.is_empty()
+    and earlier.kind is not :notice(_)
+    and later.dealing.is_same_type(earlier.dealing)
+    and later == Application { ..earlier, dealing: later.dealing, last_revision }
+}
+
+// Whether each application that's revised has its old dealing saved, and no other revision is.
+fn saves_replaced_dealings(before: State, after: State) -> Bool {
+  after.applications.all_changes(before.applications, ((id, number), was, now) => {
+    (some(earlier), some(later)) = (was, now) else return true
+    key = (id, number, later.last_revision)
+    later.last_revision == earlier.last_revision
+      or (after.revisions.get(key)?.was == earlier.dealing and not before.revisions.has(key))
+  })
+    and after.revisions.all_changes(before.revisions, ((id, number, revision), _, _) => {
+      before.applications.get((id, number)) is some(earlier)
+        and earlier.last_revision < revision
+        and after.applications.get((id, number))?.last_revision == revision
+    })
+}
+
 pub fn State.parcel(self, id: Str) -> Parcel { error.found(@parcels.get(id)) }
 
 pub fn State.application(self, parcel_id: Str, number: Int) -> Application {
   error.found(@applications.get((parcel_id, number)))
+}
+
+// An application's revisions, from the oldest.
+pub fn State.revisions_of(self, parcel_id: Str, number: Int) -> List<Revision> {
+  @revisions.all().under((parcel_id, number)).values()
 }
 
 // A parcel's whole history, from its first entry.
@@ -571,6 +621,17 @@ pub fn State.lodge(edit self, parcel_id: Str, take application: Application) -> 
   @applications.insert((parcel_id, parcel.last_application), application)
   @parcels.put(parcel_id, parcel)
   parcel.last_application
+}
+
+// Gives an application a new dealing, and saves the one that it had.
+pub fn State.revise(edit self, parcel_id: Str, number: Int, take dealing: Dealing, at: Moment) {
+  var parcel = @parcel(parcel_id), application = @application(parcel_id, number)
+  parcel.changed_at = at
+  revision = Revision { at, was: replace(edit application.dealing, dealing) }
+  application.last_revision += 1
+  @revisions.insert((parcel_id, number, application.last_revision), revision)
+  @applications.put((parcel_id, number), application)
+  @parcels.put(parcel_id, parcel)
 }
 
 pub fn State.decide(edit self, parcel_id: Str, number: Int, take decision: Decision) {

@@ -110,13 +110,14 @@ test "each role keeps to its own part" {
   }
 }
 
-type Deed = lodge | withdraw | reject | record | add_parcel | add_owner
+type Deed = lodge | revise | withdraw | reject | record | add_parcel | add_owner
 
 // Cora lodged every application but Carl's notice, which is the one that she records. So only her
 // role can stand in her way.
 fn do_as_cora(edit state: State, deed: Deed) {
   match deed {
     :lodge => _ = state.lodge("mill", lodged(charge("bo", "1/2")))
+    :revise => revise_sale(edit state)
     :withdraw => state.decide("mill", 3, decision(:withdrawn, "cora"))
     :reject => state.decide("mill", 3, decision(:rejected, "cora"))
     :record => state.decide("mill", 5, decision(:recorded, "cora"))
@@ -126,9 +127,9 @@ fn do_as_cora(edit state: State, deed: Deed) {
 }
 
 table may_do(role: Role, deed: Deed) -> Bool {
-  :conveyancer | :lodge or :withdraw => true
+  :conveyancer | :lodge or :revise or :withdraw => true
   :registrar   | :reject or :record or :add_parcel or :add_owner => true
-  _            | _                   => false
+  _            | _                              => false
 }
 
 test "each kind of change takes its own role, even for someone who used to have that role" {
@@ -238,6 +239,63 @@ test "a recorded dealing is never reopened, and always has its entry" {
       state.decide("mill", 2, Decision { ..decision(:recorded, "rita"), entry })
     }).contains("has its entry")
   }
+}
+
+// Sends application 2's own dealing again, which no notice stands in the way of.
+fn revise_sale(edit state: State, at: Moment = today) {
+  state.revise("mill", 2, samples.alone(sale("ann", "cy", "1/8")), at)
+}
+
+fn broken_by_cora<E>(make_edit: fn(edit State) fails E) -> Text {
+  broken_by("cora", :conveyancer, make_edit)
+}
+
+test "only its own conveyancer revises a pending dealing, to one of its type, and dated now" {
+  expect broken_by("carl", :conveyancer, state => revise_sale(edit state))
+    .contains("someone else's")
+  expect broken_by_cora(state => revise_sale(edit state, today + 1ms)).contains("dated now")
+  for (number, step) in [
+    (1, charge("ann", "1/2")),
+    (2, samples.release(2)),
+    (3, sale("ann", "cy", "1/8")),
+  ] {
+    expect broken_by_cora(state => state.revise("mill", number, samples.alone(step), today))
+      .contains("or a revision")
+  }
+}
+
+test "an earlier dealing is never lost, altered or made up" {
+  key = ("mill", 2, 1)
+  other = samples.alone(sale("ann", "di", "1/8"))
+  expect broken_by_cora(state => {
+    _ = state.applications.update(("mill", 2), it => it.dealing = other)
+  }).contains("or a revision")
+
+  expect broken_by_cora(state => {
+    revise_sale(edit state)
+    state.revisions.remove(key)
+  }).contains("that it replaced")
+
+  expect broken_by_cora(state => {
+    revise_sale(edit state)
+    _ = state.revisions.update(key, it => it.was = other)
+  }).contains("that it replaced")
+
+  var revised = mill()
+  revise_sale(edit revised)
+  expect broken_by_cora(state => state.revisions.insert(key, revised.revisions_of("mill", 2)[0]))
+    .contains("that it replaced")
+  expect broken_from(revised, "cora", :conveyancer, state => state.revisions.remove(key))
+    .contains("never edited")
+}
+
+test "a dealing that has been replaced isn't entered" {
+  var before = mill()
+  before.revise("mill", 2, samples.alone(sale("ann", "di", "1/8")), today)
+  expect broken_from(before, "rita", :registrar, state => record(edit state, 2)) == "none"
+  expect broken_from(before, "rita", :registrar, state => {
+    record_steps(edit state, 2, [sale("ann", "cy", "1/8")])
+  }).contains("just as it was lodged")
 }
 
 fn purchase() -> List<Step> {
