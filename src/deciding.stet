@@ -3,7 +3,7 @@
 // left.
 import error
 import json { Json }
-import server/http { Request, Response }
+import server/http { Later, Request, Response }
 import server/verbs { Verbs }
 import ./access { Conveyancer, Registrar }
 import ./application { Application, Decision, Status }
@@ -19,13 +19,34 @@ pub fn add_routes(edit router: http.Router<Text>) {
   router.write("POST /parcels/:parcel/applications/:number/withdraw", withdraw)
 }
 
+// How many of the application's revisions the registrar saw.
+data Approval is Json { revisions: Int = 0 }
+
+fn record(
+  registrar: Registrar,
+  request: Request,
+  parcel: Str,
+  number: Int,
+  body: http.Body,
+  approval: Later<Approval>,
+) -> Response {
+  seen = if body.bytes.is_empty() { 0 } else { approval.read().revisions }
+  record_as_seen(registrar, request, parcel, number, seen)
+}
+
 // Other writers wait for a change, so it's stopped after a second. That's ample for the moves of
 // one transfer on the largest title, but a completion may have twenty times as many.
 const max_moves_in_a_change = 50
 
 // A change gives up if its dealing is too long to work out there. That's then done while other
 // writers go on, and the change is tried again, with all of its checks.
-fn record(registrar: Registrar, request: Request, parcel: Str, number: Int) -> Response {
+fn record_as_seen(
+  registrar: Registrar,
+  request: Request,
+  parcel: Str,
+  number: Int,
+  seen: Int,
+) -> Response {
   var draft: Chain? = none
   loop {
     return database.write(request, registrar.by, (state, tx) => {
@@ -37,6 +58,10 @@ fn record(registrar: Registrar, request: Request, parcel: Str, number: Int) -> R
           "another registrar has to record what you lodged",
           code: "own_application",
         )
+      }
+
+      if application.last_revision != seen {
+        fail error.conflict("that isn't how many revisions it has, so look again", code: "revised")
       }
 
       if state.blockers(parcel, number, now).first() is some(notice) {

@@ -121,6 +121,39 @@ test "they can't record their own, whatever its kind and whatever else stops it,
   })
 }
 
+test "a wrong count of revisions is refused straight after one's own application" {
+  with_server(() => {
+    scenes.register_to_ann("mill")
+    misfit = lodge(pat_as_conveyancer(), release(9))
+    notice = scenes.notify(pat_as_conveyancer(), sale("ann", "cy", "1/2"))
+    blocked = lodge(pat_as_conveyancer(), sale("ann", "di", "1/2"))
+    for lodged in [misfit, blocked, notice] {
+      expect refusal(pat_as_registrar().post("{path_of(lodged)}/record", `{"revisions":1}`))
+        == "403 own_application"
+      for count in [-1, 1] {
+        expect refusal(scenes.record_as_seen(lodged, count)) == "409 revised"
+      }
+
+      expect scenes.reject(lodged).status() == 200
+      expect refusal(scenes.record_as_seen(lodged, 1)) == "409 already_decided"
+    }
+  })
+}
+
+test "no count means 0, and a body that can't be read isn't taken for that" {
+  with_server(() => {
+    _ = register_mill()
+    for body in ["", `{}`, `{"revisions":0}`] {
+      path = "{path_of(lodge(conveyancer(), sale("ann", "cy", "1/8")))}/record"
+      for bad in [`{"revisions":"0"}`, `{"revisions":null}`, `{"revision":1}`, `{"revisions":0`] {
+        expect registrar().post(path, bad).status() == 400
+      }
+
+      expect registrar().post(path, body).text_at("status") == "recorded"
+    }
+  })
+}
+
 fn record_with_key(lodged: Reply) -> Reply {
   registrar().with_header("idempotency-key", path_of(lodged)).post("{path_of(lodged)}/record", "")
 }

@@ -76,6 +76,10 @@ pub fn path_of(lodged: Reply) -> Text {
 
 pub fn record(lodged: Reply) -> Reply { registrar().post("{path_of(lodged)}/record", "") }
 
+pub fn record_as_seen(lodged: Reply, revisions: Int) -> Reply {
+  registrar().post("{path_of(lodged)}/record", json.object().put("revisions", revisions).finish())
+}
+
 pub fn withdraw(client: TestClient, lodged: Reply) -> Reply {
   client.post("{path_of(lodged)}/withdraw", "")
 }
