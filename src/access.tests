@@ -21,6 +21,7 @@ const routes: List<(Text, Text, Text)> = [
   ("GET", "/parcels/mill/applications/1", "conveyancer registrar"),
   ("POST", "/parcels/mill/applications", "conveyancer"),
   ("POST", "/parcels/mill/notices", "conveyancer"),
+  ("POST", "/parcels/mill/applications/1/revise", "conveyancer"),
   ("POST", "/parcels/mill/applications/1/withdraw", "conveyancer"),
   ("POST", "/parcels", "registrar"),
   ("POST", "/parcels/mill/applications/1/record", "registrar"),
@@ -59,6 +60,8 @@ fn set_up(name: Str) -> Customer {
   _ = record(lodge_under(client, notice, sale("ann", "cy", "1/8")))
   _ = reject(lodge(client, release(2)))
   _ = withdraw(client, notice)
+  revised = scenes.revise(client, lodge(client, charge("bo", "1/4")), charge("bo", "1/8"))
+  _ = scenes.record_as_seen(revised, 1)
   correction = `{"reason":"A slip","amendments":[{"type":"strike","entry":3}]}`
   _ = registrar().post("/parcels/mill/corrections", correction)
   Customer { people: [registrar(), client, searcher()] }

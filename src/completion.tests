@@ -5,7 +5,7 @@ import server/scenarios { Reply, day, kill, move_clock, start }
 import ./samples
 import ./scenes { charge, complete, completion, conveyancer, holdings_at, lodge, mill_owners }
 import ./scenes { path_of, record, refusal, registrar, release, rival, sale, searcher, with_server }
-import ./scenes { amend, strike, swap_in }
+import ./scenes { amend, long_purchase, strike, swap_in }
 
 with scenarios
 
@@ -200,17 +200,6 @@ test "someone may buy in one step and sell in another, and is never shown as an 
 
     expect searcher().get("/parcels/mill?on=2027-03-01").int_at("entry") == 2
   })
-}
-
-// A sale in that many equal moves, which add up to 1/`parts` of the parcel.
-fn sale_in_moves(from: Str, to: Str, parts: Int, moves: Int) -> Text {
-  json.encode(samples.transfer(List.filled(moves, samples.move(from, to, "1/{parts * moves}"))))
-}
-
-// It has too many moves to be worked out inside a change.
-fn long_purchase(buyer: Str) -> Text {
-  half = sale_in_moves("ann", buyer, 2, 26)
-  completion([half, half, charge(buyer, "1")])
 }
 
 // Two registrars record rival purchases of the whole mill, while Sam keeps reading its title. Each

@@ -13,6 +13,7 @@ import ./parcels
 import ./privacy
 import ./query
 import ./queue
+import ./revising
 import ./searching
 import ./state { database }
 
@@ -24,6 +25,7 @@ claim before http.route_answers(_, _, answer) inside http.run_route {
 fn add_routes(edit router: http.Router<Text>, tokens_file: Path) {
   parcels.add_routes(edit router)
   lodging.add_routes(edit router)
+  revising.add_routes(edit router)
   deciding.add_routes(edit router)
   correcting.add_routes(edit router)
   queue.add_routes(edit router)

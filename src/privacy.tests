@@ -77,6 +77,24 @@ test "nobody else can tell that a notice is for a completion" {
 
     _ = lodge_under(rival(), notice, purchase)
     _ = lodge(rival(), purchase)
+    for outsider in [rival(), searcher()] { _ = scenes.revise(outsider, notice, purchase) }
     worlds.also_get(["/owners/cy/holdings", "/parcels/mill/applications?limit=1"])
+  })
+}
+
+test "nobody else can tell what an application was revised from, even once it's entered" {
+  two_worlds.run(with_server, worlds => {
+    _ = register_mill()
+    lodged = lodge(conveyancer(), to_cy())
+    _ = worlds.secretly_either(
+      owner: conveyancer(),
+      outsiders: [rival(), searcher()],
+      () => scenes.revise(conveyancer(), lodged, sale("ann", "di", "1/8")),
+      () => scenes.revise(conveyancer(), lodged, sale("bo", "ed", "1/2")),
+    )
+
+    _ = scenes.revise(rival(), lodged, sale("ann", "di", "1/8"))
+    expect scenes.record_as_seen(scenes.revise(conveyancer(), lodged, to_cy()), 2).status() == 200
+    worlds.also_get(["/owners/di/holdings", "/parcels/mill/applications?limit=1"])
   })
 }

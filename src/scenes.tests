@@ -55,6 +55,17 @@ pub fn completion(steps: [Text]) -> Text {
   `{"type":"completion","steps":[` + steps.join(",") + "]}"
 }
 
+// A sale in that many equal moves, which add up to 1/`parts` of the parcel.
+fn sale_in_moves(from: Str, to: Str, parts: Int, moves: Int) -> Text {
+  json.encode(samples.transfer(List.filled(moves, samples.move(from, to, "1/{parts * moves}"))))
+}
+
+// It has too many moves to be worked out inside a change.
+pub fn long_purchase(buyer: Str) -> Text {
+  half = sale_in_moves("ann", buyer, 2, 26)
+  completion([half, half, charge(buyer, "1")])
+}
+
 // Lodges a dealing on the mill.
 pub fn lodge(client: TestClient, dealing: Str) -> Reply {
   client.post("/parcels/mill/applications", `{"dealing":` + dealing + "}")
@@ -72,6 +83,10 @@ pub fn lodge_under(client: TestClient, notice: Reply, dealing: Str) -> Reply {
 // The path of the application in a reply.
 pub fn path_of(lodged: Reply) -> Text {
   "/parcels/{lodged.text_at("parcel")}/applications/{lodged.int_at("number")}"
+}
+
+pub fn revise(client: TestClient, lodged: Reply, dealing: Str) -> Reply {
+  client.post("{path_of(lodged)}/revise", `{"dealing":` + dealing + "}")
 }
 
 pub fn record(lodged: Reply) -> Reply { registrar().post("{path_of(lodged)}/record", "") }

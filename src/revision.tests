@@ -1,0 +1,183 @@
+// Revisions, through the routes.
+import tasks
+import server/scenarios { Reply, day, kill, move_clock, start }
+import ./scenes {
+  charge, completion, conveyancer, holdings_at, lodge, mill_owners, notify, path_of,
+}
+import ./scenes {
+  record, record_as_seen, refusal, registrar, release, revise, rival, sale, searcher,
+}
+
+with scenarios
+
+// Ann owns all of the mill.
+fn with_mill(scene: fn()) {
+  scenes.with_server(() => {
+    scenes.register_to_ann("mill")
+    scene()
+  })
+}
+
+fn half_to(buyer: Str) -> Text { sale("ann", buyer, "1/2") }
+
+fn shown(lodged: Reply) -> Reply { registrar().get(path_of(lodged)) }
+
+// Every dealing that the application has had, from the first to the latest.
+fn dealings_of(lodged: Reply) -> List<Text> {
+  now = shown(lodged)
+  List.filled_by(now.int_at("revisions.size"), at => now.json_at("revisions.{at}.was"))
+    + [now.json_at("dealing")]
+}
+
+test "a revised application keeps its number and its date, and shows what it replaced" {
+  with_mill(() => {
+    lodged = lodge(conveyancer(), half_to("cyy"))
+    expect lodged.json_at("revisions") == "[]"
+    move_clock(day)
+    revised = revise(conveyancer(), lodged, half_to("cy"))
+    expect revised.status() == 200 and revised.body == shown(lodged).body
+    expect revised.int_at("number") == 1 and revised.text_at("status") == "pending"
+    expect revised.text_at("lodged_at") == lodged.text_at("lodged_at")
+    expect revised.text_at("revisions.0.at").starts_with("2027-03-02T")
+    expect dealings_of(lodged) == [half_to("cyy"), half_to("cy")]
+    expect searcher().get("/parcels/mill").int_at("entry") == 1 and mill_owners() == "ann 1/1"
+
+    expect revise(conveyancer(), lodged, half_to("cy")).int_at("revisions.size") == 2
+    expect lodge(conveyancer(), half_to("di")).json_at("revisions") == "[]"
+  })
+}
+
+test "a refused revision changes nothing" {
+  with_mill(() => {
+    revised = revise(conveyancer(), lodge(conveyancer(), half_to("cyy")), half_to("cy"))
+    for dealing in [half_to("di"), half_to("cy").replace("cy", "ann"), charge("ann", "1")] {
+      expect revise(rival(), revised, dealing).status() == 404
+      for other in [searcher(), registrar()] {
+        expect revise(other, revised, dealing).status() == 403
+      }
+    }
+
+    to_herself = half_to("cy").replace("cy", "ann")
+    invalid = revise(conveyancer(), revised, to_herself)
+    expect invalid.status() == 400 and invalid.body == lodge(conveyancer(), to_herself).body
+    for dealing in [charge("ann", "1"), release(2), completion([half_to("cy"), half_to("di")])] {
+      expect refusal(revise(conveyancer(), revised, dealing)) == "409 not_revisable"
+    }
+
+    body = `{"dealing":` + half_to("di") + "}"
+    expect conveyancer().post("/parcels/mill/applications/9/revise", body).status() == 404
+    expect shown(revised).body == revised.body
+  })
+}
+
+test "revisions outlast a kill, and only a registrar who saw them all enters the latest" {
+  with_mill(() => {
+    lodged = lodge(conveyancer(), half_to("cyy"))
+    third = sale("ann", "cy", "1/3")
+    for dealing in [half_to("cy"), third] { _ = revise(conveyancer(), lodged, dealing) }
+    kill()
+    start([])
+    expect dealings_of(lodged) == [half_to("cyy"), half_to("cy"), third]
+    for list in ["/applications?status=pending", "/parcels/mill/applications"] {
+      expect registrar().get(list).json_at("items.0") == shown(lodged).body
+    }
+
+    for reply in [record(lodged), record_as_seen(lodged, 1), record_as_seen(lodged, 3)] {
+      expect refusal(reply) == "409 revised"
+    }
+
+    expect shown(lodged).text_at("status") == "pending"
+    recorded = record_as_seen(lodged, 2)
+    expect recorded.int_at("decisions.0.entry") == 2 and recorded.int_at("revisions.size") == 2
+    expect searcher().get("/parcels/mill/history").json_at("items.1.act.dealing") == third
+    expect mill_owners() == "ann 2/3, cy 1/3"
+    expect searcher().get("/owners/cyy/holdings").json_at("items") == "[]"
+    expect refusal(revise(conveyancer(), lodged, half_to("cy"))) == "409 already_decided"
+    expect dealings_of(lodged) == [half_to("cyy"), half_to("cy"), third]
+  })
+}
+
+fn purchase(charged: Str, amount: Int) -> Text {
+  completion([half_to("di"), charge("di", charged).replace("500", "{amount}")])
+}
+
+test "a completion that didn't fit is recorded once it's revised" {
+  with_mill(() => {
+    lodged = lodge(conveyancer(), purchase("3/4", 15))
+    misfit = record(lodged)
+    expect refusal(misfit) == "409 share_not_held" and misfit.text_at("field") == "dealing.steps[1]"
+    expect revise(conveyancer(), lodged, purchase("1/2", 150)).status() == 200
+    expect record_as_seen(lodged, 1).int_at("decisions.0.entry") == 2
+
+    title = searcher().get("/parcels/mill")
+    expect title.int_at("entry") == 3 and title.int_at("charges.0.number") == 3
+    expect title.int_at("charges.0.amount") == 150
+    expect holdings_at(title, "charges.0.burdens") == "di 1/2"
+    expect lodge(conveyancer(), release(3)).int_at("number") == 2
+  })
+}
+
+test "a notice isn't revised" {
+  with_mill(() => {
+    notice = notify(conveyancer(), sale("ann", "cy", "1/1"))
+    expect refusal(revise(conveyancer(), notice, half_to("cy"))) == "409 not_revisable"
+    expect scenes.withdraw(conveyancer(), notice).status() == 200
+    expect refusal(revise(conveyancer(), notice, half_to("cy"))) == "409 already_decided"
+  })
+}
+
+test "rejecting and withdrawing need no count, and keep the revisions" {
+  with_mill(() => {
+    revised = [0, 1].map(_ => revise(conveyancer(), lodge(conveyancer(), release(2)), release(3)))
+    for ended in [scenes.reject(revised[0]), scenes.withdraw(conveyancer(), revised[1])] {
+      expect ended.json_at("revisions.0.was") == release(2)
+      expect revise(conveyancer(), ended, `{"type":"gift"}`).status() == 400
+      expect refusal(revise(conveyancer(), ended, half_to("cy"))) == "409 already_decided"
+    }
+  })
+}
+
+// Rita approves a sale of the whole mill to Cy, while Cora revises it.
+fn race(to_cy: Str) {
+  lodged = lodge(conveyancer(), to_cy)
+  to_di = to_cy.replace("cy", "di")
+  (recorded, revised) = simulate(only: [], () => {
+    tasks.all(() => record(lodged), () => revise(conveyancer(), lodged, to_di))
+  })
+
+  if recorded.status() == 200 {
+    expect refusal(revised) == "409 already_decided" and mill_owners() == "cy 1/1"
+    expect dealings_of(lodged) == [to_cy]
+  } else {
+    expect revised.status() == 200 and refusal(recorded) == "409 revised"
+    expect mill_owners() == "ann 1/1" and shown(lodged).text_at("status") == "pending"
+    expect dealings_of(lodged) == [to_cy, to_di]
+  }
+}
+
+test "of a revision and an approval that arrive together, just one is accepted" {
+  with_mill(() => race(sale("ann", "cy", "1/1")))
+}
+
+test "so it is when a long completion is revised while it's being worked out" {
+  with_mill(() => race(scenes.long_purchase("cy")))
+}
+
+fn revise_with_key(lodged: Reply, buyer: Str) -> Reply {
+  revise(conveyancer().with_header("idempotency-key", buyer), lodged, half_to(buyer))
+}
+
+test "whatever fails, revisions that arrive together lose no dealing, and a retry counts once" {
+  with_mill(() => {
+    lodged = lodge(conveyancer(), half_to("cy"))
+    buyers = ["di", "ed"]
+    replies = simulate(() => tasks.map_index(2, i => revise_with_key(lodged, buyers[i])))
+    for at, reply in replies {
+      if reply.end is :status(200) { expect dealings_of(lodged).has(half_to(buyers[at])) }
+    }
+
+    expect buyers.all(buyer => revise_with_key(lodged, buyer).status() == 200)
+    kept = dealings_of(lodged)
+    expect kept[0] == half_to("cy") and kept[1..].sorted() == [half_to("di"), half_to("ed")]
+  })
+}
