@@ -51,6 +51,11 @@ pub fn Dealing.only_releases(self) -> Bool {
   }
 }
 
+// The steps that a notice is there to hold up.
+pub fn Dealing.transfers_and_charges(self) -> List<Step> {
+  @steps().filter(step => step is not :release(_))
+}
+
 // How many shares it moves, in all. That's what the time to work out its titles depends on.
 pub fn Dealing.move_count(self) -> Int {
   @steps().sum(step => if step is :transfer(transfer) { transfer.moves.size } else { 0 })

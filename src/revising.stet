@@ -7,7 +7,7 @@ import ./access { Conveyancer }
 import ./application { Application }
 import ./dealing { Dealing }
 import ./queue
-import ./state { database }
+import ./state { database, State }
 
 pub fn add_routes(edit router: http.Router<Text>) {
   router.write("POST /parcels/:parcel/applications/:number/revise", revise)
@@ -28,6 +28,7 @@ fn revise(
     if application.conveyancer != tx.user_id { fail error.not_found() }
     dealing = new.read().dealing
     check_revisable(application, dealing)
+    check_notices(state, parcel, number, dealing, now)
     state.revise(parcel, number, dealing, now)
     http.json_of(200, queue.view(state, (parcel, number), now))
   })
@@ -44,5 +45,26 @@ fn check_revisable(application: Application, dealing: Dealing) {
 
   if not dealing.is_same_type(application.dealing) {
     fail error.conflict("a revision can't change the dealing's type", code: "not_revisable")
+  }
+}
+
+// A revised application keeps its place in the queue, so it mustn't carry a new transfer or charge
+// to a place ahead of a live notice.
+fn check_notices(state: State, parcel: Str, number: Int, dealing: Dealing, now: Moment) {
+  if dealing.only_releases() { return }
+
+  application = state.application(parcel, number)
+  live = state.live_notices(parcel, now)
+  if application.protected_by() is some(own) and live.any(notice => notice.number == own) {
+    if dealing == state.application(parcel, own).dealing { return }
+    fail error.conflict("its notice is for another dealing", code: "not_as_notified")
+  }
+
+  if dealing.transfers_and_charges() == application.dealing.transfers_and_charges() { return }
+  if live.first_where(notice => notice.number > number) is some(later) {
+    fail error.conflict(
+      "notice {later.number} blocks a new transfer or charge until {later.expires_at}",
+      code: "blocked",
+    )
   }
 }

@@ -137,6 +137,87 @@ test "rejecting and withdrawing need no count, and keep the revisions" {
   })
 }
 
+test "an earlier application goes ahead of a notice as it was, and can't become another sale" {
+  with_mill(() => {
+    earlier = revise(conveyancer(), lodge(conveyancer(), half_to("cyy")), half_to("cy"))
+    mortgage = lodge(conveyancer(), charge("ann", "1/8"))
+    _ = notify(each(rival(), conveyancer()), half_to("ed"))
+    expect refusal(revise(conveyancer(), earlier, sale("ann", "di", "1"))) == "409 blocked"
+    expect refusal(revise(conveyancer(), mortgage, charge("ann", "1/2"))) == "409 blocked"
+    expect shown(earlier).body == earlier.body
+
+    expect revise(conveyancer(), earlier, half_to("cy")).json_at("blocked_by") == "[]"
+    expect record_as_seen(earlier, 2).status() == 200 and mill_owners() == "ann 1/2, cy 1/2"
+  })
+}
+
+test "a later application is revised while it waits for a notice, and still waits" {
+  with_mill(() => {
+    _ = notify(rival(), half_to("ed"))
+    later = revise(conveyancer(), lodge(conveyancer(), half_to("cyy")), half_to("cy"))
+    expect later.int_at("blocked_by.0.number") == 1
+    expect refusal(record_as_seen(later, 1)) == "409 blocked"
+  })
+}
+
+test "a notice stops no change to releases, but no transfer or charge joins them or moves" {
+  with_mill(() => {
+    (sold, charged) = (half_to("cy"), charge("ann", "1/2"))
+    single = lodge(conveyancer(), release(2))
+    steps = lodge(conveyancer(), completion([release(2), sold, charged]))
+    _ = notify(rival(), half_to("ed"))
+    expect revise(conveyancer(), single, release(3)).status() == 200
+    for (dealing, status) in [
+      (completion([release(3), sold, charged]), 200),
+      (completion([release(3), charged, sold]), 409),
+      (completion([release(3), sold]), 409),
+      (completion([release(2), release(3)]), 200),
+      (completion([release(2), sold, charged]), 409),
+    ] {
+      expect revise(conveyancer(), steps, dealing).status() == status
+    }
+  })
+}
+
+test "an application under a live notice has no transfer or charge but as that notice named it" {
+  with_mill(() => {
+    notified = completion([release(2), half_to("cy")])
+    protected = scenes.lodge_under(conveyancer(), notify(conveyancer(), notified), notified)
+    _ = notify(rival(), half_to("ed"))
+    for other in [
+      completion([release(2), half_to("di")]),
+      completion([release(3), half_to("cy")]),
+    ] {
+      expect refusal(revise(conveyancer(), protected, other)) == "409 not_as_notified"
+    }
+
+    for dealing in [notified, completion([release(2), release(3)]), notified] {
+      expect revise(conveyancer(), protected, dealing).json_at("blocked_by") == "[]"
+    }
+  })
+}
+
+test "once a notice has ended it stops no revision, even if the clock goes back" {
+  with_mill(() => {
+    earlier = lodge(conveyancer(), half_to("dii"))
+    notice = notify(conveyancer(), half_to("cyy"))
+    protected = scenes.lodge_under(conveyancer(), notice, half_to("cyy"))
+    if each(false, true) {
+      _ = scenes.withdraw(conveyancer(), notice)
+    } else {
+      move_clock(day * 30)
+    }
+
+    expect revise(conveyancer(), earlier, half_to("di")).status() == 200
+
+    move_clock(day * -1)
+    expect searcher().get("/parcels/mill").json_at("notices") == "[]"
+    expect revise(conveyancer(), protected, half_to("cy")).status() == 200
+    for revised in [protected, earlier] { expect record_as_seen(revised, 1).status() == 200 }
+    expect mill_owners() == "cy 1/2, di 1/2"
+  })
+}
+
 // Rita approves a sale of the whole mill to Cy, while Cora revises it.
 fn race(to_cy: Str) {
   lodged = lodge(conveyancer(), to_cy)

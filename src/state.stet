@@ -243,6 +243,13 @@ pub State is saved_state.Stored {
 
     tx.guard_rule("nothing is recorded ahead of an earlier live notice", in_turn)
 
+    revised_in_turn = revisions.all_changes(before.revisions, ((parcel, number, _), _, now) => {
+      revision = now else return true
+      not after.cuts_in(parcel, number, revision)
+    })
+
+    tx.guard_rule("no revision puts a transfer or a charge ahead of a live notice", revised_in_turn)
+
     // These are proved, and never run. Every register that began empty is valid.
     if not tx.skips_proof {
       proved require titles_follow_dealings(before, after)
@@ -303,6 +310,21 @@ fn is_as_lodged(recording: Recording, dealing: Dealing) -> Bool {
 fn State.overtakes(self, parcel_id: Str, number: Int, now: Moment) -> Bool {
   first = @live_notices(parcel_id, now).first()?.number else return false
   first < number and not @protects(parcel_id, first, number, now)
+}
+
+// Whether the revision has given the application a transfer or a charge that a live notice would
+// have held up, but now won't. This is the rule's own test, so it doesn't call `check_notices`.
+fn State.cuts_in(self, parcel_id: Str, number: Int, revision: Revision) -> Bool {
+  application = @applications.get((parcel_id, number)) else return false
+  steps = application.dealing.transfers_and_charges()
+  is_notified =
+    application.kind is :protected(own) and @protects(parcel_id, own, number, revision.at)
+  if steps.is_empty() or is_notified { return false }
+
+  is_new = steps != revision.was.transfers_and_charges()
+  @live_notices(parcel_id, revision.at).any(notice => {
+    application.kind == Kind.protected(notice.number) or (is_new and number < notice.number)
+  })
 }
 
 // Whether the notice is live, and the application was lodged under it by its own conveyancer, for

@@ -372,6 +372,20 @@ test "a notice protects only its own conveyancer and dealing" {
   }
 }
 
+test "a revision takes nothing new past a later notice, or under its own" {
+  (number, share) = (each(2, 4, 6), each("1/8", "1/4"))
+  var before = mill()
+  _ = before.lodge("mill", protected(sale("ann", "cy", "1/8"), 3))
+  expect broken_from(before, "cora", :conveyancer, state => {
+    state.revise("mill", number, samples.alone(sale("ann", "cy", share)), today)
+  })
+    == if share == "1/8" {
+      "none"
+    } else {
+      "no revision puts a transfer or a charge ahead of a live notice"
+    }
+}
+
 test "the store refuses a second application under a notice, while the first stands" {
   var state = mill()
   notified = protected(sale("ann", "cy", "1/8"), 3)
