@@ -14,10 +14,12 @@ pub data Application {
   kind: Kind = :ordinary,
   decisions: List<Decision> = [],
   last_revision: Int = 0,
+  first_size: Size? = none,  // of the dealing that was lodged, once that has been replaced
 }
 
-// An application's revisions are numbered from 1. `was` is the dealing that this one replaced.
-pub data Revision { at: Moment, was: Dealing }
+// An application's revisions are numbered from 1. `was` is the dealing that this one replaced, and
+// `new_size` is the size of the one that took its place.
+pub data Revision { conveyancer: Text, at: Moment, was: Dealing, new_size: Size }
 
 // A priority notice is an application too, whose `dealing` is the one that's intended. A protected
 // application names the notice that it was lodged under.
@@ -63,6 +65,11 @@ pub fn Application.expires_at(self) -> Moment? {
 // The conveyancer and the UTC day whose quotas it counts against.
 pub fn Application.quota_day(self) -> (Text, time.Date) { (@conveyancer, time.date(@lodged_at)) }
 
+pub fn Revision.quota_day(self) -> (Text, time.Date) { (@conveyancer, time.date(@at)) }
+
+// What lodging it took from that day's bytes, which no revision changes.
+pub fn Application.lodged_size(self) -> Size { @first_size else @dealing.size() }
+
 pub data ApplicationIndexes {
   by_status: store.Index<(Text, Moment)>,
   by_conveyancer: store.Index<(Text, Text, Moment)>,  // and then by status
@@ -78,7 +85,7 @@ pub ApplicationIndexes is store.Indexes<(Text, Int), Application> {
     status = application.status().name
     @by_status.add((status, application.lodged_at))
     @by_conveyancer.add((application.conveyancer, status, application.lodged_at))
-    @by_day.add_amount(application.quota_day(), application.dealing.size())
+    @by_day.add_amount(application.quota_day(), application.lodged_size())
     if not application.stands() { return }
 
     match application.kind {
@@ -86,5 +93,13 @@ pub ApplicationIndexes is store.Indexes<(Text, Int), Application> {
       :protected(notice) => @by_notice.add_unique((key.0, notice))  // A notice protects only one.
       :notice(expires_at) => @by_expiry.add((key.0, expires_at))
     }
+  }
+}
+
+pub data RevisionIndexes { by_day: store.Index<(Text, time.Date)> }
+
+pub RevisionIndexes is store.Indexes<(Text, Int, Int), Revision> {
+  fn add_keys(edit self, _key: (Text, Int, Int), revision: Revision) {
+    @by_day.add_amount(revision.quota_day(), revision.new_size)
   }
 }

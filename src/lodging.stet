@@ -8,7 +8,7 @@ import ./access { Conveyancer }
 import ./application { Application }
 import ./dealing { Dealing }
 import ./queue
-import ./state { database, max_bytes_in_a_day, State }
+import ./state { database, State }
 
 const max_lodged_in_a_day = 10_000
 const max_live_notices = 20  // for one conveyancer on one parcel
@@ -106,14 +106,7 @@ fn accept(edit state: State, parcel: Str, application: Application) -> Response 
     fail error.conflict("you've lodged {max_lodged_in_a_day} today", code: "too_many_applications")
   }
 
-  used = state.applications.sum_by(it => it.by_day, day)
-  if used + application.dealing.size() > max_bytes_in_a_day {
-    fail error.conflict(
-      "that would take your dealings past {max_bytes_in_a_day} bytes today",
-      code: "too_many_bytes",
-    )
-  }
-
+  state.check_room(day, application.dealing)
   number = state.lodge(parcel, application)
   Created(queue.view(state, (parcel, number), application.lodged_at)).respond()
 }

@@ -4,8 +4,8 @@ import tasks
 import server/scenarios { Reply, TestClient, day, kill, move_clock, start }
 import ./samples
 import ./scenes {
-  conveyancer, lodge, lodge_under, notify, record, refusal, register_to_ann, reject, rival, sale,
-  with_server, withdraw,
+  conveyancer, lodge, lodge_under, notify, record, refusal, register_to_ann, reject, revise, rival,
+  sale, with_server, withdraw,
 }
 
 with scenarios
@@ -68,5 +68,58 @@ test "when lodgings arrive together, only what fits is accepted, and a smaller o
     refused = replies.filter(reply => reply.status() != 201)
     expect refused.size == 7 and refused.all(reply => refusal(reply) == "409 too_many_bytes")
     expect on_barn(rival(), small()).int_at("number") == 1_601
+  })
+}
+
+// With 20 steps it's 62,551 bytes, so a day has room for 79, and then for one of 18 steps.
+fn big_completion(steps: Size) -> Text { scenes.completion(List.filled(steps, big())) }
+
+test "revisions and lodgings share the day's bytes, even when they arrive together" {
+  set_time_limit(120s)
+  with_server(() => {
+    register_to_ann("mill")
+    largest = big_completion(20)
+    lodged = lodge(conveyancer(), largest)
+    for _ in 1..78 {
+      expect revise(conveyancer(), lodged, largest).status() == 200
+    }
+
+    replies = tasks.map_index(6, i => {
+      if i % 2 == 0 {
+        revise(conveyancer(), lodged, largest)
+      } else {
+        lodge(conveyancer(), largest)
+      }
+    })
+
+    refused = replies.filter(reply => reply.status() > 201)
+    expect refused.size == 5 and refused.all(reply => refusal(reply) == "409 too_many_bytes")
+    expect refusal(revise(conveyancer(), lodged, largest)) == "409 too_many_bytes"
+    expect notify(rival(), largest).status() == 201
+    expect refusal(revise(conveyancer(), lodged, big_completion(19))) == "409 blocked"
+    expect withdraw(conveyancer(), lodged).status() == 200
+  })
+}
+
+test "a revision counts its new dealing, on its own day, and gives nothing back" {
+  set_time_limit(120s)
+  with_server(() => {
+    register_to_ann("mill")
+    lodged = List.filled_by(79, _ => lodge(conveyancer(), big_completion(20)))
+    expect revise(conveyancer(), lodged[0], big_completion(2)).status() == 200
+
+    kill()
+    start([])
+    expect refusal(revise(conveyancer(), lodged[0], big_completion(17))) == "409 too_many_bytes"
+    expect revise(conveyancer(), lodged[0], big_completion(16)).int_at("revisions.size") == 2
+    expect refusal(lodge(conveyancer(), big())) == "409 too_many_bytes"
+
+    move_clock(day)
+    for one in lodged {
+      expect revise(conveyancer(), one, big_completion(20)).status() == 200
+    }
+
+    expect refusal(lodge(conveyancer(), big_completion(19))) == "409 too_many_bytes"
+    expect lodge(conveyancer(), big_completion(18)).int_at("number") == 80
   })
 }

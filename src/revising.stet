@@ -1,6 +1,7 @@
 // The route by which a conveyancer fixes a slip in a pending application.
 import error
 import json { Json }
+import time
 import server/http { Later, Request, Response }
 import server/verbs { Verbs }
 import ./access { Conveyancer }
@@ -29,6 +30,7 @@ fn revise(
     dealing = new.read().dealing
     check_revisable(application, dealing)
     check_notices(state, parcel, number, dealing, now)
+    state.check_room((application.conveyancer, time.date(now)), dealing)
     state.revise(parcel, number, dealing, now)
     http.json_of(200, queue.view(state, (parcel, number), now))
   })

@@ -2,10 +2,11 @@
 part promises, proofs/state
 
 import error
+import time
 import server/saved_state { Tx }
 import server/store
 import ./access { Role }
-import ./application { Application, ApplicationIndexes, Decision, Kind, Revision }
+import ./application { Application, ApplicationIndexes, Decision, Kind, Revision, RevisionIndexes }
 import ./chain { Chain }
 import ./dealing { Dealing }
 import ./entry { Act, Amendment, Entry, EntryIndexes, Recording }
@@ -15,7 +16,7 @@ import ./step { Step }
 import ./title { Title }
 import ./whole_replay { amends_only_after, amends_only_through, replays_to, resumes_to }
 
-pub const max_bytes_in_a_day = 5_000_000  // of one conveyancer's dealings
+const max_bytes_in_a_day = 5_000_000  // of one conveyancer's dealings
 
 pub data Parcel { changed_at: Moment, last_entry: Int = 0, last_application: Int = 0 }
 
@@ -37,7 +38,8 @@ pub type State {
   pub ever_held: store.Table<(Text, Text), ()> = store.Table(),  // by owner and parcel
   pub applications: store.Table<(Text, Int), Application, store.InMemory, ApplicationIndexes> =
     store.Table(),
-  pub revisions: store.Table<(Text, Int, Int), Revision> = store.Table(),
+  pub revisions: store.Table<(Text, Int, Int), Revision, store.InMemory, RevisionIndexes> =
+    store.Table(),
 }
 
 pub State is store.Tables
@@ -109,13 +111,24 @@ pub State is saved_state.Stored {
 
     tx.guard_rule("only a conveyancer lodges, and in their own name", by_conveyancer)
 
-    // Only a lodging is tested, since an earlier release may have let a day pass the quota.
+    // A decision isn't tested, since an earlier release may have let a day pass the quota.
     within_quota = applications.all_changes(before.applications, (_, was, now) => {
       new = now else return true
-      was is not none or applications.sum_by(it => it.by_day, new.quota_day()) <= max_bytes_in_a_day
+      was is not none or after.bytes_used(new.quota_day()) <= max_bytes_in_a_day
     })
+      and revisions.all_changes(before.revisions, (_, _, now) => {
+        new = now else return true
+        after.bytes_used(new.quota_day()) <= max_bytes_in_a_day
+      })
 
     tx.guard_rule("no conveyancer passes a day's quota of bytes", within_quota)
+
+    is_counted = revisions.all_changes(before.revisions, ((parcel, number, _), _, revision) => {
+      revised = applications.get((parcel, number)) else return true
+      revision?.conveyancer == revised.conveyancer and revision?.new_size == revised.dealing.size()
+    })
+
+    tx.guard_rule("a revision counts in full toward its conveyancer's quota", is_counted)
 
     only_gains = applications.all_changes(before.applications, (_, was, now) => {
       match (was, now) {
@@ -405,7 +418,12 @@ fn is_one_revision_on(earlier: Application, later: Application) -> Bool {
   earlier.decisions.is_empty()
     and earlier.kind is not :notice(_)
     and later.dealing.is_same_type(earlier.dealing)
-    and later == Application { ..earlier, dealing: later.dealing, last_revision }
+    and later == Application {
+      ..earlier,
+      dealing: later.dealing,
+      last_revision,
+      first_size: earlier.lodged_size(),
+    }
 }
 
 // Whether each application that's revised has its old dealing saved, and no other revision is.
@@ -427,6 +445,20 @@ pub fn State.parcel(self, id: Str) -> Parcel { error.found(@parcels.get(id)) }
 
 pub fn State.application(self, parcel_id: Str, number: Int) -> Application {
   error.found(@applications.get((parcel_id, number)))
+}
+
+// The size of all the dealings that a conveyancer has sent on that day, by lodging or by revising.
+fn State.bytes_used(self, day: (Text, time.Date)) -> Int {
+  @applications.sum_by(it => it.by_day, day) + @revisions.sum_by(it => it.by_day, day)
+}
+
+pub fn State.check_room(self, day: (Text, time.Date), dealing: Dealing) {
+  if @bytes_used(day) + dealing.size() > max_bytes_in_a_day {
+    fail error.conflict(
+      "that would take your dealings past {max_bytes_in_a_day} bytes today",
+      code: "too_many_bytes",
+    )
+  }
 }
 
 // An application's revisions, from the oldest.
@@ -649,7 +681,15 @@ pub fn State.lodge(edit self, parcel_id: Str, take application: Application) -> 
 pub fn State.revise(edit self, parcel_id: Str, number: Int, take dealing: Dealing, at: Moment) {
   var parcel = @parcel(parcel_id), application = @application(parcel_id, number)
   parcel.changed_at = at
-  revision = Revision { at, was: replace(edit application.dealing, dealing) }
+  revision = Revision {
+    conveyancer: application.conveyancer,
+    at,
+    was: application.dealing,
+    new_size: dealing.size(),
+  }
+
+  application.first_size = application.lodged_size()
+  application.dealing = dealing
   application.last_revision += 1
   @revisions.insert((parcel_id, number, application.last_revision), revision)
   @applications.put((parcel_id, number), application)

@@ -175,6 +175,28 @@ test "a day's quota of bytes stops a lodging, and never a decision" {
   }) == "none"
 }
 
+test "a day's quota of bytes stops a revision, which can't understate its size or use another's" {
+  (earlier, rule) = each((1_598, "none"), (1_599, "no conveyancer passes a day's quota of bytes"))
+  big = Application { ..lodged(samples.big()), conveyancer: "cleo" }
+  var before = mill()
+  number = before.lodge("mill", big)
+  for _ in 0..earlier { before.revise("mill", number, big.dealing, today) }
+  expect broken_from(before, "cleo", :conveyancer, state => {
+    state.revise("mill", number, big.dealing, today)
+  }) == rule
+
+  for (conveyancer, new_size) in [("cora", Size(1)), ("carl", Size(68))] {
+    expect broken_by_cora(state => {
+      revise_sale(edit state)
+      _ = state.revisions.update(("mill", 2, 1), it => it = Revision {
+        ..it,
+        conveyancer,
+        new_size,
+      })
+    }).contains("counts in full")
+  }
+}
+
 test "a dealing is entered once, in its turn, and leaves the charges in place" {
   expect broken_by_rita(state => record(edit state, 1)).contains("entered once")
   expect broken_by_rita(state => record(edit state, 3)).contains("entered once")
