@@ -151,6 +151,7 @@ data Lodged {
   under: Int? = none,
   is_open: Bool = true,
   is_rejected: Bool = false,
+  replaced: List<List<Deal>> = [],
 }
 
 // `recorded` has each dealing as it was first entered, by its place in `entries`. `together` has
@@ -181,6 +182,10 @@ fn Model.lodge(edit self, lodged: Lodged, reply: Reply) {
   expect reply.int_at("number") == @lodged.size
 }
 
+fn approval(seen: Int) -> Text {
+  if seen == 0 { "" } else { json.object().put("revisions", seen).finish() }
+}
+
 // Pat lodges everything, and tries to record it before Rita does.
 fn Model.record(edit self, at: Int) {
   path = "/parcels/mill/applications/{at + 1}/record"
@@ -197,7 +202,12 @@ fn Model.record(edit self, at: Int) {
 
   is_due = @lodged[at].is_open and (is_notice or not @is_blocked(at))
   works = is_due and failing is none
-  reply = registrar().post(path, "")
+  seen = @lodged[at].replaced.size
+  if seen > 0 and @lodged[at].is_open {
+    expect scenes.refusal(registrar().post(path, approval(seen - 1))) == "409 revised"
+  }
+
+  reply = registrar().post(path, approval(seen))
   expect reply.status() == if works { 200 } else { 409 }
   if is_due and deals.size > 1 and failing is some(step) {
     expect reply.text_at("field") == "dealing.steps[{step}]"
@@ -229,7 +239,59 @@ fn Model.reject(edit self, at: Int, is_withdrawal: Bool) {
   }
 }
 
-fn Model.use_notice(edit self, at: Int) {
+fn type_of(deals: [Deal]) -> Text {
+  if deals.size == 1 { deals[0].kind() } else { "completion" }
+}
+
+fn competing(deals: [Deal]) -> List<Deal> { deals.filter(deal => deal is not :pay_off(_)) }
+
+fn Model.why_not_revised(self, at: Int, deals: [Deal]) -> Text? {
+  lodged = @lodged[at]
+  if not lodged.is_open { return "already_decided" }
+  if lodged.notice_on is not none or type_of(deals) != type_of(lodged.deals) {
+    return "not_revisable"
+  }
+
+  if competing(deals).is_empty() { return none }
+  if lodged.under is some(own) and @is_live(own) {
+    if deals != @lodged[own].deals { return "not_as_notified" }
+  } else if competing(deals) != competing(lodged.deals) {
+    for later in at..@lodged.size {
+      if @is_live(later) { return "blocked" }
+    }
+  }
+
+  none
+}
+
+// Mostly picks a pending application, and has a few tries at a dealing of its type.
+fn Model.revise(edit self, edit rng: random.Rng) {
+  places = List.filled_by(@lodged.size, at => at).filter(at => @lodged[at].is_open or at % 8 == 0)
+  at = rng.choice(places) else return
+  var deals = copy @lodged[at].deals
+  for _ in 0..rng.below(6) {
+    deals = @random_deals(edit rng, completions: true)
+    if type_of(deals) == type_of(@lodged[at].deals) { break }
+  }
+
+  body = `{"dealing":` + dealing_json(deals) + "}"
+  reply = pat_as_conveyancer().post("/parcels/mill/applications/{at + 1}/revise", body)
+  if @why_not_revised(at, deals) is some(code) {
+    expect scenes.refusal(reply) == "409 {code}"
+    return
+  }
+
+  edit lodged = @lodged[at]
+  lodged.replaced.push(replace(edit lodged.deals, deals))
+  expect reply.int_at("revisions.size") == lodged.replaced.size
+  for index, was in lodged.replaced {
+    expect reply.json_at("revisions.{index}.was") == dealing_json(was)
+  }
+
+  if rng.below(3) == 0 { @record(at) }
+}
+
+fn Model.use_notice(edit self, at: Int, records: Bool = true) {
   deals = @lodged[at].deals
   body = json.object()
     .put("notice", at + 1)
@@ -238,7 +300,7 @@ fn Model.use_notice(edit self, at: Int) {
   reply = pat_as_conveyancer().post("/parcels/mill/applications", body)
   if @is_live(at) and @lodged.all(other => other.under != at or other.is_rejected) {
     @lodge(Lodged { deals, under: at }, reply)
-    @record(@lodged.size - 1)
+    if records { @record(@lodged.size - 1) }
   } else {
     expect reply.status() == 409
   }
@@ -348,12 +410,19 @@ fn Model.random_deals(self, edit rng: random.Rng, completions: Bool) -> List<Dea
   deals
 }
 
+// Each kind of run has the steps of the one before, and some more.
+table Run     | choices: Int {
+  plain       | 18
+  completions | 21
+  revisions   | 36
+}
+
 // Takes a random step in both the model and the server.
-fn Model.step(edit self, edit rng: random.Rng, completions: Bool) {
-  deals = @random_deals(edit rng, completions)
+fn Model.step(edit self, edit rng: random.Rng, run: Run) {
+  deals = @random_deals(edit rng, completions: run is not :plain)
   dealing = dealing_json(deals)
   recent = max(@lodged.size - 1 - rng.below(4), 0)
-  match rng.below(if completions { 21 } else { 18 }) {
+  match rng.below(run.choices) {
     0 | 1 =>
       @lodge(Lodged { deals, notice_on: @today }, scenes.notify(pat_as_conveyancer(), dealing))
     2 | 3 | 4 if not @lodged.is_empty() => @use_notice(recent)
@@ -363,6 +432,10 @@ fn Model.step(edit self, edit rng: random.Rng, completions: Bool) {
     10 | 11 if not @entries.is_empty() => @amend([(rng.below(@entries.size), deals)])
     9 => @lodge(Lodged { deals }, scenes.lodge(pat_as_conveyancer(), dealing))
     18..=20 => @amend_together(edit rng)
+    21 | 22 => @lodge(Lodged { deals }, scenes.lodge(pat_as_conveyancer(), dealing))
+    23..=26 if @lodged.find_last_where(it => it.notice_on is not none) is some(notice) =>
+      @use_notice(notice, records: false)
+    27..=35 => @revise(edit rng)
     else => {
       @lodge(Lodged { deals }, scenes.lodge(pat_as_conveyancer(), dealing))
       @record(@lodged.size - 1)
@@ -370,7 +443,7 @@ fn Model.step(edit self, edit rng: random.Rng, completions: Bool) {
   }
 }
 
-fn compare_run(seed: Int, completions: Bool) {
+fn compare_run(seed: Int, run: Run) {
   var rng = random.new(seed)
   with_server(() => {
     _ = scenes.register_mill()
@@ -378,7 +451,7 @@ fn compare_run(seed: Int, completions: Bool) {
     for _ in 0..12 {
       for _ in 0..4 {
         earlier = model.entries.size
-        model.step(edit rng, completions)
+        model.step(edit rng, run)
         model.compare_new_entries(earlier)
         model.compare(searcher().get("/parcels/mill"))
       }
@@ -402,10 +475,15 @@ fn compare_run(seed: Int, completions: Bool) {
 
 test "the server agrees with the model, now and on each past date" with scenarios {
   set_time_limit(120s)
-  compare_run(each(0..25), completions: false)
+  compare_run(each(0..25), :plain)
 }
 
 test "it does with completions too, whose steps the model makes one after another" with scenarios {
   set_time_limit(120s)
-  compare_run(each(0..25), completions: true)
+  compare_run(each(0..25), :completions)
+}
+
+test "and with revisions" with scenarios {
+  set_time_limit(120s)
+  compare_run(each(0..25), :revisions)
 }
