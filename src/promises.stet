@@ -63,13 +63,21 @@ spec fn State.is_dated(self) -> Bool {
   }
 }
 
-// A protected application came after its notice, and has the same conveyancer and dealing.
+// A protected application came after its notice, and has the same conveyancer. It has the same
+// dealing too, unless that's of releases alone, or the notice has ended.
 spec fn State.is_as_notified(self) -> Bool {
   every id: Text {
     every number: Int {
       if @applications.row((id, number)) is some(application)
           and application.kind is :protected(own) {
-        own < number and @is_notice_of(id, own, application)
+        own < number
+          and @parcels.row(id) is some(parcel)
+          and @applications.row((id, own)) is some(notice)
+          and notice.kind is :notice(_)
+          and notice.conveyancer == application.conveyancer
+          and (notice.dealing == application.dealing
+            or not sells_or_charges(application.dealing)
+            or @live_until(id, own, parcel.changed_at) is none)
       }
     }
   }

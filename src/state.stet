@@ -362,9 +362,10 @@ fn is_dated_now(before: State, after: State, now: Moment) -> Bool {
     and after.entries.all_changes(before.entries, ((id, _), _, entry) => {
       entry?.at == before.time_of(id, now) and after.parcels.get(id)?.changed_at == entry?.at
     })
-    and after.applications.all_changes(before.applications, ((id, number), _, changed) => {
+    and after.applications.all_changes(before.applications, ((id, number), was, changed) => {
       application = changed else return true
-      revised_at = after.revisions.get((id, number, application.last_revision))?.at
+      revision = after.revisions.get((id, number, application.last_revision))
+      revised_at = if was is none { none } else { revision?.at }
       at = application.decisions.last()?.at else revised_at else application.lodged_at
       at == before.time_of(id, now) and after.parcels.get(id)?.changed_at == at
     })

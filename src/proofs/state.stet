@@ -7,6 +7,7 @@ data Entering { parcel_id: Text, application: Int, chain: Chain, registrar: Text
 // Whether the only difference is that the first `done` steps have been entered.
 spec fn Entering.takes(self, before: State, after: State, done: Int) -> Bool {
   identical(after.applications, before.applications)
+    and identical(after.revisions, before.revisions)
     and after.parcels.has_same_origin(before.parcels)
     and after.entries.has_same_origin(before.entries)
     and after.titles.has_same_origin(before.titles)
