@@ -53,6 +53,8 @@ pub fn Dealing.only_releases(self) -> Bool {
 
 // The steps that a notice is there to hold up.
 pub fn Dealing.transfers_and_charges(self) -> List<Step> {
+  claim result == @steps().filter(step => step is :transfer(_) | :charge(_))
+
   @steps().filter(step => step is not :release(_))
 }
 

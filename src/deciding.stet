@@ -47,6 +47,13 @@ fn record_as_seen(
   number: Int,
   seen: Int,
 ) -> Response {
+  // Its dealing is entered only while it has had just the revisions that the registrar saw.
+  claim before State.enter_chain(register, id, entered, _, _, _) {
+    id == parcel
+      and entered == number
+      and register.applications.row((id, entered))?.last_revision == seen
+  }
+
   var draft: Chain? = none
   loop {
     return database.write(request, registrar.by, (state, tx) => {

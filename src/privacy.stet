@@ -1,8 +1,8 @@
 // Proofs that an outsider learns nothing from who lodged an application, or what it's for. Each
-// changes both of those in someone else's application, and compares the answers. Nothing calls
-// them.
+// changes both of those in someone else's application, along with one of its revisions, and
+// compares the answers. Nothing calls them.
 import ./access { Practitioner }
-import ./application { Application }
+import ./application { Application, Revision }
 import ./dealing { Dealing }
 import ./lodging
 import ./queue
@@ -14,7 +14,14 @@ fn outcome<T, E>(f: fn() -> T fails E) -> Outcome<T, E> {
   :replied(f() catch failure { return :refused(failure) })
 }
 
-pub data Secret { parcel: Text, number: Int, conveyancer: Text, dealing: Dealing }
+pub data Secret {
+  parcel: Text,
+  number: Int,
+  conveyancer: Text,
+  dealing: Dealing,
+  revision_number: Int,
+  revision: Revision,
+}
 
 // Returns false unless the application is, and stays, someone else's.
 fn swap_in(edit state: State, secret: Secret, outsider: Str) -> Bool {
@@ -27,6 +34,7 @@ fn swap_in(edit state: State, secret: Secret, outsider: Str) -> Bool {
     dealing: secret.dealing,
   })
 
+  state.revisions.put((secret.parcel, secret.number, secret.revision_number), secret.revision)
   true
 }
 

@@ -117,6 +117,28 @@ spec fn respects_notices(before: State, after: State) -> Bool {
   }
 }
 
+// Nor does an application that's ahead of my live notice come to have other transfers or charges
+// than it had, unless it's then just what was announced by an earlier live notice.
+spec fn revisions_respect_notices(before: State, after: State, now: Moment) -> Bool {
+  every id: Text {
+    every number: Int {
+      if before.applications.row((id, number)) is some(earlier)
+          and after.applications.row((id, number)) is some(later)
+          and sells_or_charges(later.dealing)
+          and later.dealing.transfers_and_charges() != earlier.dealing.transfers_and_charges() {
+        every mine: Int {
+          if number < mine and before.live_until(id, mine, before.time_of(id, now)) is not none {
+            later.kind is :protected(own)
+              and own < mine
+              and before.live_until(id, own, before.time_of(id, now)) is not none
+              and before.is_notice_of(id, own, later)
+          }
+        }
+      }
+    }
+  }
+}
+
 // The title that's saved with a dealing, or with a step of one, is the one that it leads to from
 // the title before.
 spec fn titles_follow_dealings(before: State, after: State) -> Bool {

@@ -50,7 +50,7 @@ pub fn view(state: State, key: (Text, Int), now: Moment) -> ApplicationView {
     expires_at: application.expires_at(),
     notice: application.protected_by(),
     status: application.status(),
-    revisions: state.revisions_of(parcel, number)
+    revisions: state.revisions_of(parcel, number, application.last_revision)
       .map(it => RevisionView { at: it.at, was: it.was }),
     decisions: application.decisions,
     blocked_by: state.blockers(parcel, number, state.parcel(parcel).time(now)),

@@ -269,6 +269,7 @@ pub State is saved_state.Stored {
       proved require if before.is_valid() { after.is_valid() }
       proved require if before.is_valid() { in_order }
       proved require if before.is_valid() { respects_notices(before, after) }
+      proved require if before.is_valid() { revisions_respect_notices(before, after, tx.now) }
 
       // Every saved title is what a whole replay gives, as it is in an empty register.
       spec was_replayed = before.is_valid() and is_replayed(before.entries, before.titles)
@@ -462,9 +463,16 @@ pub fn State.check_room(self, day: (Text, time.Date), dealing: Dealing) {
   }
 }
 
-// An application's revisions, from the oldest.
-pub fn State.revisions_of(self, parcel_id: Str, number: Int) -> List<Revision> {
-  @revisions.all().under((parcel_id, number)).values()
+// An application's revisions, from the first through that one.
+pub fn State.revisions_of(self, parcel_id: Str, number: Int, through: Int) -> List<Revision> {
+  claim result.size == through
+  claim every at in 0..through {
+    identical(@revisions.row((parcel_id, number, at + 1)), some(result[at]))
+  }
+
+  List.filled_by(through, at => {
+    @revisions.get((parcel_id, number, at + 1)) else panic("revisions have no gaps")
+  })
 }
 
 // A parcel's whole history, from its first entry.

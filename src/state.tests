@@ -305,7 +305,7 @@ test "an earlier dealing is never lost, altered or made up" {
 
   var revised = mill()
   revise_sale(edit revised)
-  expect broken_by_cora(state => state.revisions.insert(key, revised.revisions_of("mill", 2)[0]))
+  expect broken_by_cora(state => state.revisions.insert(key, revised.revisions_of("mill", 2, 1)[0]))
     .contains("that it replaced")
   expect broken_from(revised, "cora", :conveyancer, state => state.revisions.remove(key))
     .contains("never edited")
