@@ -8,7 +8,9 @@
   both, so such a revision is refused (see Revisions). Its conveyancer can wait for the notice to end, or
   withdraw and lodge again.
 - Should an application have a limit on its revisions? The ticket gives none, so only the day's bytes
-  limit them, and every reply that shows the application has them all.
+  limit them, and every reply that shows the application has them all. A full day's bytes on one add
+  about 60 ms to revising or deciding it, and a change is stopped at 1 s. So about two weeks of that, with
+  no registrar rejecting it, could leave one too large to decide.
 
 ## Rules that must always hold
 

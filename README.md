@@ -19,7 +19,7 @@ tmp/main &
 |-|-|-|
 | `TOKENS_FILE` | tokens.txt | It's read again when it changes, so removing a line revokes a token within about two seconds. If it's missing or has a bad line, all of the old tokens stay, and the log says so. Removing the last one takes a file with just a comment, and a SIGHUP. A line may have `sha256:HEX` in place of the token |
 | `NOTICE_PERIOD` | 30d | How long a priority notice lasts |
-| `DATA` | data | Where the register is saved. It also has to fit in memory, with a copy of the title for each entry. Once a completion has been lodged, a release from before completions won't open it |
+| `DATA` | data | Where the register is saved. It also has to fit in memory, with a copy of the title for each entry. A release from before revisions won't open it once they're in use, so take a backup before you upgrade |
 | `HOST`, `PORT` | 127.0.0.1, 8080 | |
 
 Here Ann's half is reserved for Cy, a later sale to Di is blocked, and Cy's goes through:
@@ -59,6 +59,16 @@ post $RITA /parcels/house/applications/3/record                                 
 curl -s -H "Authorization: Bearer $SAM" 127.0.0.1:8080/parcels/house              # Di, under charge 5
 ```
 
+A slip in a pending application is fixed under the same number. The registrar then says how many
+revisions they saw:
+
+```sh
+post $CORA /parcels/house/applications '{"dealing":{"type":"release","charge":55}}'   # application 4
+post $CORA /parcels/house/applications/4/revise '{"dealing":{"type":"release","charge":5}}'
+post $RITA /parcels/house/applications/4/record                                       # 409 revised
+post $RITA /parcels/house/applications/4/record '{"revisions":1}'                     # entry 6
+```
+
 ## Routes
 
 | Route | Who | |
@@ -66,12 +76,13 @@ curl -s -H "Authorization: Bearer $SAM" 127.0.0.1:8080/parcels/house            
 | `POST /parcels` | registrar | Registers `{id, description, owners}` as entry 1 |
 | `POST /parcels/:parcel/notices` | conveyancer | Lodges a priority notice for `{dealing}` |
 | `POST /parcels/:parcel/applications` | conveyancer | Lodges `{dealing}`, with `notice` if one protects it |
-| `POST /parcels/:parcel/applications/:number/record` | registrar | Not the name that lodged it, which gets 403 `own_application` |
+| `POST /parcels/:parcel/applications/:number/revise` | its conveyancer | Gives a pending application a new `{dealing}` |
+| `POST /parcels/:parcel/applications/:number/record` | registrar | Not the name that lodged it, which gets 403 `own_application`. Takes `{revisions}`, which is how many they saw, or no body for 0. A wrong count gets 409 `revised` |
 | `POST /parcels/:parcel/applications/:number/reject` | registrar | Takes `{reason}` |
 | `POST /parcels/:parcel/applications/:number/withdraw` | its conveyancer | |
 | `POST /parcels/:parcel/corrections` | registrar | Takes `{reason, amendments}`. It needs only one registrar, and no second person looks at it |
 | `GET /applications?status=pending` | registrar, or a conveyancer for their own | The oldest first. Also `recorded`, `rejected` or `withdrawn` |
-| `GET /parcels/:parcel/applications`, and `…/:number` | the same | Each has its `decisions`, and the notices that it's `blocked_by` |
+| `GET /parcels/:parcel/applications`, and `…/:number` | the same | Each has its `revisions`, its `decisions`, and the notices that it's `blocked_by` |
 | `GET /parcels/:parcel` | any role | Owners, charges and live notices |
 | `GET /owners/:owner/holdings` | any role | |
 | `GET /parcels/:parcel/history`, and `…/:entry/title` | any role | The entries, and the title just after one, or after the whole of its completion |
@@ -80,7 +91,8 @@ A title or an owner's holdings can be asked for `?on=2027-03-01`, which gives wh
 at the end of that day, in UTC. Add `&corrected=true` for what it should have said. That replays the
 history from the first mistake to that date, and gets 504 if it takes over 30 seconds. Lists take
 `limit`, and `from` with the last page's `next`. A write that repeats an `Idempotency-Key` gets its
-first reply. A refusal looks like `{"error":"blocked","message":"…"}`. A GET with a parameter that its
+first reply, or 409 `already_done` if that was too large to keep, as one over 1 MiB is.
+A refusal looks like `{"error":"blocked","message":"…"}`. A GET with a parameter that its
 route doesn't take gets 400 `unknown_name`, with that name in `field`. `GET /healthz` takes anything,
 and needs no token.
 
@@ -99,8 +111,15 @@ A body may have 64 KiB, and a larger one gets 413. A completion needs to leave r
 be lodged under its notice or restored. Lodging it under a notice takes about 15 bytes more than the
 notice did. Restoring it once it's struck out takes up to about 900 more than lodging it, plus the reason.
 
+An application's `revisions` come oldest first. Each has its time as `at`, and the dealing that it
+replaced as `was`. Revising a notice, or changing a dealing's `type`, gets 409 `not_revisable`. A revised
+application keeps its place in the queue, so a live notice limits what it can become. Under its own
+notice it has to match that, or it gets 409 `not_as_notified`. Ahead of a later notice its transfers and
+charges can't change, or it gets 409 `blocked`. A revision to releases alone is free of both.
+
 A conveyancer may lodge 10,000 dealings in a UTC day, and 5,000,000 bytes of them as the registry shows
-them. Past those, they get 409 `too_many_applications` or `too_many_bytes`.
+them. Past those, they get 409 `too_many_applications` or `too_many_bytes`. A revision's dealing counts
+toward the bytes.
 
 A charge is known by the number of the entry that recorded it. An amendment is one of these:
 
@@ -136,6 +155,9 @@ Proved about notices:
   that was lodged under this notice or an earlier live one, with its conveyancer and its dealing.
   The same goes for every step of a completion that has a transfer or a charge among its steps.
   This doesn't cover a registrar's correction, which no notice holds up.
+- While a notice is live, no route changes the transfers and charges of an earlier application, except
+  to leave it with none, or with just the dealing that its own earlier live notice named. That other
+  revisions are accepted is only tested.
 - An application's blockers are just the notices that this rule names, so the index misses none and
   adds none. That the route then records one which has no blockers is only tested.
 - No route chooses an application's place in the queue, or a date. Each takes the next number and the
@@ -144,9 +166,9 @@ Proved about notices:
 
 Proved about completions:
 
-- A change that enters any step of a completion enters all of them, just as they were lodged, in order,
-  with consecutive numbers and one time, and marks the application as recorded. That a change is saved
-  whole through a crash is the store's job, and is only tested.
+- A change that enters any step of a completion enters all of them, just as they were lodged or last
+  revised, in order, with consecutive numbers and one time, and marks the application as recorded. That a
+  change is saved whole through a crash is the store's job, and is only tested.
 - The title that's saved with each step is the one that it leads to from the title before, by the same
   rules as if it were a dealing by itself. That the quotas apply at each step, and which step a refusal
   names, are only tested.
@@ -155,13 +177,22 @@ Proved about completions:
   checked on every change.
 - That no search uses a title from between two steps is checked on every call, and isn't proved.
 
+Proved about revisions:
+
+- Only the conveyancer named on an application revises it, only while it's pending, and never if it's a
+  notice. Its number, its date and the notice that it was lodged under stay as they were.
+- Each change to a dealing adds one revision, which holds the dealing that it replaced. No route edits or
+  erases a revision. That a reply shows them all, and that a dealing keeps its `type`, are only tested.
+- The route that records enters a dealing only if, in that same change, the application has just as many
+  revisions as the registrar said. Reading that count from the body is only tested.
+
 Proved about history:
 
 - No route edits or erases an entry or a past title, or changes an application except by adding a
-  decision. A decision is final, except that a recorded notice can be ended. Entries have no gaps, and
-  are in order of date.
-- A dealing is entered only from a pending application, just as it was lodged, and so at most once.
-  Each recorded dealing has an entry for each of its steps, saved with the title that it leads to.
+  decision or a revision. A decision is final, except that a recorded notice can be ended. Entries have
+  no gaps, and are in order of date.
+- A dealing is entered only from a pending application, just as it was lodged or last revised, and so at
+  most once. Each recorded dealing has an entry for each of its steps, saved with the title that it leads to.
 - No route lets the conveyancer named on an application or a notice record it. That this is who lodged
   it is checked on every change. A correction needs only one registrar, so this doesn't cover it. Nor
   can the server tell that two names are one person.
@@ -172,20 +203,20 @@ Proved about history:
   with every correction gives. Finding the entry for a date, finding an owner's parcels, and writing
   the reply are only tested.
 
-Proved about privacy: who lodged someone else's application, and what it's for, make no difference to
-a parcel's live notices, to what a conveyancer is shown of any one application, or to whether they may
-lodge under a notice. That trusts each handler to pass the real caller. The lists and other replies
-are only tested, by comparing two servers that differ in the secret.
+Proved about privacy: who lodged someone else's application, and what it's for or was revised from, make
+no difference to a parcel's live notices, to what a conveyancer is shown of any one application, or to
+whether they may lodge under a notice. That trusts each handler to pass the real caller. The lists and
+other replies are only tested, by comparing two servers that differ in the secret.
 
 Proved about searches: no route that only reads, apart from `/healthz`, gives an answer without first
 passing the check for unknown parameters. That the check refuses just the right names, that the route
 then uses the others, and that a list refuses a `from` that isn't its own, are only tested.
 
 Checked at run time, on every change, and not proved: only the right role makes each kind of change,
-in their own name, a notice protects only one application at a time, and no lodging takes a conveyancer
-past 5,000,000 bytes in a day. Measuring a dealing's bytes is only tested.
+in their own name, a notice protects only one application at a time, and no lodging or revision takes a
+conveyancer past 5,000,000 bytes in a day. Measuring a dealing's bytes is only tested.
 
 Also only tested: reading requests and shares from JSON, signing in, which roles may read what,
-simultaneous approvals, and crashes. Some of the tests compare the server with a slow model, and
-the scripts in test/ run the built program with the largest titles, the longest completions and a full
+simultaneous approvals and revisions, and crashes. Some of the tests compare the server with a slow model,
+and the scripts in test/ run the built program with the largest titles, the longest completions and a full
 day's quotas.
