@@ -32,6 +32,7 @@ pub fn Chain.new(last: Int, take start: Title, take steps: List<Step>) -> Chain 
 
   var titles: List<Title> = [start]
   for done in 0..steps.size {
+    // It has the title that it began with, and one more for each step so far.
     invariant titles.size == done + 1 and identical(titles[0], old start)
 
     // Each step so far has led from one title to the next.

@@ -11,9 +11,6 @@ pub proof fn equal_title_replays(history: [Act], through: Int, title: Title?, ot
       if is_step(previous, through, act, amendment, title) {
         is_step(previous, through, act, amendment, other)
       }
-    } by {
-      unfold is_step(previous, through, act, amendment, title)
-      unfold is_step(previous, through, act, amendment, other)
     }
   }
 }
