@@ -264,10 +264,11 @@ fn Model.why_not_revised(self, at: Int, deals: [Deal]) -> Text? {
   none
 }
 
-// Mostly picks a pending application, and has a few tries at a dealing of its type.
+// Mostly picks a pending application, often under a notice, and has a few tries at its type.
 fn Model.revise(edit self, edit rng: random.Rng) {
   places = List.filled_by(@lodged.size, at => at).filter(at => @lodged[at].is_open or at % 8 == 0)
-  at = rng.choice(places) else return
+  protected = places.filter(at => @lodged[at].under is not none)
+  at = rng.choice(places + protected + protected) else return
   var deals = copy @lodged[at].deals
   for _ in 0..rng.below(6) {
     deals = @random_deals(edit rng, completions: true)
