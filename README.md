@@ -136,33 +136,41 @@ The proofs take the store's own code and its indexes on trust. Those about the s
 for every route, including any that's added later. Some start from the fact that the data was right
 before the change. That's proved of an empty register, and isn't checked when saved data is opened.
 
+Two gaps apply throughout:
+
+- The proofs about routes say what never happens. That a fair request is accepted, and that what's saved
+  is what was sent, are only tested.
+- The rules about applications and notices don't bind a correction. One registrar can strike out or
+  replace an entry with no application, whatever notices are live. That can move a share, or end or alter
+  a charge, though the history still shows it.
+
 Proved about shares and charges:
 
 - The shares in every title add up to exactly one. A first registration gives each owner just what's
   listed for them, and has no charges.
 - After a transfer, everyone has what they had, plus all that they bought, less all that they sold.
-  A move or a charge needs the owner to hold that much. A charge or a release changes nobody's share.
+  Nobody sells more than they hold, and no one charge is for more than its owner holds. A charge or a
+  release changes nobody's share.
 - In every title, each charge burdens exactly the fraction that it was secured on, and no more of
   anyone's land than they own. Each share that's sold is charged in the same proportion as its
-  seller's holding was, and the rest of the burden stays where it was. No recorded dealing or step
-  but its own release ends a charge or alters its terms.
-- A title refuses a dealing only if a share isn't held, a charge isn't in force, or it's said to be
-  too large. The quotas themselves are only tested.
+  seller's holding was, and the rest of the burden stays where it was. Recording an application never
+  alters a charge's terms, and ends a charge only by releasing it.
+- A title refuses a dealing only because a share isn't held, a charge isn't in force, or the title would
+  be too large. What counts as too large is only tested.
 
 Proved about notices:
 
 - While a notice is live, no route records a transfer or a charge that was lodged after it, unless
   that was lodged under this notice or an earlier live one, with its conveyancer and its dealing.
   The same goes for every step of a completion that has a transfer or a charge among its steps.
-  This doesn't cover a registrar's correction, which no notice holds up.
-- While a notice is live, no route changes the transfers and charges of an earlier application, except
-  to leave it with none, or with just the dealing that its own earlier live notice named. That other
-  revisions are accepted is only tested.
-- An application's blockers are just the notices that this rule names, so the index misses none and
-  adds none. That the route then records one which has no blockers is only tested.
+  This doesn't promise that the protected dealing will still fit the title. An earlier application may
+  take its share, or a later one may release a charge that it was going to release.
+- The notices that are found to block an application are just those that the rule above names.
+- While a notice is live, an earlier application can't be revised to have different transfers or charges.
+  It may still become releases alone, or just the dealing that its own earlier live notice named.
 - No route chooses an application's place in the queue, or a date. Each takes the next number and the
-  current time, and a parcel's time never goes back. That a notice lasts for the configured period is
-  only tested.
+  current time, or the time of the parcel's last change if that's later. That a notice lasts for the
+  configured period is only tested.
 
 Proved about completions:
 
@@ -172,9 +180,8 @@ Proved about completions:
 - The title that's saved with each step is the one that it leads to from the title before, by the same
   rules as if it were a dealing by itself. That the quotas apply at each step, and which step a refusal
   names, are only tested.
-- The test behind `completion_split` finds a history split just when the latest amendments strike out
-  one step of a completion and not the step next to it. That no route gets past it isn't proved, but is
-  checked on every change.
+- The check behind `completion_split` fails just when a correction would leave a completion partly struck
+  out. That no route skips it isn't proved, but is checked on every change.
 - That no search uses a title from between two steps is checked on every call, and isn't proved.
 
 Proved about revisions:
@@ -183,6 +190,7 @@ Proved about revisions:
   notice. Its number, its date and the notice that it was lodged under stay as they were.
 - Each change to a dealing adds one revision, which holds the dealing that it replaced. No route edits or
   erases a revision. That a reply shows them all, and that a dealing keeps its `type`, are only tested.
+  An application with tens of megabytes of revisions may be too large to show, as REVIEWS.md says.
 - The route that records enters a dealing only if, in that same change, the application has just as many
   revisions as the registrar said. Reading that count from the body is only tested.
 
@@ -194,11 +202,10 @@ Proved about history:
 - A dealing is entered only from a pending application, just as it was lodged or last revised, and so at
   most once. Each recorded dealing has an entry for each of its steps, saved with the title that it leads to.
 - No route lets the conveyancer named on an application or a notice record it. That this is who lodged
-  it is checked on every change. A correction needs only one registrar, so this doesn't cover it. Nor
-  can the server tell that two names are one person.
+  it is checked on every change. The server can't tell that two names are one person.
 - Every saved title, including a correction's, is what replaying the whole history up to then gives,
   with the latest amendment to each entry. A correction amends only earlier entries. Which kinds of
-  amendment suit an entry, and that a fair correction is accepted, are only tested.
+  amendment suit an entry is only tested.
 - For a given entry, a search uses that title, or with `corrected=true` the one that a whole replay
   with every correction gives. Finding the entry for a date, finding an owner's parcels, and writing
   the reply are only tested.
