@@ -65,3 +65,52 @@ The owner has already accepted these three, which still happen:
   and queries, and dates from year 0 to 9999.
 - Searches by date over 40 days of shifted clock, with and without `corrected`, and a notice's expiry.
 - The largest titles, where each approval took under half a second, and lists of the largest dealings.
+
+## 2027-01-06, a second review, of f50e942
+
+I looked where the review above didn't, and found no new bug. The code hasn't changed since then, so its
+two bugs stand. I didn't try them again, and didn't shift the clock.
+
+### For the owner to decide
+
+I saw each of these on the built server. The first four follow NOTES.md, but could hurt a user.
+
+- **Should one wrong release in a completion be correctable?** Ann and bo own half each, under charges 2
+  and 3. A completion releases 2, releases 3 by mistake, sells ann's half to di, and charges it, as entries
+  4 to 7. Striking entry 5 gets `completion_split`. Replacing it with a release of 2, or of no real charge,
+  gets `no_such_charge`, and with a charge, `not_amendable`. Striking all four brings charge 3 back, but
+  also takes away di's land and her lender's charge. A new charge wouldn't mend the dates in between.
+- **Should a buyer be told that an earlier application is pending?** Carl lodges a completion that
+  releases charge 99, which doesn't exist, and sells ann's land to zed. It can't be recorded, and stays
+  pending. The title doesn't show it. Cora lodges a notice and a sale to di, with nothing in `blocked_by`.
+  Carl then revises 99 to the real charge, which a notice doesn't stop. His sale is recorded, and di's gets
+  `share_not_held`. So a sale can be parked, out of a buyer's sight, and set off after their notice.
+- **Should a release be able to name a charge that isn't recorded yet?** On a new parcel, cora lodges a
+  charge of ann's half, and a release of charge 2, which is the number that she expects. Carl's pending
+  charge of bo's half, which she can't see, is recorded first and takes that number. Her release then ends
+  bo's mortgage, and leaves ann's. A release names no lender, so the registrar has nothing to compare.
+- **Are a title's quotas enough for a block of flats?** With 150 equal shares, each bought with a
+  mortgage, the 101st purchase gets `title_too_large`. So does the 1,000th sale of 1,200 shares by a
+  developer who has one mortgage, since each buyer counts as a holding and a burden.
+- **Should a notice be endable when memory is full?** Each sale on a parcel of 1,500 owners takes about
+  180 KB for good. With `STET_MEMORY=512M`, writes got 507 after 2,047 sales, including withdrawing or
+  rejecting a notice on another parcel. Searches and a restart still worked.
+- **Should README.md say how to take a backup?** I killed the server, and cut its journal in half, as an
+  unfinished copy would. It started with 150 of 201 entries, and logged only that it had removed 891
+  incomplete bytes. That's how the store recovers from a crash. After a clean stop, it refuses a cut file.
+
+### What I tried, on the built server
+
+- Registers written by three earlier releases (dedef8c, 21a1f5f and 7e85444), upgraded directly and in
+  turn. Titles, histories, lists, cursors and repeated keys gave the same answers, apart from the new
+  `revisions`. Old applications could be revised and recorded. Going back was refused, and lost nothing.
+- Each data file missing, emptied, cut short or with a bit flipped. The data folder replaced or removed
+  while in use, reached through a link or a broken one, and opened by a second server.
+- Long completions that were withdrawn, rejected, stripped of their notice, or cut off by a stop or a kill,
+  while being worked out. Twelve at once, with other callers meanwhile. Simultaneous repeats of one key, for
+  a long completion and for a long correction. Each was entered whole and once, or not at all.
+- 100,000 parcels with one owner, a history of 200,000 entries, and 6,000 sales among 1,500 owners. No
+  search, correction or restart took two seconds.
+- A misspelt owner with 120 later sales, which is past one correction's limit. It can be done in two.
+- Cursors that were cut, mistyped or from another list, odd paths, chunked and mislabeled approvals, odd
+  files of tokens, and odd values of `NOTICE_PERIOD`.
