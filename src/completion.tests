@@ -5,18 +5,10 @@ import server/scenarios { Reply, day, kill, move_clock, start }
 import ./samples
 import ./scenes { charge, complete, completion, conveyancer, holdings_at, lodge, mill_owners }
 import ./scenes { path_of, record, refusal, registrar, release, rival, sale, searcher, with_server }
-import ./scenes { amend, long_purchase, strike, swap_in }
+import ./scenes { amend, long_purchase, mill_title, refusal_at, strike, summary, swap_in }
+import ./scenes { with_mortgage }
 
 with scenarios
-
-// Ann owns all of the mill. Application 1 charged it, and is entry 2.
-fn with_mortgage(scene: fn()) {
-  with_server(() => {
-    scenes.register_to_ann("mill")
-    complete(charge("ann", "1"))
-    scene()
-  })
-}
 
 fn purchase_steps() -> List<Text> {
   moves = [samples.move("ann", "cy", "1/2"), samples.move("ann", "di", "1/2")]
@@ -24,21 +16,6 @@ fn purchase_steps() -> List<Text> {
 }
 
 fn purchase() -> Text { completion(purchase_steps()) }
-
-// A title's last entry, owners and charges, as in "entry 2: ann 1/1; 2 on ann 1/1".
-fn summary(title: Reply) -> Text {
-  var text = "entry {title.int_at("entry")}: {holdings_at(title, "owners")}"
-  for at in 0..title.int_at("charges.size") {
-    burdens = holdings_at(title, "charges.{at}.burdens")
-    text.add("; {title.int_at("charges.{at}.number")} on {burdens}")
-  }
-
-  text
-}
-
-fn mill_title() -> Text { summary(searcher().get("/parcels/mill")) }
-
-fn refusal_at(reply: Reply) -> Text { "{refusal(reply)} at {reply.text_at("field")}" }
 
 test "each step is an entry of its own, and they outlast a kill" {
   with_mortgage(() => {

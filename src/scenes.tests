@@ -134,3 +134,27 @@ pub fn mill_owners() -> Text { holdings_at(searcher().get("/parcels/mill"), "own
 
 // The status and the code of a refusal, as in "409 blocked".
 pub fn refusal(reply: Reply) -> Text { "{reply.status()} {reply.text_at("error")}" }
+
+// A title's last entry, owners and charges, as in "entry 2: ann 1/1; 2 on ann 1/1".
+pub fn summary(title: Reply) -> Text {
+  var text = "entry {title.int_at("entry")}: {holdings_at(title, "owners")}"
+  for at in 0..title.int_at("charges.size") {
+    burdens = holdings_at(title, "charges.{at}.burdens")
+    text.add("; {title.int_at("charges.{at}.number")} on {burdens}")
+  }
+
+  text
+}
+
+pub fn mill_title() -> Text { summary(searcher().get("/parcels/mill")) }
+
+pub fn refusal_at(reply: Reply) -> Text { "{refusal(reply)} at {reply.text_at("field")}" }
+
+// Ann owns all of the mill. Application 1 charged it, and is entry 2.
+pub fn with_mortgage(scene: fn()) {
+  with_server(() => {
+    register_to_ann("mill")
+    complete(charge("ann", "1"))
+    scene()
+  })
+}
