@@ -1,0 +1,49 @@
+// What a release can and can't do to other people's dealings, through the routes.
+import server/scenarios
+import ./scenes {
+  charge, completion, conveyancer, lodge, lodge_under, mill_title, notify, record, record_as_seen,
+}
+import ./scenes { refusal, refusal_at, release, revise, rival, sale, with_mortgage, withdraw }
+
+with scenarios
+
+fn all_to(buyer: Str) -> Text { sale("ann", buyer, "1") }
+
+test "after an early release, the step that's left is lodged under the same notice" {
+  with_mortgage(() => {
+    purchase = completion([release(2), all_to("di")])
+    notice = notify(conveyancer(), purchase)
+    protected = lodge_under(conveyancer(), notice, purchase)
+    competing = lodge(rival(), all_to("zed"))
+    expect record(lodge(rival(), release(2))).int_at("decisions.0.entry") == 3
+    expect refusal_at(record(protected)) == "409 no_such_charge at dealing.steps[0]"
+    expect refusal(lodge_under(conveyancer(), notice, all_to("di"))) == "409 notice_used"
+
+    expect withdraw(conveyancer(), protected).status() == 200
+    expect refusal(lodge_under(conveyancer(), notice, sale("ann", "di", "1/2")))
+      == "409 not_as_notified"
+    rest = lodge_under(conveyancer(), notice, all_to("di"))
+    expect rest.status() == 201
+      and rest.int_at("number") == 6
+      and rest.json_at("blocked_by") == "[]"
+    expect record(rest).int_at("decisions.0.entry") == 4 and mill_title() == "entry 4: di 1/1"
+    expect refusal(record(competing)) == "409 blocked"
+  })
+}
+
+test "after an early release, a protected completion is revised to its other steps, in order" {
+  with_mortgage(() => {
+    (sold, charged) = (all_to("di"), charge("di", "1"))
+    purchase = completion([release(2), sold, charged])
+    protected = lodge_under(conveyancer(), notify(conveyancer(), purchase), purchase)
+    expect notify(rival(), all_to("zed")).int_at("number") == 4
+    expect record(lodge(rival(), release(2))).int_at("decisions.0.entry") == 3
+    for other in [completion([release(2), sold]), completion([charged, sold])] {
+      expect refusal(revise(conveyancer(), protected, other)) == "409 not_as_notified"
+    }
+
+    expect revise(conveyancer(), protected, completion([sold, charged])).status() == 200
+    expect record_as_seen(protected, 1).int_at("decisions.0.entry") == 4
+    expect mill_title() == "entry 5: di 1/1; 5 on di 1/1"
+  })
+}
