@@ -245,6 +245,24 @@ fn type_of(deals: [Deal]) -> Text {
 
 fn competing(deals: [Deal]) -> List<Deal> { deals.filter(deal => deal is not :pay_off(_)) }
 
+// Every dealing that a notice covers: its own, with any of the releases left out.
+fn covered_by(notified: [Deal]) -> List<List<Deal>> {
+  var ways: List<List<Deal>> = [[]]
+  for deal in notified {
+    with_it = ways.map(way => way + [deal])
+    ways = if deal is :pay_off(_) { ways + with_it } else { with_it }
+  }
+
+  ways
+}
+
+// Often leaves out releases, and now and then another deal, or changes their order.
+fn near_to(notified: [Deal], edit rng: random.Rng) -> List<Deal> {
+  var deals = notified.filter(deal => rng.below(if deal is :pay_off(_) { 2 } else { 8 }) > 0)
+  if rng.below(8) == 0 { rng.shuffle(edit deals) }
+  if deals.is_empty() { copy notified } else { deals }
+}
+
 fn Model.why_not_revised(self, at: Int, deals: [Deal]) -> Text? {
   lodged = @lodged[at]
   if not lodged.is_open { return "already_decided" }
@@ -254,7 +272,7 @@ fn Model.why_not_revised(self, at: Int, deals: [Deal]) -> Text? {
 
   if competing(deals).is_empty() { return none }
   if lodged.under is some(own) and @is_live(own) {
-    if deals != @lodged[own].deals { return "not_as_notified" }
+    if not covered_by(@lodged[own].deals).has(copy deals) { return "not_as_notified" }
   } else if competing(deals) != competing(lodged.deals) {
     for later in at..@lodged.size {
       if @is_live(later) { return "blocked" }
@@ -275,6 +293,10 @@ fn Model.revise(edit self, edit rng: random.Rng) {
     if type_of(deals) == type_of(@lodged[at].deals) { break }
   }
 
+  if @lodged[at].under is some(own) and rng.below(2) == 0 {
+    deals = near_to(@lodged[own].deals, edit rng)
+  }
+
   body = `{"dealing":` + dealing_json(deals) + "}"
   reply = pat_as_conveyancer().post("/parcels/mill/applications/{at + 1}/revise", body)
   if @why_not_revised(at, deals) is some(code) {
@@ -292,18 +314,22 @@ fn Model.revise(edit self, edit rng: random.Rng) {
   if rng.below(3) == 0 { @record(at) }
 }
 
-fn Model.use_notice(edit self, at: Int, records: Bool = true) {
-  deals = @lodged[at].deals
+fn Model.use_notice(edit self, edit rng: random.Rng, at: Int, records: Bool = true) {
+  deals = near_to(@lodged[at].deals, edit rng)
   body = json.object()
     .put("notice", at + 1)
     .finish()
     .replace("}", `,"dealing":` + dealing_json(deals) + "}")
   reply = pat_as_conveyancer().post("/parcels/mill/applications", body)
-  if @is_live(at) and @lodged.all(other => other.under != at or other.is_rejected) {
+  if not @is_live(at) {
+    expect scenes.refusal(reply) == "409 no_live_notice"
+  } else if not covered_by(@lodged[at].deals).has(deals) {
+    expect scenes.refusal(reply) == "409 not_as_notified"
+  } else if @lodged.any(other => other.under == at and not other.is_rejected) {
+    expect scenes.refusal(reply) == "409 notice_used"
+  } else {
     @lodge(Lodged { deals, under: at }, reply)
     if records { @record(@lodged.size - 1) }
-  } else {
-    expect reply.status() == 409
   }
 }
 
@@ -426,7 +452,7 @@ fn Model.step(edit self, edit rng: random.Rng, run: Run) {
   match rng.below(run.choices) {
     0 | 1 =>
       @lodge(Lodged { deals, notice_on: @today }, scenes.notify(pat_as_conveyancer(), dealing))
-    2 | 3 | 4 if not @lodged.is_empty() => @use_notice(recent)
+    2 | 3 | 4 if not @lodged.is_empty() => @use_notice(edit rng, recent)
     5 | 6 if not @lodged.is_empty() => @record(recent)
     7 if not @lodged.is_empty() => @reject(recent, is_withdrawal: rng.below(2) == 0)
     8 if not @entries.is_empty() => @amend([(rng.below(@entries.size), [])])
@@ -435,7 +461,7 @@ fn Model.step(edit self, edit rng: random.Rng, run: Run) {
     18..=20 => @amend_together(edit rng)
     21 | 22 => @lodge(Lodged { deals }, scenes.lodge(pat_as_conveyancer(), dealing))
     23..=26 if @lodged.find_last_where(it => it.notice_on is not none) is some(notice) =>
-      @use_notice(notice, records: false)
+      @use_notice(edit rng, notice, records: false)
     27..=35 => @revise(edit rng)
     else => {
       @lodge(Lodged { deals }, scenes.lodge(pat_as_conveyancer(), dealing))

@@ -47,3 +47,36 @@ test "after an early release, a protected completion is revised to its other ste
     expect mill_title() == "entry 5: di 1/1; 5 on di 1/1"
   })
 }
+
+// Several steps are a completion.
+fn dealing_of(steps: [Text]) -> Text {
+  if steps.size == 1 { steps[0] } else { completion(steps) }
+}
+
+test "whichever releases go first, the rest of a protected purchase is recorded in its place" {
+  set_time_limit(120s)
+  var steps: List<Text> = [all_to("di")]
+  if each(false, true) { steps.push(charge("di", "1")) }
+  for number in [2, 3] { steps.insert(each(0..=steps.size), release(number)) }
+  early = [release(2), release(3)].filter(_ => each(false, true))
+  rest = steps.filter(step => not early.has(step))
+  revises = rest.size > 1 and each(false, true)
+  with_mortgage(() => {
+    scenes.complete(charge("ann", "1/2"))
+    notice = notify(conveyancer(), completion(steps))
+    protected = lodge_under(conveyancer(), notice, completion(steps))
+    competing = lodge_under(rival(), notify(rival(), all_to("zed")), all_to("zed"))
+    for released in early { expect record(lodge(rival(), released)).status() == 200 }
+
+    ready = if revises {
+      revise(conveyancer(), protected, dealing_of(rest))
+    } else {
+      _ = withdraw(conveyancer(), protected)
+      lodge_under(conveyancer(), notice, dealing_of(rest))
+    }
+
+    expect ready.status() < 300 and refusal(record(competing)) == "409 blocked"
+    expect record_as_seen(ready, ready.int_at("revisions.size")).status() == 200
+    expect scenes.mill_owners() == "di 1/1"
+  })
+}
