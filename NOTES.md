@@ -40,6 +40,7 @@
 15. What's entered is the application's latest dealing, and the one that the registrar approved, even
     when a revision and an approval arrive together.
 16. Nobody else can revise my application, and none of its earlier dealings is ever lost.
+17. While my notice is live, no release costs my purchase its priority.
 
 ## Other rules
 
@@ -66,8 +67,8 @@ Applications
 Revisions
 - A revision's refusals come in this order: 403, 404, 400, `already_decided`, `not_revisable`,
   `not_as_notified` or `blocked`, and `too_many_bytes`.
-- While the notice that an application was lodged under is live, revising it to anything but that
-  notice's dealing gets 409 `not_as_notified`. Once the notice has ended, it's revised like any other.
+- While the notice that an application was lodged under is live, revising it to a dealing that the notice
+  doesn't cover gets 409 `not_as_notified`. Once the notice has ended, it's revised like any other.
 - Any other application can't have its transfers and charges, or their order, changed while a notice
   that was lodged after it is live, even its own conveyancer's. That gets 409 `blocked`.
 - Neither of those stops a revision to releases alone, since no notice holds those up.
@@ -99,9 +100,9 @@ Notices
   expires or is withdrawn or rejected, even once its transaction is recorded.
 - Overlapping notices queue in the order that they were lodged. Each one's period runs from its own
   lodging, even while it waits, and a change to the setting only affects new ones.
-- A notice protects one application by the same conveyancer, which has to name the notice and have the
-  very same dealing, with a completion's steps in the same order. If that's rejected or withdrawn, they
-  may lodge it again.
+- A notice protects one application by the same conveyancer, which has to name the notice and have a
+  dealing that it covers. That's the notice's own, with any of its releases left out and the other steps
+  in the same order. If the application is rejected or withdrawn, they may lodge another.
 - Protection ends with the notice. An application that's still pending then has only its own place.
 - A notice blocks later charges as well as transfers, including its own conveyancer's others. It never
   blocks a release or a correction, so a correction can take away the share that it was to protect.

@@ -107,6 +107,10 @@ A completion has 2 to 20 steps, of the other three kinds. Each becomes an entry 
 and `steps` beside its `dealing`. If one fails, nothing is entered, and the 409 has a `field` such as
 "dealing.steps[0]". A notice blocks a completion unless all of its steps are releases.
 
+A notice covers its dealing with any of the releases left out, and the other steps in the same order. So
+if someone else releases a charge first, revise the completion to leave that release out. Where one step
+is left, withdraw the completion, and lodge that step under the same notice.
+
 A body may have 64 KiB, and a larger one gets 413. A completion needs to leave room under that limit, to
 be lodged under its notice or restored. Lodging it under a notice takes about 15 bytes more than the
 notice did. Restoring it once it's struck out takes up to about 900 more than lodging it, plus the reason.
@@ -114,7 +118,7 @@ notice did. Restoring it once it's struck out takes up to about 900 more than lo
 An application's `revisions` come oldest first. Each has its time as `at`, and the dealing that it
 replaced as `was`. Revising a notice, or changing a dealing's `type`, gets 409 `not_revisable`. A revised
 application keeps its place in the queue, so a live notice limits what it can become. Under its own
-notice it has to match that, or it gets 409 `not_as_notified`. Ahead of a later notice its transfers and
+notice it has to be covered, or it gets 409 `not_as_notified`. Ahead of a later notice its transfers and
 charges can't change, or it gets 409 `blocked`. A revision to releases alone is free of both.
 
 A conveyancer may lodge 10,000 dealings in a UTC day, and 5,000,000 bytes of them as the registry shows
@@ -161,13 +165,16 @@ Proved about shares and charges:
 Proved about notices:
 
 - While a notice is live, no route records a transfer or a charge that was lodged after it, unless
-  that was lodged under this notice or an earlier live one, with its conveyancer and its dealing.
-  The same goes for every step of a completion that has a transfer or a charge among its steps.
-  This doesn't promise that the protected dealing will still fit the title. An earlier application may
-  take its share, or a later one may release a charge that it was going to release.
+  that was lodged under this notice or an earlier live one, by its conveyancer and for a dealing that it
+  covers. The same goes for every step of a completion that has a transfer or a charge among its steps.
+  This doesn't promise that the protected dealing will still fit the title, since an earlier application
+  may take its share.
+- A notice covers just its dealing with any of the releases left out, so never other transfers or charges
+  than it named. That what's left after someone else's release can be lodged or revised under the notice,
+  and then recorded, is only tested.
 - The notices that are found to block an application are just those that the rule above names.
 - While a notice is live, an earlier application can't be revised to have different transfers or charges.
-  It may still become releases alone, or just the dealing that its own earlier live notice named.
+  It may still become releases alone, or a dealing that its own earlier live notice covers.
 - No route chooses an application's place in the queue, or a date. Each takes the next number and the
   current time, or the time of the parcel's last change if that's later. That a notice lasts for the
   configured period is only tested.

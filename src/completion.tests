@@ -80,7 +80,7 @@ test "a completion has 2 to 20 valid steps, and none is a completion" {
   })
 }
 
-test "a notice protects a completion with the very same steps, in the same order" {
+test "a notice protects a completion with all of its transfers and charges, in the same order" {
   with_mortgage(() => {
     notice = scenes.notify(conveyancer(), purchase())
     competing = lodge(rival(), sale("ann", "ed", "1"))

@@ -58,6 +58,57 @@ pub fn Dealing.transfers_and_charges(self) -> List<Step> {
   @steps().filter(step => step is not :release(_))
 }
 
+// Whether a notice for this dealing protects the other. Anyone's release may be recorded ahead of a
+// notice, so the other may leave out any of its releases.
+pub fn Dealing.covers(self, other: Dealing) -> Bool {
+  claim result == leaves_out_releases(@steps(), other.steps())
+
+  // A notice reserves no other transfer or charge than it named, and always protects its own
+  // dealing.
+  claim if result { other.transfers_and_charges() == @transfers_and_charges() }
+  claim if other == self { result }
+
+  (notified, wanted) = (@steps(), other.steps())
+  var found = 0
+  for at, step in notified {
+    invariant 0 <= found <= wanted.size
+    invariant leaves_out_releases(notified, wanted)
+      == leaves_out_releases(notified[at..], wanted[found..])
+
+    if wanted.get(found) == step {
+      proof first_release_may_go(notified[at + 1..], wanted[found..])
+      found += 1
+    } else if step is not :release(_) {
+      return false
+    }
+  }
+
+  found == wanted.size
+}
+
+// Whether `part` is `whole` with any of its releases left out, and its other steps in the same
+// order.
+pub spec fn leaves_out_releases(whole: [Step], part: [Step]) -> Bool {
+  claim if part == whole { result }
+  claim if result {
+    part.filter(step => step is :transfer(_) | :charge(_))
+      == whole.filter(step => step is :transfer(_) | :charge(_))
+  }
+
+  first = whole.first() else return part.is_empty()
+  (part.first() == first and leaves_out_releases(whole[1..], part[1..]))
+    or (first is :release(_) and leaves_out_releases(whole[1..], part))
+}
+
+// So it does no harm to match a release with the first one that's the same.
+proof fn first_release_may_go(whole: [Step], part: [Step]) {
+  claim if part.first() is some(:release(_)) and leaves_out_releases(whole, part) {
+    leaves_out_releases(whole, part[1..])
+  }
+
+  if not whole.is_empty() { first_release_may_go(whole[1..], part) }
+}
+
 // How many shares it moves, in all. That's what the time to work out its titles depends on.
 pub fn Dealing.move_count(self) -> Int {
   @steps().sum(step => if step is :transfer(transfer) { transfer.moves.size } else { 0 })

@@ -51,15 +51,15 @@ fn lodge_dealing(
   })
 }
 
-// A notice protects one application, which is by the same conveyancer and for the very dealing that
-// the notice named.
+// A notice protects one application, which is by the same conveyancer and for a dealing that the
+// notice covers.
 pub fn check_protection(state: State, parcel: Str, number: Int, application: Application) {
   is_live = state.live_notices(parcel, application.lodged_at).any(notice => notice.number == number)
   if not is_live or state.application(parcel, number).conveyancer != application.conveyancer {
     fail error.conflict("you have no live notice with that number", code: "no_live_notice")
   }
 
-  if state.application(parcel, number).dealing != application.dealing {
+  if not state.application(parcel, number).dealing.covers(application.dealing) {
     fail error.conflict("that notice is for another dealing", code: "not_as_notified")
   }
 

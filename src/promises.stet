@@ -63,8 +63,8 @@ spec fn State.is_dated(self) -> Bool {
   }
 }
 
-// A protected application came after its notice, and has the same conveyancer. It has the same
-// dealing too, unless that's of releases alone, or the notice has ended.
+// A protected application came after its notice, and has the same conveyancer. The notice covers
+// its dealing too, unless that's of releases alone, or the notice has ended.
 spec fn State.is_as_notified(self) -> Bool {
   every id: Text {
     every number: Int {
@@ -75,7 +75,7 @@ spec fn State.is_as_notified(self) -> Bool {
           and @applications.row((id, own)) is some(notice)
           and notice.kind is :notice(_)
           and notice.conveyancer == application.conveyancer
-          and (notice.dealing == application.dealing
+          and (leaves_out_releases(notice.dealing.steps(), application.dealing.steps())
             or not sells_or_charges(application.dealing)
             or @live_until(id, own, parcel.changed_at) is none)
       }
@@ -87,12 +87,12 @@ spec fn State.is_notice_of(self, parcel_id: Str, number: Int, application: Appli
   @applications.row((parcel_id, number)) is some(notice)
     and notice.kind is :notice(_)
     and notice.conveyancer == application.conveyancer
-    and notice.dealing == application.dealing
+    and leaves_out_releases(notice.dealing.steps(), application.dealing.steps())
 }
 
 // While my notice is live, a transfer or a charge is entered only if it was lodged before my
-// notice, or is just what was announced by my notice or an earlier live one. The same goes for
-// every step of a completion that has one.
+// notice, or is covered by my notice or an earlier live one. The same goes for every step of a
+// completion that has one.
 spec fn respects_notices(before: State, after: State) -> Bool {
   every id: Text {
     every number: Int {
@@ -118,7 +118,7 @@ spec fn respects_notices(before: State, after: State) -> Bool {
 }
 
 // Nor does an application that's ahead of my live notice come to have other transfers or charges
-// than it had, unless it's then just what was announced by an earlier live notice.
+// than it had, unless it's then covered by an earlier live notice.
 spec fn revisions_respect_notices(before: State, after: State, now: Moment) -> Bool {
   every id: Text {
     every number: Int {

@@ -58,7 +58,7 @@ fn check_notices(state: State, parcel: Str, number: Int, dealing: Dealing, now: 
   application = state.application(parcel, number)
   live = state.live_notices(parcel, now)
   if application.protected_by() is some(own) and live.any(notice => notice.number == own) {
-    if dealing == state.application(parcel, own).dealing { return }
+    if state.application(parcel, own).dealing.covers(dealing) { return }
     fail error.conflict("its notice is for another dealing", code: "not_as_notified")
   }
 

@@ -8,7 +8,7 @@ import server/store
 import ./access { Role }
 import ./application { Application, ApplicationIndexes, Decision, Kind, Revision, RevisionIndexes }
 import ./chain { Chain }
-import ./dealing { Dealing }
+import ./dealing { Dealing, leaves_out_releases }
 import ./entry { Act, Amendment, Entry, EntryIndexes, Recording }
 import ./priority { Notice }
 import ./replay { Replay }
@@ -243,7 +243,7 @@ pub State is saved_state.Stored {
     })
 
     kept_as_notified =
-      tx.keeps_rule("a notice protects only what it named, while it's live", as_notified)
+      tx.keeps_rule("a notice protects only what it covers, while it's live", as_notified)
     proved require kept_as_notified
 
     in_turn = entries.all_changes(before.entries, ((parcel, _), _, now) => {
@@ -342,7 +342,7 @@ fn State.cuts_in(self, parcel_id: Str, number: Int, revision: Revision) -> Bool 
 }
 
 // Whether the notice is live, and the application was lodged under it by its own conveyancer, for
-// the dealing that it named.
+// a dealing that it covers.
 fn State.protects(self, parcel_id: Str, notice_number: Int, number: Int, now: Moment) -> Bool {
   notice = @applications.get((parcel_id, notice_number)) else return false
   application = @applications.get((parcel_id, number)) else return false
@@ -351,7 +351,7 @@ fn State.protects(self, parcel_id: Str, notice_number: Int, number: Int, now: Mo
     and notice.stands()
     and application.kind == Kind.protected(notice_number)
     and application.conveyancer == notice.conveyancer
-    and application.dealing == notice.dealing
+    and notice.dealing.covers(application.dealing)
 }
 
 // Whether all that has changed in a parcel has that parcel's time, and has moved its clock on to

@@ -390,8 +390,30 @@ test "a notice protects only its own conveyancer and dealing" {
     protected(sale("ann", "cy", "1/8"), 2),
     protected(sale("ann", "cy", "1/8"), 7),
   ] {
-    expect broken_by_lodging(application).contains("only what it named")
+    expect broken_by_lodging(application).contains("only what it covers")
   }
+}
+
+test "under a notice for a completion, only its releases may be left out" {
+  steps = purchase().filter(_ => each(false, true))
+  if steps.is_empty() { return }
+
+  var before = mill()
+  notice = before.lodge("mill", Application {
+    ..lodged(steps[0], :notice(today + 24h)),
+    dealing: samples.completion(purchase()),
+  })
+
+  var application = protected(steps[0], notice)
+  if steps.size > 1 { application.dealing = samples.completion(steps) }
+  expect broken_from(before, "cora", :conveyancer, state => {
+    _ = state.lodge("mill", application)
+  })
+    == if steps.ends_with(purchase()[1..]) {
+      "none"
+    } else {
+      "a notice protects only what it covers, while it's live"
+    }
 }
 
 test "a revision takes nothing new past a later notice, or under its own" {
