@@ -80,3 +80,21 @@ test "whichever releases go first, the rest of a protected purchase is recorded 
     expect scenes.mill_owners() == "di 1/1"
   })
 }
+
+test "a sale that's parked behind a failing release can't be set off after a notice" {
+  with_mortgage(() => {
+    (failing, mended) =
+      (completion([release(2), release(2), all_to("zed")]), completion([release(2), all_to("zed")]))
+    parked = lodge(rival(), failing)
+    expect refusal_at(record(parked)) == "409 no_such_charge at dealing.steps[1]"
+    notice = notify(conveyancer(), all_to("di"))
+    protected = lodge_under(conveyancer(), notice, all_to("di"))
+    expect refusal(revise(rival(), parked, mended)) == "409 blocked"
+    expect revise(rival(), parked, failing).status() == 200
+    expect record(protected).int_at("decisions.0.entry") == 3
+    expect mill_title() == "entry 3: di 1/1; 2 on di 1/1"
+
+    expect withdraw(conveyancer(), notice).status() == 200
+    expect revise(rival(), parked, mended).status() == 200
+  })
+}
