@@ -164,6 +164,11 @@ data Model {
   lodged: List<Lodged> = [],
 }
 
+// The numbers of the entries that recorded a charge, whatever has become of it.
+fn Model.charges(self) -> List<Int> {
+  @recorded.filter_map((at, deal) => if deal is :mortgage(_, _) { at + 2 } else { none })
+}
+
 fn Model.is_live(self, at: Int) -> Bool {
   @lodged[at].notice_on is some(on) and @today < on + 30 and not @lodged[at].is_rejected
 }
@@ -243,8 +248,6 @@ fn type_of(deals: [Deal]) -> Text {
   if deals.size == 1 { deals[0].kind() } else { "completion" }
 }
 
-fn competing(deals: [Deal]) -> List<Deal> { deals.filter(deal => deal is not :pay_off(_)) }
-
 // Every dealing that a notice covers: its own, with any of the releases left out.
 fn covered_by(notified: [Deal]) -> List<List<Deal>> {
   var ways: List<List<Deal>> = [[]]
@@ -270,10 +273,10 @@ fn Model.why_not_revised(self, at: Int, deals: [Deal]) -> Text? {
     return "not_revisable"
   }
 
-  if competing(deals).is_empty() { return none }
+  if deals.all(deal => deal is :pay_off(_)) { return none }
   if lodged.under is some(own) and @is_live(own) {
     if not covered_by(@lodged[own].deals).has(copy deals) { return "not_as_notified" }
-  } else if competing(deals) != competing(lodged.deals) {
+  } else if deals != lodged.deals {
     for later in at..@lodged.size {
       if @is_live(later) { return "blocked" }
     }
@@ -282,19 +285,23 @@ fn Model.why_not_revised(self, at: Int, deals: [Deal]) -> Text? {
   none
 }
 
-// Mostly picks a pending application, often under a notice, and has a few tries at its type.
+// Mostly picks a pending application, often under a notice or with a release among other deals, and
+// has a few tries at its type.
 fn Model.revise(edit self, edit rng: random.Rng) {
   places = List.filled_by(@lodged.size, at => at).filter(at => @lodged[at].is_open or at % 8 == 0)
   protected = places.filter(at => @lodged[at].under is not none)
-  at = rng.choice(places + protected + protected) else return
+  mixed = places.filter(
+    at => 0 < @lodged[at].deals.count(deal => deal is :pay_off(_)) < @lodged[at].deals.size
+  )
+  at = rng.choice(places + protected + protected + mixed + mixed) else return
   var deals = copy @lodged[at].deals
   for _ in 0..rng.below(6) {
     deals = @random_deals(edit rng, completions: true)
     if type_of(deals) == type_of(@lodged[at].deals) { break }
   }
 
-  if @lodged[at].under is some(own) and rng.below(2) == 0 {
-    deals = near_to(@lodged[own].deals, edit rng)
+  if rng.below(2) == 0 {
+    deals = near_to(@lodged[@lodged[at].under else at].deals, edit rng)
   }
 
   body = `{"dealing":` + dealing_json(deals) + "}"
@@ -434,6 +441,11 @@ fn Model.random_deals(self, edit rng: random.Rng, completions: Bool) -> List<Dea
     entries.push(deal)
   }
 
+  // Many also release a charge, which may have ended already.
+  if rng.choice(@charges()) is some(charge) and rng.below(2) == 0 {
+    deals.insert(rng.below(deals.size + 1), :pay_off(charge))
+  }
+
   deals
 }
 
@@ -512,5 +524,5 @@ test "it does with completions too, whose steps the model makes one after anothe
 
 test "and with revisions" with scenarios {
   set_time_limit(120s)
-  compare_run(each(0..25), :revisions)
+  compare_run(each(0..50), :revisions)
 }

@@ -117,20 +117,22 @@ spec fn respects_notices(before: State, after: State) -> Bool {
   }
 }
 
-// Nor does an application that's ahead of my live notice come to have other transfers or charges
-// than it had, unless it's then covered by an earlier live notice.
+// Nor does an application that's ahead of my live notice have its dealing changed in any way,
+// except to releases alone, or to what its own live notice covers.
 spec fn revisions_respect_notices(before: State, after: State, now: Moment) -> Bool {
   every id: Text {
     every number: Int {
       if before.applications.row((id, number)) is some(earlier)
           and after.applications.row((id, number)) is some(later)
           and sells_or_charges(later.dealing)
-          and later.dealing.transfers_and_charges() != earlier.dealing.transfers_and_charges() {
+          and later.dealing != earlier.dealing {
+        at = before.time_of(id, now)
         every mine: Int {
-          if number < mine and before.live_until(id, mine, before.time_of(id, now)) is not none {
+          if before.live_until(id, mine, at) is not none
+              and not after.holds_up(id, mine, number, at) {
             later.kind is :protected(own)
-              and own < mine
-              and before.live_until(id, own, before.time_of(id, now)) is not none
+              and own <= mine
+              and before.live_until(id, own, at) is not none
               and before.is_notice_of(id, own, later)
           }
         }

@@ -261,7 +261,7 @@ pub State is saved_state.Stored {
       not after.cuts_in(parcel, number, revision)
     })
 
-    tx.guard_rule("no revision puts a transfer or a charge ahead of a live notice", revised_in_turn)
+    tx.guard_rule("no revision changes what's ahead of a live notice", revised_in_turn)
 
     // These are proved, and never run. Every register that began empty is valid.
     if not tx.skips_proof {
@@ -326,16 +326,15 @@ fn State.overtakes(self, parcel_id: Str, number: Int, now: Moment) -> Bool {
   first < number and not @protects(parcel_id, first, number, now)
 }
 
-// Whether the revision has given the application a transfer or a charge that a live notice would
-// have held up, but now won't. This is the rule's own test, so it doesn't call `check_notices`.
+// Whether the revision has given the application a dealing that a live notice would have held up,
+// but now won't. This is the rule's own test, so it doesn't call `check_notices`.
 fn State.cuts_in(self, parcel_id: Str, number: Int, revision: Revision) -> Bool {
   application = @applications.get((parcel_id, number)) else return false
-  steps = application.dealing.transfers_and_charges()
   is_notified =
     application.kind is :protected(own) and @protects(parcel_id, own, number, revision.at)
-  if steps.is_empty() or is_notified { return false }
+  if application.dealing.transfers_and_charges().is_empty() or is_notified { return false }
 
-  is_new = steps != revision.was.transfers_and_charges()
+  is_new = application.dealing != revision.was
   @live_notices(parcel_id, revision.at).any(notice => {
     application.kind == Kind.protected(notice.number) or (is_new and number < notice.number)
   })

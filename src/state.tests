@@ -422,12 +422,23 @@ test "a revision takes nothing new past a later notice, or under its own" {
   _ = before.lodge("mill", protected(sale("ann", "cy", "1/8"), 3))
   expect broken_from(before, "cora", :conveyancer, state => {
     state.revise("mill", number, samples.alone(sale("ann", "cy", share)), today)
-  })
-    == if share == "1/8" {
-      "none"
-    } else {
-      "no revision puts a transfer or a charge ahead of a live notice"
-    }
+  }) == if share == "1/8" { "none" } else { "no revision changes what's ahead of a live notice" }
+}
+
+test "ahead of a notice, a completion's releases aren't dropped, moved or added to" {
+  [released, sold, charged] = purchase() else panic("it has three steps")
+  var before = with_completion(purchase())
+  _ = before.lodge("mill", lodged(sold, :notice(today + 24h)))
+  changed: List<List<Step>> = [
+    [sold, charged],
+    [sold, released, charged],
+    [released, released, sold, charged],
+  ]
+  for steps in changed + [purchase(), [released, released]] {
+    expect broken_from(before, "cora", :conveyancer, state => {
+      state.revise("mill", 6, samples.completion(steps), today)
+    }).contains("ahead of a live notice") == changed.has(steps)
+  }
 }
 
 test "the store refuses a second application under a notice, while the first stands" {
