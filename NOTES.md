@@ -2,11 +2,6 @@
 
 ## Open questions about the spec
 
-- Should a slip be fixable while a notice is live? The ticket doesn't say, and the server can't tell a
-  slip from a new sale. A changed transfer or charge that kept its place could pass a notice that came
-  before the change, and one that lost its place would be an earlier application held up. Rule 3 forbids
-  both, so such a revision is refused (see Revisions). Its conveyancer can wait for the notice to end, or
-  withdraw and lodge again.
 - Should an application have a limit on its revisions? The ticket gives none, so only the day's bytes
   limit them, and every reply that shows the application has them all. A full day's bytes on one add
   about 60 ms to revising or deciding it, and a change is stopped at 1 s. So about two weeks of that, with
@@ -40,7 +35,8 @@
 15. What's entered is the application's latest dealing, and the one that the registrar approved, even
     when a revision and an approval arrive together.
 16. Nobody else can revise my application, and none of its earlier dealings is ever lost.
-17. While my notice is live, no release costs my purchase its priority.
+17. While my notice is live, no release costs my purchase its priority, and nothing ahead of it is
+    changed, except to releases alone or what its own live notice covers.
 
 ## Other rules
 
@@ -69,9 +65,10 @@ Revisions
   `not_as_notified` or `blocked`, and `too_many_bytes`.
 - While the notice that an application was lodged under is live, revising it to a dealing that the notice
   doesn't cover gets 409 `not_as_notified`. Once the notice has ended, it's revised like any other.
-- Any other application can't have its transfers and charges, or their order, changed while a notice
-  that was lodged after it is live, even its own conveyancer's. That gets 409 `blocked`.
-- Neither of those stops a revision to releases alone, since no notice holds those up.
+- Any other application can't have its dealing changed in any way while a notice that was lodged after
+  it is live, even its own conveyancer's. That gets 409 `blocked`. The same dealing may be sent again.
+- That goes for a slip too, which waits for the notice to end, or is withdrawn and lodged again.
+- Neither refusal stops a revision to releases alone, since no notice holds those up.
 - A completion's steps may change in number and kind, since its `type` stays the same.
 - A revision's `at` is its parcel's time. Earlier dealings are shown only with the application, so a
   searcher never sees them, even once it's entered.

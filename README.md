@@ -118,8 +118,8 @@ notice did. Restoring it once it's struck out takes up to about 900 more than lo
 An application's `revisions` come oldest first. Each has its time as `at`, and the dealing that it
 replaced as `was`. Revising a notice, or changing a dealing's `type`, gets 409 `not_revisable`. A revised
 application keeps its place in the queue, so a live notice limits what it can become. Under its own
-notice it has to be covered, or it gets 409 `not_as_notified`. Ahead of a later notice its transfers and
-charges can't change, or it gets 409 `blocked`. A revision to releases alone is free of both.
+notice it has to be covered, or it gets 409 `not_as_notified`. Ahead of a later notice its dealing
+can't change at all, or it gets 409 `blocked`. A revision to releases alone is free of both.
 
 A conveyancer may lodge 10,000 dealings in a UTC day, and 5,000,000 bytes of them as the registry shows
 them. Past those, they get 409 `too_many_applications` or `too_many_bytes`. A revision's dealing counts
@@ -173,8 +173,8 @@ Proved about notices:
   than it named. That what's left after someone else's release can be lodged or revised under the notice,
   and then recorded, is only tested.
 - The notices that are found to block an application are just those that the rule above names.
-- While a notice is live, an earlier application can't be revised to have different transfers or charges.
-  It may still become releases alone, or a dealing that its own earlier live notice covers.
+- While a notice is live, an application that it doesn't hold up can't be revised to a different dealing,
+  unless that's releases alone, or one that its own live notice covers.
 - No route chooses an application's place in the queue, or a date. Each takes the next number and the
   current time, or the time of the parcel's last change if that's later. That a notice lasts for the
   configured period is only tested.

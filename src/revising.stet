@@ -50,8 +50,9 @@ fn check_revisable(application: Application, dealing: Dealing) {
   }
 }
 
-// A revised application keeps its place in the queue, so it mustn't carry a new transfer or charge
-// to a place ahead of a live notice.
+// A revised application keeps its place in the queue, so it mustn't change ahead of a live
+// notice. That goes for its releases too, since one that fails keeps a sale beside it from being
+// recorded.
 fn check_notices(state: State, parcel: Str, number: Int, dealing: Dealing, now: Moment) {
   if dealing.only_releases() { return }
 
@@ -62,10 +63,10 @@ fn check_notices(state: State, parcel: Str, number: Int, dealing: Dealing, now: 
     fail error.conflict("its notice is for another dealing", code: "not_as_notified")
   }
 
-  if dealing.transfers_and_charges() == application.dealing.transfers_and_charges() { return }
+  if dealing == application.dealing { return }
   if live.first_where(notice => notice.number > number) is some(later) {
     fail error.conflict(
-      "notice {later.number} blocks a new transfer or charge until {later.expires_at}",
+      "notice {later.number} blocks a change to this dealing until {later.expires_at}",
       code: "blocked",
     )
   }

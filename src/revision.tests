@@ -160,7 +160,7 @@ test "a later application is revised while it waits for a notice, and still wait
   })
 }
 
-test "a notice stops no change to releases, but no transfer or charge joins them or moves" {
+test "ahead of a notice, a dealing stays as it is, or becomes releases alone" {
   with_mill(() => {
     (sold, charged) = (half_to("cy"), charge("ann", "1/2"))
     single = lodge(conveyancer(), release(2))
@@ -168,7 +168,9 @@ test "a notice stops no change to releases, but no transfer or charge joins them
     _ = notify(rival(), half_to("ed"))
     expect revise(conveyancer(), single, release(3)).status() == 200
     for (dealing, status) in [
-      (completion([release(3), sold, charged]), 200),
+      (completion([release(2), sold, charged]), 200),
+      (completion([release(3), sold, charged]), 409),
+      (completion([sold, charged]), 409),
       (completion([release(3), charged, sold]), 409),
       (completion([release(3), sold]), 409),
       (completion([release(2), release(3)]), 200),
