@@ -98,3 +98,28 @@ test "a sale that's parked behind a failing release can't be set off after a not
     expect revise(rival(), parked, mended).status() == 200
   })
 }
+
+test "a release names only an entry that has already recorded a charge" {
+  scenes.with_server(() => {
+    _ = scenes.register_mill()
+    charges = [lodge(rival(), charge("bo", "1/2")), lodge(conveyancer(), charge("ann", "1/2"))]
+    for early in [lodge(conveyancer(), release(2)), notify(conveyancer(), release(2))] {
+      expect refusal(early) == "409 no_such_charge" and not early.contains("field")
+    }
+
+    expect refusal_at(lodge(conveyancer(), completion([sale("ann", "di", "1/2"), release(2)])))
+      == "409 no_such_charge at dealing.steps[1]"
+    for at, lodged in charges { expect record(lodged).int_at("decisions.0.entry") == at + 2 }
+
+    released = lodge(conveyancer(), release(3))
+    expect released.int_at("number") == 3
+    for other in [1, 4] {
+      expect refusal(revise(conveyancer(), released, release(other))) == "409 no_such_charge"
+    }
+
+    expect record(released).int_at("decisions.0.entry") == 4
+    expect mill_title() == "entry 4: ann 1/2, bo 1/2; 2 on bo 1/2"
+    again = lodge(conveyancer(), release(3))
+    expect again.status() == 201 and refusal(record(again)) == "409 no_such_charge"
+  })
+}
