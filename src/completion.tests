@@ -48,7 +48,10 @@ test "if a step fails, nothing is entered, and the reply names the first that di
     for (dealing, expected) in [
       (too_much, "409 share_not_held at dealing.steps[2]"),
       (completion([release(2), release(2)]), "409 no_such_charge at dealing.steps[1]"),
-      (completion([charge("cy", "1"), release(9)]), "409 share_not_held at dealing.steps[0]"),
+      (
+        completion([charge("cy", "1"), release(2), release(2)]),
+        "409 share_not_held at dealing.steps[0]",
+      ),
     ] {
       lodged = lodge(conveyancer(), dealing)
       expect refusal_at(record(lodged)) == expected
@@ -57,7 +60,9 @@ test "if a step fails, nothing is entered, and the reply names the first that di
 
     expect mill_title() == "entry 2: ann 1/1; 2 on ann 1/1"
     expect searcher().get("/owners/cy/holdings").int_at("items.size") == 0
-    expect not record(lodge(conveyancer(), release(9))).contains("field")
+    complete(release(2))
+    alone = record(lodge(conveyancer(), release(2)))
+    expect refusal(alone) == "409 no_such_charge" and not alone.contains("field")
   })
 }
 
@@ -122,7 +127,7 @@ test "a transfer or a charge anywhere in a completion holds up its releases, but
 
 test "a completion is decided whole, by the usual people" {
   with_mortgage(() => {
-    own = lodge(scenes.pat_as_conveyancer(), completion([release(9), release(2)]))
+    own = lodge(scenes.pat_as_conveyancer(), completion([release(2), release(2)]))
     expect refusal(scenes.pat_as_registrar().post("{path_of(own)}/record", ""))
       == "403 own_application"
 

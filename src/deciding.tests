@@ -103,10 +103,10 @@ test "someone with both roles leaves their own application for another registrar
 }
 
 test "they can't record their own, whatever its kind and whatever else stops it, but may reject it" {
-  with_server(() => {
-    scenes.register_to_ann("mill")
+  scenes.with_mortgage(() => {
+    complete(release(2))
     (pat, to_pat) = (pat_as_conveyancer(), sale("ann", "pat", "1/2"))
-    misfit = lodge(pat, release(9))
+    misfit = lodge(pat, release(2))
     notice = scenes.notify(pat, to_pat)
     blocked = lodge(pat, to_pat)
     protected = scenes.lodge_under(pat, notice, to_pat)
@@ -122,9 +122,9 @@ test "they can't record their own, whatever its kind and whatever else stops it,
 }
 
 test "a wrong count of revisions is refused straight after one's own application" {
-  with_server(() => {
-    scenes.register_to_ann("mill")
-    misfit = lodge(pat_as_conveyancer(), release(9))
+  scenes.with_mortgage(() => {
+    complete(release(2))
+    misfit = lodge(pat_as_conveyancer(), release(2))
     notice = scenes.notify(pat_as_conveyancer(), sale("ann", "cy", "1/2"))
     blocked = lodge(pat_as_conveyancer(), sale("ann", "di", "1/2"))
     for lodged in [misfit, blocked, notice] {

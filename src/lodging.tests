@@ -1,5 +1,6 @@
 import server/scenarios
 import ./application { Decision, Kind }
+import ./entry { Act, Entry, Recording }
 import ./samples
 import ./state { Parcel }
 import ./step { Step }
@@ -57,6 +58,20 @@ test "a conveyancer sees only their own applications, and a registrar sees them 
   })
 }
 
+// It has just what lodging looks at. On each parcel, entries 2 to 10 have recorded a charge.
+fn two_parcels() -> State {
+  var state = State {}
+  act = Act.recording(Recording { application: 0, dealing: samples.charge("ann", "1/2") })
+  for parcel in ["mill", "field"] {
+    state.parcels.insert(parcel, Parcel { changed_at: Moment.epoch() })
+    for number in 2..=10 {
+      state.entries.insert((parcel, number), Entry { at: Moment.epoch(), registrar: "rita", act })
+    }
+  }
+
+  state
+}
+
 // Returns the code of the refusal, or "accepted".
 fn lodge_directly(
   edit state: State,
@@ -81,11 +96,7 @@ fn lodge_directly(
 test "a conveyancer lodges 10,000 a day, of any kind, on any parcels, and however they end" {
   set_time_limit(120s)
   (first, last) = (Moment.epoch() + 24h, Moment.epoch() + 48h - 1ms)
-  var state = State {}
-  for parcel in ["mill", "field"] {
-    state.parcels.insert(parcel, Parcel { changed_at: Moment.epoch() })
-  }
-
+  var state = two_parcels()
   expect lodge_directly(edit state, "mill", "cora", first - 1ms) == "accepted"
 
   expect lodge_directly(edit state, "field", "cora", first, :notice(last)) == "accepted"
@@ -104,12 +115,11 @@ test "a conveyancer lodges 10,000 a day, of any kind, on any parcels, and howeve
 }
 
 test "a dealing's size is that of its JSON as the registry shows it" {
-  with_server(() => {
-    _ = register_mill()
+  scenes.with_mortgage(() => {
     for (sent, size) in [
       (`{ "moves": [{"share": "02/6", "to": "c\u0079", "from": "ann"}], "type": "transfer" }`, 68),
       (`{"type":"charge","owner":"ann","share":"1","lender":"bank","amount":500}`, 74),
-      (`{"type": "release", "charge": 3}`, 29),
+      (`{"type": "release", "charge": 2}`, 29),
     ] {
       expect json.decode<Dealing>(sent).size() == size
       expect lodge(conveyancer(), sent).json_at("dealing").size == size
@@ -119,11 +129,7 @@ test "a dealing's size is that of its JSON as the registry shows it" {
 
 test "a conveyancer lodges 5,000,000 bytes in a UTC day, and not one more" {
   (first, last) = (Moment.epoch() + 24h, Moment.epoch() + 48h - 1ms)
-  var state = State {}
-  for parcel in ["mill", "field"] {
-    state.parcels.insert(parcel, Parcel { changed_at: Moment.epoch() })
-  }
-
+  var state = two_parcels()
   big = samples.big()
   expect lodge_directly(edit state, "mill", "cora", first - 1ms, dealing: big) == "accepted"
   for kind in [Kind.notice(last), :protected(1)] {

@@ -89,7 +89,7 @@ fn Asked.param(self) -> (Text, Text) {
 fn with_one_application(scene: fn()) {
   with_server(() => {
     _ = register_mill()
-    _ = scenes.lodge(scenes.conveyancer(), scenes.release(2))
+    expect scenes.lodge(scenes.conveyancer(), scenes.charge("ann", "1/2")).status() == 201
     scene()
   })
 }
@@ -193,7 +193,7 @@ test "a `next` stays good, whichever applications have left the queue since" {
   is_rejected = [each(false, true), each(false, true), each(false, true), each(false, true)]
   with_server(() => {
     _ = register_mill()
-    lodged = is_rejected.map(_ => scenes.lodge(scenes.conveyancer(), scenes.release(2)))
+    lodged = is_rejected.map(_ => scenes.lodge(scenes.conveyancer(), scenes.charge("ann", "1/2")))
     next = registrar().get("/applications?limit=2").text_at("next")
     for at, application in lodged {
       if is_rejected[at] { _ = scenes.reject(application) }

@@ -18,6 +18,14 @@ fn with_mill(scene: fn()) {
   })
 }
 
+// She has also charged it twice, as entries 2 and 3.
+fn with_two_charges(scene: fn()) {
+  scenes.with_mortgage(() => {
+    scenes.complete(charge("ann", "1/2"))
+    scene()
+  })
+}
+
 fn half_to(buyer: Str) -> Text { sale("ann", buyer, "1/2") }
 
 fn shown(lodged: Reply) -> Reply { registrar().get(path_of(lodged)) }
@@ -127,7 +135,7 @@ test "a notice isn't revised" {
 }
 
 test "rejecting and withdrawing need no count, and keep the revisions" {
-  with_mill(() => {
+  with_two_charges(() => {
     revised = [0, 1].map(_ => revise(conveyancer(), lodge(conveyancer(), release(2)), release(3)))
     for ended in [scenes.reject(revised[0]), scenes.withdraw(conveyancer(), revised[1])] {
       expect ended.json_at("revisions.0.was") == release(2)
@@ -161,7 +169,7 @@ test "a later application is revised while it waits for a notice, and still wait
 }
 
 test "ahead of a notice, a dealing stays as it is, or becomes releases alone" {
-  with_mill(() => {
+  with_two_charges(() => {
     (sold, charged) = (half_to("cy"), charge("ann", "1/2"))
     single = lodge(conveyancer(), release(2))
     steps = lodge(conveyancer(), completion([release(2), sold, charged]))
@@ -182,7 +190,7 @@ test "ahead of a notice, a dealing stays as it is, or becomes releases alone" {
 }
 
 test "an application under a live notice has no transfer or charge but as that notice named it" {
-  with_mill(() => {
+  with_two_charges(() => {
     notified = completion([release(2), half_to("cy")])
     protected = scenes.lodge_under(conveyancer(), notify(conveyancer(), notified), notified)
     _ = notify(rival(), half_to("ed"))
