@@ -182,9 +182,20 @@ fn Model.is_blocked(self, at: Int) -> Bool {
   false
 }
 
-fn Model.lodge(edit self, lodged: Lodged, reply: Reply) {
+// Whether a release names no entry that has recorded a charge. If so, the reply has to say which.
+fn Model.is_too_early(self, deals: [Deal], reply: Reply) -> Bool {
+  step = deals.find_where(deal => deal is :pay_off(charge) and not @charges().has(charge))
+    else return false
+  expect scenes.refusal(reply) == "409 no_such_charge"
+  if deals.size > 1 { expect reply.text_at("field") == "dealing.steps[{step}]" }
+  true
+}
+
+fn Model.lodge(edit self, lodged: Lodged, reply: Reply, records: Bool = false) {
+  if @is_too_early(lodged.deals, reply) { return }
   @lodged.push(lodged)
   expect reply.int_at("number") == @lodged.size
+  if records { @record(@lodged.size - 1) }
 }
 
 fn approval(seen: Int) -> Text {
@@ -311,6 +322,8 @@ fn Model.revise(edit self, edit rng: random.Rng) {
     return
   }
 
+  if @is_too_early(deals, reply) { return }
+
   edit lodged = @lodged[at]
   lodged.replaced.push(replace(edit lodged.deals, deals))
   expect reply.int_at("revisions.size") == lodged.replaced.size
@@ -335,8 +348,7 @@ fn Model.use_notice(edit self, edit rng: random.Rng, at: Int, records: Bool = tr
   } else if @lodged.any(other => other.under == at and not other.is_rejected) {
     expect scenes.refusal(reply) == "409 notice_used"
   } else {
-    @lodge(Lodged { deals, under: at }, reply)
-    if records { @record(@lodged.size - 1) }
+    @lodge(Lodged { deals, under: at }, reply, records)
   }
 }
 
@@ -415,11 +427,13 @@ fn Model.compare_new_entries(self, earlier: Int) {
   }
 }
 
-// It would follow that many entries, after the registration.
-fn random_deal(edit rng: random.Rng, entries: Int) -> Deal {
+// It would follow that many entries, after the registration. Half of the releases name any of them,
+// or the next.
+fn Model.random_deal(self, edit rng: random.Rng, entries: Int) -> Deal {
   owner = rng.below(3)
   size = Portion.all[rng.below(4)]
   match rng.below(7) {
+    0 if rng.below(2) == 0 and rng.choice(@charges()) is some(charge) => :pay_off(charge)
     0 => :pay_off(2 + rng.below(entries + 1))
     1 | 2 => :mortgage(Person.all[owner], size)
     3 => :divide(Person.all[owner], size)
@@ -429,12 +443,12 @@ fn random_deal(edit rng: random.Rng, entries: Int) -> Deal {
 
 // One deal, or with `completions` often several. Those get more than one try at fitting the title.
 fn Model.random_deals(self, edit rng: random.Rng, completions: Bool) -> List<Deal> {
-  if not completions or rng.below(2) == 0 { return [random_deal(edit rng, @entries.size)] }
+  if not completions or rng.below(2) == 0 { return [@random_deal(edit rng, @entries.size)] }
   var deals = List<Deal>(), entries = copy @entries
   for _ in 0..2 + rng.below(3) {
-    var deal = random_deal(edit rng, entries.size)
+    var deal = @random_deal(edit rng, entries.size)
     for _ in 0..2 {
-      if lots_after(entries + [some(deal)]) is none { deal = random_deal(edit rng, entries.size) }
+      if lots_after(entries + [some(deal)]) is none { deal = @random_deal(edit rng, entries.size) }
     }
 
     deals.push(deal)
@@ -475,10 +489,7 @@ fn Model.step(edit self, edit rng: random.Rng, run: Run) {
     23..=26 if @lodged.find_last_where(it => it.notice_on is not none) is some(notice) =>
       @use_notice(edit rng, notice, records: false)
     27..=35 => @revise(edit rng)
-    else => {
-      @lodge(Lodged { deals }, scenes.lodge(pat_as_conveyancer(), dealing))
-      @record(@lodged.size - 1)
-    }
+    else => @lodge(Lodged { deals }, scenes.lodge(pat_as_conveyancer(), dealing), records: true)
   }
 }
 

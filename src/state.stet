@@ -236,6 +236,21 @@ pub State is saved_state.Stored {
     kept_charges_stay = tx.keeps_rule("no dealing but its release ends a charge", charges_stay)
     proved require kept_charges_stay
 
+    // An entry never changes, so the number can't come to mean someone else's charge. A decision
+    // isn't tested, since an earlier release let any number be lodged.
+    names_charges = applications.all_changes(before.applications, ((parcel, _), was, now) => {
+      new = now else return true
+      was?.last_revision == new.last_revision or new.dealing.steps().all(step => {
+        :release(release) = step else return true
+        before.entries.get((parcel, release.charge))?.act is some(:recording(recording))
+          and recording.dealing is :charge(_)
+      })
+    })
+
+    kept_names_charges =
+      tx.keeps_rule("a release names a charge that's already recorded", names_charges)
+    proved require kept_names_charges
+
     as_notified = applications.all_changes(before.applications, ((parcel, number), was, now) => {
       new = now else return true
       :protected(notice) = new.kind else return true

@@ -381,6 +381,30 @@ fn broken_by_lodging(application: Application) -> Text {
   })
 }
 
+test "a release is lodged or revised only for a recorded charge, but an old one can be decided" {
+  (named, kind) = (each(0..=4), each(Kind.ordinary, :notice(today + 24h)))
+  rule = if named == 2 { "none" } else { "a release names a charge that's already recorded" }
+  var before = mill()
+  record(edit before, 2)
+  old_one = before.lodge("mill", lodged(samples.release(99)))
+  application = Application {
+    ..lodged(samples.release(2), kind),
+    dealing: samples.completion([charge("bo", "1/2"), samples.release(named)]),
+  }
+
+  expect broken_from(before, "cora", :conveyancer, state => {
+    _ = state.lodge("mill", application)
+  }) == rule
+
+  expect broken_from(before, "cora", :conveyancer, state => {
+    state.revise("mill", old_one, samples.alone(samples.release(named)), today)
+  }) == rule
+
+  expect broken_from(before, "cora", :conveyancer, state => {
+    state.decide("mill", old_one, decision(:withdrawn, "cora"))
+  }) == "none"
+}
+
 test "a notice protects only its own conveyancer and dealing" {
   notified = protected(sale("ann", "cy", "1/8"), 3)
   expect broken_by_lodging(notified) == "none"
