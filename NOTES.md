@@ -37,6 +37,8 @@
 16. Nobody else can revise my application, and none of its earlier dealings is ever lost.
 17. While my notice is live, no release costs my purchase its priority, and nothing ahead of it is
     changed, except to releases alone or what its own live notice covers.
+18. A release that I lodge can only end a charge that was already recorded when I lodged or last
+    revised it. One that was pending before this rule is recorded as it was lodged.
 
 ## Other rules
 
@@ -53,6 +55,9 @@ Shares and charges
 Applications
 - A dealing is tested against the title when it's recorded, and not when it's lodged, so a chain of
   sales can be lodged at once. One that's refused with 409 stays pending.
+- But in lodging or revising, each release has to name an entry that has recorded a charge on that parcel,
+  even one that's since been released or struck out. Otherwise it gets 409 `no_such_charge`, after every
+  other refusal but `too_many_bytes`, and takes no number and uses no quota.
 - Apart from notices, a registrar may record applications in any order.
 - A name may have both roles. Recording a pending application or notice that it lodged gets 403
   `own_application`, ahead of `blocked` or a misfit, and leaves it for another registrar. It may reject
@@ -62,7 +67,7 @@ Applications
 
 Revisions
 - A revision's refusals come in this order: 403, 404, 400, `already_decided`, `not_revisable`,
-  `not_as_notified` or `blocked`, and `too_many_bytes`.
+  `not_as_notified` or `blocked`, `no_such_charge`, and `too_many_bytes`.
 - While the notice that an application was lodged under is live, revising it to a dealing that the notice
   doesn't cover gets 409 `not_as_notified`. Once the notice has ended, it's revised like any other.
 - Any other application can't have its dealing changed in any way while a notice that was lodged after

@@ -63,7 +63,7 @@ A slip in a pending application is fixed under the same number. The registrar th
 revisions they saw:
 
 ```sh
-post $CORA /parcels/house/applications '{"dealing":{"type":"release","charge":55}}'   # application 4
+post $CORA /parcels/house/applications '{"dealing":{"type":"release","charge":2}}'    # application 4
 post $CORA /parcels/house/applications/4/revise '{"dealing":{"type":"release","charge":5}}'
 post $RITA /parcels/house/applications/4/record                                       # 409 revised
 post $RITA /parcels/house/applications/4/record '{"revisions":1}'                     # entry 6
@@ -125,7 +125,12 @@ A conveyancer may lodge 10,000 dealings in a UTC day, and 5,000,000 bytes of the
 them. Past those, they get 409 `too_many_applications` or `too_many_bytes`. A revision's dealing counts
 toward the bytes.
 
-A charge is known by the number of the entry that recorded it. An amendment is one of these:
+A charge is known by the number of the entry that recorded it. So a chain of sales has to wait for a charge
+to be recorded before lodging its release, or a notice for that. Lodging or revising any sooner gets 409
+`no_such_charge`, with a `field` for a completion's first such step. Whether the charge is still in force
+is tested only on recording.
+
+An amendment is one of these:
 
     {"type":"strike","entry":2}
     {"type":"replace","entry":2,"dealing":{"type":"transfer","moves":[{"from":"ann","to":"di","share":"1/3"}]}}
@@ -159,6 +164,8 @@ Proved about shares and charges:
   anyone's land than they own. Each share that's sold is charged in the same proportion as its
   seller's holding was, and the rest of the burden stays where it was. Recording an application never
   alters a charge's terms, and ends a charge only by releasing it.
+- No route lodges or revises a dealing or a notice unless each of its releases names an entry that has
+  already recorded a charge on that parcel. An application from before this rule may name any number.
 - A title refuses a dealing only because a share isn't held, a charge isn't in force, or the title would
   be too large. What counts as too large is only tested.
 

@@ -1,4 +1,5 @@
 // What a conveyancer can ask to have done to a title.
+import error
 import json { Json }
 import ./step { Release, Step, Transfer }
 import ./title { ChargeTerms }
@@ -107,6 +108,11 @@ proof fn first_release_may_go(whole: [Step], part: [Step]) {
   }
 
   if not whole.is_empty() { first_release_may_go(whole[1..], part) }
+}
+
+// The refusal of the step at that position, which only a completion has to name.
+pub fn Dealing.refusal_at(self, at: Int, take refusal: error.Error) -> error.Error {
+  if self is :completion(_) { error.with_field(refusal, "dealing.steps[{at}]") } else { refusal }
 }
 
 // How many shares it moves, in all. That's what the time to work out its titles depends on.

@@ -86,7 +86,10 @@ fn record_as_seen(
           fail error.conflict(code: "needs_draft")
         }
 
-        check_fit(chain, application.dealing)
+        if chain.misfit is some(misfit) {
+          fail application.dealing.refusal_at(chain.made(), misfit.error(409))
+        }
+
         entry = state.enter_chain(parcel, number, chain, tx.user_id, now)
       }
 
@@ -116,12 +119,6 @@ fn ready_chain(state: State, parcel: Str, dealing: Dealing, draft: Chain?) -> Ch
 fn chain_of(state: State, parcel: Str, dealing: Dealing) -> Chain {
   last = state.parcel(parcel).last_entry
   Chain(last, state.title_after(parcel, last), dealing.steps())
-}
-
-fn check_fit(chain: Chain, dealing: Dealing) {
-  misfit = chain.misfit else return
-  if dealing is not :completion(_) { fail misfit.error(409) }
-  fail error.with_field(misfit.error(409), "dealing.steps[{chain.made()}]")
 }
 
 data Rejection is Json { reason: Remark }

@@ -106,6 +106,7 @@ fn accept(edit state: State, parcel: Str, application: Application) -> Response 
     fail error.conflict("you've lodged {max_lodged_in_a_day} today", code: "too_many_applications")
   }
 
+  state.check_releases(parcel, application.dealing)
   state.check_room(day, application.dealing)
   number = state.lodge(parcel, application)
   Created(queue.view(state, (parcel, number), application.lodged_at)).respond()

@@ -152,6 +152,8 @@ test "a conveyancer lodges 5,000,000 bytes in a UTC day, and not one more" {
     == "409 too_many_bytes"
   expect lodge_directly(edit state, "field", "cora", last, dealing: fits) == "accepted"
   expect lodge_directly(edit state, "field", "cora", last, dealing: fits) == "409 too_many_bytes"
+  expect lodge_directly(edit state, "field", "cora", last, dealing: samples.release(11))
+    == "409 no_such_charge"
   expect state.parcel("field").last_application == 3
 
   expect lodge_directly(edit state, "field", "carl", last, dealing: big) == "accepted"

@@ -140,7 +140,10 @@ test "a notice lasts for the whole period, even if it's lodged after the clock i
 test "one conveyancer's quota of notices doesn't shut out another" {
   with_mill(() => {
     for _ in 0..20 { expect notify(rival(), to_di()).status() == 201 }
-    expect refusal(notify(rival(), to_di())) == "409 too_many_notices"
+    for dealing in [to_di(), release(9)] {
+      expect refusal(notify(rival(), dealing)) == "409 too_many_notices"
+    }
+
     expect notify(conveyancer(), to_cy()).status() == 201
   })
 }

@@ -42,6 +42,7 @@ test "the quota is filled exactly, counts a repeat once, and lasts until the nex
     // Any other refusal comes first.
     expect lodge(conveyancer(), `{"type":"gift"}`).status() == 400
     expect refusal(lodge_under(conveyancer(), notice, big())) == "409 no_live_notice"
+    expect refusal(lodge(conveyancer(), scenes.release(9))) == "409 no_such_charge"
 
     expect conveyancer().get("/applications?limit=1").status() == 200
     expect withdraw(conveyancer(), last).status() == 200
@@ -95,6 +96,8 @@ test "revisions and lodgings share the day's bytes, even when they arrive togeth
     refused = replies.filter(reply => reply.status() > 201)
     expect refused.size == 5 and refused.all(reply => refusal(reply) == "409 too_many_bytes")
     expect refusal(revise(conveyancer(), lodged, largest)) == "409 too_many_bytes"
+    unknown = scenes.completion(List.filled(19, big()) + [scenes.release(9)])
+    expect refusal(revise(conveyancer(), lodged, unknown)) == "409 no_such_charge"
     expect notify(rival(), largest).status() == 201
     expect refusal(revise(conveyancer(), lodged, big_completion(19))) == "409 blocked"
     expect withdraw(conveyancer(), lodged).status() == 200

@@ -30,6 +30,7 @@ fn revise(
     dealing = new.read().dealing
     check_revisable(application, dealing)
     check_notices(state, parcel, number, dealing, now)
+    state.check_releases(parcel, dealing)
     state.check_room((application.conveyancer, time.date(now)), dealing)
     state.revise(parcel, number, dealing, now)
     http.json_of(200, queue.view(state, (parcel, number), now))

@@ -477,6 +477,20 @@ pub fn State.check_room(self, day: (Text, time.Date), dealing: Dealing) {
   }
 }
 
+// Until an entry has taken a number, it could still go to anyone's charge. Whether a charge is in
+// force is left until its release is recorded.
+pub fn State.check_releases(self, parcel_id: Str, dealing: Dealing) {
+  for at, step in dealing.steps() {
+    :release(release) = step else continue
+    act = @entries.get((parcel_id, release.charge))?.act
+    if act is not some(:recording(Recording { dealing: :charge(_), .. })) {
+      refusal =
+        error.conflict("no charge has been recorded with that number", code: "no_such_charge")
+      fail dealing.refusal_at(at, refusal)
+    }
+  }
+}
+
 // An application's revisions, from the first through that one.
 pub fn State.revisions_of(self, parcel_id: Str, number: Int, through: Int) -> List<Revision> {
   claim result.size == through
