@@ -4,6 +4,7 @@ import ./scenes {
   charge, completion, conveyancer, lodge, lodge_under, mill_title, notify, record, record_as_seen,
 }
 import ./scenes { refusal, refusal_at, release, revise, rival, sale, with_mortgage, withdraw }
+import ./scenes { amend, strike, swap_in }
 
 with scenarios
 
@@ -121,5 +122,29 @@ test "a release names only an entry that has already recorded a charge" {
     expect mill_title() == "entry 4: ann 1/2, bo 1/2; 2 on bo 1/2"
     again = lodge(conveyancer(), release(3))
     expect again.status() == 201 and refusal(record(again)) == "409 no_such_charge"
+  })
+}
+
+test "a completion's release is struck out alone, and may stay so when the rest is restored" {
+  scenes.with_server(() => {
+    _ = scenes.register_mill()
+    for owner in ["ann", "bo"] { scenes.complete(charge(owner, "1/2")) }
+    steps = [release(2), release(3), sale("ann", "di", "1/2"), charge("di", "1/2")]
+    scenes.complete(completion(steps))
+
+    mended = "bo 1/2, di 1/2; 3 on bo 1/2; 7 on di 1/2"
+    expect amend(strike(5)).status() == 201 and mill_title() == "entry 8: {mended}"
+    for struck in [strike(7), "{strike(6)},{strike(7)}"] {
+      expect refusal(amend(struck)) == "409 completion_split"
+    }
+
+    expect amend([4, 6, 7].map(strike).join(",")).status() == 201
+    expect mill_title() == "entry 9: ann 1/2, bo 1/2; 2 on ann 1/2; 3 on bo 1/2"
+    restoring = [4, 6, 7].map(entry => swap_in(entry, steps[entry - 4]))
+    expect refusal(amend(restoring[0])) == "409 completion_split"
+    expect amend(restoring.join(",")).status() == 201 and mill_title() == "entry 10: {mended}"
+
+    expect amend(swap_in(5, release(3))).status() == 201
+    expect mill_title() == "entry 11: bo 1/2, di 1/2; 7 on di 1/2"
   })
 }
