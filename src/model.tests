@@ -371,7 +371,11 @@ fn Model.amend(edit self, changes: [(Int, List<Deal>)]) {
       and deals.all(it => it.kind() == first.kind())
   })
 
-  splits = @together.any(places => 0 < places.count(at => entries[at] is none) < places.size)
+  splits = @together.any(places => {
+    places.any(at => entries[at] is none and @recorded[at] is not :pay_off(_))
+      and places.any(at => entries[at] is not none)
+  })
+
   reply = scenes.amend(amendments.join(","))
   if not suits {
     expect scenes.refusal(reply) == "409 not_amendable"
@@ -386,8 +390,11 @@ fn Model.amend(edit self, changes: [(Int, List<Deal>)]) {
 }
 
 // Strikes out or restores one application's entries, though now and then it treats one differently.
+// Or it does so to just some of its releases.
 fn Model.amend_together(edit self, edit rng: random.Rng) {
-  places = rng.choice(@together.filter(places => places.size > 1)) else return
+  all = rng.choice(@together.filter(places => places.size > 1)) else return
+  releases = all.filter(at => @recorded[at] is :pay_off(_) and rng.below(2) == 0)
+  places = if releases.is_empty() { all } else { releases }
   restores = @entries[places[0]] is none
   @amend(places.map(at => (at, [@recorded[at]].filter(_ => restores != (rng.below(8) == 0)))))
 }

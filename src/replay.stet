@@ -93,7 +93,7 @@ pub fn last_sound_entry(acts: [Act], through: Int) -> Int {
 // Whether a parcel's whole history leaves some of a completion's entries struck out, and others
 // standing.
 pub fn splits_completion(acts: [Act]) -> Bool {
-  claim result == not whole_replay.strikes_whole(acts)
+  claim result == not whole_replay.keeps_completions(acts)
 
   amendments = latest_amendments(acts)
   for at, act in acts {

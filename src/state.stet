@@ -98,12 +98,12 @@ pub State is saved_state.Stored {
     kept_amends_earlier = tx.keeps_rule("an amendment suits an earlier entry", amends_earlier)
     proved require kept_amends_earlier
 
-    struck_whole = entries.all_changes(before.entries, ((parcel, _), _, entry) => {
+    stays_whole = entries.all_changes(before.entries, ((parcel, _), _, entry) => {
       :correction(correction) = entry?.act else return true
       correction.amendments.all(amendment => not after.splits_at(parcel, amendment.entry()))
     })
 
-    tx.guard_rule("a completion is struck out whole or not at all", struck_whole)
+    tx.guard_rule("no entry of a completion stands without its transfers and charges", stays_whole)
 
     by_conveyancer = applications.all_changes(before.applications, (_, was, now) => {
       was is not none or (is_conveyancer and now?.conveyancer == tx.user_id)
@@ -306,18 +306,26 @@ fn leaves_charges(titles: Titles, parcel_id: Str, number: Int, step: Step) -> Bo
   }
 }
 
-// Whether just one of that entry and a step next to it is struck out. This is the rule's own test,
-// so it doesn't call `splits_completion`.
+// Whether that entry's completion has a transfer or a charge struck out, and an entry that stands.
+// This is the rule's own test, so it doesn't call `splits_completion`.
 fn State.splits_at(self, parcel_id: Str, number: Int) -> Bool {
   act = @entries.get((parcel_id, number))?.act else return false
-  if act.steps_before() == 0 and act.steps_after() == 0 { return false }
-  is_struck = @is_struck(parcel_id, number)
-  (act.steps_before() > 0 and @is_struck(parcel_id, number - 1) != is_struck)
-    or (act.steps_after() > 0 and @is_struck(parcel_id, number + 1) != is_struck)
+  var any_stands = false, any_is_missing = false
+  for other in number - act.steps_before()..=number + act.steps_after() {
+    if not @is_struck(parcel_id, other) {
+      any_stands = true
+    } else if @entries.get((parcel_id, other))?.act is some(:recording(recording))
+        and recording.dealing is not :release(_) {
+      any_is_missing = true
+    }
+  }
+
+  any_stands and any_is_missing
 }
 
 fn State.is_struck(self, parcel_id: Str, number: Int) -> Bool {
-  latest = @corrections_of(parcel_id, number).last() else return false
+  amending = @entries.all_with_key(it => it.by_amended, (parcel_id, number))
+  (_, latest) = amending.reversed().limit(1).keys().first() else return false
   @entries.get((parcel_id, latest))?.act is some(:correction(correction))
     and correction.amendments.any(it => it is :strike(strike) and strike.entry == number)
 }

@@ -515,24 +515,27 @@ fn amend_purchase(edit state: State, numbers: [Int], strikes: Bool) {
   )
 }
 
-test "a correction leaves all of a completion's entries struck out, or none" {
+test "a correction leaves a completion whole, or without its release, or all struck out" {
+  fair: List<List<Int>> = [[], [3], [3, 4, 5]]
   numbers = [3, 4, 5].filter(_ => each(false, true))
-  (was_struck, strikes) = (each(false, true), each(false, true))
+  (was_struck, strikes) = (each(fair), each(false, true))
   if numbers.is_empty() { return }
 
   var before = with_completion(purchase())
   record(edit before, 6)
-  if was_struck { amend_purchase(edit before, [3, 4, 5], strikes: true) }
+  if not was_struck.is_empty() { amend_purchase(edit before, was_struck, strikes: true) }
+  struck =
+    [3, 4, 5].filter(entry => if numbers.has(entry) { strikes } else { was_struck.has(entry) })
   expect broken_from(
     before,
     "rita",
     :registrar,
     state => amend_purchase(edit state, numbers, strikes),
   )
-    == if numbers.size == 3 or strikes == was_struck {
+    == if fair.has(struck) {
       "none"
     } else {
-      "a completion is struck out whole or not at all"
+      "no entry of a completion stands without its transfers and charges"
     }
 }
 

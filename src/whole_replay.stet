@@ -2,7 +2,7 @@
 // each dealing should do, and calls none of the code that does it. None of this is built.
 part proofs/whole_replay
 
-import ./entry { Act, Amendment }
+import ./entry { Act, Amendment, Recording }
 import ./step { Step }
 import ./title { Title, is_as_listed }
 
@@ -93,11 +93,19 @@ pub spec fn last_to(amendments: [Amendment], entry: Int) -> Amendment? {
   if last.entry() == entry { last } else { last_to(amendments[..amendments.size - 1], entry) }
 }
 
-// Whether each later step of a completion is struck out just if the one before it is.
-pub spec fn strikes_whole(history: [Act]) -> Bool {
+// Whether all of a completion's transfers and charges stand, whenever any of its entries does.
+pub spec fn keeps_completions(history: [Act]) -> Bool {
   every at, act in history {
-    if act is :recording(recording) and recording.step is some(step) and step > 1 {
-      is_struck(history, at + 1) == is_struck(history, at)
+    if act is :recording(Recording {
+      dealing: :transfer(_) | :charge(_),
+      step: some(step),
+      steps: some(steps),
+      ..,
+    }) {
+      first = at + 2 - step
+      every other in first..first + steps {
+        if not is_struck(history, other) { not is_struck(history, at + 1) }
+      }
     }
   }
 }
