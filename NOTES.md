@@ -29,7 +29,9 @@
     when they arrive together.
 11. No application is recorded by the name that lodged it.
 12. A completion is in the register whole or not at all, through refusals, simultaneous approvals,
-    crashes and corrections, and no title that I'm shown has it half done.
+    crashes and corrections, and no title that I'm shown has it half done. The one exception is that a
+    correction may strike out its releases. Whenever any of its entries stands, so do all of its
+    transfers and charges.
 13. A completion leaves the same owners and charges as its steps would, recorded one after another.
 14. Putting a transfer or a charge in a completion never gets it past a notice.
 15. What's entered is the application's latest dealing, and the one that the registrar approved, even
@@ -93,9 +95,9 @@ Completions
 - The title for any of those entries is the one after the last, with that number as its `entry`.
 - A step's entry may be replaced by a dealing of its own kind. A completion as a replacement gets 409
   `not_amendable`.
-- A correction that would leave a completion partly struck out, counting earlier corrections, gets 409
-  `completion_split`. That comes after `not_amendable`, and ahead of an entry that would no longer
-  work. A struck completion is restored by replacing all of its entries in one correction.
+- `completion_split` counts earlier corrections. It comes after `not_amendable`, and ahead of an entry
+  that would no longer work. A struck completion is restored by replacing all of its transfers and charges
+  in one correction, with any of its releases.
 
 Notices
 - A notice counts from the moment that it's lodged, before any registrar records it. It lasts until it

@@ -136,8 +136,9 @@ An amendment is one of these:
     {"type":"replace","entry":2,"dealing":{"type":"transfer","moves":[{"from":"ann","to":"di","share":"1/3"}]}}
     {"type":"reregister","description":"The new mill","owners":[{"owner":"ann","share":"1"}]}
 
-One step of a completion can be replaced alone. But its entries are struck out, or restored, all
-together, or else the correction gets 409 `completion_split`.
+One step of a completion can be replaced alone, and one of its releases can be struck out or restored
+alone. But a correction gets 409 `completion_split` if it would leave one of a completion's transfers or
+charges struck out while any of that completion's entries stands.
 
 ## What's proved, and what isn't
 
@@ -194,8 +195,9 @@ Proved about completions:
 - The title that's saved with each step is the one that it leads to from the title before, by the same
   rules as if it were a dealing by itself. That the quotas apply at each step, and which step a refusal
   names, are only tested.
-- The check behind `completion_split` fails just when a correction would leave a completion partly struck
-  out. That no route skips it isn't proved, but is checked on every change.
+- The check behind `completion_split` fails just when a correction would leave one of a completion's
+  transfers or charges struck out while any of its entries stands. That no route skips it isn't proved,
+  but is checked on every change.
 - That no search uses a title from between two steps is checked on every call, and isn't proved.
 
 Proved about revisions:

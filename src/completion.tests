@@ -266,7 +266,7 @@ fn restoring(entries: [Int]) -> Text {
   entries.map(entry => swap_in(entry, purchase_steps()[entry - 3])).join(",")
 }
 
-test "a step is replaced alone, but a completion is struck out and restored whole" {
+test "a step is replaced alone, but a transfer or a charge is struck out only with all the rest" {
   with_mortgage(() => {
     complete(purchase())
     move_clock(day)
@@ -305,11 +305,17 @@ test "a split is refused after an amendment that doesn't suit, and ahead of a mi
     }
 
     expect refusal(amend(strikes([2, 6]))) == "409 completion_split"
-    expect refusal(amend(strikes([3, 4, 5, 6, 7]))) == "409 completion_split"
-    expect refusal(amend(strikes([3, 4, 5, 6]))) == "409 no_such_charge"
+    expect refusal(amend(strikes([4, 5, 6, 7]))) == "409 completion_split"
+    for struck in [strikes([3, 4, 5, 6]), strikes([3, 4, 5, 6, 7])] {
+      expect refusal(amend(struck)) == "409 no_such_charge"
+    }
 
     // The one next to it is another completion, which may stand.
     expect amend(strikes([7, 8])).int_at("entry") == 9
+
+    // With releases alone, each comes back by itself.
+    expect amend(swap_in(8, release(6))).status() == 201
+    expect mill_title() == "entry 10: cy 1/2, di 1/2; 5 on cy 1/2"
   })
 }
 

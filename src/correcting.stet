@@ -59,7 +59,10 @@ fn draft_title(state: State, parcel: Str, correction: Correction) -> Draft {
   var acts = state.acts(parcel)
   acts.push(:correction(correction))
   if splits_completion(acts) {
-    fail error.conflict("a completion is struck out whole or not at all", code: "completion_split")
+    fail error.conflict(
+      "a completion's transfers and charges have to stand while any of its entries does",
+      code: "completion_split",
+    )
   }
 
   replay = state.replay(parcel, acts, number) catch e {

@@ -2,7 +2,7 @@
 //
 // A sale in the other direction wouldn't do. It would take its proportion of the charges on all
 // that the wrong buyer owns, and leave some of the seller's behind.
-import ./entry { Act, Amendment }
+import ./entry { Act, Amendment, Recording }
 import ./step { Step }
 import ./title { Misfit, Title }
 import ./whole_replay {
@@ -90,17 +90,18 @@ pub fn last_sound_entry(acts: [Act], through: Int) -> Int {
   sound
 }
 
-// Whether a parcel's whole history leaves some of a completion's entries struck out, and others
-// standing.
+// Whether a parcel's whole history leaves one of a completion's transfers or charges struck out,
+// while any of its entries stands.
 pub fn splits_completion(acts: [Act]) -> Bool {
   claim result == not whole_replay.keeps_completions(acts)
 
   amendments = latest_amendments(acts)
   for at, act in acts {
-    if act.steps_before() > 0
-        and (amendments.get(at) is some(:strike(_)))
-          != (amendments.get(at + 1) is some(:strike(_))) {
-      return true
+    :recording(Recording { dealing, step: some(step), steps: some(steps), .. }) = act else continue
+    if dealing is :release(_) or amendments.get(at + 1) is not some(:strike(_)) { continue }
+    first = at + 2 - step
+    for other in first..first + steps {
+      if amendments.get(other) is not some(:strike(_)) { return true }
     }
   }
 
