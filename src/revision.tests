@@ -272,3 +272,41 @@ test "whatever fails, revisions that arrive together lose no dealing, and a retr
     expect kept[0] == half_to("cy") and kept[1..].sorted() == [half_to("di"), half_to("ed")]
   })
 }
+
+test "an application has ten revisions and no more, even when they arrive together" {
+  with_mill(() => {
+    to_cy = sale("ann", "cy", "1")
+    lodged = lodge(conveyancer(), to_cy)
+    for _ in 0..9 { expect revise(conveyancer(), lodged, to_cy).status() == 200 }
+    replies =
+      simulate(only: [], () => tasks.map_index(5, _ => revise(conveyancer(), lodged, to_cy)))
+    refused = replies.filter(reply => reply.status() != 200)
+    expect refused.size == 4 and refused.all(reply => refusal(reply) == "409 too_many_revisions")
+
+    kill()
+    start([])
+    before = shown(lodged).body
+    expect refusal(revise(conveyancer(), lodged, to_cy)) == "409 too_many_revisions"
+    expect refusal(revise(conveyancer(), lodged, charge("ann", "1"))) == "409 not_revisable"
+    expect shown(lodged).body == before
+    expect record_as_seen(lodged, 10).int_at("decisions.0.entry") == 2
+  })
+}
+
+test "the tenth revision can be repeated, and an eleventh is refused ahead of what a notice says" {
+  with_two_charges(() => {
+    bought = completion([release(2), half_to("cy")])
+    earlier = lodge(conveyancer(), bought)
+    protected = scenes.lodge_under(conveyancer(), notify(conveyancer(), bought), bought)
+    for lodged in [earlier, protected] {
+      for _ in 0..9 { expect revise(conveyancer(), lodged, bought).status() == 200 }
+      with_key = conveyancer().with_header("idempotency-key", lodged.json_at("number"))
+      tenth = revise(with_key, lodged, bought)
+      expect tenth.status() == 200 and revise(with_key, lodged, bought).body == tenth.body
+      for last in [half_to("di"), release(9)] {
+        expect refusal(revise(conveyancer(), lodged, completion([release(2), last])))
+          == "409 too_many_revisions"
+      }
+    }
+  })
+}
