@@ -284,6 +284,7 @@ fn Model.why_not_revised(self, at: Int, deals: [Deal]) -> Text? {
     return "not_revisable"
   }
 
+  if lodged.replaced.size >= 10 { return "too_many_revisions" }
   if deals.all(deal => deal is :pay_off(_)) { return none }
   if lodged.under is some(own) and @is_live(own) {
     if not covered_by(@lodged[own].deals).has(copy deals) { return "not_as_notified" }
@@ -315,6 +316,12 @@ fn Model.revise(edit self, edit rng: random.Rng) {
     deals = near_to(@lodged[@lodged[at].under else at].deals, edit rng)
   }
 
+  // Now and then the client is stuck in a loop.
+  for _ in 0..if rng.below(8) == 0 { 11 } else { 1 } { @revise_to(at, deals) }
+  if rng.below(3) == 0 { @record(at) }
+}
+
+fn Model.revise_to(edit self, at: Int, deals: [Deal]) {
   body = `{"dealing":` + dealing_json(deals) + "}"
   reply = pat_as_conveyancer().post("/parcels/mill/applications/{at + 1}/revise", body)
   if @why_not_revised(at, deals) is some(code) {
@@ -325,13 +332,11 @@ fn Model.revise(edit self, edit rng: random.Rng) {
   if @is_too_early(deals, reply) { return }
 
   edit lodged = @lodged[at]
-  lodged.replaced.push(replace(edit lodged.deals, deals))
+  lodged.replaced.push(replace(edit lodged.deals, copy deals))
   expect reply.int_at("revisions.size") == lodged.replaced.size
   for index, was in lodged.replaced {
     expect reply.json_at("revisions.{index}.was") == dealing_json(was)
   }
-
-  if rng.below(3) == 0 { @record(at) }
 }
 
 fn Model.use_notice(edit self, edit rng: random.Rng, at: Int, records: Bool = true) {

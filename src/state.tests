@@ -176,11 +176,18 @@ test "a day's quota of bytes stops a lodging, and never a decision" {
 }
 
 test "a day's quota of bytes stops a revision, which can't understate its size or use another's" {
-  (earlier, rule) = each((1_598, "none"), (1_599, "no conveyancer passes a day's quota of bytes"))
+  (earlier, rule) = each((1_599, "none"), (1_600, "no conveyancer passes a day's quota of bytes"))
   big = Application { ..lodged(samples.big()), conveyancer: "cleo" }
   var before = mill()
-  number = before.lodge("mill", big)
-  for _ in 0..earlier { before.revise("mill", number, big.dealing, today) }
+  var number = 0
+  for done in 0..earlier {
+    if done % 10 == 0 {
+      number = before.lodge("mill", big)
+    } else {
+      before.revise("mill", number, big.dealing, today)
+    }
+  }
+
   expect broken_from(before, "cleo", :conveyancer, state => {
     state.revise("mill", number, big.dealing, today)
   }) == rule
@@ -284,6 +291,15 @@ test "only its own conveyancer revises a pending dealing, to one of its type, an
     expect broken_by_cora(state => state.revise("mill", number, samples.alone(step), today))
       .contains("or a revision")
   }
+}
+
+test "an application gains no revision past its tenth, but one that has more can be recorded" {
+  earlier = each(9, 10, 12)
+  var before = mill()
+  for _ in 0..earlier { revise_sale(edit before) }
+  expect broken_from(before, "cora", :conveyancer, state => revise_sale(edit state))
+    == if earlier == 9 { "none" } else { "no application gains too many revisions" }
+  expect broken_from(before, "rita", :registrar, state => record(edit state, 2)) == "none"
 }
 
 test "an earlier dealing is never lost, altered or made up" {

@@ -1,10 +1,15 @@
 #!/usr/bin/env python3
-"""Spends a whole day's bytes on revising one application, with the built server and run.py's helpers."""
+"""Revises as much as the built server allows, and measures what that stores, with run.py's helpers.
+
+Each revision has a new idempotency key, so the server also keeps its reply.
+"""
 import json
 import sys
+import uuid
 from collections import Counter
 from concurrent.futures import ThreadPoolExecutor
 from fractions import Fraction
+from pathlib import Path
 
 sys.dont_write_bytecode = True
 import run
@@ -13,46 +18,88 @@ from run import call, send, transfer
 SHARE = Fraction(3**622, 7**354)
 
 
+def stored():
+    return sum(file.stat().st_size for file in Path("data").iterdir())
+
+
+def revise(name, path, dealing):
+    return send(name, f"{path}/revise", {"dealing": dealing}, key=str(uuid.uuid4()))
+
+
+def lodge(name, parcel, dealing):
+    status, reply = send(name, f"/parcels/{parcel}/applications", {"dealing": dealing})
+    return status, reply, f"/parcels/{parcel}/applications/{reply.get('number')}"
+
+
+def many_small():
+    """4,000 revisions take a few KB each, however they're spread over applications."""
+    run.register("loop", {"ann": Fraction(1)})
+    run.complete("loop", run.charge("ann", "1"))
+    release, before, done = {"type": "release", "charge": 2}, stored(), 0
+    while done < 4000:
+        _, _, path = lodge("carl", "loop", release)
+        while done < 4000 and (answer := revise("carl", path, release))[0] == 200:
+            done += 1
+        assert answer[0] == 200 or answer[1]["error"] == "too_many_revisions", answer
+    assert stored() - before < 20_000_000, f"they stored {stored() - before} bytes"
+
+
 def largest(n):
     """A completion that nearly fills a body, and sells the long share to buyer n 80 times over."""
     step = transfer(*[("a" * 64, f"{n:064}", SHARE)] * 4)
     return json.loads(json.dumps({"type": "completion", "steps": [step] * 20}, default=str))
 
 
-def fill_the_day(path):
-    """Returns the dealings that were accepted, by their revision's number."""
+def fill_the_day():
+    """Returns the dealings that were accepted, by their application's number and their revision's."""
+    run.register("slips", {"a" * 64: Fraction(1)})
     size = len(json.dumps(largest(0), separators=(",", ":")))
-    used = Counter({call("cora", path)["lodged_at"][:10]: size})
-    accepted, refusals = {0: largest(0)}, set()
+    before, used, accepted = stored(), Counter(), {}
     with ThreadPoolExecutor(8) as pool:
-        while not refusals:
-            dealings = [largest(len(accepted) + n) for n in range(8)]
-            replies = pool.map(lambda dealing: send("cora", f"{path}/revise", {"dealing": dealing}), dealings)
+        while True:
+            status, lodged, path = lodge("cora", "slips", largest(0))
+            if status != 201:
+                break
+            used[lodged["lodged_at"][:10]] += size
+            kept = accepted[lodged["number"]] = {0: largest(0)}
+            dealings = [largest(n) for n in range(1, 17)]
+            replies, refusals = pool.map(lambda dealing: revise("cora", path, dealing), dealings), set()
             for dealing, (status, reply) in zip(dealings, replies):
                 if status == 200:
-                    accepted[len(reply["revisions"])] = dealing
+                    kept[len(reply["revisions"])] = dealing
                     used[reply["revisions"][-1]["at"][:10]] += size
                 else:
                     refusals.add((status, reply["error"]))
+            assert refusals == {(409, "too_many_revisions" if max(kept) == 10 else "too_many_bytes")}
             assert max(used.values()) <= 5_000_000
-    assert refusals == {(409, "too_many_bytes")} and max(used.values()) > 5_000_000 - size
+    assert (status, lodged["error"]) == (409, "too_many_bytes") and max(used.values()) > 5_000_000 - size
+    assert stored() - before < 10 * sum(used.values()), f"they stored {stored() - before} bytes"
     return accepted
+
+
+def queue():
+    items, cursor = [], ""
+    while cursor is not None:
+        page = call("rita", f"/applications?limit=200&from={cursor}")
+        items, cursor = items + page["items"], page["next"]
+    return items
 
 
 run.write_tokens(run.ROLES)
 server = run.start()
 try:
-    run.register("slips", {"a" * 64: Fraction(1)})
-    path = run.lodge("slips", largest(0)).removesuffix("/record")
-    accepted = fill_the_day(path)
+    many_small()
+    accepted = fill_the_day()
     server.kill()
     server.wait()
     server = run.start()
 
-    [shown] = call("rita", "/applications")["items"]
-    assert dict(enumerate([it["was"] for it in shown["revisions"]] + [shown["dealing"]])) == accepted
-    call("rita", f"{path}/record", {"revisions": len(shown["revisions"])})
-    assert run.owners("slips")[shown["dealing"]["steps"][0]["moves"][0]["to"]] == 80 * SHARE
+    shown = [item for item in queue() if item["parcel"] == "slips"]
+    assert accepted == {
+        item["number"]: dict(enumerate([it["was"] for it in item["revisions"]] + [item["dealing"]])) for item in shown
+    }
+    call("rita", "/parcels/slips/applications/1/record", {"revisions": 10})
+    assert run.owners("slips")[shown[0]["dealing"]["steps"][0]["moves"][0]["to"]] == 80 * SHARE
 finally:
     server.kill()
     for label, seconds in run.slowest.items():

@@ -30,10 +30,12 @@ def start():
     return started
 
 
-def send(name, path, body=None):
+def send(name, path, body=None, key=None):
     """Sends a GET, or a POST if there's a body, and returns the status and the reply."""
     connection = http.client.HTTPConnection("127.0.0.1", int(os.environ["PORT"]), timeout=120)
     headers = {"authorization": f"Bearer [REDACTED]{name}", "content-type": "application/json"}
+    if key:
+        headers["idempotency-key"] = key
     text = None if body is None else json.dumps(body, separators=(",", ":"), default=str)
     began = time.monotonic()
     connection.request("GET" if body is None else "POST", path, text, headers)
