@@ -2,10 +2,9 @@
 
 ## Open questions about the spec
 
-- Should an application have a limit on its revisions? The ticket gives none, so only the day's bytes
-  limit them, and every reply that shows the application has them all. A full day's bytes on one add
-  about 60 ms to revising or deciding it, and a change is stopped at 1 s. So about two weeks of that, with
-  no registrar rejecting it, could leave one too large to decide.
+- Should a release that was pending before rule 18 be held to it? The ticket has such applications
+  recorded as before, so one that names a number which no entry has yet taken can still end whichever
+  charge takes it. A registrar can reject it, and any revision of it has to name a recorded charge.
 
 ## Rules that must always hold
 
@@ -40,7 +39,7 @@
 17. While my notice is live, no release costs my purchase its priority, and nothing ahead of it is
     changed, except to releases alone or what its own live notice covers.
 18. A release that I lodge can only end a charge that was already recorded when I lodged or last
-    revised it. One that was pending before this rule is recorded as it was lodged.
+    revised it, unless that was before this rule.
 
 ## Other rules
 
@@ -69,7 +68,8 @@ Applications
 
 Revisions
 - A revision's refusals come in this order: 403, 404, 400, `already_decided`, `not_revisable`,
-  `not_as_notified` or `blocked`, `no_such_charge`, and `too_many_bytes`.
+  `too_many_revisions`, `not_as_notified` or `blocked`, `no_such_charge`, and `too_many_bytes`.
+- An application that had more than 10 revisions before that limit keeps them all, and may be decided.
 - While the notice that an application was lodged under is live, revising it to a dealing that the notice
   doesn't cover gets 409 `not_as_notified`. Once the notice has ended, it's revised like any other.
 - Any other application can't have its dealing changed in any way while a notice that was lodged after

@@ -116,8 +116,10 @@ be lodged under its notice or restored. Lodging it under a notice takes about 15
 notice did. Restoring it once it's struck out takes up to about 900 more than lodging it, plus the reason.
 
 An application's `revisions` come oldest first. Each has its time as `at`, and the dealing that it
-replaced as `was`. Revising a notice, or changing a dealing's `type`, gets 409 `not_revisable`. A revised
-application keeps its place in the queue, so a live notice limits what it can become. Under its own
+replaced as `was`. Revising a notice, or changing a dealing's `type`, gets 409 `not_revisable`. It may
+have 10 revisions, and another gets 409 `too_many_revisions`.
+
+A revised application keeps its place in the queue, so a live notice limits what it can become. Under its own
 notice it has to be covered, or it gets 409 `not_as_notified`. Ahead of a later notice its dealing
 can't change at all, or it gets 409 `blocked`. A revision to releases alone is free of both.
 
@@ -206,7 +208,8 @@ Proved about revisions:
   notice. Its number, its date and the notice that it was lodged under stay as they were.
 - Each change to a dealing adds one revision, which holds the dealing that it replaced. No route edits or
   erases a revision. That a reply shows them all, and that a dealing keeps its `type`, are only tested.
-  An application with tens of megabytes of revisions may be too large to show, as REVIEWS.md says.
+- No route gives an application more than 10 revisions. One that got tens of megabytes of them before that
+  limit may still be too large to show. What revisions take on disk is only tested.
 - The route that records enters a dealing only if, in that same change, the application has just as many
   revisions as the registrar said. Reading that count from the body is only tested.
 

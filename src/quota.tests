@@ -80,11 +80,14 @@ test "revisions and lodgings share the day's bytes, even when they arrive togeth
   with_server(() => {
     register_to_ann("mill")
     largest = big_completion(20)
-    lodged = lodge(conveyancer(), largest)
-    for _ in 1..78 {
-      expect revise(conveyancer(), lodged, largest).status() == 200
+    for _ in 0..7 {
+      earlier = lodge(conveyancer(), largest)
+      for _ in 0..10 {
+        expect revise(conveyancer(), earlier, largest).status() == 200
+      }
     }
 
+    lodged = lodge(conveyancer(), largest)
     replies = tasks.map_index(6, i => {
       if i % 2 == 0 {
         revise(conveyancer(), lodged, largest)

@@ -8,7 +8,7 @@ import ./access { Conveyancer }
 import ./application { Application }
 import ./dealing { Dealing }
 import ./queue
-import ./state { database, State }
+import ./state { database, max_revisions, State }
 
 pub fn add_routes(edit router: http.Router<Text>) {
   router.write("POST /parcels/:parcel/applications/:number/revise", revise)
@@ -48,6 +48,13 @@ fn check_revisable(application: Application, dealing: Dealing) {
 
   if not dealing.is_same_type(application.dealing) {
     fail error.conflict("a revision can't change the dealing's type", code: "not_revisable")
+  }
+
+  if application.last_revision >= max_revisions {
+    fail error.conflict(
+      "an application may have {max_revisions} revisions",
+      code: "too_many_revisions",
+    )
   }
 }
 

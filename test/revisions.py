@@ -19,7 +19,8 @@ SHARE = Fraction(3**622, 7**354)
 
 
 def stored():
-    return sum(file.stat().st_size for file in Path("data").iterdir())
+    """The size of the store's log. While that's being rewritten, part of a copy lies beside it."""
+    return max(file.stat().st_size for file in Path("data").iterdir())
 
 
 def revise(name, path, dealing):
