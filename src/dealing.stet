@@ -72,7 +72,6 @@ pub fn Dealing.covers(self, other: Dealing) -> Bool {
   (notified, wanted) = (@steps(), other.steps())
   var found = 0
   for at, step in notified {
-    invariant 0 <= found <= wanted.size
     invariant leaves_out_releases(notified, wanted)
       == leaves_out_releases(notified[at..], wanted[found..])
 
