@@ -8,7 +8,10 @@ import ./access { Conveyancer }
 import ./application { Application }
 import ./dealing { Dealing }
 import ./queue
-import ./state { database, max_revisions, State }
+import ./state { database, State }
+
+// Every reply that shows an application has all of its revisions, and may be kept for a repeat.
+const max_revisions = 10
 
 pub fn add_routes(edit router: http.Router<Text>) {
   router.write("POST /parcels/:parcel/applications/:number/revise", revise)

@@ -18,9 +18,6 @@ import ./whole_replay { amends_only_after, amends_only_through, replays_to, resu
 
 const max_bytes_in_a_day = 5_000_000  // of one conveyancer's dealings
 
-// Every reply that shows an application has all of its revisions, and may be kept for a repeat.
-pub const max_revisions = 10
-
 pub data Parcel { changed_at: Moment, last_entry: Int = 0, last_application: Int = 0 }
 
 // The parcel's own time, which doesn't go back when the machine's clock does. So its entries stay
@@ -133,10 +130,11 @@ pub State is saved_state.Stored {
 
     tx.guard_rule("a revision counts in full toward its conveyancer's quota", is_counted)
 
-    // An earlier release had no limit, so one that has more may keep them.
+    // This is the rule's own limit, so it isn't `max_revisions`. An earlier release had none, so an
+    // application that has more may keep them.
     few_revisions = applications.all_changes(before.applications, (_, was, now) => {
       new = now else return true
-      new.last_revision <= max_revisions or was?.last_revision == new.last_revision
+      new.last_revision <= 10 or was?.last_revision == new.last_revision
     })
 
     kept_few_revisions = tx.keeps_rule("no application gains too many revisions", few_revisions)
