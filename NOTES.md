@@ -5,6 +5,9 @@
 - Should a release that was pending before rule 18 be held to it? The ticket has such applications
   recorded as before, so one that names a number which no entry has yet taken can still end whichever
   charge takes it. A registrar can reject it, and any revision of it has to name a recorded charge.
+- Should releases alone use up a notice for a purchase? If its conveyancer revises the protected completion
+  to releases alone, and that's recorded, the notice has had its one application. The sale then gets
+  `notice_used`, so they should lodge such releases apart from the notice.
 
 ## Rules that must always hold
 

@@ -116,12 +116,13 @@ be lodged under its notice or restored. Lodging it under a notice takes about 15
 notice did. Restoring it once it's struck out takes up to about 900 more than lodging it, plus the reason.
 
 An application's `revisions` come oldest first. Each has its time as `at`, and the dealing that it
-replaced as `was`. Revising a notice, or changing a dealing's `type`, gets 409 `not_revisable`. It may
-have 10 revisions, and another gets 409 `too_many_revisions`.
+replaced as `was`. Revising a notice, or changing a dealing's `type`, gets 409 `not_revisable`. An
+application may have 10 revisions, and another gets 409 `too_many_revisions`.
 
-A revised application keeps its place in the queue, so a live notice limits what it can become. Under its own
-notice it has to be covered, or it gets 409 `not_as_notified`. Ahead of a later notice its dealing
-can't change at all, or it gets 409 `blocked`. A revision to releases alone is free of both.
+A revised application keeps its place in the queue, so a live notice limits what it can become. Under its
+own notice it has to be a dealing that the notice covers, or it gets 409 `not_as_notified`. Otherwise, ahead
+of a later notice its dealing can't change at all, or it gets 409 `blocked`. A revision to releases alone
+is free of both.
 
 A conveyancer may lodge 10,000 dealings in a UTC day, and 5,000,000 bytes of them as the registry shows
 them. Past those, they get 409 `too_many_applications` or `too_many_bytes`. A revision's dealing counts
@@ -245,4 +246,4 @@ conveyancer past 5,000,000 bytes in a day. Measuring a dealing's bytes is only t
 Also only tested: reading requests and shares from JSON, signing in, which roles may read what,
 simultaneous approvals and revisions, and crashes. Some of the tests compare the server with a slow model,
 and the scripts in test/ run the built program with the largest titles, the longest completions and a full
-day's quotas.
+day's quotas, and on a register that an earlier release wrote.
