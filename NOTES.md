@@ -1,48 +1,38 @@
 # Notes
 
-## Open questions about the spec
-
-- Should a release that was pending before rule 18 be held to it? The ticket has such applications
-  recorded as before, so one that names a number which no entry has yet taken can still end whichever
-  charge takes it. A registrar can reject it, and any revision of it has to name a recorded charge.
-- Should releases alone use up a notice for a purchase? If its conveyancer revises the protected completion
-  to releases alone, and that's recorded, the notice has had its one application. The sale then gets
-  `notice_used`, so they should lodge such releases apart from the notice.
-
 ## Rules that must always hold
 
 1. The shares in a parcel add up to exactly one, with no rounding, even when approvals arrive
    together.
 2. Nobody's share changes except as a recorded entry says, and nobody sells or charges more than
    they own.
-3. While my priority notice is live, no transfer or charge that was lodged after it is recorded
-   ahead of it, even by revising an application. It holds up neither my own transaction nor anything
-   that was lodged earlier.
-4. My charge burdens the same fraction of the parcel, whoever comes to own that fraction, until it's
+3. My charge burdens the same fraction of the parcel, whoever comes to own that fraction, until it's
    released, or a registrar corrects its entry.
-5. History is never edited or erased. A mistake is put right by a new entry, and I can still see
+4. A release that I lodge can only end a charge that was already recorded when I lodged or last
+   revised it. The exception is a release that was already pending before the registry had this rule.
+5. While my priority notice is live, my purchase keeps its priority.
+   - No transfer or charge that was lodged after the notice is recorded ahead of it, even inside a
+     completion or by revising an application.
+   - Nothing ahead of it is changed, except to releases alone or what its own live notice covers.
+   - The notice holds up neither my own transaction nor anything that was lodged earlier.
+   - No release costs my purchase its priority, with one exception. If I revise my protected completion
+     to releases alone, and that's recorded, I have used up my notice.
+6. A completion is in the register whole or not at all, through refusals, simultaneous approvals,
+   crashes and corrections. It leaves the same owners and charges as its steps would, recorded one after
+   another, and no title that I'm shown has it half done. The one exception is that a correction may
+   strike out its releases. Whenever any of its entries stands, so do all of its transfers and charges.
+7. An application is recorded at most once. What's entered is its latest dealing, and the one that the
+   registrar approved, even when a revision and an approval arrive together.
+8. Nothing that was acknowledged is lost, even in a crash. History is never edited or erased, and nor
+   are an application's earlier dealings. A mistake is put right by a new entry, and I can still see
    what the register said on any date.
-6. Only a registrar changes the register, only a conveyancer lodges, and a searcher changes nothing.
-7. An application is recorded at most once, and what was acknowledged survives a crash.
-8. Only I and the registrars can tell that an application is mine, or until it's entered, what it's
-   for.
-9. A search never ignores part of what I asked.
-10. No conveyancer lodges more than 5,000,000 bytes of dealings in a day, counting revisions, even
+9. Only a registrar changes the register, only a conveyancer lodges, and a searcher changes nothing.
+   Nobody else can revise my application, and it's never recorded by the name that lodged it.
+10. Only I and the registrars can tell that an application is mine, or until it's entered, what it's
+    for.
+11. A search never ignores part of what I asked.
+12. No conveyancer lodges more than 5,000,000 bytes of dealings in a day, counting revisions, even
     when they arrive together.
-11. No application is recorded by the name that lodged it.
-12. A completion is in the register whole or not at all, through refusals, simultaneous approvals,
-    crashes and corrections, and no title that I'm shown has it half done. The one exception is that a
-    correction may strike out its releases. Whenever any of its entries stands, so do all of its
-    transfers and charges.
-13. A completion leaves the same owners and charges as its steps would, recorded one after another.
-14. Putting a transfer or a charge in a completion never gets it past a notice.
-15. What's entered is the application's latest dealing, and the one that the registrar approved, even
-    when a revision and an approval arrive together.
-16. Nobody else can revise my application, and none of its earlier dealings is ever lost.
-17. While my notice is live, no release costs my purchase its priority, and nothing ahead of it is
-    changed, except to releases alone or what its own live notice covers.
-18. A release that I lodge can only end a charge that was already recorded when I lodged or last
-    revised it, unless that was before this rule.
 
 ## Other rules
 

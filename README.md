@@ -111,6 +111,9 @@ A notice covers its dealing with any of the releases left out, and the other ste
 if someone else releases a charge first, revise the completion to leave that release out. Where one step
 is left, withdraw the completion, and lodge that step under the same notice.
 
+Don't revise a protected completion to releases alone. Once that's recorded, it has used up the notice, so
+the sale gets 409 `notice_used` under it, and is `blocked` without it. Lodge such releases by themselves.
+
 A body may have 64 KiB, and a larger one gets 413. A completion needs to leave room under that limit, to
 be lodged under its notice or restored. Lodging it under a notice takes about 15 bytes more than the
 notice did. Restoring it once it's struck out takes up to about 900 more than lodging it, plus the reason.
