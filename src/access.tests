@@ -2,9 +2,9 @@ import server/access_test { Customer }
 import server/request_search
 import server/scenarios { anonymous }
 import ./scenes {
-  charge, conveyancer, lodge, lodge_under, notify, record, register_mill, registrar,
+  amend, charge, conveyancer, lodge, lodge_under, notify, record, record_as_seen, register_mill,
+  registrar, reject, release, revise, rival, sale, searcher, strike, user, with_server, withdraw,
 }
-import ./scenes { reject, release, sale, searcher, user, with_server, withdraw }
 
 with scenarios
 
@@ -53,17 +53,16 @@ test "each route admits just its own roles" {
 // Passes through each kind of write, so that the search can replay them in other orders.
 fn set_up(name: Str) -> Customer {
   _ = register_mill()
-  client = if name == access_test.names[0] { conveyancer() } else { scenes.rival() }
+  client = if name == access_test.names[0] { conveyancer() } else { rival() }
   _ = record(lodge(client, charge("ann", "1/4")))
   notice = notify(client, sale("ann", "cy", "1/8"))
   _ = lodge(client, sale("bo", "di", "1/4"))
   _ = record(lodge_under(client, notice, sale("ann", "cy", "1/8")))
   _ = reject(lodge(client, release(2)))
   _ = withdraw(client, notice)
-  revised = scenes.revise(client, lodge(client, charge("bo", "1/4")), charge("bo", "1/8"))
-  _ = scenes.record_as_seen(revised, 1)
-  correction = `{"reason":"A slip","amendments":[{"type":"strike","entry":3}]}`
-  _ = registrar().post("/parcels/mill/corrections", correction)
+  revised = revise(client, lodge(client, charge("bo", "1/4")), charge("bo", "1/8"))
+  _ = record_as_seen(revised, 1)
+  _ = amend(strike(3))
   Customer { people: [registrar(), client, searcher()] }
 }
 

@@ -3,10 +3,12 @@ import json
 import tasks
 import server/scenarios { Reply, day, kill, move_clock, start }
 import ./samples
-import ./scenes { charge, complete, completion, conveyancer, holdings_at, lodge, mill_owners }
-import ./scenes { path_of, record, refusal, registrar, release, rival, sale, searcher, with_server }
-import ./scenes { amend, long_purchase, mill_title, refusal_at, strike, summary, swap_in }
-import ./scenes { with_mortgage }
+import ./scenes {
+  amend, charge, complete, completion, conveyancer, lodge, lodge_under, long_purchase, mill_owners,
+  mill_title, notify, pat_as_conveyancer, pat_as_registrar, path_of, record, record_by, refusal,
+  refusal_at, registrar, reject, release, rival, sale, searcher, strike, strikes, summary, swap_in,
+  user, with_anns_mill, with_mortgage, withdraw,
+}
 
 with scenarios
 
@@ -77,7 +79,7 @@ test "a completion has 2 to 20 valid steps, and none is a completion" {
       [release(2), to_herself],
     ] {
       expect lodge(conveyancer(), completion(steps)).status() == 400
-      expect scenes.notify(conveyancer(), completion(steps)).status() == 400
+      expect notify(conveyancer(), completion(steps)).status() == 400
     }
 
     longest = completion(List.filled(20, release(2)))
@@ -87,15 +89,15 @@ test "a completion has 2 to 20 valid steps, and none is a completion" {
 
 test "a notice protects a completion with all of its transfers and charges, in the same order" {
   with_mortgage(() => {
-    notice = scenes.notify(conveyancer(), purchase())
+    notice = notify(conveyancer(), purchase())
     competing = lodge(rival(), sale("ann", "ed", "1"))
     var swapped = purchase_steps()
     swapped.swap(2, 3)
     for other in [completion(swapped), completion(swapped[..3]), swapped[1]] {
-      expect refusal(scenes.lodge_under(conveyancer(), notice, other)) == "409 not_as_notified"
+      expect refusal(lodge_under(conveyancer(), notice, other)) == "409 not_as_notified"
     }
 
-    protected = scenes.lodge_under(conveyancer(), notice, purchase())
+    protected = lodge_under(conveyancer(), notice, purchase())
     expect protected.int_at("number") == 4
     expect refusal(record(competing)) == "409 blocked"
     expect record(notice).status() == 200 and mill_title() == "entry 2: ann 1/1; 2 on ann 1/1"
@@ -107,7 +109,7 @@ test "a notice protects a completion with all of its transfers and charges, in t
 test "a transfer or a charge anywhere in a completion holds up its releases, but releases alone go" {
   with_mortgage(() => {
     complete(charge("ann", "1/4"))
-    notice = scenes.notify(rival(), sale("ann", "ed", "1/2"))
+    notice = notify(rival(), sale("ann", "ed", "1/2"))
     for step in [charge("ann", "1/2"), sale("ann", "cy", "1/2"), sale("zed", "cy", "1/2")] {
       for at in 0..=2 {
         var steps: List<Text> = [release(2), release(3)]
@@ -127,15 +129,14 @@ test "a transfer or a charge anywhere in a completion holds up its releases, but
 
 test "a completion is decided whole, by the usual people" {
   with_mortgage(() => {
-    own = lodge(scenes.pat_as_conveyancer(), completion([release(2), release(2)]))
-    expect refusal(scenes.pat_as_registrar().post("{path_of(own)}/record", ""))
-      == "403 own_application"
+    own = lodge(pat_as_conveyancer(), completion([release(2), release(2)]))
+    expect refusal(record_by(pat_as_registrar(), own)) == "403 own_application"
 
     lodged = [0, 1, 2].map(_ => lodge(conveyancer(), purchase()))
     expect rival().get(path_of(lodged[0])).status() == 404
-    expect scenes.withdraw(rival(), lodged[0]).status() == 404
-    expect scenes.withdraw(conveyancer(), lodged[0]).text_at("status") == "withdrawn"
-    expect scenes.reject(lodged[1]).text_at("status") == "rejected"
+    expect withdraw(rival(), lodged[0]).status() == 404
+    expect withdraw(conveyancer(), lodged[0]).text_at("status") == "withdrawn"
+    expect reject(lodged[1]).text_at("status") == "rejected"
     expect record(lodged[2]).int_at("decisions.0.entry") == 3
     for decided in lodged { expect refusal(record(decided)) == "409 already_decided" }
   })
@@ -147,10 +148,10 @@ test "a completion counts for the bytes of its whole JSON" {
     largest = completion(List.filled(20, json.encode(samples.big())))
     expect largest.size == 62_551
     for number in 2..=80 {
-      expect lodge(scenes.user("cleo"), largest).int_at("number") == number
+      expect lodge(user("cleo"), largest).int_at("number") == number
     }
 
-    expect refusal(lodge(scenes.user("cleo"), largest)) == "409 too_many_bytes"
+    expect refusal(lodge(user("cleo"), largest)) == "409 too_many_bytes"
   })
 }
 
@@ -187,14 +188,11 @@ test "someone may buy in one step and sell in another, and is never shown as an 
 // Two registrars record rival purchases of the whole mill, while Sam keeps reading its title. Each
 // would end with a charge, as entry `last`.
 fn race(to_cy: Str, to_di: Str, last: Int) {
-  scenes.register_to_ann("mill")
   lodged = [lodge(conveyancer(), to_cy), lodge(conveyancer(), to_di)]
   (replies, seen) = simulate(
     only: [],
     () => tasks.all(
-      () => tasks.map_index(2, i => {
-        scenes.user(["rita", "rob"][i]).post("{path_of(lodged[i])}/record", "")
-      }),
+      () => tasks.map_index(2, i => record_by(user(["rita", "rob"][i]), lodged[i])),
       () => List.filled_by(4, _ => mill_title()),
     ),
   )
@@ -209,23 +207,23 @@ fn race(to_cy: Str, to_di: Str, last: Int) {
 
 test "of two purchases that are approved together, one is entered, and none is seen half done" {
   short = ["cy", "di"].map(buyer => completion([sale("ann", buyer, "1"), charge(buyer, "1")]))
-  with_server(() => race(short[0], short[1], last: 3))
+  with_anns_mill(() => race(short[0], short[1], last: 3))
 }
 
 test "so it is with two long ones" {
-  with_server(() => race(long_purchase("cy"), long_purchase("di"), last: 4))
+  with_anns_mill(() => race(long_purchase("cy"), long_purchase("di"), last: 4))
 }
 
 test "a long completion is made on the title as it is when it's entered, and a repeat isn't" {
   with_mortgage(() => {
-    long = "{path_of(lodge(conveyancer(), long_purchase("cy")))}/record"
+    long = lodge(conveyancer(), long_purchase("cy"))
     released = lodge(rival(), release(2))
     client = registrar().with_header("idempotency-key", "once")
     (bought, other) =
-      simulate(only: [], () => tasks.all(() => client.post(long, ""), () => record(released)))
+      simulate(only: [], () => tasks.all(() => record_by(client, long), () => record(released)))
     expect other.status() == 200
     expect mill_title() == "entry 6: cy 1/1; {bought.int_at("decisions.0.entry") + 2} on cy 1/1"
-    expect client.post(long, "").body == bought.body
+    expect record_by(client, long).body == bought.body
   })
 }
 
@@ -233,7 +231,7 @@ test "a long completion that's withdrawn while it's being worked out isn't enter
   with_mortgage(() => {
     long = lodge(conveyancer(), long_purchase("cy"))
     (recorded, withdrawn) = simulate(only: [], () => {
-      tasks.all(() => record(long), () => scenes.withdraw(conveyancer(), long))
+      tasks.all(() => record(long), () => withdraw(conveyancer(), long))
     })
 
     is_entered = recorded.status() == 200
@@ -244,9 +242,9 @@ test "a long completion that's withdrawn while it's being worked out isn't enter
 
 test "whatever fails, a completion is entered whole or not at all, and a retry enters it once" {
   with_mortgage(() => {
-    path = "{path_of(lodge(conveyancer(), purchase()))}/record"
+    lodged = lodge(conveyancer(), purchase())
     client = registrar().with_header("idempotency-key", "once")
-    reply = simulate(() => client.post(path, ""))
+    reply = simulate(() => record_by(client, lodged))
 
     whole = "entry 6: cy 1/2, di 1/2; 5 on cy 1/2; 6 on di 1/2"
     is_recorded = registrar().get("/parcels/mill/applications/2").text_at("status") == "recorded"
@@ -255,12 +253,10 @@ test "whatever fails, a completion is entered whole or not at all, and a retry e
     expect searcher().get("/parcels/mill/history").int_at("items.size")
       == if is_recorded { 6 } else { 2 }
 
-    expect client.post(path, "").int_at("decisions.0.entry") == 3
+    expect record_by(client, lodged).int_at("decisions.0.entry") == 3
     expect mill_title() == whole
   })
 }
-
-fn strikes(entries: [Int]) -> Text { entries.map(strike).join(",") }
 
 fn restoring(entries: [Int]) -> Text {
   entries.map(entry => swap_in(entry, purchase_steps()[entry - 3])).join(",")

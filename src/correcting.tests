@@ -1,8 +1,9 @@
 import tasks
 import server/scenarios { day, kill, move_clock, start }
-import ./scenes { charge, complete, conveyancer, holdings_at, lodge, mill_owners, notify, record }
-import ./scenes { refusal, register_mill, registrar, sale, searcher, with_server }
-import ./scenes { amend, correction_of, strike, swap_in }
+import ./scenes {
+  amend, amend_by, charge, complete, conveyancer, holdings_at, lodge, mill_owners, notify, record,
+  refusal, registrar, sale, searcher, strike, swap_in, with_shared_mill,
+}
 
 with scenarios
 
@@ -13,8 +14,7 @@ fn reregister(owner: Str, share: Str) -> Text {
 
 // Entry 2, on March 1, sells Ann's half to Cy. It's now March 2.
 fn with_sale(scene: fn()) {
-  with_server(() => {
-    _ = register_mill()
+  with_shared_mill(() => {
     complete(sale("ann", "cy", "1/2"))
     move_clock(day)
     scene()
@@ -110,7 +110,7 @@ test "an amendment has to suit its entry" {
     }
 
     expect amend("").status() == 400
-    expect registrar().post("/parcels/field/corrections", correction_of(strike(2))).status() == 404
+    expect amend(strike(2), "field").status() == 404
   })
 }
 
@@ -124,10 +124,10 @@ test "a notice doesn't block a correction" {
 test "a repeated correction gets its first response, even if it would no longer work" {
   with_sale(() => {
     client = registrar().with_header("idempotency-key", "once")
-    expect client.post("/parcels/mill/corrections", correction_of(strike(2))).int_at("entry") == 3
+    expect amend_by(client, strike(2)).int_at("entry") == 3
     _ = amend(swap_in(2, sale("ann", "cy", "1/2")))
     complete(charge("cy", "1/2"))
-    expect client.post("/parcels/mill/corrections", correction_of(strike(2))).int_at("entry") == 3
+    expect amend_by(client, strike(2)).int_at("entry") == 3
     expect mill_owners() == "bo 1/2, cy 1/2"
   })
 }

@@ -2,16 +2,17 @@ import tasks
 import server/scenarios { Reply }
 import ./entry { Entry, Registration }
 import ./samples
-import ./scenes { charge, complete, conveyancer, holdings_at, lodge, mill_owners, path_of, refusal }
-import ./scenes { pat_as_conveyancer, pat_as_registrar }
-import ./scenes { register_mill, registrar, release, rival, sale, searcher, with_server }
+import ./scenes {
+  amend_by, charge, complete, conveyancer, holdings_at, lodge, lodge_under, mill_owners, notify,
+  pat_as_conveyancer, pat_as_registrar, path_of, record_by, refusal, registrar, release, rival,
+  sale, searcher, strike, with_anns_mill, with_mortgage, with_shared_mill,
+}
 import ./state { Parcel }
 
 with scenarios
 
 test "a recorded transfer changes the title, and leaves the queue" {
-  with_server(() => {
-    _ = register_mill()
+  with_shared_mill(() => {
     recorded = scenes.record(lodge(conveyancer(), sale("ann", "cy", "1/3")))
     expect recorded.text_at("status") == "recorded" and recorded.int_at("decisions.0.entry") == 2
     expect mill_owners() == "ann 1/6, bo 1/2, cy 1/3"
@@ -21,8 +22,7 @@ test "a recorded transfer changes the title, and leaves the queue" {
 }
 
 test "a decision is final" {
-  with_server(() => {
-    _ = register_mill()
+  with_shared_mill(() => {
     lodged = [0, 1, 2].map(_ => lodge(conveyancer(), sale("ann", "cy", "1/8")))
     expect scenes.record(lodged[0]).text_at("status") == "recorded"
     expect scenes.reject(lodged[1]).text_at("decisions.0.reason") == "The deed isn't signed."
@@ -40,8 +40,7 @@ test "a decision is final" {
 }
 
 test "a dealing that doesn't fit the title yet stays pending" {
-  with_server(() => {
-    _ = register_mill()
+  with_shared_mill(() => {
     onward = lodge(conveyancer(), sale("cy", "di", "1/2"))
     expect refusal(scenes.record(onward)) == "409 share_not_held"
     complete(sale("ann", "cy", "1/2"))
@@ -51,8 +50,7 @@ test "a dealing that doesn't fit the title yet stays pending" {
 }
 
 test "a title shows whose shares a charge burdens, until it's released" {
-  with_server(() => {
-    _ = register_mill()
+  with_shared_mill(() => {
     complete(charge("ann", "1/2"))
     complete(sale("ann", "cy", "1/3"))
     shown = searcher().get("/parcels/mill")
@@ -67,8 +65,7 @@ test "a title shows whose shares a charge burdens, until it's released" {
 }
 
 test "when approvals arrive together, a share is sold only once" {
-  with_server(() => {
-    _ = register_mill()
+  with_shared_mill(() => {
     buyers = ["cy", "di", "ed"]
     lodged = buyers.map(buyer => lodge(conveyancer(), sale("ann", buyer, "1/3")))
     statuses =
@@ -80,11 +77,10 @@ test "when approvals arrive together, a share is sold only once" {
   })
 }
 
-fn record_as_pat(lodged: Reply) -> Reply { pat_as_registrar().post("{path_of(lodged)}/record", "") }
+fn record_as_pat(lodged: Reply) -> Reply { record_by(pat_as_registrar(), lodged) }
 
 test "someone with both roles leaves their own application for another registrar" {
-  with_server(() => {
-    scenes.register_to_ann("mill")
+  with_anns_mill(() => {
     own = lodge(pat_as_conveyancer(), sale("ann", "pat", "1/2"))
     expect refusal(record_as_pat(own)) == "403 own_application"
     shown = registrar().get(path_of(own))
@@ -97,19 +93,18 @@ test "someone with both roles leaves their own application for another registrar
 
     // Pat is still a registrar for everything else.
     expect record_as_pat(lodge(conveyancer(), sale("ann", "pat", "1/4"))).status() == 200
-    correction = `{"reason":"A slip","amendments":[{"type":"strike","entry":2}]}`
-    expect pat_as_registrar().post("/parcels/mill/corrections", correction).status() == 201
+    expect amend_by(pat_as_registrar(), strike(2)).status() == 201
   })
 }
 
 test "they can't record their own, whatever its kind and whatever else stops it, but may reject it" {
-  scenes.with_mortgage(() => {
+  with_mortgage(() => {
     complete(release(2))
     (pat, to_pat) = (pat_as_conveyancer(), sale("ann", "pat", "1/2"))
     misfit = lodge(pat, release(2))
-    notice = scenes.notify(pat, to_pat)
+    notice = notify(pat, to_pat)
     blocked = lodge(pat, to_pat)
-    protected = scenes.lodge_under(pat, notice, to_pat)
+    protected = lodge_under(pat, notice, to_pat)
     expect refusal(scenes.record(misfit)) == "409 no_such_charge"
     expect refusal(scenes.record(blocked)) == "409 blocked"
 
@@ -122,10 +117,10 @@ test "they can't record their own, whatever its kind and whatever else stops it,
 }
 
 test "a wrong count of revisions is refused straight after one's own application" {
-  scenes.with_mortgage(() => {
+  with_mortgage(() => {
     complete(release(2))
     misfit = lodge(pat_as_conveyancer(), release(2))
-    notice = scenes.notify(pat_as_conveyancer(), sale("ann", "cy", "1/2"))
+    notice = notify(pat_as_conveyancer(), sale("ann", "cy", "1/2"))
     blocked = lodge(pat_as_conveyancer(), sale("ann", "di", "1/2"))
     for lodged in [misfit, blocked, notice] {
       expect refusal(pat_as_registrar().post("{path_of(lodged)}/record", `{"revisions":1}`))
@@ -141,8 +136,7 @@ test "a wrong count of revisions is refused straight after one's own application
 }
 
 test "no count means 0, and a body that can't be read isn't taken for that" {
-  with_server(() => {
-    _ = register_mill()
+  with_shared_mill(() => {
     for body in ["", `{}`, `{"revisions":0}`] {
       path = "{path_of(lodge(conveyancer(), sale("ann", "cy", "1/8")))}/record"
       for bad in [`{"revisions":"0"}`, `{"revisions":null}`, `{"revision":1}`, `{"revisions":0`] {
@@ -155,12 +149,11 @@ test "no count means 0, and a body that can't be read isn't taken for that" {
 }
 
 fn record_with_key(lodged: Reply) -> Reply {
-  registrar().with_header("idempotency-key", path_of(lodged)).post("{path_of(lodged)}/record", "")
+  record_by(registrar().with_header("idempotency-key", path_of(lodged)), lodged)
 }
 
 test "whatever fails, an acknowledged approval is kept, and a retry doesn't record it twice" {
-  with_server(() => {
-    _ = register_mill()
+  with_shared_mill(() => {
     lodged = ["cy", "di"].map(buyer => lodge(conveyancer(), sale("ann", buyer, "1/7")))
     replies = simulate(() => tasks.map_index(2, i => record_with_key(lodged[i])))
     for at, answer in replies {

@@ -6,7 +6,7 @@ import ./state { Parcel }
 import ./step { Step }
 import ./scenes {
   conveyancer, lodge, mill_owners, path_of, register_mill, registrar, rival, sale, searcher,
-  with_server,
+  with_mortgage, with_server, with_shared_mill,
 }
 
 with scenarios
@@ -22,8 +22,7 @@ test "applications are numbered in order, and lodging changes no title" {
 }
 
 test "a malformed dealing is refused" {
-  with_server(() => {
-    _ = register_mill()
+  with_shared_mill(() => {
     for dealing in [
       `{"type":"gift"}`,
       `{"type":"transfer","moves":[]}`,
@@ -37,8 +36,7 @@ test "a malformed dealing is refused" {
 }
 
 test "a conveyancer sees only their own applications, and a registrar sees them all" {
-  with_server(() => {
-    _ = register_mill()
+  with_shared_mill(() => {
     first = path_of(lodge(conveyancer(), sale("ann", "cy", "1/2")))
     _ = lodge(rival(), sale("ann", "di", "1/2"))
     expect conveyancer().get(first).text_at("dealing.moves.0.to") == "cy"
@@ -115,7 +113,7 @@ test "a conveyancer lodges 10,000 a day, of any kind, on any parcels, and howeve
 }
 
 test "a dealing's size is that of its JSON as the registry shows it" {
-  scenes.with_mortgage(() => {
+  with_mortgage(() => {
     for (sent, size) in [
       (`{ "moves": [{"share": "02/6", "to": "c\u0079", "from": "ann"}], "type": "transfer" }`, 68),
       (`{"type":"charge","owner":"ann","share":"1","lender":"bank","amount":500}`, 74),

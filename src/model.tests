@@ -6,8 +6,9 @@ import random
 import time
 import server/scenarios { Reply, day, move_clock }
 import ./samples
-import ./scenes { holdings_at, pat_as_conveyancer, pat_as_registrar, registrar, searcher }
-import ./scenes { with_server }
+import ./scenes {
+  holdings_at, pat_as_conveyancer, pat_as_registrar, registrar, searcher, with_shared_mill,
+}
 
 data Ratio { above: Nat, below: Nat }
 
@@ -507,8 +508,7 @@ fn Model.step(edit self, edit rng: random.Rng, run: Run) {
 
 fn compare_run(seed: Int, run: Run) {
   var rng = random.new(seed)
-  with_server(() => {
-    _ = scenes.register_mill()
+  with_shared_mill(() => {
     var model = Model {}, past = List<(time.Date, Model)>()
     for _ in 0..12 {
       for _ in 0..4 {

@@ -1,25 +1,17 @@
 import tasks
 import server/scenarios { day, kill, move_clock, start }
-import ./scenes { charge, complete, conveyancer, lodge, lodge_under, mill_owners, notify, path_of }
 import ./scenes {
-  record, refusal, register_mill, registrar, reject, release, rival, sale, searcher,
+  charge, complete, conveyancer, lodge, lodge_under, mill_owners, notify, path_of, record, refusal,
+  registrar, reject, release, rival, sale, searcher, with_shared_mill, withdraw,
 }
-import ./scenes { with_server, withdraw }
 
 with scenarios
 
 fn to_cy() -> Text { sale("ann", "cy", "1/8") }
 fn to_di() -> Text { sale("ann", "di", "1/8") }
 
-fn with_mill(scene: fn()) {
-  with_server(() => {
-    _ = register_mill()
-    scene()
-  })
-}
-
 test "a later transfer is blocked until the notice expires, while earlier and protected ones proceed" {
-  with_mill(() => {
+  with_shared_mill(() => {
     earlier = lodge(rival(), sale("bo", "ed", "1/2"))
     notice = notify(conveyancer(), to_cy())
     competing = lodge(rival(), to_di())
@@ -44,7 +36,7 @@ test "a later transfer is blocked until the notice expires, while earlier and pr
 }
 
 test "a notice blocks a later charge, but not a release" {
-  with_mill(() => {
+  with_shared_mill(() => {
     complete(charge("ann", "1/2"))
     _ = notify(conveyancer(), to_cy())
     expect refusal(record(lodge(rival(), charge("ann", "1/2")))) == "409 blocked"
@@ -53,7 +45,7 @@ test "a notice blocks a later charge, but not a release" {
 }
 
 test "overlapping notices queue in the order that they were lodged" {
-  with_mill(() => {
+  with_shared_mill(() => {
     first = notify(conveyancer(), to_cy())
     move_clock(day * 10)
     second = notify(rival(), to_di())
@@ -71,7 +63,7 @@ test "overlapping notices queue in the order that they were lodged" {
 }
 
 test "a notice protects one application, by its own conveyancer, for the dealing that it named" {
-  with_mill(() => {
+  with_shared_mill(() => {
     plain = lodge(conveyancer(), to_cy())
     notice = notify(conveyancer(), to_cy())
     expect refusal(lodge_under(conveyancer(), plain, to_cy())) == "409 no_live_notice"
@@ -88,7 +80,7 @@ test "a notice protects one application, by its own conveyancer, for the dealing
 }
 
 test "a notice that's rejected or withdrawn blocks nothing, even if it had been recorded" {
-  with_mill(() => {
+  with_shared_mill(() => {
     notices = [0, 1].map(_ => notify(conveyancer(), to_cy()))
     competing = lodge(rival(), to_di())
     for notice in notices { expect record(notice).text_at("status") == "recorded" }
@@ -102,7 +94,7 @@ test "a notice that's rejected or withdrawn blocks nothing, even if it had been 
 }
 
 test "the period is a setting, and a change to it leaves earlier notices alone" {
-  with_mill(() => {
+  with_shared_mill(() => {
     _ = notify(conveyancer(), to_cy())
     kill()
     start(["NOTICE_PERIOD=2d"])
@@ -114,7 +106,7 @@ test "the period is a setting, and a change to it leaves earlier notices alone" 
 }
 
 test "setting the clock back doesn't revive a notice that something has passed" {
-  with_mill(() => {
+  with_shared_mill(() => {
     notice = notify(conveyancer(), to_cy())
     move_clock(day * 30)
     complete(to_di())
@@ -124,7 +116,7 @@ test "setting the clock back doesn't revive a notice that something has passed" 
 }
 
 test "a notice lasts for the whole period, even if it's lodged after the clock is set back" {
-  with_mill(() => {
+  with_shared_mill(() => {
     move_clock(day * 40)
     complete(to_di())
     move_clock(day * -35)
@@ -138,7 +130,7 @@ test "a notice lasts for the whole period, even if it's lodged after the clock i
 }
 
 test "one conveyancer's quota of notices doesn't shut out another" {
-  with_mill(() => {
+  with_shared_mill(() => {
     for _ in 0..20 { expect notify(rival(), to_di()).status() == 201 }
     for dealing in [to_di(), release(9)] {
       expect refusal(notify(rival(), dealing)) == "409 too_many_notices"
@@ -149,7 +141,7 @@ test "one conveyancer's quota of notices doesn't shut out another" {
 }
 
 test "when a notice and a transfer arrive together, their numbers settle which came first" {
-  with_mill(() => {
+  with_shared_mill(() => {
     (notice, transfer) = simulate(
       only: [],
       () => tasks.all(() => notify(conveyancer(), to_cy()), () => lodge(rival(), to_di())),

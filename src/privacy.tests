@@ -1,10 +1,12 @@
 // An application's contents are for its own conveyancer and the registrars. Others may only tell
 // that it exists, from the numbering, and when a live notice expires.
+//
+// Each scene registers the mill itself, since the outsiders try only the words that a scene uses.
 import server/scenarios
 import server/two_worlds
 import ./scenes {
-  charge, conveyancer, lodge, lodge_under, notify, record, register_mill, registrar, rival, sale,
-  searcher, user, with_server,
+  amend_by, charge, completion, conveyancer, lodge, lodge_under, notify, record, record_as_seen,
+  register_mill, registrar, revise, rival, sale, searcher, strike, user, with_server,
 }
 
 with scenarios
@@ -39,10 +41,7 @@ test "nobody else can tell who lodged a notice" {
     )
 
     _ = record(notice)
-    correction = `{"reason":"A slip","amendments":[{"type":"strike","entry":1}]}`
-    for outsider in [rival(), searcher()] {
-      _ = outsider.post("/parcels/mill/corrections", correction)
-    }
+    for outsider in [rival(), searcher()] { _ = amend_by(outsider, strike(1)) }
 
     _ = lodge_under(rival(), notice, to_cy())
     _ = lodge(rival(), to_cy())
@@ -67,7 +66,7 @@ test "nobody else can tell what a pending application is for" {
 test "nobody else can tell that a notice is for a completion" {
   two_worlds.run(with_server, worlds => {
     _ = register_mill()
-    purchase = scenes.completion([to_cy(), charge("cy", "1/8")])
+    purchase = completion([to_cy(), charge("cy", "1/8")])
     notice = worlds.secretly_either(
       owner: conveyancer(),
       outsiders: [rival(), searcher()],
@@ -77,7 +76,7 @@ test "nobody else can tell that a notice is for a completion" {
 
     _ = lodge_under(rival(), notice, purchase)
     _ = lodge(rival(), purchase)
-    for outsider in [rival(), searcher()] { _ = scenes.revise(outsider, notice, purchase) }
+    for outsider in [rival(), searcher()] { _ = revise(outsider, notice, purchase) }
     worlds.also_get(["/owners/cy/holdings", "/parcels/mill/applications?limit=1"])
   })
 }
@@ -89,12 +88,12 @@ test "nobody else can tell what an application was revised from, even once it's 
     _ = worlds.secretly_either(
       owner: conveyancer(),
       outsiders: [rival(), searcher()],
-      () => scenes.revise(conveyancer(), lodged, sale("ann", "di", "1/8")),
-      () => scenes.revise(conveyancer(), lodged, sale("bo", "ed", "1/2")),
+      () => revise(conveyancer(), lodged, sale("ann", "di", "1/8")),
+      () => revise(conveyancer(), lodged, sale("bo", "ed", "1/2")),
     )
 
-    _ = scenes.revise(rival(), lodged, sale("ann", "di", "1/8"))
-    expect scenes.record_as_seen(scenes.revise(conveyancer(), lodged, to_cy()), 2).status() == 200
+    _ = revise(rival(), lodged, sale("ann", "di", "1/8"))
+    expect record_as_seen(revise(conveyancer(), lodged, to_cy()), 2).status() == 200
     worlds.also_get(["/owners/di/holdings", "/parcels/mill/applications?limit=1"])
   })
 }

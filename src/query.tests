@@ -1,7 +1,10 @@
 // A search never ignores part of what was asked.
 import json
 import server/scenarios { Reply, anonymous }
-import ./scenes { refusal, register_mill, registrar, searcher, with_server }
+import ./scenes {
+  charge, conveyancer, lodge, record, refusal, register_to_ann, registrar, reject, sale, searcher,
+  with_anns_mill, with_server, with_shared_mill,
+}
 
 with scenarios
 
@@ -15,8 +18,7 @@ fn refuses_from(reply: Reply) -> Bool {
 }
 
 test "a mistyped search is refused, and isn't answered as if for today" {
-  with_server(() => {
-    _ = register_mill()
+  with_shared_mill(() => {
     for path in ["/parcels/mill?date=2020-01-01", "/owners/ann/holdings?date=2020-01-01"] {
       expect unknown_name(searcher().get(path)) == "date"
       expect anonymous().get(path).status() == 401
@@ -39,8 +41,8 @@ test "a mistyped search is refused, and isn't answered as if for today" {
 }
 
 test "a search by owner takes a date and a page together" {
-  with_server(() => {
-    for parcel in ["mill", "barn"] { scenes.register_to_ann(parcel) }
+  with_anns_mill(() => {
+    register_to_ann("barn")
     path = "/owners/ann/holdings?on=2027-03-01&corrected=true&limit=1"
     first = searcher().get(path)
     expect first.int_at("items.size") == 1 and first.text_at("items.0.parcel") == "barn"
@@ -49,8 +51,7 @@ test "a search by owner takes a date and a page together" {
 }
 
 test "a `from` that's no page's `next` is refused, and isn't answered with the first page" {
-  with_server(() => {
-    _ = register_mill()
+  with_shared_mill(() => {
     for path in ["/owners/ann/holdings?from=2020-01-01", "/parcels/mill/history?from=2"] {
       expect refuses_from(searcher().get(path))
     }
@@ -87,9 +88,8 @@ fn Asked.param(self) -> (Text, Text) {
 }
 
 fn with_one_application(scene: fn()) {
-  with_server(() => {
-    _ = register_mill()
-    expect scenes.lodge(scenes.conveyancer(), scenes.charge("ann", "1/2")).status() == 201
+  with_shared_mill(() => {
+    expect lodge(conveyancer(), charge("ann", "1/2")).status() == 201
     scene()
   })
 }
@@ -151,11 +151,10 @@ const lists: List<Text> = [
 
 fn with_lists(scene: fn()) {
   with_server(() => {
-    body = `{"dealing":` + scenes.sale("ann", "cy", "1/2") + "}"
     for parcel in ["mill", "barn"] {
-      scenes.register_to_ann(parcel)
-      lodged = [1, 2].map(_ => scenes.conveyancer().post("/parcels/{parcel}/applications", body))
-      expect scenes.record(lodged[0]).status() == 200
+      register_to_ann(parcel)
+      lodged = [1, 2].map(_ => lodge(conveyancer(), sale("ann", "cy", "1/2"), parcel))
+      expect record(lodged[0]).status() == 200
     }
 
     scene()
@@ -164,7 +163,7 @@ fn with_lists(scene: fn()) {
 
 test "a list goes on from its own `next`, and refuses any other list's" {
   with_lists(() => {
-    for client in [registrar(), scenes.conveyancer()] {
+    for client in [registrar(), conveyancer()] {
       for source in lists {
         next = client.get("{source}limit=1").text_at("next")
         for list in lists {
@@ -191,12 +190,11 @@ test "a list refuses any made-up `from`, and a blank one is its first page" (fro
 
 test "a `next` stays good, whichever applications have left the queue since" {
   is_rejected = [each(false, true), each(false, true), each(false, true), each(false, true)]
-  with_server(() => {
-    _ = register_mill()
-    lodged = is_rejected.map(_ => scenes.lodge(scenes.conveyancer(), scenes.charge("ann", "1/2")))
+  with_shared_mill(() => {
+    lodged = is_rejected.map(_ => lodge(conveyancer(), charge("ann", "1/2")))
     next = registrar().get("/applications?limit=2").text_at("next")
     for at, application in lodged {
-      if is_rejected[at] { _ = scenes.reject(application) }
+      if is_rejected[at] { _ = reject(application) }
     }
 
     rest = registrar().get("/applications?from={next}")

@@ -4,8 +4,8 @@ import tasks
 import server/scenarios { Reply, TestClient, day, kill, move_clock, start }
 import ./samples
 import ./scenes {
-  conveyancer, lodge, lodge_under, notify, record, refusal, register_to_ann, reject, revise, rival,
-  sale, with_server, withdraw,
+  completion, conveyancer, lodge, lodge_under, notify, record, refusal, register_to_ann, reject,
+  release, revise, rival, sale, with_anns_mill, with_server, withdraw,
 }
 
 with scenarios
@@ -13,21 +13,17 @@ with scenarios
 fn big() -> Text { json.encode(samples.big()) }
 fn small() -> Text { sale("ann", "cy", "1/3") }
 
-fn on_barn(client: TestClient, dealing: Str, route: Str = "applications") -> Reply {
-  client.post("/parcels/barn/{route}", `{"dealing":` + dealing + "}")
-}
-
 fn lodge_big_on_barn(client: TestClient, times: Int) {
-  for _ in 0..times { expect on_barn(client, big()).status() == 201 }
+  for _ in 0..times { expect lodge(client, big(), "barn").status() == 201 }
 }
 
 test "the quota is filled exactly, counts a repeat once, and lasts until the next day" {
   set_time_limit(120s)
   expect big().size == 3_125 and small().size == 68
-  with_server(() => {
-    for parcel in ["mill", "barn"] { register_to_ann(parcel) }
+  with_anns_mill(() => {
+    register_to_ann("barn")
     lodge_big_on_barn(conveyancer(), 1_598)
-    notice = on_barn(conveyancer(), big(), "notices")
+    notice = notify(conveyancer(), big(), "barn")
     expect notice.status() == 201
 
     with_key = conveyancer().with_header("idempotency-key", "the-last")
@@ -42,7 +38,7 @@ test "the quota is filled exactly, counts a repeat once, and lasts until the nex
     // Any other refusal comes first.
     expect lodge(conveyancer(), `{"type":"gift"}`).status() == 400
     expect refusal(lodge_under(conveyancer(), notice, big())) == "409 no_live_notice"
-    expect refusal(lodge(conveyancer(), scenes.release(9))) == "409 no_such_charge"
+    expect refusal(lodge(conveyancer(), release(9))) == "409 no_such_charge"
 
     expect conveyancer().get("/applications?limit=1").status() == 200
     expect withdraw(conveyancer(), last).status() == 200
@@ -62,23 +58,22 @@ test "when lodgings arrive together, only what fits is accepted, and a smaller o
   set_time_limit(120s)
   with_server(() => {
     register_to_ann("barn")
-    expect on_barn(rival(), small()).status() == 201
+    expect lodge(rival(), small(), "barn").status() == 201
     lodge_big_on_barn(rival(), 1_598)
 
-    replies = tasks.map_index(8, _ => on_barn(rival(), big()))
+    replies = tasks.map_index(8, _ => lodge(rival(), big(), "barn"))
     refused = replies.filter(reply => reply.status() != 201)
     expect refused.size == 7 and refused.all(reply => refusal(reply) == "409 too_many_bytes")
-    expect on_barn(rival(), small()).int_at("number") == 1_601
+    expect lodge(rival(), small(), "barn").int_at("number") == 1_601
   })
 }
 
 // With 20 steps it's 62,551 bytes, so a day has room for 79, and then for one of 18 steps.
-fn big_completion(steps: Size) -> Text { scenes.completion(List.filled(steps, big())) }
+fn big_completion(steps: Size) -> Text { completion(List.filled(steps, big())) }
 
 test "revisions and lodgings share the day's bytes, even when they arrive together" {
   set_time_limit(120s)
-  with_server(() => {
-    register_to_ann("mill")
+  with_anns_mill(() => {
     largest = big_completion(20)
     for _ in 0..7 {
       earlier = lodge(conveyancer(), largest)
@@ -99,7 +94,7 @@ test "revisions and lodgings share the day's bytes, even when they arrive togeth
     refused = replies.filter(reply => reply.status() > 201)
     expect refused.size == 5 and refused.all(reply => refusal(reply) == "409 too_many_bytes")
     expect refusal(revise(conveyancer(), lodged, largest)) == "409 too_many_bytes"
-    unknown = scenes.completion(List.filled(19, big()) + [scenes.release(9)])
+    unknown = completion(List.filled(19, big()) + [release(9)])
     expect refusal(revise(conveyancer(), lodged, unknown)) == "409 no_such_charge"
     expect notify(rival(), largest).status() == 201
     expect refusal(revise(conveyancer(), lodged, big_completion(19))) == "409 blocked"
@@ -109,8 +104,7 @@ test "revisions and lodgings share the day's bytes, even when they arrive togeth
 
 test "a revision counts its new dealing, on its own day, and gives nothing back" {
   set_time_limit(120s)
-  with_server(() => {
-    register_to_ann("mill")
+  with_anns_mill(() => {
     lodged = List.filled_by(79, _ => lodge(conveyancer(), big_completion(20)))
     expect revise(conveyancer(), lodged[0], big_completion(2)).status() == 200
 

@@ -1,10 +1,10 @@
 // What a release can and can't do to other people's dealings, through the routes.
 import server/scenarios
 import ./scenes {
-  charge, completion, conveyancer, lodge, lodge_under, mill_title, notify, record, record_as_seen,
+  amend, charge, complete, completion, conveyancer, lodge, lodge_under, mill_owners, mill_title,
+  notify, record, record_as_seen, refusal, refusal_at, release, revise, rival, sale, strike,
+  strikes, swap_in, with_mortgage, with_shared_mill, with_two_charges, withdraw,
 }
-import ./scenes { refusal, refusal_at, release, revise, rival, sale, with_mortgage, withdraw }
-import ./scenes { amend, strike, swap_in }
 
 with scenarios
 
@@ -62,8 +62,7 @@ test "whichever releases go first, the rest of a protected purchase is recorded 
   early = [release(2), release(3)].filter(_ => each(false, true))
   rest = steps.filter(step => not early.has(step))
   revises = rest.size > 1 and each(false, true)
-  with_mortgage(() => {
-    scenes.complete(charge("ann", "1/2"))
+  with_two_charges(() => {
     notice = notify(conveyancer(), completion(steps))
     protected = lodge_under(conveyancer(), notice, completion(steps))
     competing = lodge_under(rival(), notify(rival(), all_to("zed")), all_to("zed"))
@@ -78,7 +77,7 @@ test "whichever releases go first, the rest of a protected purchase is recorded 
 
     expect ready.status() < 300 and refusal(record(competing)) == "409 blocked"
     expect record_as_seen(ready, ready.int_at("revisions.size")).status() == 200
-    expect scenes.mill_owners() == "di 1/1"
+    expect mill_owners() == "di 1/1"
   })
 }
 
@@ -101,8 +100,7 @@ test "a sale that's parked behind a failing release can't be set off after a not
 }
 
 test "a release names only an entry that has already recorded a charge" {
-  scenes.with_server(() => {
-    _ = scenes.register_mill()
+  with_shared_mill(() => {
     charges = [lodge(rival(), charge("bo", "1/2")), lodge(conveyancer(), charge("ann", "1/2"))]
     for early in [lodge(conveyancer(), release(2)), notify(conveyancer(), release(2))] {
       expect refusal(early) == "409 no_such_charge" and not early.contains("field")
@@ -126,11 +124,10 @@ test "a release names only an entry that has already recorded a charge" {
 }
 
 test "a completion's release is struck out alone, and may stay so when the rest is restored" {
-  scenes.with_server(() => {
-    _ = scenes.register_mill()
-    for owner in ["ann", "bo"] { scenes.complete(charge(owner, "1/2")) }
+  with_shared_mill(() => {
+    for owner in ["ann", "bo"] { complete(charge(owner, "1/2")) }
     steps = [release(2), release(3), sale("ann", "di", "1/2"), charge("di", "1/2")]
-    scenes.complete(completion(steps))
+    complete(completion(steps))
 
     mended = "bo 1/2, di 1/2; 3 on bo 1/2; 7 on di 1/2"
     expect amend(strike(5)).status() == 201 and mill_title() == "entry 8: {mended}"
@@ -138,7 +135,7 @@ test "a completion's release is struck out alone, and may stay so when the rest 
       expect refusal(amend(struck)) == "409 completion_split"
     }
 
-    expect amend([4, 6, 7].map(strike).join(",")).status() == 201
+    expect amend(strikes([4, 6, 7])).status() == 201
     expect mill_title() == "entry 9: ann 1/2, bo 1/2; 2 on ann 1/2; 3 on bo 1/2"
     restoring = [4, 6, 7].map(entry => swap_in(entry, steps[entry - 4]))
     expect refusal(amend(restoring[0])) == "409 completion_split"

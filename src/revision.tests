@@ -2,29 +2,12 @@
 import tasks
 import server/scenarios { Reply, day, kill, move_clock, start }
 import ./scenes {
-  charge, completion, conveyancer, holdings_at, lodge, mill_owners, notify, path_of,
-}
-import ./scenes {
-  record, record_as_seen, refusal, registrar, release, revise, rival, sale, searcher,
+  charge, completion, conveyancer, holdings_at, lodge, lodge_under, long_purchase, mill_owners,
+  notify, path_of, record, record_as_seen, refusal, registrar, reject, release, revise, rival, sale,
+  searcher, with_anns_mill, with_two_charges, withdraw,
 }
 
 with scenarios
-
-// Ann owns all of the mill.
-fn with_mill(scene: fn()) {
-  scenes.with_server(() => {
-    scenes.register_to_ann("mill")
-    scene()
-  })
-}
-
-// She has also charged it twice, as entries 2 and 3.
-fn with_two_charges(scene: fn()) {
-  scenes.with_mortgage(() => {
-    scenes.complete(charge("ann", "1/2"))
-    scene()
-  })
-}
 
 fn half_to(buyer: Str) -> Text { sale("ann", buyer, "1/2") }
 
@@ -38,7 +21,7 @@ fn dealings_of(lodged: Reply) -> List<Text> {
 }
 
 test "a revised application keeps its number and its date, and shows what it replaced" {
-  with_mill(() => {
+  with_anns_mill(() => {
     lodged = lodge(conveyancer(), half_to("cyy"))
     expect lodged.json_at("revisions") == "[]"
     move_clock(day)
@@ -56,7 +39,7 @@ test "a revised application keeps its number and its date, and shows what it rep
 }
 
 test "a refused revision changes nothing" {
-  with_mill(() => {
+  with_anns_mill(() => {
     revised = revise(conveyancer(), lodge(conveyancer(), half_to("cyy")), half_to("cy"))
     for dealing in [half_to("di"), half_to("cy").replace("cy", "ann"), charge("ann", "1")] {
       expect revise(rival(), revised, dealing).status() == 404
@@ -79,7 +62,7 @@ test "a refused revision changes nothing" {
 }
 
 test "revisions outlast a kill, and only a registrar who saw them all enters the latest" {
-  with_mill(() => {
+  with_anns_mill(() => {
     lodged = lodge(conveyancer(), half_to("cyy"))
     third = sale("ann", "cy", "1/3")
     for dealing in [half_to("cy"), third] { _ = revise(conveyancer(), lodged, dealing) }
@@ -110,7 +93,7 @@ fn purchase(charged: Str, amount: Int) -> Text {
 }
 
 test "a completion that didn't fit is recorded once it's revised" {
-  with_mill(() => {
+  with_anns_mill(() => {
     lodged = lodge(conveyancer(), purchase("3/4", 15))
     misfit = record(lodged)
     expect refusal(misfit) == "409 share_not_held" and misfit.text_at("field") == "dealing.steps[1]"
@@ -126,10 +109,10 @@ test "a completion that didn't fit is recorded once it's revised" {
 }
 
 test "a notice isn't revised" {
-  with_mill(() => {
+  with_anns_mill(() => {
     notice = notify(conveyancer(), sale("ann", "cy", "1/1"))
     expect refusal(revise(conveyancer(), notice, half_to("cy"))) == "409 not_revisable"
-    expect scenes.withdraw(conveyancer(), notice).status() == 200
+    expect withdraw(conveyancer(), notice).status() == 200
     expect refusal(revise(conveyancer(), notice, half_to("cy"))) == "409 already_decided"
   })
 }
@@ -137,7 +120,7 @@ test "a notice isn't revised" {
 test "rejecting and withdrawing need no count, and keep the revisions" {
   with_two_charges(() => {
     revised = [0, 1].map(_ => revise(conveyancer(), lodge(conveyancer(), release(2)), release(3)))
-    for ended in [scenes.reject(revised[0]), scenes.withdraw(conveyancer(), revised[1])] {
+    for ended in [reject(revised[0]), withdraw(conveyancer(), revised[1])] {
       expect ended.json_at("revisions.0.was") == release(2)
       expect revise(conveyancer(), ended, `{"type":"gift"}`).status() == 400
       expect refusal(revise(conveyancer(), ended, half_to("cy"))) == "409 already_decided"
@@ -146,7 +129,7 @@ test "rejecting and withdrawing need no count, and keep the revisions" {
 }
 
 test "an earlier application goes ahead of a notice as it was, and can't become another sale" {
-  with_mill(() => {
+  with_anns_mill(() => {
     earlier = revise(conveyancer(), lodge(conveyancer(), half_to("cyy")), half_to("cy"))
     mortgage = lodge(conveyancer(), charge("ann", "1/8"))
     _ = notify(each(rival(), conveyancer()), half_to("ed"))
@@ -160,7 +143,7 @@ test "an earlier application goes ahead of a notice as it was, and can't become 
 }
 
 test "a later application is revised while it waits for a notice, and still waits" {
-  with_mill(() => {
+  with_anns_mill(() => {
     _ = notify(rival(), half_to("ed"))
     later = revise(conveyancer(), lodge(conveyancer(), half_to("cyy")), half_to("cy"))
     expect later.int_at("blocked_by.0.number") == 1
@@ -192,7 +175,7 @@ test "ahead of a notice, a dealing stays as it is, or becomes releases alone" {
 test "an application under a live notice has no transfer or charge but as that notice named it" {
   with_two_charges(() => {
     notified = completion([release(2), half_to("cy")])
-    protected = scenes.lodge_under(conveyancer(), notify(conveyancer(), notified), notified)
+    protected = lodge_under(conveyancer(), notify(conveyancer(), notified), notified)
     _ = notify(rival(), half_to("ed"))
     for other in [
       completion([release(2), half_to("di")]),
@@ -208,15 +191,11 @@ test "an application under a live notice has no transfer or charge but as that n
 }
 
 test "once a notice has ended it stops no revision, even if the clock goes back" {
-  with_mill(() => {
+  with_anns_mill(() => {
     earlier = lodge(conveyancer(), half_to("dii"))
     notice = notify(conveyancer(), half_to("cyy"))
-    protected = scenes.lodge_under(conveyancer(), notice, half_to("cyy"))
-    if each(false, true) {
-      _ = scenes.withdraw(conveyancer(), notice)
-    } else {
-      move_clock(day * 30)
-    }
+    protected = lodge_under(conveyancer(), notice, half_to("cyy"))
+    if each(false, true) { _ = withdraw(conveyancer(), notice) } else { move_clock(day * 30) }
 
     expect revise(conveyancer(), earlier, half_to("di")).status() == 200
 
@@ -247,11 +226,11 @@ fn race(to_cy: Str) {
 }
 
 test "of a revision and an approval that arrive together, just one is accepted" {
-  with_mill(() => race(sale("ann", "cy", "1/1")))
+  with_anns_mill(() => race(sale("ann", "cy", "1/1")))
 }
 
 test "so it is when a long completion is revised while it's being worked out" {
-  with_mill(() => race(scenes.long_purchase("cy")))
+  with_anns_mill(() => race(long_purchase("cy")))
 }
 
 fn revise_with_key(lodged: Reply, buyer: Str) -> Reply {
@@ -259,7 +238,7 @@ fn revise_with_key(lodged: Reply, buyer: Str) -> Reply {
 }
 
 test "whatever fails, revisions that arrive together lose no dealing, and a retry counts once" {
-  with_mill(() => {
+  with_anns_mill(() => {
     lodged = lodge(conveyancer(), half_to("cy"))
     buyers = ["di", "ed"]
     replies = simulate(() => tasks.map_index(2, i => revise_with_key(lodged, buyers[i])))
@@ -274,7 +253,7 @@ test "whatever fails, revisions that arrive together lose no dealing, and a retr
 }
 
 test "an application has ten revisions and no more, even when they arrive together" {
-  with_mill(() => {
+  with_anns_mill(() => {
     to_cy = sale("ann", "cy", "1")
     lodged = lodge(conveyancer(), to_cy)
     for _ in 0..9 { expect revise(conveyancer(), lodged, to_cy).status() == 200 }
@@ -297,7 +276,7 @@ test "the tenth revision can be repeated, and an eleventh is refused ahead of wh
   with_two_charges(() => {
     bought = completion([release(2), half_to("cy")])
     earlier = lodge(conveyancer(), bought)
-    protected = scenes.lodge_under(conveyancer(), notify(conveyancer(), bought), bought)
+    protected = lodge_under(conveyancer(), notify(conveyancer(), bought), bought)
     for lodged in [earlier, protected] {
       for _ in 0..9 { expect revise(conveyancer(), lodged, bought).status() == 200 }
       with_key = conveyancer().with_header("idempotency-key", lodged.json_at("number"))

@@ -45,6 +45,39 @@ pub fn register_to_ann(parcel: Str) {
   expect registrar().post("/parcels", `{"id":"` + parcel + rest).status() == 201
 }
 
+// Ann and Bo each own half of the mill.
+pub fn with_shared_mill(scene: fn()) {
+  with_server(() => {
+    expect register_mill().status() == 201
+    scene()
+  })
+}
+
+// Ann owns all of the mill.
+pub fn with_anns_mill(scene: fn()) {
+  with_server(() => {
+    register_to_ann("mill")
+    scene()
+  })
+}
+
+// Ann owns all of the mill. Application 1 charged it, and is entry 2.
+pub fn with_mortgage(scene: fn()) {
+  with_anns_mill(() => {
+    complete(charge("ann", "1"))
+    scene()
+  })
+}
+
+// As well as that mortgage, application 2 charged half of the mill, and is entry 3.
+pub fn with_two_charges(scene: fn()) {
+  with_mortgage(() => {
+    complete(charge("ann", "1/2"))
+    scene()
+  })
+}
+
+// These write a dealing as JSON.
 pub fn sale(from: Str, to: Str, share: Str) -> Text { json.encode(samples.sale(from, to, share)) }
 
 pub fn charge(owner: Str, share: Str) -> Text { json.encode(samples.charge(owner, share)) }
@@ -66,18 +99,18 @@ pub fn long_purchase(buyer: Str) -> Text {
   completion([half, half, charge(buyer, "1")])
 }
 
-// Lodges a dealing on the mill.
-pub fn lodge(client: TestClient, dealing: Str) -> Reply {
-  client.post("/parcels/mill/applications", `{"dealing":` + dealing + "}")
+pub fn lodge(client: TestClient, dealing: Str, parcel: Str = "mill") -> Reply {
+  client.post("/parcels/{parcel}/applications", `{"dealing":` + dealing + "}")
 }
 
-pub fn notify(client: TestClient, dealing: Str) -> Reply {
-  client.post("/parcels/mill/notices", `{"dealing":` + dealing + "}")
+pub fn notify(client: TestClient, dealing: Str, parcel: Str = "mill") -> Reply {
+  client.post("/parcels/{parcel}/notices", `{"dealing":` + dealing + "}")
 }
 
-pub fn lodge_under(client: TestClient, notice: Reply, dealing: Str) -> Reply {
+// It takes only the notice's number, so a test can name one from another parcel.
+pub fn lodge_under(client: TestClient, notice: Reply, dealing: Str, parcel: Str = "mill") -> Reply {
   body = `{"notice":` + notice.json_at("number") + `,"dealing":` + dealing + "}"
-  client.post("/parcels/mill/applications", body)
+  client.post("/parcels/{parcel}/applications", body)
 }
 
 // The path of the application in a reply.
@@ -89,7 +122,11 @@ pub fn revise(client: TestClient, lodged: Reply, dealing: Str) -> Reply {
   client.post("{path_of(lodged)}/revise", `{"dealing":` + dealing + "}")
 }
 
-pub fn record(lodged: Reply) -> Reply { registrar().post("{path_of(lodged)}/record", "") }
+pub fn record_by(client: TestClient, lodged: Reply) -> Reply {
+  client.post("{path_of(lodged)}/record", "")
+}
+
+pub fn record(lodged: Reply) -> Reply { record_by(registrar(), lodged) }
 
 pub fn record_as_seen(lodged: Reply, revisions: Int) -> Reply {
   registrar().post("{path_of(lodged)}/record", json.object().put("revisions", revisions).finish())
@@ -103,18 +140,26 @@ pub fn reject(lodged: Reply) -> Reply {
   registrar().post("{path_of(lodged)}/reject", `{"reason":"The deed isn't signed."}`)
 }
 
-// Lodges a dealing on the mill, and has it recorded.
-pub fn complete(dealing: Str) { expect record(lodge(conveyancer(), dealing)).status() == 200 }
+// Lodges a dealing, and has it recorded.
+pub fn complete(dealing: Str, parcel: Str = "mill") {
+  expect record(lodge(conveyancer(), dealing, parcel)).status() == 200
+}
 
-pub fn correction_of(amendments: Str) -> Text {
+fn correction_of(amendments: Str) -> Text {
   `{"reason":"A slip of the pen","amendments":[` + amendments + "]}"
 }
 
-pub fn amend(amendments: Str) -> Reply {
-  registrar().post("/parcels/mill/corrections", correction_of(amendments))
+pub fn amend_by(client: TestClient, amendments: Str, parcel: Str = "mill") -> Reply {
+  client.post("/parcels/{parcel}/corrections", correction_of(amendments))
+}
+
+pub fn amend(amendments: Str, parcel: Str = "mill") -> Reply {
+  amend_by(registrar(), amendments, parcel)
 }
 
 pub fn strike(entry: Int) -> Text { `{"type":"strike","entry":` + "{entry}}" }
+
+pub fn strikes(entries: [Int]) -> Text { entries.map(strike).join(",") }
 
 pub fn swap_in(entry: Int, dealing: Str) -> Text {
   `{"type":"replace","dealing":` + dealing + `,"entry":` + "{entry}}"
@@ -149,12 +194,3 @@ pub fn summary(title: Reply) -> Text {
 pub fn mill_title() -> Text { summary(searcher().get("/parcels/mill")) }
 
 pub fn refusal_at(reply: Reply) -> Text { "{refusal(reply)} at {reply.text_at("field")}" }
-
-// Ann owns all of the mill. Application 1 charged it, and is entry 2.
-pub fn with_mortgage(scene: fn()) {
-  with_server(() => {
-    register_to_ann("mill")
-    complete(charge("ann", "1"))
-    scene()
-  })
-}

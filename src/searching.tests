@@ -2,7 +2,7 @@ import server/scenarios { day, move_clock }
 import ./entry
 import ./samples
 import ./scenes {
-  charge, complete, holdings_at, refusal, register_mill, release, sale, searcher, with_server,
+  charge, complete, holdings_at, refusal, release, sale, searcher, with_shared_mill,
 }
 
 with scenarios
@@ -12,8 +12,7 @@ fn owners_at(path: Str) -> Text { holdings_at(searcher().get(path), "owners") }
 // The mill is registered on March 1, at 09:00. It's charged just before midnight on the 2nd, Ann
 // sells up in two steps just after, and the charge is released on the 5th.
 fn with_history(scene: fn()) {
-  with_server(() => {
-    _ = register_mill()
+  with_shared_mill(() => {
     move_clock(day + 14h + 59m)
     complete(charge("ann", "1/2"))
     move_clock(1m)
