@@ -1,11 +1,12 @@
 import tasks
-import server/scenarios { Reply }
+import server/scenarios { Reply, TestClient }
 import ./entry { Entry, Registration }
 import ./samples
 import ./scenes {
   amend_by, charge, complete, conveyancer, holdings_at, lodge, lodge_under, mill_owners, notify,
-  pat_as_conveyancer, pat_as_registrar, path_of, record_by, refusal, registrar, release, rival,
-  sale, searcher, strike, with_anns_mill, with_mortgage, with_shared_mill,
+  pat_as_conveyancer, pat_as_registrar, path_of, record_by, refusal, register_to_ann, registrar,
+  release, revise, rival, sale, searcher, strike, with_anns_mill, with_mortgage, with_server,
+  with_shared_mill,
 }
 import ./state { Parcel }
 
@@ -36,6 +37,41 @@ test "a decision is final" {
     }
 
     expect mill_owners() == "ann 3/8, bo 1/2, cy 1/8"
+  })
+}
+
+// The applications in a client's list for that status, as in "barn 3, shed 2".
+fn listed(client: TestClient, status: Str) -> Text {
+  page = client.get("/applications?status={status}")
+  List
+    .filled_by(page.int_at("items.size"), at => {
+      "{page.text_at("items.{at}.parcel")} {page.int_at("items.{at}.number")}"
+    })
+    .join(", ")
+}
+
+test "a rejection needs a reason, and a rival can't tell that an application has ended" {
+  with_server(() => {
+    for parcel in ["barn", "shed"] { register_to_ann(parcel) }
+    to_cy = sale("ann", "cy", "1")
+    for _ in 0..2 { complete(charge("ann", "1"), "barn") }
+    expect scenes.withdraw(conveyancer(), notify(conveyancer(), to_cy, "barn")).status() == 200
+
+    lodged = [1, 2].map(_ => lodge(conveyancer(), to_cy, "shed"))
+    for (number, reason, status) in [(1, " ", 400), (9, " ", 400), (9, "no", 404), (1, "no", 200)] {
+      body = json.object().put("reason", reason).finish()
+      expect registrar().post("/parcels/shed/applications/{number}/reject", body).status() == status
+    }
+
+    expect scenes.withdraw(conveyancer(), lodged[1]).status() == 200
+    for ended in lodged {
+      expect refusal(scenes.withdraw(rival(), ended)) == "404 not_found"
+      expect refusal(revise(rival(), ended, to_cy)) == "404 not_found"
+    }
+
+    expect listed(conveyancer(), "rejected") == "shed 1"
+    expect listed(conveyancer(), "withdrawn") == "barn 3, shed 2"
+    expect listed(rival(), "rejected") == "" and listed(rival(), "withdrawn") == ""
   })
 }
 

@@ -2,8 +2,9 @@
 import server/scenarios
 import ./scenes {
   amend, charge, complete, completion, conveyancer, lodge, lodge_under, mill_owners, mill_title,
-  notify, record, record_as_seen, refusal, refusal_at, release, revise, rival, sale, strike,
-  strikes, swap_in, with_mortgage, with_shared_mill, with_two_charges, withdraw,
+  notify, path_of, record, record_as_seen, refusal, refusal_at, register_to_ann, registrar, release,
+  revise, rival, sale, searcher, strike, strikes, summary, swap_in, with_mortgage, with_server,
+  with_shared_mill, with_two_charges, withdraw,
 }
 
 with scenarios
@@ -143,5 +144,44 @@ test "a completion's release is struck out alone, and may stay so when the rest 
 
     expect amend(swap_in(5, release(3))).status() == 201
     expect mill_title() == "entry 11: bo 1/2, di 1/2; 7 on di 1/2"
+  })
+}
+
+test "a release of a charge that's struck out is lodged, and recorded once the charge is restored" {
+  with_server(() => {
+    register_to_ann("house")
+    charged = lodge(conveyancer(), charge("ann", "1"), "house")
+    expect record(charged).int_at("decisions.0.entry") == 2
+    expect amend(strike(2), "house").int_at("entry") == 3
+    expect registrar().get(path_of(charged)).text_at("status") == "recorded"
+    expect refusal(record(charged)) == "409 already_decided"
+
+    expect refusal(lodge(conveyancer(), release(3), "house")) == "409 no_such_charge"
+    released = lodge(conveyancer(), release(2), "house")
+    expect released.status() == 201 and released.int_at("number") == 2
+    expect refusal(record(released)) == "409 no_such_charge"
+
+    expect amend(swap_in(2, charge("ann", "1")), "house").int_at("entry") == 4
+    expect record(released).int_at("decisions.0.entry") == 5
+    expect summary(searcher().get("/parcels/house")) == "entry 5: ann 1/1"
+  })
+}
+
+test "a protected completion that's recorded as releases alone has used up its notice" {
+  with_server(() => {
+    register_to_ann("barn")
+    for _ in 0..2 { complete(charge("ann", "1"), "barn") }
+    purchase = completion([release(2), release(3), all_to("di")])
+    notice = notify(conveyancer(), purchase, "barn")
+    protected = lodge_under(conveyancer(), notice, purchase, "barn")
+    expect notice.int_at("number") == 3 and protected.int_at("number") == 4
+    expect revise(conveyancer(), protected, completion([release(2), release(3)])).status() == 200
+    expect record_as_seen(protected, 1).status() == 200
+
+    expect refusal(lodge_under(conveyancer(), notice, all_to("di"), "barn")) == "409 notice_used"
+    unprotected = lodge(conveyancer(), all_to("di"), "barn")
+    expect unprotected.int_at("number") == 5 and refusal(record(unprotected)) == "409 blocked"
+    expect withdraw(conveyancer(), notice).status() == 200
+    expect record(unprotected).int_at("decisions.0.entry") == 6
   })
 }

@@ -34,16 +34,22 @@ pub fn registrar() -> TestClient { user("rita") }
 pub fn pat_as_conveyancer() -> TestClient { user("pat") }
 pub fn pat_as_registrar() -> TestClient { user("pat-as-registrar") }
 
-// Registers "mill", of which Ann and Bo each own half.
-pub fn register_mill() -> Reply {
-  owners = `[{"owner":"ann","share":"1/2"},{"owner":"bo","share":"1/2"}]`
-  registrar().post("/parcels", `{"id":"mill","description":"The old mill","owners":` + owners + "}")
+// Unless `owners` says otherwise, Ann has all of it.
+pub fn register(
+  parcel: Str,
+  description: Str,
+  owners: Str = `{"owner":"ann","share":"1"}`,
+) -> Reply {
+  named = `{"id":` + json.quote(parcel) + `,"description":` + json.quote(description)
+  registrar().post("/parcels", named + `,"owners":[` + owners + "]}")
 }
 
-pub fn register_to_ann(parcel: Str) {
-  rest = `","description":"Some land","owners":[{"owner":"ann","share":"1"}]}`
-  expect registrar().post("/parcels", `{"id":"` + parcel + rest).status() == 201
+// Registers "mill", of which Ann and Bo each own half.
+pub fn register_mill() -> Reply {
+  register("mill", "The old mill", `{"owner":"ann","share":"1/2"},{"owner":"bo","share":"1/2"}`)
 }
+
+pub fn register_to_ann(parcel: Str) { expect register(parcel, "Some land").status() == 201 }
 
 // Ann and Bo each own half of the mill.
 pub fn with_shared_mill(scene: fn()) {
