@@ -8,6 +8,7 @@ import ./access { Conveyancer }
 import ./application { Application }
 import ./dealing { Dealing }
 import ./queue
+import ./refusals
 import ./state { database, State }
 
 const max_lodged_in_a_day = 10_000
@@ -106,8 +107,8 @@ fn accept(edit state: State, parcel: Str, application: Application) -> Response 
     fail error.conflict("you've lodged {max_lodged_in_a_day} today", code: "too_many_applications")
   }
 
-  state.check_releases(parcel, application.dealing)
-  state.check_room(day, application.dealing)
+  refusals.check_releases(state, parcel, application.dealing)
+  refusals.check_room(state, day, application.dealing)
   number = state.lodge(parcel, application)
   Created(queue.view(state, (parcel, number), application.lodged_at)).respond()
 }

@@ -8,6 +8,7 @@ import ./access { Conveyancer }
 import ./application { Application }
 import ./dealing { Dealing }
 import ./queue
+import ./refusals
 import ./state { database, State }
 
 // Every reply that shows an application has all of its revisions, and may be kept for a repeat.
@@ -33,8 +34,8 @@ fn revise(
     dealing = new.read().dealing
     check_revisable(application, dealing)
     check_notices(state, parcel, number, dealing, now)
-    state.check_releases(parcel, dealing)
-    state.check_room((application.conveyancer, time.date(now)), dealing)
+    refusals.check_releases(state, parcel, dealing)
+    refusals.check_room(state, (application.conveyancer, time.date(now)), dealing)
     state.revise(parcel, number, dealing, now)
     http.json_of(200, queue.view(state, (parcel, number), now))
   })

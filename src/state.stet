@@ -16,8 +16,6 @@ import ./step { Step }
 import ./title { Title }
 import ./whole_replay { amends_only_after, amends_only_through, replays_to, resumes_to }
 
-const max_bytes_in_a_day = 5_000_000  // of one conveyancer's dealings
-
 pub data Parcel { changed_at: Moment, last_entry: Int = 0, last_application: Int = 0 }
 
 // The parcel's own time, which doesn't go back when the machine's clock does. So its entries stay
@@ -111,14 +109,15 @@ pub State is saved_state.Stored {
 
     tx.guard_rule("only a conveyancer lodges, and in their own name", by_conveyancer)
 
-    // A decision isn't tested, since an earlier release may have let a day pass the quota.
+    // This is the rule's own limit, so it isn't `max_bytes_in_a_day`. A decision isn't tested,
+    // since an earlier release may have let a day pass the quota.
     within_quota = applications.all_changes(before.applications, (_, was, now) => {
       new = now else return true
-      was is not none or after.bytes_used(new.quota_day()) <= max_bytes_in_a_day
+      was is not none or after.bytes_used(new.quota_day()) <= 5_000_000
     })
       and revisions.all_changes(before.revisions, (_, _, now) => {
         new = now else return true
-        after.bytes_used(new.quota_day()) <= max_bytes_in_a_day
+        after.bytes_used(new.quota_day()) <= 5_000_000
       })
 
     tx.guard_rule("no conveyancer passes a day's quota of bytes", within_quota)
@@ -482,31 +481,8 @@ pub fn State.application(self, parcel_id: Str, number: Int) -> Application {
 }
 
 // The size of all the dealings that a conveyancer has sent on that day, by lodging or by revising.
-fn State.bytes_used(self, day: (Text, time.Date)) -> Int {
+pub fn State.bytes_used(self, day: (Text, time.Date)) -> Int {
   @applications.sum_by(it => it.by_day, day) + @revisions.sum_by(it => it.by_day, day)
-}
-
-pub fn State.check_room(self, day: (Text, time.Date), dealing: Dealing) {
-  if @bytes_used(day) + dealing.size() > max_bytes_in_a_day {
-    fail error.conflict(
-      "that would take your dealings past {max_bytes_in_a_day} bytes today",
-      code: "too_many_bytes",
-    )
-  }
-}
-
-// Until an entry has taken a number, it could still go to anyone's charge. Whether a charge is in
-// force is left until its release is recorded.
-pub fn State.check_releases(self, parcel_id: Str, dealing: Dealing) {
-  for at, step in dealing.steps() {
-    :release(release) = step else continue
-    act = @entries.get((parcel_id, release.charge))?.act
-    if act is not some(:recording(Recording { dealing: :charge(_), .. })) {
-      refusal =
-        error.conflict("no charge has been recorded with that number", code: "no_such_charge")
-      fail dealing.refusal_at(at, refusal)
-    }
-  }
 }
 
 // An application's revisions, from the first through that one.

@@ -175,6 +175,20 @@ test "a day's quota of bytes stops a lodging, and never a decision" {
   }) == "none"
 }
 
+test "the rule on a day's bytes allows exactly 5,000,000" {
+  (size, rule) = each((3_125, "none"), (3_126, "no conveyancer passes a day's quota of bytes"))
+  big = Application { ..lodged(samples.big()), conveyancer: "cleo" }
+  longer = samples.move("a".repeat(47), "b".repeat(47 + size - 3_125), "1/50")
+  moves = List.filled(23, samples.move("a".repeat(47), "b".repeat(47), "1/50")) + [longer]
+  last = Application { ..big, dealing: samples.alone(samples.transfer(moves)) }
+  expect last.dealing.size() == size
+
+  var before = mill()
+  for _ in 0..1_599 { _ = before.lodge("mill", big) }
+  expect broken_from(before, "cleo", :conveyancer, state => { _ = state.lodge("mill", last) })
+    == rule
+}
+
 test "a day's quota of bytes stops a revision, which can't understate its size or use another's" {
   (earlier, rule) = each((1_599, "none"), (1_600, "no conveyancer passes a day's quota of bytes"))
   big = Application { ..lodged(samples.big()), conveyancer: "cleo" }

@@ -1,0 +1,31 @@
+// The refusals that more than one route gives.
+import error
+import time
+import ./dealing { Dealing }
+import ./entry { Recording }
+import ./state { State }
+
+const max_bytes_in_a_day = 5_000_000  // of one conveyancer's dealings
+
+pub fn check_room(state: State, day: (Text, time.Date), dealing: Dealing) {
+  if state.bytes_used(day) + dealing.size() > max_bytes_in_a_day {
+    fail error.conflict(
+      "that would take your dealings past {max_bytes_in_a_day} bytes today",
+      code: "too_many_bytes",
+    )
+  }
+}
+
+// Until an entry has taken a number, it could still go to anyone's charge. Whether a charge is in
+// force is left until its release is recorded.
+pub fn check_releases(state: State, parcel: Str, dealing: Dealing) {
+  for at, step in dealing.steps() {
+    :release(release) = step else continue
+    act = state.entries.get((parcel, release.charge))?.act
+    if act is not some(:recording(Recording { dealing: :charge(_), .. })) {
+      refusal =
+        error.conflict("no charge has been recorded with that number", code: "no_such_charge")
+      fail dealing.refusal_at(at, refusal)
+    }
+  }
+}
