@@ -1,5 +1,5 @@
 // The stored data, and the rules that every change to it has to follow.
-part promises, proofs/state
+part state/lookups, state/changes, promises, proofs/state
 
 import error
 import time
@@ -435,12 +435,6 @@ fn State.time_of(self, parcel_id: Str, now: Moment) -> Moment {
   }
 }
 
-pub fn State.last_entry(self, parcel_id: Str) -> Int { @parcels.get(parcel_id)?.last_entry else 0 }
-
-fn State.last_application(self, parcel_id: Str) -> Int {
-  @parcels.get(parcel_id)?.last_application else 0
-}
-
 fn is_one_decision_on(earlier: Application, later: Application) -> Bool {
   decision = later.decisions.last() else return false
   later == Application { ..earlier, decisions: earlier.decisions + [decision] }
@@ -472,265 +466,4 @@ fn saves_replaced_dealings(before: State, after: State) -> Bool {
         and earlier.last_revision < revision
         and after.applications.get((id, number))?.last_revision == revision
     })
-}
-
-pub fn State.parcel(self, id: Str) -> Parcel { error.found(@parcels.get(id)) }
-
-pub fn State.application(self, parcel_id: Str, number: Int) -> Application {
-  error.found(@applications.get((parcel_id, number)))
-}
-
-// The size of all the dealings that a conveyancer has sent on that day, by lodging or by revising.
-pub fn State.bytes_used(self, day: (Text, time.Date)) -> Int {
-  @applications.sum_by(it => it.by_day, day) + @revisions.sum_by(it => it.by_day, day)
-}
-
-// An application's revisions, from the first through that one.
-pub fn State.revisions_of(self, parcel_id: Str, number: Int, through: Int) -> List<Revision> {
-  claim result.size == through
-  claim every at in 0..through {
-    identical(@revisions.row((parcel_id, number, at + 1)), some(result[at]))
-  }
-
-  List.filled_by(through, at => {
-    @revisions.get((parcel_id, number, at + 1)) else panic("revisions have no gaps")
-  })
-}
-
-// A parcel's whole history, from its first entry.
-pub fn State.acts(self, parcel_id: Str) -> List<Act> {
-  claim result == history(@entries, parcel_id, @last_entry(parcel_id))
-
-  var acts = List<Act>()
-  for done in 0..@last_entry(parcel_id) {
-    invariant acts == history(@entries, parcel_id, done)
-
-    entry = @entries.get((parcel_id, done + 1)) else panic("entries have no gaps")
-    acts.push(take entry.act)
-  }
-
-  acts
-}
-
-pub fn State.can_amend(self, parcel_id: Str, amendment: Amendment) -> Bool {
-  @entries.get((parcel_id, amendment.entry())) is some(entry) and amendment.suits(entry.act)
-}
-
-// The numbers of the corrections that amend an entry, from first to last.
-pub fn State.corrections_of(self, parcel_id: Str, entry: Int) -> List<Int> {
-  @entries.all_with_key(it => it.by_amended, (parcel_id, entry)).keys().map(key => key.1)
-}
-
-// A parcel's live notices, in the order of the queue.
-pub fn State.live_notices(self, parcel_id: Str, now: Moment) -> List<Notice> {
-  claim every notice in result {
-    @live_until(parcel_id, notice.number, now) == notice.expires_at
-  }
-
-  claim every number: Int {
-    if @live_until(parcel_id, number, now) is some(expires_at) {
-      result.has(Notice { number, expires_at })
-    }
-  }
-
-  claim every later in 0..result.size {
-    every at in 0..later { result[at].number < result[later].number }
-  }
-
-  var numbers = @live_keys(parcel_id, now).map(key => key.1).sorted()
-  numbers.dedup()  // The index has each only once, but a proof doesn't know that.
-  prove every number: Int {
-    if @live_until(parcel_id, number, now) is not none { numbers.has(number) }
-  }
-
-  numbers.map(number => Notice {
-    number,
-    expires_at: @applications.get((parcel_id, number))?.expires_at()
-      else panic("only notices are indexed by expiry"),
-  })
-}
-
-fn State.live_keys(self, parcel_id: Str, now: Moment) -> List<(Text, Int)> {
-  claim every key in result {
-    key.0 == parcel_id and @live_until(parcel_id, key.1, now) is not none
-  }
-
-  claim every number: Int {
-    if @applications.row((parcel_id, number)) is some(notice)
-        and notice.kind is :notice(end)
-        and now < end
-        and notice.stands() {
-      result.has((parcel_id, number))
-    }
-  }
-
-  @applications.all_by(it => it.by_expiry).under(parcel_id).after((parcel_id, now)).keys()
-}
-
-// The notices that stop an application from being recorded now.
-pub fn State.blockers(self, parcel_id: Str, number: Int, now: Moment) -> List<Notice> {
-  claim succeeds == (@applications.row((parcel_id, number)) is not none)
-  claim if succeeds {
-    every notice: Int {
-      result.any(blocker => blocker.number == notice) == @holds_up(parcel_id, notice, number, now)
-    }
-  }
-
-  application = @application(parcel_id, number)
-  if application.status() is not :pending or not application.can_be_blocked() { return [] }
-  priority.blockers(@live_notices(parcel_id, now), number, application.protected_by(), now)
-}
-
-pub fn State.title_after(self, parcel_id: Str, entry: Int) -> Title {
-  require @entries.has((parcel_id, entry))
-
-  @titles.get((parcel_id, entry)) else panic("every entry has a title")
-}
-
-// Works out the title after entry `through`, in the light of every correction in `acts`. That's the
-// parcel's whole history, and may end with an act that's still to be entered.
-pub fn State.replay(self, parcel_id: Str, take acts: List<Act>, through: Int) -> Replay {
-  require 1 <= through <= acts.size
-
-  spec last = @last_entry(parcel_id)
-  claim if succeeds
-      and is_replayed(@entries, @titles)
-      and history(@entries, parcel_id, last).is_prefix_of(acts) {
-    replays_to(acts, through, result.title)
-  }
-
-  spec whole = acts
-  start = replay.last_sound_entry(acts, min(through, @last_entry(parcel_id)))
-  made = Replay(start, @titles.get((parcel_id, start)), acts.split_off(start), through)
-  proof if is_replayed(@entries, @titles)
-      and history(@entries, parcel_id, last).is_prefix_of(whole) {
-    history_is_prefix(@entries, parcel_id, start, last)
-    resumes(@entries, @titles, parcel_id, made)
-  }
-
-  made
-}
-
-// Adds an entry to the end of a parcel's history, with the title that it leads to, and returns its
-// number.
-pub fn State.enter(edit self, parcel_id: Str, take entry: Entry, take title: Title) -> Int {
-  var parcel = @parcel(parcel_id)
-  parcel.last_entry += 1
-  parcel.changed_at = entry.at
-  for owner in entry.act.new_owners() { @ever_held.put((owner, parcel_id), ()) }
-  @entries.insert((parcel_id, parcel.last_entry), entry)
-  @titles.insert((parcel_id, parcel.last_entry), title)
-  @parcels.put(parcel_id, parcel)
-  parcel.last_entry
-}
-
-// Makes an entry for each of an application's steps, and returns the number of the first.
-pub fn State.enter_chain(
-  edit self,
-  parcel_id: Str,
-  application: Int,
-  chain: Chain,
-  registrar: Str,
-  at: Moment,
-) -> Int {
-  require chain.misfit is none and @ends_at_start_of(parcel_id, chain)
-  require not chain.steps.is_empty()
-    and @parcels.get(parcel_id) is some(parcel)
-    and parcel.changed_at <= at
-
-  spec made = Entering { parcel_id, application, chain, registrar, at }
-  claim if succeeds {
-    result == chain.last + 1 and made.takes(old self, self, chain.steps.size)
-  }
-
-  claim if succeeds { made.keeps_promises(old self, self) }
-
-  for done in 0..chain.steps.size {
-    invariant made.takes(old self, self, done)
-
-    act = Act.recording(Recording.of(application, chain.steps, done))
-    _ = @enter(parcel_id, Entry { at, registrar, act }, chain.titles[done + 1])
-  }
-
-  proof entering_keeps_promises(made, old self, self)
-  chain.last + 1
-}
-
-// Whether the parcel's last entry and title are the ones that the chain was worked out from.
-pub fn State.ends_at_start_of(self, parcel_id: Str, chain: Chain) -> Bool {
-  chain.last == @last_entry(parcel_id)
-    and @titles.get((parcel_id, chain.last)) is some(saved)
-    and chain.titles[0] == saved
-}
-
-// Enters a title that was worked out before the change began. It fails unless that was from just
-// what's stored now, and ended with this entry's act. Checking is far quicker than the replay was.
-pub fn State.enter_replayed(edit self, parcel_id: Str, take entry: Entry, replay: Replay) -> Int {
-  if not @is_basis_of(parcel_id, entry.act, replay) {
-    fail error.conflict("another entry was made meanwhile, so look again", code: "history_changed")
-  }
-
-  @enter(parcel_id, entry, replay.title)
-}
-
-fn State.is_basis_of(self, parcel_id: Str, act: Act, replay: Replay) -> Bool {
-  claim if result and is_replayed(@entries, @titles) {
-    is_next_title(@entries, parcel_id, @last_entry(parcel_id), act, replay.title)
-  }
-
-  last = @last_entry(parcel_id)
-  if replay.through != last + 1 or replay.acts.size != replay.through - replay.start {
-    return false
-  }
-
-  if replay.acts.last() != act or replay.start > last { return false }
-  if replay.saved != @titles.get((parcel_id, replay.start)) { return false }
-
-  for done in 0..last - replay.start {
-    invariant history(@entries, parcel_id, replay.start + done)
-      == history(@entries, parcel_id, replay.start) + replay.acts[..done]
-
-    if @entries.get((parcel_id, replay.start + done + 1))?.act != replay.acts[done] { return false }
-  }
-
-  proof if is_replayed(@entries, @titles) { resumes(@entries, @titles, parcel_id, replay) }
-
-  true
-}
-
-// Adds an application behind all of the parcel's others, and returns its number.
-pub fn State.lodge(edit self, parcel_id: Str, take application: Application) -> Int {
-  var parcel = @parcel(parcel_id)
-  parcel.last_application += 1
-  parcel.changed_at = application.lodged_at
-  @applications.insert((parcel_id, parcel.last_application), application)
-  @parcels.put(parcel_id, parcel)
-  parcel.last_application
-}
-
-// Gives an application a new dealing, and saves the one that it had.
-pub fn State.revise(edit self, parcel_id: Str, number: Int, take dealing: Dealing, at: Moment) {
-  var parcel = @parcel(parcel_id), application = @application(parcel_id, number)
-  parcel.changed_at = at
-  revision = Revision {
-    conveyancer: application.conveyancer,
-    at,
-    was: application.dealing,
-    new_size: dealing.size(),
-  }
-
-  application.first_size = application.lodged_size()
-  application.dealing = dealing
-  application.last_revision += 1
-  @revisions.insert((parcel_id, number, application.last_revision), revision)
-  @applications.put((parcel_id, number), application)
-  @parcels.put(parcel_id, parcel)
-}
-
-pub fn State.decide(edit self, parcel_id: Str, number: Int, take decision: Decision) {
-  var parcel = @parcel(parcel_id), application = @application(parcel_id, number)
-  parcel.changed_at = decision.at
-  application.decisions.push(decision)
-  @applications.put((parcel_id, number), application)
-  @parcels.put(parcel_id, parcel)
 }
