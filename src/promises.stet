@@ -148,18 +148,18 @@ spec fn titles_follow_dealings(before: State, after: State) -> Bool {
     every number: Int {
       if before.entries.row((id, number)) is none
           and after.entries.row((id, number))?.act is some(:recording(recording)) {
-        after.titles.row((id, number - 1)) is some(was)
-          and after.titles.row((id, number)) is some(now)
-          and is_made_on(was, number, recording.dealing, now)
+        after.titles.row((id, number - 1)) is some(earlier)
+          and after.titles.row((id, number)) is some(later)
+          and is_made_on(earlier, number, recording.dealing, later)
       }
     }
   }
 }
 
 // It makes no difference what order a title keeps its owners and charges in, so `==` will do.
-spec fn is_made_on(was: Title, number: Int, step: Step, now: Title) -> Bool {
+spec fn is_made_on(earlier: Title, number: Int, step: Step, later: Title) -> Bool {
   opaque
-  any start: Title { start == was and step.leads(start, number, now) }
+  any start: Title { start == earlier and step.leads(start, number, later) }
 }
 
 pub type Entries = store.Table<(Text, Int), Entry, store.InMemory, EntryIndexes>

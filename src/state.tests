@@ -148,7 +148,7 @@ test "nobody records their own dealing or notice" {
   ).contains("their own application")
 }
 
-test "a notice that its conveyancer recorded under an earlier release can still be ended" {
+test "a notice that its conveyancer recorded under an earlier version can still be ended" {
   (role, status) = each((Role.conveyancer, application.Status.withdrawn), (:registrar, :rejected))
   var before = mill()
   before.decide("mill", 3, decision(:recorded, "cora"))
@@ -168,7 +168,7 @@ test "a day's quota of bytes stops a lodging, and never a decision" {
   expect broken_from(before, "cleo", :conveyancer, state => { _ = state.lodge("mill", big) })
     == rule
 
-  // An earlier release had no such quota.
+  // An earlier version of the program had no such quota.
   last = before.lodge("mill", big)
   expect broken_from(before, "cleo", :conveyancer, state => {
     state.decide("mill", last, decision(:withdrawn, "cleo"))

@@ -18,10 +18,10 @@ spec fn Entering.takes(self, before: State, after: State, done: Int) -> Bool {
     and (every id: Text {
       if id == @parcel_id and done > 0 {
         before.parcels.row(id) is some(was)
-          and after.parcels.row(id) is some(now)
-          and now.changed_at == @at
-          and now.last_entry == @chain.last + done
-          and now.last_application == was.last_application
+          and after.parcels.row(id) is some(later)
+          and later.changed_at == @at
+          and later.last_entry == @chain.last + done
+          and later.last_application == was.last_application
       } else {
         identical(after.parcels.row(id), before.parcels.row(id))
       }
@@ -80,8 +80,8 @@ spec fn follows_last(state: State, id: Str, number: Int) -> Bool {
   state.entries.row((id, number))?.act is some(:recording(recording))
     and number > Int.min_value()
     and state.titles.row((id, number - 1)) is some(was)
-    and state.titles.row((id, number)) is some(now)
-    and is_made_on(was, number, recording.dealing, now)
+    and state.titles.row((id, number)) is some(later)
+    and is_made_on(was, number, recording.dealing, later)
     and keeps_charges_at(state.titles, id, number, recording.dealing)
 }
 
@@ -89,8 +89,8 @@ spec fn keeps_charges_at(titles: Titles, id: Str, number: Int, step: Step) -> Bo
   opaque
   number > Int.min_value()
     and titles.row((id, number - 1)) is some(was)
-    and titles.row((id, number)) is some(now)
-    and step.keeps_charges(was, now)
+    and titles.row((id, number)) is some(later)
+    and step.keeps_charges(was, later)
 }
 
 spec fn is_in_order(state: State, id: Str, number: Int) -> Bool {
@@ -146,9 +146,9 @@ proof fn step_follows_last(made: Entering, before: State, after: State, number: 
   }
 }
 
-proof fn equal_title_will_do(start: Title, was: Title, number: Int, step: Step, now: Title) {
-  require start == was, step.leads(start, number, now), step.keeps_charges(start, now)
-  claim is_made_on(was, number, step, now) and step.keeps_charges(was, now)
+proof fn equal_title_will_do(start: Title, was: Title, number: Int, step: Step, later: Title) {
+  require start == was, step.leads(start, number, later), step.keeps_charges(start, later)
+  claim is_made_on(was, number, step, later) and step.keeps_charges(was, later)
 }
 
 proof fn entering_stays_valid(made: Entering, before: State, after: State) {
@@ -206,8 +206,8 @@ spec fn is_next_step(state: State, id: Str, number: Int) -> Bool {
   state.entries.row((id, number))?.act is some(:recording(recording))
     and number > 1
     and state.titles.row((id, number - 1)) is some(was)
-    and state.titles.row((id, number)) is some(now)
-    and is_made_on(was, number, recording.dealing, now)
+    and state.titles.row((id, number)) is some(later)
+    and is_made_on(was, number, recording.dealing, later)
 }
 
 proof fn next_titles_stay_replayed(before: State, after: State) {
@@ -258,16 +258,16 @@ proof fn step_is_replayed(state: State, id: Str, number: Int) {
   if state.entries.row((id, number))?.act is some(act)
       and act is :recording(recording)
       and state.titles.row((id, number - 1)) is some(was)
-      and state.titles.row((id, number)) is some(now) {
+      and state.titles.row((id, number)) is some(later) {
     prove every start: Title {
-      if start == was and recording.dealing.leads(start, number, now) {
-        whole_replay.resumes_to(was, number - 1, [act], number, now)
+      if start == was and recording.dealing.leads(start, number, later) {
+        whole_replay.resumes_to(was, number - 1, [act], number, later)
       }
     } by {
-      whole_replay.resumes_one_more(was, number - 1, [act], number, start, now)
+      whole_replay.resumes_one_more(was, number - 1, [act], number, start, later)
     }
 
     earlier = history(state.entries, id, number - 1)
-    whole_replay.resuming_is_replaying(earlier, was, [act], number, now)
+    whole_replay.resuming_is_replaying(earlier, was, [act], number, later)
   }
 }
