@@ -4,6 +4,7 @@
 import error
 import json { Json }
 import server/http { Later, Request, Response }
+import server/saved_state { Tx }
 import server/verbs { Verbs }
 import ./access { Conveyancer, Registrar }
 import ./application { Application, Decision, Status }
@@ -11,6 +12,7 @@ import ./chain { Chain }
 import ./dealing { Dealing }
 import ./names { Remark }
 import ./queue
+import ./refusals
 import ./state { database, State }
 
 pub fn add_routes(edit router: http.Router<Text>) {
@@ -131,32 +133,31 @@ fn reject(
   rejection: Rejection,
 ) -> Response {
   database.write(request, registrar.by, (state, tx) => {
-    now = state.parcel(parcel).time(tx.now)
-    check_may_become(state.application(parcel, number), :rejected)
-    state.decide(parcel, number, Decision {
-      status: :rejected,
-      by: tx.user_id,
-      at: now,
-      reason: rejection.reason,
-    })
-
-    http.json_of(200, queue.view(state, (parcel, number), now))
+    end_application(edit state, tx, parcel, number, :rejected, rejection.reason)
   })
 }
 
 fn withdraw(conveyancer: Conveyancer, request: Request, parcel: Str, number: Int) -> Response {
   database.write(request, conveyancer.by, (state, tx) => {
-    now = state.parcel(parcel).time(tx.now)
-    application = state.application(parcel, number)
-    if application.conveyancer != tx.user_id { fail error.not_found() }
-    check_may_become(application, :withdrawn)
-    state.decide(parcel, number, Decision { status: :withdrawn, by: tx.user_id, at: now })
-    http.json_of(200, queue.view(state, (parcel, number), now))
+    _ = refusals.lodged_by(state, parcel, number, tx.user_id)
+    end_application(edit state, tx, parcel, number, :withdrawn, reason: none)
   })
 }
 
+fn end_application(
+  edit state: State,
+  tx: Tx,
+  parcel: Str,
+  number: Int,
+  status: Status,
+  take reason: Remark?,
+) -> Response {
+  now = state.parcel(parcel).time(tx.now)
+  check_may_become(state.application(parcel, number), status)
+  state.decide(parcel, number, Decision { status, by: tx.user_id, at: now, reason })
+  http.json_of(200, queue.view(state, (parcel, number), now))
+}
+
 fn check_may_become(application: Application, status: Status) {
-  if not application.may_become(status) {
-    fail error.conflict("it's already {application.status()}", code: "already_decided")
-  }
+  if not application.may_become(status) { fail refusals.already_decided(application) }
 }

@@ -29,8 +29,7 @@ fn revise(
 ) -> Response {
   database.write(request, conveyancer.by, (state, tx) => {
     now = state.parcel(parcel).time(tx.now)
-    application = state.application(parcel, number)
-    if application.conveyancer != tx.user_id { fail error.not_found() }
+    application = refusals.lodged_by(state, parcel, number, tx.user_id)
     dealing = new.read().dealing
     check_revisable(application, dealing)
     check_notices(state, parcel, number, dealing, now)
@@ -42,10 +41,7 @@ fn revise(
 }
 
 fn check_revisable(application: Application, dealing: Dealing) {
-  if not application.decisions.is_empty() {
-    fail error.conflict("it's already {application.status()}", code: "already_decided")
-  }
-
+  if not application.decisions.is_empty() { fail refusals.already_decided(application) }
   if application.kind is :notice(_) {
     fail error.conflict("a notice can't be revised", code: "not_revisable")
   }
