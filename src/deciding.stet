@@ -36,12 +36,8 @@ fn record(
   record_as_seen(registrar, request, parcel, number, seen)
 }
 
-// Other writers wait for a change, so it's stopped after a second. That's ample for the moves of
-// one transfer on the largest title, but a completion may have twenty times as many.
-const max_moves_in_a_change = 50
-
-// A change gives up if its dealing is too long to work out there. That's then done while other
-// writers go on, and the change is tried again, with all of its checks.
+// A dealing that's too long to work out inside a change is drafted while other writers go on. The
+// change is then tried again, with all of its checks.
 fn record_as_seen(
   registrar: Registrar,
   request: Request,
@@ -58,54 +54,86 @@ fn record_as_seen(
 
   var draft: Chain? = none
   loop {
-    return database.write(request, registrar.by, (state, tx) => {
+    attempt = write_or_put_off(request, registrar, (state, tx) => {
       now = state.parcel(parcel).time(tx.now)
-      application = state.application(parcel, number)
-      check_may_become(application, :recorded)
-      if application.conveyancer == tx.user_id {
-        fail error.forbidden(
-          "another registrar has to record what you lodged",
-          code: "own_application",
-        )
-      }
+      check_approval(state, tx, parcel, number, seen, now)
+      enter_approved(edit state, tx, parcel, number, draft, now)
+    })
 
-      if application.last_revision != seen {
-        fail error.conflict("that isn't how many revisions it has, so look again", code: "revised")
-      }
-
-      if state.blockers(parcel, number, now).first() is some(notice) {
-        fail error.conflict(
-          "notice {notice.number} blocks it until {notice.expires_at}",
-          code: "blocked",
-        )
-      }
-
-      // Recording a notice accepts it, and leaves the title alone.
-      var entry: Int? = none
-      if application.kind is not :notice(_) {
-        chain = ready_chain(state, parcel, application.dealing, draft) else {
-          tx.rollback()  // This lets the request write again.
-          fail error.conflict(code: "needs_draft")
-        }
-
-        if chain.misfit is some(misfit) {
-          fail application.dealing.refusal_at(chain.made(), misfit.error(409))
-        }
-
-        entry = state.enter_chain(parcel, number, chain, tx.user_id, now)
-      }
-
-      state.decide(parcel, number, Decision { status: :recorded, by: tx.user_id, at: now, entry })
-      http.json_of(200, queue.view(state, (parcel, number), now))
-    }) catch error.Error { code: "needs_draft", .. } {
-      draft = database.read(request, state => {
-        chain_of(state, parcel, state.application(parcel, number).dealing)
-      })
-
-      continue
-    }
+    if attempt is some(response) { return response }
+    draft = database.read(request, state => {
+      chain_of(state, parcel, state.application(parcel, number).dealing)
+    })
   }
 }
+
+// Like `database.write`, but if the change returns none, so does this. Nothing is then saved, and
+// the request may write again.
+//
+// The store allows a second write only after a rollback and a refusal. So this refuses the first,
+// and catches that at once. No client ever sees it.
+fn write_or_put_off(
+  request: Request,
+  registrar: Registrar,
+  change: saved_state.Edit<State, Response?>,
+) -> Response? {
+  database.write(request, registrar.by, (state, tx) => change(edit state, edit tx) else {
+    tx.rollback()
+    fail error.conflict(code: "put_off")
+  }) catch error.Error { code: "put_off", .. } {
+    return none
+  }
+}
+
+fn check_approval(state: State, tx: Tx, parcel: Str, number: Int, seen: Int, now: Moment) {
+  application = state.application(parcel, number)
+  check_may_become(application, :recorded)
+  if application.conveyancer == tx.user_id {
+    fail error.forbidden("another registrar has to record what you lodged", code: "own_application")
+  }
+
+  if application.last_revision != seen {
+    fail error.conflict("that isn't how many revisions it has, so look again", code: "revised")
+  }
+
+  if state.blockers(parcel, number, now).first() is some(notice) {
+    fail error.conflict(
+      "notice {notice.number} blocks it until {notice.expires_at}",
+      code: "blocked",
+    )
+  }
+}
+
+// Enters the application's steps, and marks it as recorded. If it needs a new draft, this returns
+// none and edits nothing.
+fn enter_approved(
+  edit state: State,
+  tx: Tx,
+  parcel: Str,
+  number: Int,
+  draft: Chain?,
+  now: Moment,
+) -> Response? {
+  application = state.application(parcel, number)
+
+  // Recording a notice accepts it, and leaves the title alone.
+  var entry: Int? = none
+  if application.kind is not :notice(_) {
+    chain = try ready_chain(state, parcel, application.dealing, draft)
+    if chain.misfit is some(misfit) {
+      fail application.dealing.refusal_at(chain.made(), misfit.error(409))
+    }
+
+    entry = state.enter_chain(parcel, number, chain, tx.user_id, now)
+  }
+
+  state.decide(parcel, number, Decision { status: :recorded, by: tx.user_id, at: now, entry })
+  http.json_of(200, queue.view(state, (parcel, number), now))
+}
+
+// Other writers wait for a change, so it's stopped after a second. That's ample for the moves of
+// one transfer on the largest title, but a completion may have twenty times as many.
+const max_moves_in_a_change = 50
 
 // It's none for a long dealing that has no draft, or if an entry has been made since its draft.
 fn ready_chain(state: State, parcel: Str, dealing: Dealing, draft: Chain?) -> Chain? {
