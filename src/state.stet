@@ -62,13 +62,11 @@ pub State is saved_state.Stored {
     correction_rules(before, after, edit tx)
     notice_rules(before, after, edit tx)
 
-    // These are proved, and never run. Every register that began empty is valid.
+    // These are about the register as a whole. They're proved, and never run. Every register that
+    // began empty is valid.
     if not tx.skips_proof {
       proved require titles_follow_dealings(before, after)
       proved require if before.is_valid() { after.is_valid() }
-      proved require if before.is_valid() { enters_in_order(before, after) }
-      proved require if before.is_valid() { respects_notices(before, after) }
-      proved require if before.is_valid() { revisions_respect_notices(before, after, tx.now) }
 
       // Every saved title is what a whole replay gives, as it is in an empty register.
       spec was_replayed = before.is_valid() and is_replayed(before.entries, before.titles)

@@ -1,7 +1,7 @@
 // The rules on how an application is decided, and on what recording it enters.
 part of state
 
-inline fn application_rules(before: State, after: State, edit tx: Tx) {
+fn application_rules(before: State, after: State, edit tx: Tx) {
   only_gains = after.applications.all_changes(before.applications, (_, was, changed) => {
     match (was, changed) {
       (some(earlier), some(later)) =>

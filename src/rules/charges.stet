@@ -1,7 +1,7 @@
 // The rules on what can end a charge.
 part of state
 
-inline fn charge_rules(before: State, after: State, edit tx: Tx) {
+fn charge_rules(before: State, after: State, edit tx: Tx) {
   charges_stay = after.entries.all_changes(before.entries, ((parcel, number), _, entry) => {
     :recording(recording) = entry?.act else return true
     leaves_charges(after.titles, parcel, number, recording.dealing)

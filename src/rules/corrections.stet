@@ -1,7 +1,7 @@
 // The rules on what a correction may amend. That its title is right is proved in `State.rules`.
 part of state
 
-inline fn correction_rules(before: State, after: State, edit tx: Tx) {
+fn correction_rules(before: State, after: State, edit tx: Tx) {
   amends_earlier = after.entries.all_changes(before.entries, ((parcel, _), _, entry) => {
     :correction(correction) = entry?.act else return true
     correction.amendments.all(amendment => before.can_amend(parcel, amendment))

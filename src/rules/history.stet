@@ -1,7 +1,7 @@
 // The rules that keep a parcel's history fixed, dated and numbered.
 part of state
 
-inline fn history_rules(before: State, after: State, edit tx: Tx) {
+fn history_rules(before: State, after: State, edit tx: Tx) {
   is_fixed = after.entries.all_old_rows(before.entries, _ => false)
     and after.titles.all_old_rows(before.titles, _ => false)
     and after.revisions.all_old_rows(before.revisions, _ => false)
@@ -9,8 +9,16 @@ inline fn history_rules(before: State, after: State, edit tx: Tx) {
   kept_is_fixed = tx.keeps_rule("history is never edited or erased", is_fixed)
   proved require kept_is_fixed
 
-  in_order = enters_in_order(before, after)
+  in_order = after.entries.all_changes(before.entries, ((parcel, number), _, changed) => {
+    entry = changed else return true
+    number == 1
+      or (after.entries.get((parcel, number - 1)) is some(previous) and previous.at <= entry.at)
+  })
+
   tx.guard_rule("a parcel's entries have no gaps, and are in order of date", in_order)
+  if not tx.skips_proof {
+    proved require if before.is_valid() { in_order }
+  }
 
   // A notice is judged by an entry's date, so that can't be the route's to choose.
   dated_now = is_dated_now(before, after, tx.now)
@@ -27,14 +35,6 @@ inline fn history_rules(before: State, after: State, edit tx: Tx) {
 
   kept_is_entered = tx.keeps_rule("a title changes only by a new entry", is_entered)
   proved require kept_is_entered
-}
-
-fn enters_in_order(before: State, after: State) -> Bool {
-  after.entries.all_changes(before.entries, ((parcel, number), _, changed) => {
-    entry = changed else return true
-    number == 1
-      or (after.entries.get((parcel, number - 1)) is some(previous) and previous.at <= entry.at)
-  })
 }
 
 // Whether all that has changed in a parcel has that parcel's time, and has moved its clock on to

@@ -1,10 +1,9 @@
 // The rules on what a priority notice protects, and what it holds up.
 //
-// `State.rules` also proves `respects_notices` and `revisions_respect_notices`, from promises.stet.
 // That a notice protects only one application is up to the index `by_notice`.
 part of state
 
-inline fn notice_rules(before: State, after: State, edit tx: Tx) {
+fn notice_rules(before: State, after: State, edit tx: Tx) {
   as_notified = after.applications.all_changes(
     before.applications,
     ((parcel, number), was, changed) => {
@@ -37,6 +36,12 @@ inline fn notice_rules(before: State, after: State, edit tx: Tx) {
   )
 
   tx.guard_rule("no revision changes what's ahead of a live notice", revised_in_turn)
+
+  // These are proved, and never run. promises.stet defines them.
+  if not tx.skips_proof {
+    proved require if before.is_valid() { respects_notices(before, after) }
+    proved require if before.is_valid() { revisions_respect_notices(before, after, tx.now) }
+  }
 }
 
 // This is the rule's own test, so it doesn't call `blockers`.

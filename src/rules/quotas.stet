@@ -5,7 +5,7 @@ part of state
 // This is the rule's own limit, so it isn't the routes' `max_bytes_in_a_day`.
 const daily_byte_quota = 5_000_000
 
-inline fn quota_rules(before: State, after: State, edit tx: Tx) {
+fn quota_rules(before: State, after: State, edit tx: Tx) {
   // A decision isn't tested, since an earlier version of the program may have let a day pass the
   // quota.
   within_quota = after.applications.all_changes(before.applications, (_, was, changed) => {

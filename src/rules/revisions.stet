@@ -2,7 +2,7 @@
 // ahead of a notice is in notices.stet, and the bytes that it counts for are in quotas.stet.
 part of state
 
-inline fn revision_rules(before: State, after: State, edit tx: Tx) {
+fn revision_rules(before: State, after: State, edit tx: Tx) {
   // This is the rule's own limit, so it isn't `max_revisions`. An earlier version of the program
   // had none, so an application that has more may keep them.
   few_revisions = after.applications.all_changes(before.applications, (_, was, changed) => {

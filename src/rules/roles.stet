@@ -1,7 +1,7 @@
 // The rules on who may make each kind of change. Who may revise is in revisions.stet.
 part of state
 
-inline fn role_rules(before: State, after: State, edit tx: Tx) {
+fn role_rules(before: State, after: State, edit tx: Tx) {
   is_registrar = tx.role == Role.registrar.number
   is_conveyancer = tx.role == Role.conveyancer.number
 
