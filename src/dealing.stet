@@ -1,4 +1,5 @@
-// What a conveyancer can ask to have done to a title.
+// What a conveyancer can ask to have done to a title. A dealing is all that one application asks
+// for, which is a single Step, or a completion of several.
 import error
 import json { Json }
 import ./step { Release, Step, Transfer }

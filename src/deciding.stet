@@ -148,7 +148,7 @@ fn ready_chain(state: State, parcel: Str, dealing: Dealing, draft: Chain?) -> Ch
 
 fn chain_of(state: State, parcel: Str, dealing: Dealing) -> Chain {
   last = state.parcel(parcel).last_entry
-  Chain(last, state.title_after(parcel, last), dealing.steps())
+  Chain(last, state.saved_title(parcel, last), dealing.steps())
 }
 
 data Rejection is Json { reason: Remark }

@@ -14,7 +14,11 @@ pub Act is Json { tag = :member("type") }
 
 pub data Registration { description: Remark, owners: List<Holding> }
 
-// Only a completion's entries have `step`, which counts from 1, and `steps`, which is the total.
+// `dealing` is one Step, and never a whole completion. It's saved and shown under that name, which
+// is older than completions.
+//
+// `step` and `steps` are numbers, which only a completion's entries have. `step` is this one's
+// place, counting from 1, and `steps` is the total.
 pub data Recording { application: Int, dealing: Step, step: Int? = none, steps: Int? = none }
 
 // The recording of the step at that position, among all of an application's.
@@ -44,6 +48,9 @@ pub type Amendment = strike(Strike) | replace(Replacement) | reregister(Registra
 pub Amendment is Json { tag = :member("type") }
 
 pub data Strike { entry: Int }
+
+// `dealing` is read as any Dealing, so that a completion gets `not_amendable` and not 400. One
+// that's saved is always a single step.
 pub data Replacement { entry: Int, dealing: Dealing }
 
 // The number of the entry that it amends.

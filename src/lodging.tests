@@ -77,14 +77,9 @@ fn lodge_directly(
   by: Str,
   at: Moment,
   kind: Kind = :ordinary,
-  dealing: Step = samples.release(2),
+  step: Step = samples.release(2),
 ) -> Text {
-  application = Application {
-    conveyancer: by,
-    lodged_at: at,
-    dealing: samples.alone(dealing),
-    kind,
-  }
+  application = Application { conveyancer: by, lodged_at: at, dealing: samples.alone(step), kind }
 
   _ = accept(edit state, parcel, application) catch e { return "{e.status} {e.code}" }
   "accepted"
@@ -129,7 +124,7 @@ test "a conveyancer lodges 5,000,000 bytes in a UTC day, and not one more" {
   (first, last) = (Moment.epoch() + 24h, Moment.epoch() + 48h - 1ms)
   var state = two_parcels()
   big = samples.big()
-  expect lodge_directly(edit state, "mill", "cora", first - 1ms, dealing: big) == "accepted"
+  expect lodge_directly(edit state, "mill", "cora", first - 1ms, step: big) == "accepted"
   for kind in [Kind.notice(last), :protected(1)] {
     expect lodge_directly(edit state, "field", "cora", first, kind, big) == "accepted"
   }
@@ -137,25 +132,24 @@ test "a conveyancer lodges 5,000,000 bytes in a UTC day, and not one more" {
   state.decide("field", 1, Decision { status: :withdrawn, by: "cora", at: first })
   state.decide("field", 2, Decision { status: :rejected, by: "rita", at: first })
   for _ in 2..1_599 {
-    expect lodge_directly(edit state, "mill", "cora", first, dealing: big) == "accepted"
+    expect lodge_directly(edit state, "mill", "cora", first, step: big) == "accepted"
   }
 
   // That leaves 3,125 bytes, and these leave 29.
-  for dealing in List.filled(36, samples.sale("ann", "c".repeat(20), "1/3")) {
-    expect lodge_directly(edit state, "mill", "cora", first, dealing: dealing) == "accepted"
+  for step in List.filled(36, samples.sale("ann", "c".repeat(20), "1/3")) {
+    expect lodge_directly(edit state, "mill", "cora", first, step: step) == "accepted"
   }
 
   (fits, too_long) = (samples.release(9), samples.release(10))
-  expect lodge_directly(edit state, "field", "cora", last, dealing: too_long)
-    == "409 too_many_bytes"
-  expect lodge_directly(edit state, "field", "cora", last, dealing: fits) == "accepted"
-  expect lodge_directly(edit state, "field", "cora", last, dealing: fits) == "409 too_many_bytes"
-  expect lodge_directly(edit state, "field", "cora", last, dealing: samples.release(11))
+  expect lodge_directly(edit state, "field", "cora", last, step: too_long) == "409 too_many_bytes"
+  expect lodge_directly(edit state, "field", "cora", last, step: fits) == "accepted"
+  expect lodge_directly(edit state, "field", "cora", last, step: fits) == "409 too_many_bytes"
+  expect lodge_directly(edit state, "field", "cora", last, step: samples.release(11))
     == "409 no_such_charge"
   expect state.parcel("field").last_application == 3
 
-  expect lodge_directly(edit state, "field", "carl", last, dealing: big) == "accepted"
-  expect lodge_directly(edit state, "field", "cora", last + 1ms, dealing: big) == "accepted"
+  expect lodge_directly(edit state, "field", "carl", last, step: big) == "accepted"
+  expect lodge_directly(edit state, "field", "cora", last + 1ms, step: big) == "accepted"
 }
 
 test "a lodging that passes both of a day's quotas is refused for their number" {

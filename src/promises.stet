@@ -141,9 +141,8 @@ spec fn revisions_respect_notices(before: State, after: State, now: Moment) -> B
   }
 }
 
-// The title that's saved with a dealing, or with a step of one, is the one that it leads to from
-// the title before.
-spec fn titles_follow_dealings(before: State, after: State) -> Bool {
+// The title that's saved with a step is the one that it leads to from the title before.
+spec fn titles_follow_steps(before: State, after: State) -> Bool {
   every id: Text {
     every number: Int {
       if before.entries.row((id, number)) is none

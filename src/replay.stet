@@ -6,7 +6,7 @@ import ./entry { Act, Amendment, Recording }
 import ./step { Step }
 import ./title { Misfit, Title }
 import ./whole_replay {
-  amendment_to, amends_only_after, dealing_in_force, resumes_one_more, resumes_to,
+  amendment_to, amends_only_after, step_in_force, resumes_one_more, resumes_to,
 }
 
 // With the amendments, that entry can't be made.
@@ -33,9 +33,9 @@ pub fn Replay.new(start: Int, take saved: Title?, take acts: List<Act>, through:
   // Apart from the quotas, a later entry is refused only if it doesn't fit the title before it.
   claim if fails Unworkable { entry, misfit } and entry > 1 and misfit is not :title_too_large {
     start < entry <= through
-      and dealing_in_force(acts[entry - start - 1], amendment_to(acts, entry)) is some(dealing)
+      and step_in_force(acts[entry - start - 1], amendment_to(acts, entry)) is some(step)
       and any before: Title {
-        resumes_to(saved, start, acts, entry - 1, before) and not dealing.fits(before)
+        resumes_to(saved, start, acts, entry - 1, before) and not step.fits(before)
       }
   }
 
@@ -59,8 +59,8 @@ pub fn Replay.new(start: Int, take saved: Title?, take acts: List<Act>, through:
 
     number = done + 1
     spec previous = title
-    if standing_dealing(acts[done - start], amendments.get(number)) is some(dealing) {
-      title = dealing.applied_to(title, number) catch misfit {
+    if standing_step(acts[done - start], amendments.get(number)) is some(step) {
+      title = step.applied_to(title, number) catch misfit {
         fail Unworkable { entry: number, misfit }
       }
     }
@@ -140,7 +140,7 @@ fn first_title(act: Act, amendment: Amendment?) -> Title {
 }
 
 // Returns none if the entry is struck out, or is a correction.
-fn standing_dealing(act: Act, amendment: Amendment?) -> Step? {
+fn standing_step(act: Act, amendment: Amendment?) -> Step? {
   match (amendment, act) {
     (some(:replace(replacement)), _) =>
       replacement.dealing.as_step() else panic("a completion never replaces an entry")

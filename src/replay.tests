@@ -6,10 +6,10 @@ fn registration(take owners: List<Holding>) -> Registration {
   Registration { description: "A mill", owners }
 }
 
-// Ann and Bo each own half, and the dealings are entries 2 and up.
-fn history(dealings: [Step]) -> List<Act> {
+// Ann and Bo each own half, and the steps are entries 2 and up.
+fn history(steps: [Step]) -> List<Act> {
   first: List<Act> = [:registration(registration([holding("ann", "1/2"), holding("bo", "1/2")]))]
-  first + dealings.map(dealing => Act.recording(Recording { application: 0, dealing }))
+  first + steps.map(step => Act.recording(Recording { application: 0, dealing: step }))
 }
 
 fn correction(take amendments: Amendments) -> Act {
@@ -18,8 +18,8 @@ fn correction(take amendments: Amendments) -> Act {
 
 fn strike(entry: Int) -> Amendment { :strike(Strike { entry }) }
 
-fn swap_in(entry: Int, dealing: Step) -> Amendment {
-  :replace(Replacement { entry, dealing: samples.alone(dealing) })
+fn swap_in(entry: Int, step: Step) -> Amendment {
+  :replace(Replacement { entry, dealing: samples.alone(step) })
 }
 
 // The title as of the last entry. Each saved title is worked out from the history up to that point.
@@ -39,8 +39,8 @@ fn latest(acts: [Act]) -> Title {
   saved[acts.size - 1]
 }
 
-fn after(dealings: [Step], take amendments: Amendments) -> Title {
-  latest(history(dealings) + [correction(amendments)])
+fn after(steps: [Step], take amendments: Amendments) -> Title {
+  latest(history(steps) + [correction(amendments)])
 }
 
 test "striking out a sale leaves none of its charges on the wrong buyer" {
@@ -55,19 +55,19 @@ test "a charge that was wrongly released follows the sales that came after" {
 }
 
 test "an entry that a later one depends on is amended only together with it" {
-  dealings = [sale("ann", "cy", "1/2"), charge("cy", "1/2")]
-  expect after(dealings, [strike(2)]) fails Unworkable { entry: 3, misfit: :share_not_held }
+  steps = [sale("ann", "cy", "1/2"), charge("cy", "1/2")]
+  expect after(steps, [strike(2)]) fails Unworkable { entry: 3, misfit: :share_not_held }
 
-  title = after(dealings, [swap_in(2, sale("ann", "di", "1/2")), swap_in(3, charge("di", "1/2"))])
+  title = after(steps, [swap_in(2, sale("ann", "di", "1/2")), swap_in(3, charge("di", "1/2"))])
   expect holdings(title.charges[3].burden) == [holding("di", "1/2")]
 }
 
 test "the first owners can be corrected, but still add up to one" {
-  dealings = [sale("ann", "cy", "1/3")]
+  steps = [sale("ann", "cy", "1/3")]
   thirds = registration([holding("ann", "1/3"), holding("bo", "2/3")])
-  expect holdings(after(dealings, [:reregister(thirds)]).owners)
+  expect holdings(after(steps, [:reregister(thirds)]).owners)
     == [holding("bo", "2/3"), holding("cy", "1/3")]
-  expect after(dealings, [:reregister(registration([holding("ann", "1/3")]))]) fails Unworkable {
+  expect after(steps, [:reregister(registration([holding("ann", "1/3")]))]) fails Unworkable {
     entry: 1,
     misfit: :shares_not_one,
   }

@@ -15,9 +15,9 @@ fn shown(lodged: Reply) -> Reply { registrar().get(path_of(lodged)) }
 
 // Every dealing that the application has had, from the first to the latest.
 fn dealings_of(lodged: Reply) -> List<Text> {
-  now = shown(lodged)
-  List.filled_by(now.int_at("revisions.size"), at => now.json_at("revisions.{at}.was"))
-    + [now.json_at("dealing")]
+  latest = shown(lodged)
+  List.filled_by(latest.int_at("revisions.size"), at => latest.json_at("revisions.{at}.was"))
+    + [latest.json_at("dealing")]
 }
 
 test "a revised application keeps its number and its date, and shows what it replaced" {

@@ -83,7 +83,7 @@ pub fn with_two_charges(scene: fn()) {
   })
 }
 
-// These write a dealing as JSON.
+// These write a step as JSON, which by itself is also a dealing.
 pub fn sale(from: Str, to: Str, share: Str) -> Text { json.encode(samples.sale(from, to, share)) }
 
 pub fn charge(owner: Str, share: Str) -> Text { json.encode(samples.charge(owner, share)) }

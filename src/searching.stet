@@ -53,8 +53,8 @@ fn later_corrections(state: State, parcel: Str, entry: Int) -> List<Int> {
   numbers
 }
 
-// Every title that a search shows, or finds holdings in, comes from here.
-fn title_after(state: State, parcel: Str, entry: Int, corrected: Bool) -> Title {
+// The title after that entry. Every one that a search shows, or finds holdings in, comes from here.
+fn title_to_show(state: State, parcel: Str, entry: Int, corrected: Bool) -> Title {
   // The titles between a completion's steps are saved only for a replay to start from.
   require state.entries.get((parcel, entry))?.act.steps_after() == 0
 
@@ -65,7 +65,7 @@ fn title_after(state: State, parcel: Str, entry: Int, corrected: Bool) -> Title 
     whole_replay.replays_to(history(state.entries, parcel, known), entry, result)
   }
 
-  if not corrected { return state.title_after(parcel, entry) }
+  if not corrected { return state.saved_title(parcel, entry) }
   state.replay(parcel, state.acts(parcel), entry).title catch _ {
     panic("a correction is only entered if the whole history can be replayed")
   }
@@ -116,7 +116,7 @@ fn show_title_after(_: AnyRole, request: Request, parcel: Str, entry: Int) -> Ti
 }
 
 fn title_view(state: State, parcel: Str, entry: Int, corrected: Bool) -> TitleView {
-  shown = title_after(state, parcel, entry, corrected)
+  shown = title_to_show(state, parcel, entry, corrected)
   TitleView {
     id: parcel,
     description: description_after(state, parcel, entry, corrected),
@@ -182,7 +182,7 @@ fn list_holdings(
   when.refuse_future(Clock.now())
   database.read(request, state => {
     wanted.page(state.ever_held.all().under(owner), ((_, parcel), _) => {
-      shown = title_after(state, parcel, try when.last_entry(state, parcel), when.corrected)
+      shown = title_to_show(state, parcel, try when.last_entry(state, parcel), when.corrected)
       share = try shown.owners.share_of(owner)
       charges = shown.charges.keys().filter(number => shown.charges[number].burden.units.has(owner))
       HoldingView { parcel, share, charges: charges.sorted() }

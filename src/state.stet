@@ -65,7 +65,7 @@ pub State is saved_state.Stored {
     // These are about the register as a whole. They're proved, and never run. Every register that
     // began empty is valid.
     if not tx.skips_proof {
-      proved require titles_follow_dealings(before, after)
+      proved require titles_follow_steps(before, after)
       proved require if before.is_valid() { after.is_valid() }
 
       // Every saved title is what a whole replay gives, as it is in an empty register.

@@ -6,8 +6,9 @@ import ./step { Step }
 
 const today = Moment.epoch() + 24h
 
-fn lodged(dealing: Step, kind: Kind = :ordinary) -> Application {
-  Application { conveyancer: "cora", lodged_at: today, dealing: samples.alone(dealing), kind }
+// Cora's, whose dealing is just that step.
+fn application_for(step: Step, kind: Kind = :ordinary) -> Application {
+  Application { conveyancer: "cora", lodged_at: today, dealing: samples.alone(step), kind }
 }
 
 fn decision(status: application.Status, by: Str) -> Decision { Decision { status, by, at: today } }
@@ -27,13 +28,13 @@ fn mill() -> State {
     Entry { at: today, registrar: "rita", act: :registration(first) },
     halves(),
   )
-  _ = state.lodge("mill", lodged(charge("ann", "1/2")))
+  _ = state.lodge("mill", application_for(charge("ann", "1/2")))
   record(edit state, 1)
   for kind in [Kind.ordinary, :notice(today + 24h), :ordinary] {
-    _ = state.lodge("mill", lodged(sale("ann", "cy", "1/8"), kind))
+    _ = state.lodge("mill", application_for(sale("ann", "cy", "1/8"), kind))
   }
 
-  notice = lodged(charge("bo", "1/2"), :notice(today + 24h))
+  notice = application_for(charge("bo", "1/2"), :notice(today + 24h))
   _ = state.lodge("mill", Application { ..notice, conveyancer: "carl" })
   state
 }
@@ -45,7 +46,7 @@ fn record(edit state: State, number: Int, by: Str = "rita") {
 
 fn record_steps(edit state: State, number: Int, steps: [Step], by: Str = "rita") {
   last = state.parcel("mill").last_entry
-  chain = Chain(last, state.title_after("mill", last), copy steps)
+  chain = Chain(last, state.saved_title("mill", last), copy steps)
   entry = state.enter_chain("mill", number, chain, by, today)
   state.decide("mill", number, Decision { ..decision(:recorded, by), entry })
 }
@@ -97,8 +98,9 @@ test "each role keeps to its own part" {
     .contains("only a registrar")
   expect broken_by("ron", :registrar, state => record(edit state, 2)).contains("only a registrar")
   for (user, role) in [("cora", Role.searcher), ("carl", Role.conveyancer)] {
-    expect broken_by(user, role, state => { _ = state.lodge("mill", lodged(charge("bo", "1/2"))) })
-      .contains("only a conveyancer")
+    expect broken_by(user, role, state => {
+      _ = state.lodge("mill", application_for(charge("bo", "1/2")))
+    }).contains("only a conveyancer")
   }
 
   for status in [application.Status.withdrawn, :rejected] {
@@ -116,7 +118,7 @@ type Deed = lodge | revise | withdraw | reject | record | add_parcel | add_owner
 // role can stand in her way.
 fn do_as_cora(edit state: State, deed: Deed) {
   match deed {
-    :lodge => _ = state.lodge("mill", lodged(charge("bo", "1/2")))
+    :lodge => _ = state.lodge("mill", application_for(charge("bo", "1/2")))
     :revise => revise_sale(edit state)
     :withdraw => state.decide("mill", 3, decision(:withdrawn, "cora"))
     :reject => state.decide("mill", 3, decision(:rejected, "cora"))
@@ -162,7 +164,7 @@ test "a notice that its conveyancer recorded under an earlier version can still 
 
 test "a day's quota of bytes stops a lodging, and never a decision" {
   (earlier, rule) = each((1_599, "none"), (1_600, "no conveyancer passes a day's quota of bytes"))
-  big = Application { ..lodged(samples.big()), conveyancer: "cleo" }
+  big = Application { ..application_for(samples.big()), conveyancer: "cleo" }
   var before = mill()
   for _ in 0..earlier { _ = before.lodge("mill", big) }
   expect broken_from(before, "cleo", :conveyancer, state => { _ = state.lodge("mill", big) })
@@ -177,7 +179,7 @@ test "a day's quota of bytes stops a lodging, and never a decision" {
 
 test "the rule on a day's bytes allows exactly 5,000,000" {
   (size, rule) = each((3_125, "none"), (3_126, "no conveyancer passes a day's quota of bytes"))
-  big = Application { ..lodged(samples.big()), conveyancer: "cleo" }
+  big = Application { ..application_for(samples.big()), conveyancer: "cleo" }
   longer = samples.move("a".repeat(47), "b".repeat(47 + size - 3_125), "1/50")
   moves = List.filled(23, samples.move("a".repeat(47), "b".repeat(47), "1/50")) + [longer]
   last = Application { ..big, dealing: samples.alone(samples.transfer(moves)) }
@@ -191,7 +193,7 @@ test "the rule on a day's bytes allows exactly 5,000,000" {
 
 test "a day's quota of bytes stops a revision, which can't understate its size or use another's" {
   (earlier, rule) = each((1_599, "none"), (1_600, "no conveyancer passes a day's quota of bytes"))
-  big = Application { ..lodged(samples.big()), conveyancer: "cleo" }
+  big = Application { ..application_for(samples.big()), conveyancer: "cleo" }
   var before = mill()
   var number = 0
   for done in 0..earlier {
@@ -239,7 +241,7 @@ test "a change isn't dated ahead, where it could pass a notice, or behind" {
   }
 
   expect broken_by("cora", :conveyancer, state => {
-    _ = state.lodge("mill", Application { ..lodged(charge("bo", "1/2")), lodged_at: at })
+    _ = state.lodge("mill", Application { ..application_for(charge("bo", "1/2")), lodged_at: at })
   }).contains("dated now")
 
   expect broken_by_rita(state => {
@@ -254,7 +256,7 @@ test "a change isn't dated ahead, where it could pass a notice, or behind" {
 
 test "nobody jumps the queue by their number, or hides an entry" {
   expect broken_by("cora", :conveyancer, state => {
-    state.applications.insert(("mill", 0), lodged(charge("bo", "1/2")))
+    state.applications.insert(("mill", 0), application_for(charge("bo", "1/2")))
   }).contains("next number")
 
   expect broken_by_rita(state => {
@@ -357,7 +359,11 @@ fn purchase() -> List<Step> {
 // Application 6 is a completion. Unless it's `blocked`, the two notices are withdrawn.
 fn with_completion(steps: [Step], blocked: Bool = false) -> State {
   var state = mill()
-  _ = state.lodge("mill", Application { ..lodged(steps[0]), dealing: samples.completion(steps) })
+  _ = state.lodge("mill", Application {
+    ..application_for(steps[0]),
+    dealing: samples.completion(steps),
+  })
+
   if not blocked {
     for notice in [3, 5] { state.decide("mill", notice, decision(:rejected, "rita")) }
   }
@@ -403,7 +409,7 @@ test "a completion is entered in its turn" {
   }).contains("earlier live notice")
 }
 
-fn protected(dealing: Step, notice: Int) -> Application { lodged(dealing, :protected(notice)) }
+fn protected(step: Step, notice: Int) -> Application { application_for(step, :protected(notice)) }
 
 fn broken_by_lodging(application: Application) -> Text {
   broken_by(application.conveyancer, :conveyancer, state => {
@@ -416,9 +422,9 @@ test "a release is lodged or revised only for a recorded charge, but an old one 
   rule = if named == 2 { "none" } else { "a release names a charge that's already recorded" }
   var before = mill()
   record(edit before, 2)
-  old_one = before.lodge("mill", lodged(samples.release(99)))
+  old_one = before.lodge("mill", application_for(samples.release(99)))
   application = Application {
-    ..lodged(samples.release(2), kind),
+    ..application_for(samples.release(2), kind),
     dealing: samples.completion([charge("bo", "1/2"), samples.release(named)]),
   }
 
@@ -454,7 +460,7 @@ test "under a notice for a completion, only its releases may be left out" {
 
   var before = mill()
   notice = before.lodge("mill", Application {
-    ..lodged(steps[0], :notice(today + 24h)),
+    ..application_for(steps[0], :notice(today + 24h)),
     dealing: samples.completion(purchase()),
   })
 
@@ -482,7 +488,7 @@ test "a revision takes nothing new past a later notice, or under its own" {
 test "ahead of a notice, a completion's releases aren't dropped, moved or added to" {
   [released, sold, charged] = purchase() else panic("it has three steps")
   var before = with_completion(purchase())
-  _ = before.lodge("mill", lodged(sold, :notice(today + 24h)))
+  _ = before.lodge("mill", application_for(sold, :notice(today + 24h)))
   changed: List<List<Step>> = [
     [sold, charged],
     [sold, released, charged],
@@ -595,5 +601,5 @@ test "a replay is entered only on the history and the title that it was made fro
   }
 
   expect state.enter_replayed("mill", striking(3), draft(state, striking(3))) == 4
-  expect state.title_after("mill", 4) == state.title_after("mill", 2)
+  expect state.saved_title("mill", 4) == state.saved_title("mill", 2)
 }

@@ -1,5 +1,5 @@
 // What a title should be, by going through the whole history from its first entry. It rests on what
-// each dealing should do, and calls none of the code that does it. None of this is built.
+// each step should do, and calls none of the code that does it. None of this is built.
 part proofs/whole_replay
 
 import ./entry { Act, Amendment, Recording }
@@ -15,7 +15,7 @@ pub spec fn replays_to(history: [Act], through: Int, title: Title?) -> Bool {
   act = history.get(through - 1) else return false
   any previous: Title? {
     replays_to(history, through - 1, previous)
-      and is_step(previous, through, act, amendment_to(history, through), title)
+      and entry_leads(previous, through, act, amendment_to(history, through), title)
   }
 }
 
@@ -33,12 +33,13 @@ pub spec fn resumes_to(
   act = acts.get(through - start - 1) else return false
   any previous: Title? {
     resumes_to(saved, start, acts, through - 1, previous)
-      and is_step(previous, through, act, amendment_to(acts, through), title)
+      and entry_leads(previous, through, act, amendment_to(acts, through), title)
   }
 }
 
-// It makes no difference what order a title keeps its owners and charges in, so `==` will do.
-pub spec fn is_step(
+// Whether the entry with that number, whatever its act, takes `previous` to `title`. It makes no
+// difference what order a title keeps its owners and charges in, so `==` will do.
+pub spec fn entry_leads(
   previous: Title?,
   number: Int,
   act: Act,
@@ -67,12 +68,12 @@ pub spec fn makes(
   }
 
   before = previous else return false
-  dealing = dealing_in_force(act, amendment) else return identical(title, before)
-  dealing.leads(before, number, title)
+  step = step_in_force(act, amendment) else return identical(title, before)
+  step.leads(before, number, title)
 }
 
 // It's none if the entry is struck out, or is a correction.
-pub spec fn dealing_in_force(act: Act, amendment: Amendment?) -> Step? {
+pub spec fn step_in_force(act: Act, amendment: Amendment?) -> Step? {
   if amendment is some(:replace(replacement)) { return replacement.dealing.as_step() }
   if amendment is none and act is :recording(recording) { recording.dealing } else { none }
 }

@@ -61,7 +61,7 @@ spec fn Entering.is_entered(self, state: State, number: Int) -> Bool {
 
 // These are the parts of `State.rules` that take more than a look at each new row.
 spec fn Entering.keeps_promises(self, before: State, after: State) -> Bool {
-  titles_follow_dealings(before, after)
+  titles_follow_steps(before, after)
     and (every number: Int {
       if before.entries.row((@parcel_id, number)) is none
           and after.entries.row((@parcel_id, number)) is some(entry) {

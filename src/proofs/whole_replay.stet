@@ -8,8 +8,8 @@ pub proof fn equal_title_replays(history: [Act], through: Int, title: Title?, ot
   if through >= 1 {
     (act, amendment) = (history[through - 1], amendment_to(history, through))
     prove every previous: Title? {
-      if is_step(previous, through, act, amendment, title) {
-        is_step(previous, through, act, amendment, other)
+      if entry_leads(previous, through, act, amendment, title) {
+        entry_leads(previous, through, act, amendment, other)
       }
     }
   }

@@ -114,7 +114,9 @@ pub fn State.blockers(self, parcel_id: Str, number: Int, now: Moment) -> List<No
   priority.blockers(@live_notices(parcel_id, now), number, application.protected_by(), now)
 }
 
-pub fn State.title_after(self, parcel_id: Str, entry: Int) -> Title {
+// It may be from between two of a completion's steps, so it isn't safe to show. A search uses
+// `title_to_show`, in searching.stet.
+pub fn State.saved_title(self, parcel_id: Str, entry: Int) -> Title {
   require @entries.has((parcel_id, entry))
 
   @titles.get((parcel_id, entry)) else panic("every entry has a title")
