@@ -14,7 +14,7 @@ test "each step is made on the title that the one before left, under the next en
   expect chain.titles[4] == Title([holding("bo", "1/2"), holding("di", "1/2")])
 }
 
-test "it stops at the first step that doesn't fit" {
+test "a chain stops at the first step that doesn't fit" {
   sold = sale("ann", "cy", "1/2")
   chain = Chain(1, halves(), [sold, release(2), sold])
   expect chain.misfit == Misfit.no_such_charge and chain.made() == 1

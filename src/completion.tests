@@ -19,7 +19,7 @@ fn purchase_steps() -> List<Text> {
 
 fn purchase() -> Text { completion(purchase_steps()) }
 
-test "each step is an entry of its own, and they outlast a kill" {
+test "each of a completion's steps is an entry of its own, and they outlast a kill" {
   with_mortgage(() => {
     expect record(lodge(conveyancer(), purchase())).int_at("decisions.0.entry") == 3
     kill()
@@ -210,7 +210,7 @@ test "of two purchases that are approved together, one is entered, and none is s
   with_anns_mill(() => race(short[0], short[1], last: 3))
 }
 
-test "so it is with two long ones" {
+test "of two long purchases that are approved together, one is entered, and none is seen half done" {
   with_anns_mill(() => race(long_purchase("cy"), long_purchase("di"), last: 4))
 }
 

@@ -133,7 +133,7 @@ test "someone with both roles leaves their own application for another registrar
   })
 }
 
-test "they can't record their own, whatever its kind and whatever else stops it, but may reject it" {
+test "a registrar can't record their own application, whatever else stops it, but may reject it" {
   with_mortgage(() => {
     complete(release(2))
     (pat, to_pat) = (pat_as_conveyancer(), sale("ann", "pat", "1/2"))
@@ -171,7 +171,7 @@ test "a wrong count of revisions is refused straight after one's own application
   })
 }
 
-test "no count means 0, and a body that can't be read isn't taken for that" {
+test "an approval with no count of revisions means 0, and a body that can't be read is refused" {
   with_shared_mill(() => {
     for body in ["", `{}`, `{"revisions":0}`] {
       path = "{path_of(lodge(conveyancer(), sale("ann", "cy", "1/8")))}/record"

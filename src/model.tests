@@ -49,7 +49,8 @@ table Portion | below: u64 {
   tenth       | 10
 }
 
-// To divide is to sell that much to each of the other two, in one transfer.
+// A deal is the model's Step. To divide is to sell that much to each of the other two, in one
+// transfer.
 type Deal =
   | sell(Person, Person, Portion)
   | divide(Person, Portion)
@@ -476,36 +477,68 @@ fn Model.random_deals(self, edit rng: random.Rng, completions: Bool) -> List<Dea
   deals
 }
 
-// Each kind of run has the steps of the one before, and some more.
-table Run     | choices: Int {
-  plain       | 18
-  completions | 21
-  revisions   | 36
+// In a `plain` run, every dealing is a single deal. In the other two, about half are completions.
+type Run = plain | completions | revisions
+
+// What a run can do on each turn. A column has the weights for one kind of run, so a plain one
+// lodges a notice on 2 turns in 18.
+table Action        | plain: Int | completions: Int | revisions: Int {
+  notify            | 2          | 2                | 2
+  record_protected  | 3          | 3                | 3  // Lodges under a recent application, as if that were a notice.
+  record_recent     | 2          | 2                | 2
+  end_recent        | 1          | 1                | 1  // Rejects or withdraws it.
+  strike_entry      | 1          | 1                | 1
+  lodge             | 1          | 1                | 1
+  replace_entry     | 2          | 2                | 2
+  lodge_and_record  | 6          | 6                | 6
+  amend_completion  | 0          | 3                | 3
+  lodge_to_revise   | 0          | 0                | 2  // This and the next leave more pending, for revisions to work on.
+  protect_to_revise | 0          | 0                | 4  // Lodges under the latest notice.
+  revise            | 0          | 0                | 9
 }
 
-// Takes a random step in both the model and the server.
-fn Model.step(edit self, edit rng: random.Rng, run: Run) {
-  deals = @random_deals(edit rng, completions: run is not :plain)
-  dealing = dealing_json(deals)
-  recent = max(@lodged.size - 1 - rng.below(4), 0)
-  match rng.below(run.choices) {
-    0 | 1 =>
-      @lodge(Lodged { deals, notice_on: @today }, scenes.notify(pat_as_conveyancer(), dealing))
-    2 | 3 | 4 if not @lodged.is_empty() => @use_notice(edit rng, recent)
-    5 | 6 if not @lodged.is_empty() => @record(recent)
-    7 if not @lodged.is_empty() => @reject(recent, is_withdrawal: rng.below(2) == 0)
-    8 if not @entries.is_empty() => @amend([(rng.below(@entries.size), [])])
-    10 | 11 if not @entries.is_empty() => @amend([(rng.below(@entries.size), deals)])
-    9 => @lodge(Lodged { deals }, scenes.lodge(pat_as_conveyancer(), dealing))
-    18..=20 => @amend_together(edit rng)
-    21 | 22 => @lodge(Lodged { deals }, scenes.lodge(pat_as_conveyancer(), dealing))
-    23..=26 if @lodged.find_last_where(it => it.notice_on is not none) is some(notice) =>
-      @use_notice(edit rng, notice, records: false)
-    27..=35 => @revise(edit rng)
-    else => @lodge(Lodged { deals }, scenes.lodge(pat_as_conveyancer(), dealing), records: true)
+fn Run.weight_of(self, action: Action) -> Int {
+  match self {
+    :plain => action.plain
+    :completions => action.completions
+    :revisions => action.revisions
   }
 }
 
+fn Run.draw(self, edit rng: random.Rng) -> Action {
+  weighted = Action.all.flat_map(action => List.filled(@weight_of(action), action))
+  weighted[rng.below(weighted.size)]
+}
+
+// Does something at random, in both the model and the server.
+fn Model.take_turn(edit self, edit rng: random.Rng, run: Run) {
+  deals = @random_deals(edit rng, completions: run is not :plain)
+  dealing = dealing_json(deals)
+  recent = max(@lodged.size - 1 - rng.below(4), 0)
+  match run.draw(edit rng) {
+    :notify =>
+      @lodge(Lodged { deals, notice_on: @today }, scenes.notify(pat_as_conveyancer(), dealing))
+    :record_protected if not @lodged.is_empty() => @use_notice(edit rng, recent)
+    :record_recent if not @lodged.is_empty() => @record(recent)
+    :end_recent if not @lodged.is_empty() => @reject(recent, is_withdrawal: rng.below(2) == 0)
+    :strike_entry if not @entries.is_empty() => @amend([(rng.below(@entries.size), [])])
+    :replace_entry if not @entries.is_empty() => @amend([(rng.below(@entries.size), deals)])
+    :lodge | :lodge_to_revise =>
+      @lodge(Lodged { deals }, scenes.lodge(pat_as_conveyancer(), dealing))
+    :amend_completion => @amend_together(edit rng)
+    :protect_to_revise if @lodged.find_last_where(it => it.notice_on is not none) is some(notice) =>
+      @use_notice(edit rng, notice, records: false)
+    :revise => @revise(edit rng)
+
+    // This also stands in for an action that has nothing to work on yet.
+    :lodge_and_record | :record_protected | :record_recent | :end_recent | :strike_entry
+      | :replace_entry | :protect_to_revise =>
+        @lodge(Lodged { deals }, scenes.lodge(pat_as_conveyancer(), dealing), records: true)
+  }
+}
+
+// Takes 4 turns on each of 12 dates, which are 10 to 30 days apart, and compares the title after
+// every turn. It then searches each of those dates, as it was and as corrected.
 fn compare_run(seed: Int, run: Run) {
   var rng = random.new(seed)
   with_shared_mill(() => {
@@ -513,7 +546,7 @@ fn compare_run(seed: Int, run: Run) {
     for _ in 0..12 {
       for _ in 0..4 {
         earlier = model.entries.size
-        model.step(edit rng, run)
+        model.take_turn(edit rng, run)
         model.compare_new_entries(earlier)
         model.compare(searcher().get("/parcels/mill"))
       }
@@ -535,17 +568,19 @@ fn compare_run(seed: Int, run: Run) {
   })
 }
 
-test "the server agrees with the model, now and on each past date" with scenarios {
+test "the server agrees with the model on single dealings, now and on each past date"
+    with scenarios {
   set_time_limit(120s)
   compare_run(each(0..25), :plain)
 }
 
-test "it does with completions too, whose steps the model makes one after another" with scenarios {
+test "the server agrees with the model on completions, whose steps it makes one after another"
+    with scenarios {
   set_time_limit(120s)
   compare_run(each(0..25), :completions)
 }
 
-test "and with revisions" with scenarios {
+test "the server agrees with the model on revised dealings and completions" with scenarios {
   set_time_limit(120s)
   compare_run(each(0..50), :revisions)
 }

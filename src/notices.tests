@@ -93,7 +93,7 @@ test "a notice that's rejected or withdrawn blocks nothing, even if it had been 
   })
 }
 
-test "the period is a setting, and a change to it leaves earlier notices alone" {
+test "a notice's period is a setting, and a change to it leaves earlier notices alone" {
   with_shared_mill(() => {
     _ = notify(conveyancer(), to_cy())
     kill()

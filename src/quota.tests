@@ -17,7 +17,7 @@ fn lodge_big_on_barn(client: TestClient, times: Int) {
   for _ in 0..times { expect lodge(client, big(), "barn").status() == 201 }
 }
 
-test "the quota is filled exactly, counts a repeat once, and lasts until the next day" {
+test "a day's quota of bytes is filled exactly, counts a repeat once, and lasts until the next day" {
   set_time_limit(120s)
   expect big().size == 3_125 and small().size == 68
   with_anns_mill(() => {

@@ -229,7 +229,7 @@ test "of a revision and an approval that arrive together, just one is accepted" 
   with_anns_mill(() => race(sale("ann", "cy", "1/1")))
 }
 
-test "so it is when a long completion is revised while it's being worked out" {
+test "of a long completion's approval and a revision that arrives meanwhile, just one is accepted" {
   with_anns_mill(() => race(long_purchase("cy")))
 }
 
