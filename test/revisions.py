@@ -1,5 +1,5 @@
 #!/usr/bin/env python3
-"""Revises as much as the built server allows, and measures what that stores, with run.py's helpers.
+"""Revises as much as the built server allows, and measures what that stores.
 
 Each revision has a new idempotency key, so the server also keeps its reply.
 """
@@ -12,8 +12,7 @@ from fractions import Fraction
 from pathlib import Path
 
 sys.dont_write_bytecode = True
-import run
-from run import call, send, transfer
+from harness import Server, call, charge, complete, completion, lodge, owners, path_of, register, send, transfer
 
 SHARE = Fraction(3**622, 7**354)
 
@@ -27,18 +26,13 @@ def revise(name, path, dealing):
     return send(name, f"{path}/revise", {"dealing": dealing}, key=str(uuid.uuid4()))
 
 
-def lodge(name, parcel, dealing):
-    status, reply = send(name, f"/parcels/{parcel}/applications", {"dealing": dealing})
-    return status, reply, f"/parcels/{parcel}/applications/{reply.get('number')}"
-
-
 def many_small():
     """4,000 revisions take a few KB each, however they're spread over applications."""
-    run.register("loop", {"ann": Fraction(1)})
-    run.complete("loop", run.charge("ann", "1"))
+    register("loop", {"ann": Fraction(1)})
+    complete("loop", charge("ann", "1"))
     release, before, done = {"type": "release", "charge": 2}, stored(), 0
     while done < 4000:
-        _, _, path = lodge("carl", "loop", release)
+        path = lodge("loop", release, name="carl")
         while done < 4000 and (answer := revise("carl", path, release))[0] == 200:
             done += 1
         assert answer[0] == 200 or answer[1]["error"] == "too_many_revisions", answer
@@ -48,21 +42,22 @@ def many_small():
 def largest(n):
     """A completion that nearly fills a body, and sells the long share to buyer n 80 times over."""
     step = transfer(*[("a" * 64, f"{n:064}", SHARE)] * 4)
-    return json.loads(json.dumps({"type": "completion", "steps": [step] * 20}, default=str))
+    return json.loads(json.dumps(completion([step] * 20), default=str))
 
 
 def fill_the_day():
     """Returns the dealings that were accepted, by their application's number and their revision's."""
-    run.register("slips", {"a" * 64: Fraction(1)})
+    register("slips", {"a" * 64: Fraction(1)})
     size = len(json.dumps(largest(0), separators=(",", ":")))
     before, used, accepted = stored(), Counter(), {}
     with ThreadPoolExecutor(8) as pool:
         while True:
-            status, lodged, path = lodge("cora", "slips", largest(0))
+            status, lodged = send("cora", "/parcels/slips/applications", {"dealing": largest(0)})
             if status != 201:
                 break
             used[lodged["lodged_at"][:10]] += size
             kept = accepted[lodged["number"]] = {0: largest(0)}
+            path = path_of(lodged)
             dealings = [largest(n) for n in range(1, 17)]
             replies, refusals = pool.map(lambda dealing: revise("cora", path, dealing), dealings), set()
             for dealing, (status, reply) in zip(dealings, replies):
@@ -86,22 +81,14 @@ def queue():
     return items
 
 
-run.write_tokens(run.ROLES)
-server = run.start()
-try:
+with Server() as server:
     many_small()
     accepted = fill_the_day()
-    server.kill()
-    server.wait()
-    server = run.start()
+    server.crash_and_restart()
 
     shown = [item for item in queue() if item["parcel"] == "slips"]
     assert accepted == {
         item["number"]: dict(enumerate([it["was"] for it in item["revisions"]] + [item["dealing"]])) for item in shown
     }
     call("rita", "/parcels/slips/applications/1/record", {"revisions": 10})
-    assert run.owners("slips")[shown[0]["dealing"]["steps"][0]["moves"][0]["to"]] == 80 * SHARE
-finally:
-    server.kill()
-    for label, seconds in run.slowest.items():
-        print(f"{seconds:7.3f} s  {label}")
+    assert owners("slips")[shown[0]["dealing"]["steps"][0]["moves"][0]["to"]] == 80 * SHARE

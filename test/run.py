@@ -1,131 +1,30 @@
 #!/usr/bin/env python3
 """Runs the built server, for what a simulation can't show: real sockets, files and sizes.
 
-It starts in an empty folder, with the program's path in PROGRAM and a free port in PORT. Python's
-own fractions check the server's arithmetic.
+Python's own fractions check the server's arithmetic.
 """
-import http.client
 import json
-import os
-import subprocess
+import sys
 import time
 from collections import Counter
 from concurrent.futures import ThreadPoolExecutor
 from fractions import Fraction
 
-ROLES = {"sam": 1, "cora": 2, "carl": 2, "cleo": 2, "rita": 3, "ron": 3}
-slowest = {}
-
-
-def write_tokens(names):
-    with open("tokens.new", "w") as file:
-        file.writelines(f"{name} {ROLES[name]} [REDACTED]{name}\n" for name in names)
-    os.rename("tokens.new", "tokens.txt")
-
-
-def start():
-    with open("server.log", "a") as log:
-        started = subprocess.Popen([os.environ["PROGRAM"]], stdout=subprocess.PIPE, stderr=log)
-    assert started.stdout.readline(), "the server didn't start"
-    return started
-
-
-def send(name, path, body=None, key=None):
-    """Sends a GET, or a POST if there's a body, and returns the status and the reply."""
-    connection = http.client.HTTPConnection("127.0.0.1", int(os.environ["PORT"]), timeout=120)
-    headers = {"authorization": f"Bearer [REDACTED]{name}", "content-type": "application/json"}
-    if key:
-        headers["idempotency-key"] = key
-    text = None if body is None else json.dumps(body, separators=(",", ":"), default=str)
-    began = time.monotonic()
-    connection.request("GET" if body is None else "POST", path, text, headers)
-    response = connection.getresponse()
-    reply = json.load(response)
-    connection.close()
-    label = "/".join(part for part in path.split("?")[0].split("/") if not part.isdigit())
-    slowest[label] = max(slowest.get(label, 0), time.monotonic() - began)
-    return response.status, reply
-
-
-def call(name, path, body=None):
-    status, reply = send(name, path, body)
-    assert status in (200, 201), (path, status, reply)
-    return reply
-
-
-def register(parcel, shares):
-    owners = [{"owner": owner, "share": share} for owner, share in shares.items()]
-    call("rita", "/parcels", {"id": parcel, "description": "x" * 2000, "owners": owners})
-
-
-def transfer(*moves):
-    return {"type": "transfer", "moves": [{"from": a, "to": b, "share": share} for a, b, share in moves]}
-
-
-def charge(owner, share):
-    return {"type": "charge", "owner": owner, "share": share, "lender": "bank", "amount": 10**15 - 1}
-
-
-def lodge(parcel, dealing):
-    number = call("cora", f"/parcels/{parcel}/applications", {"dealing": dealing})["number"]
-    return f"/parcels/{parcel}/applications/{number}/record"
-
-
-def complete(parcel, dealing):
-    call("rita", lodge(parcel, dealing), {})
-
-
-def striking(entry):
-    return {"reason": "A slip", "amendments": [{"type": "strike", "entry": entry}]}
-
-
-def strike(parcel, entry):
-    call("rita", f"/parcels/{parcel}/corrections", striking(entry))
-
-
-def owners(parcel, query=""):
-    """Returns a parcel's owners, having checked that its title adds up."""
-    title = call("sam", f"/parcels/{parcel}{query}")
-    shares = {holding["owner"]: Fraction(holding["share"]) for holding in title["owners"]}
-    assert sum(shares.values()) == 1
-    for debt in title["charges"]:
-        burdens = {part["owner"]: Fraction(part["share"]) for part in debt["burdens"]}
-        assert sum(burdens.values()) == Fraction(debt["share"])
-        assert all(share <= shares[owner] for owner, share in burdens.items())
-    return shares
+sys.dont_write_bytecode = True
+from harness import (
+    ROLES, Server, call, charge, complete, lodge, owners, record, register, send, strike, striking, transfer,
+    write_tokens,
+)
+from largest_titles import most_charges, most_owners
 
 
 def approvals_together():
     register("race", {"ann": Fraction(1)})
     paths = [lodge("race", transfer(("ann", f"b{n}", Fraction(1, 97)))) for n in range(200)]
     with ThreadPoolExecutor(32) as pool:
-        statuses = list(pool.map(lambda path: send("rita", path, {})[0], paths * 2))
+        statuses = list(pool.map(lambda path: record(path)[0], paths * 2))
     assert (statuses.count(200), statuses.count(409)) == (97, 303)
     assert set(owners("race").values()) == {Fraction(1, 97)}
-
-
-def most_owners():
-    """2,000 owners, over a denominator of nearly 300 digits."""
-    register("wide", {f"o{n}": Fraction(1, 1750) for n in range(1750)})
-    for batch in range(5):
-        moves = [(f"o{n}", f"n{n}", Fraction(3**600 + n, 7**349)) for n in range(50 * batch, 50 * batch + 50)]
-        complete("wide", transfer(*moves))
-    assert len(owners("wide")) == 2000
-    status, reply = send("rita", lodge("wide", transfer(("o0", "late", Fraction(1, 3500)))), {})
-    assert (status, reply["error"]) == (409, "title_too_large")
-    strike("wide", 2)
-    assert len(owners("wide")) == 1950
-
-
-def most_charges():
-    """100 charges with long fractions, and the most moves, each of which divides every charge."""
-    register("deep", {"ann": Fraction(1)})
-    for n in range(100):
-        complete("deep", charge("ann", Fraction(3**300 + n, 7**170)))
-    complete("deep", transfer(*[("ann", f"b{n % 18}", Fraction(2**470 + n, 11**139)) for n in range(50)]))
-    assert len(owners("deep")) == 19
-    strike("deep", 2)
-    assert len(owners("deep")) == 19
 
 
 def long_history():
@@ -202,25 +101,15 @@ def revocation_during_correction():
     assert (status, reply["error"]) == (504, "unsure")
 
 
-if __name__ == "__main__":  # completions.py imports the helpers above.
-    write_tokens(ROLES)
-    server = start()
-    try:
-        for scene in [approvals_together, most_owners, most_charges, long_history, daily_quota, daily_bytes]:
-            scene()
+with Server() as server:
+    for scene in [approvals_together, most_owners, most_charges, long_history, daily_quota, daily_bytes]:
+        scene()
 
-        parcels = ["race", "wide", "deep", "old"]
-        before = [call("sam", f"/parcels/{parcel}") for parcel in parcels]
-        server.kill()
-        server.wait()
-        server = start()
-        assert [call("sam", f"/parcels/{parcel}") for parcel in parcels] == before
+    parcels = ["race", "wide", "deep", "old"]
+    before = [call("sam", f"/parcels/{parcel}") for parcel in parcels]
+    server.crash_and_restart()
+    assert [call("sam", f"/parcels/{parcel}") for parcel in parcels] == before
 
-        revocation_during_correction()
-        revoke("sam")
-        server.terminate()
-        assert server.wait(30) == 0
-    finally:
-        server.kill()
-        for label, seconds in slowest.items():
-            print(f"{seconds:7.3f} s  {label}")
+    revocation_during_correction()
+    revoke("sam")
+    assert server.stop() == 0

@@ -1,5 +1,5 @@
 #!/usr/bin/env python3
-"""Opens a register that an earlier release wrote, with the built server and run.py's helpers.
+"""Opens a register that an earlier version of the program wrote, with the built server.
 
 The server of commit ce55342 wrote data/old-register.tar.gz, and gave Rita the replies in
 data/old-answers.json. Ann owns `yard`, and Cora has three pending applications that couldn't be made today:
@@ -15,8 +15,7 @@ from fractions import Fraction
 from pathlib import Path
 
 sys.dont_write_bytecode = True
-import run
-from run import call, send
+from harness import Server, call, owners, send
 
 DATA = Path(__file__).parent / "data"
 PENDING = "/parcels/yard/applications"
@@ -29,21 +28,17 @@ def refusal(name, path, body):
 
 with tarfile.open(DATA / "old-register.tar.gz") as archive:
     archive.extractall()
-run.write_tokens(run.ROLES)
-server = run.start()
-try:
+with Server():
     for path, answer in json.loads((DATA / "old-answers.json").read_text()).items():
         assert call("rita", path) == answer, path
 
     same = {"dealing": call("cora", f"{PENDING}/1")["dealing"]}
     assert refusal("cora", f"{PENDING}/1/revise", same) == (409, "too_many_revisions")
     assert len(call("rita", f"{PENDING}/1/record", {"revisions": 12})["revisions"]) == 12
-    assert run.owners("yard") == {"ann": Fraction(1, 2), "b12": Fraction(1, 2)}
+    assert owners("yard") == {"ann": Fraction(1, 2), "b12": Fraction(1, 2)}
 
     assert refusal("rita", f"{PENDING}/2/record", {}) == (409, "no_such_charge")
     assert send("cora", f"{PENDING}/2/withdraw", {})[0] == 200
 
     assert call("rita", f"{PENDING}/3/record", {})["decisions"][0]["entry"] == 3
     assert call("sam", "/parcels/yard")["charges"] == []
-finally:
-    server.kill()
