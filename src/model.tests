@@ -482,18 +482,22 @@ type Run = plain | completions | revisions
 
 // What a run can do on each turn. A column has the weights for one kind of run, so a plain one
 // lodges a notice on 2 turns in 18.
+//
+// `record_protected` lodges under a recent application, whether or not that's a notice, and
+// `end_recent` rejects or withdraws one. `lodge_to_revise` and `protect_to_revise` leave more
+// applications pending for revisions to work on, the second of them under the latest notice.
 table Action        | plain: Int | completions: Int | revisions: Int {
   notify            | 2          | 2                | 2
-  record_protected  | 3          | 3                | 3  // Lodges under a recent application, as if that were a notice.
+  record_protected  | 3          | 3                | 3
   record_recent     | 2          | 2                | 2
-  end_recent        | 1          | 1                | 1  // Rejects or withdraws it.
+  end_recent        | 1          | 1                | 1
   strike_entry      | 1          | 1                | 1
   lodge             | 1          | 1                | 1
   replace_entry     | 2          | 2                | 2
   lodge_and_record  | 6          | 6                | 6
   amend_completion  | 0          | 3                | 3
-  lodge_to_revise   | 0          | 0                | 2  // This and the next leave more pending, for revisions to work on.
-  protect_to_revise | 0          | 0                | 4  // Lodges under the latest notice.
+  lodge_to_revise   | 0          | 0                | 2
+  protect_to_revise | 0          | 0                | 4
   revise            | 0          | 0                | 9
 }
 
