@@ -51,15 +51,15 @@ Applications
 - A dealing is tested against the title when it's recorded, and not when it's lodged, so a chain of
   sales can be lodged at once. One that's refused with 409 stays pending.
 - A release may be lodged for a charge that has since been released or struck out.
-- In lodging or revising, `no_such_charge` and then `too_many_bytes` come after every other refusal.
-  Neither takes a number or uses any quota.
+- In lodging, `no_such_charge` and then `too_many_bytes` come after every other refusal. A refused
+  lodging or revision takes no number and uses no quota.
 - Apart from notices, a registrar may record applications in any order.
 - A name may have both roles. It may reject its own application or notice. If it tries to record one
   that's pending, `own_application` comes ahead of `blocked` or a misfit.
 
 Revisions
 - A revision's refusals come in this order: 403, 404, 400, `already_decided`, `not_revisable`,
-  `too_many_revisions`, and `not_as_notified` or `blocked`, ahead of the two above.
+  `too_many_revisions`, `not_as_notified` or `blocked`, `no_such_charge`, and `too_many_bytes`.
 - A later live notice stops a change even if it's the same conveyancer's, and even to fix a slip. That
   waits for the notice to end, or is withdrawn and lodged again. The same dealing may be sent again.
 - A completion's steps may change in number and kind.
